@@ -1,0 +1,25 @@
+// Days, and which of them the banks are open on.
+import time
+
+// A count of days since 1970-01-01.
+pub type Day = time.DayNumber
+
+pub data Calendar { holidays: Set<Int> = Set() }
+
+pub fn show(day: Day) -> Text { "{time.Date.from_day_number(day)}" }
+
+pub fn Calendar.is_business_day(self, day: Int) -> Bool {
+  // Day 2 was a Saturday, and day 3 a Sunday.
+  day.floor_mod(7) != 2 and day.floor_mod(7) != 3 and not @holidays.has(day)
+}
+
+// A deadline that falls on a weekend or a holiday lasts through the next business day.
+pub fn Calendar.has_passed(self, deadline: Day, today: Day) -> Bool {
+  claim result == any day in deadline..today { @is_business_day(day) }
+
+  for day in deadline..today {
+    if @is_business_day(day) { return true }
+  }
+
+  false
+}
