@@ -1,0 +1,158 @@
+// The bank's code tables, which say what each code in a file means, and its holidays.
+import csv
+import time
+import ./calendar { Calendar }
+
+// What an instruction asks for. With `other`, it expects an answer but changes no terms.
+pub type Action =
+  | register
+  | change_due_date
+  | grant_discount
+  | cancel_discount
+  | grant_rebate
+  | cancel_rebate
+  | cancel
+  | other
+
+// What an outcome says. A write-off confirms a cancellation, but the bank may also do it unasked.
+pub table Effect | confirms: Bool | is_verdict: Bool {
+  confirmation   | true           | true
+  write_off      | true           | true
+  rejection      | false          | true
+  payment        | false          | false
+  notice         | false          | false
+}
+
+// `answers` has the codes of the instructions that this outcome can confirm or reject.
+pub data Outcome {
+  code: Text,
+  effect: Effect,
+  answers: List<Text>,
+  reason_group: Text,
+  description: Text,
+}
+
+pub data Instruction { code: Text, action: Action, description: Text }
+
+pub data Tables {
+  instructions: Map<Text, Frozen<Instruction>>,
+  outcomes: Map<Text, Frozen<Outcome>>,
+  reasons: Map<(Text, Text), Text>,
+  calendar: Calendar,
+}
+
+pub data InvalidTable { file: Text, message: Text }
+
+data OutcomeRow { code: Text, effect: Effect, answers: Text, reason_group: Text, description: Text }
+data ReasonRow { group: Text, code: Text, description: Text }
+data HolidayRow { date: time.Date }
+
+Instruction is csv.Csv
+OutcomeRow is csv.Csv
+ReasonRow is csv.Csv
+HolidayRow is csv.Csv
+
+// Each argument is the text of a CSV file.
+pub fn Tables.parse(instructions: Str, outcomes: Str, reasons: Str, holidays: Str) -> Tables {
+  known_instructions = parse_instructions(instructions)
+  known_outcomes = parse_outcomes(outcomes, known_instructions)
+  days = rows<HolidayRow>("holidays.csv", holidays).map(row => Int(row.date.day_number()))
+  Tables {
+    instructions: known_instructions,
+    outcomes: known_outcomes,
+    reasons: parse_reasons(reasons),
+    calendar: Calendar { holidays: Set.of(days) },
+  }
+}
+
+// The same reason code means different things after a rejection and after a payment.
+pub fn Tables.describe_reason(self, outcome: Outcome, code: Str) -> Text {
+  description = @reasons.get((outcome.reason_group, Text(code))) else return "{code} unknown reason"
+  "{code} {description}"
+}
+
+// A spreadsheet that's set up for Brazil separates its cells with semicolons.
+fn rows<T: csv.Csv + Owned>(file: Str, text: Str) -> List<T> {
+  separator: csv.Separator = if text.cut('\n').0.has(';') { ';' } else { ',' }
+  csv.decode<T>(text, separator, csv.RecordOptions { trim_cells: true }) catch e {
+    fail InvalidTable { file, message: "{e}" }
+  }
+}
+
+fn check_code(file: Str, code: Str, is_listed_already: Bool) {
+  if code.size != 2 {
+    fail InvalidTable { file, message: "code {code} isn't two characters" }
+  }
+
+  if is_listed_already {
+    fail InvalidTable { file, message: "code {code} is listed twice" }
+  }
+}
+
+fn parse_instructions(text: Str) -> Map<Text, Frozen<Instruction>> {
+  file = "instructions.csv"
+  var instructions = Map<Text, Frozen<Instruction>>()
+  for row in rows<Instruction>(file, text) {
+    check_code(file, row.code, instructions.has(row.code))
+    instructions[row.code] = Frozen.of(row)
+  }
+
+  instructions
+}
+
+fn parse_outcomes(
+  text: Str,
+  instructions: Map<Text, Frozen<Instruction>>,
+) -> Map<Text, Frozen<Outcome>> {
+  file = "outcomes.csv"
+  var outcomes = Map<Text, Frozen<Outcome>>()
+  for row in rows<OutcomeRow>(file, text) {
+    check_code(file, row.code, outcomes.has(row.code))
+    outcome = Outcome {
+      code: row.code,
+      effect: row.effect,
+      answers: row.answers.words().map(code => Text(code)),
+      reason_group: row.reason_group,
+      description: row.description,
+    }
+
+    if mistake_in(outcome, instructions) is some(mistake) {
+      fail InvalidTable { file, message: "code {row.code} {mistake}" }
+    }
+
+    outcomes[row.code] = Frozen.of(outcome)
+  }
+
+  outcomes
+}
+
+fn mistake_in(outcome: Outcome, instructions: Map<Text, Frozen<Instruction>>) -> Text? {
+  if not outcome.effect.is_verdict and not outcome.answers.is_empty() {
+    return "is a {outcome.effect.name}, so it can't answer an instruction"
+  }
+
+  if outcome.effect is :confirmation | :rejection and outcome.answers.is_empty() {
+    return "has to list the instructions that it answers"
+  }
+
+  for code in outcome.answers {
+    instruction = instructions.get(code) else return "answers {code}, which isn't an instruction"
+    if outcome.effect is :write_off and instruction.action is not :cancel {
+      return "is a write_off, so it can only answer a cancellation"
+    }
+  }
+
+  none
+}
+
+fn parse_reasons(text: Str) -> Map<(Text, Text), Text> {
+  file = "reasons.csv"
+  var reasons = Map<(Text, Text), Text>()
+  for row in rows<ReasonRow>(file, text) {
+    key = (row.group, row.code)
+    check_code(file, row.code, reasons.has(key))
+    reasons[key] = row.description
+  }
+
+  reasons
+}
