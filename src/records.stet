@@ -1,0 +1,75 @@
+// One line of a file, and the fields in it. As in the banks' manuals, a field is given by its first
+// and last columns, counted from 1.
+import time
+import ./calendar { Day }
+import ./money { Cents }
+import ./problems { Fault }
+import ./slip_id { SlipId }
+
+const record_size = 240
+
+// There's one byte for each column. A damaged record may be of any length.
+pub data Record { line: Int, columns: List<u8> }
+
+// The layout is in Latin-1, but an editor may have saved it as UTF-8, with wider accented letters.
+pub fn Record.new(line: Int, bytes: [u8]) -> Record {
+  if bytes.size > record_size and bytes.utf8() is some(text) and text.char_count() == record_size {
+    return Record { line, columns: text.char_list().map(c => u8.of(Int(c)) else '?') }
+  }
+
+  Record { line, columns: bytes }
+}
+
+pub fn Record.check_length(self) {
+  if @columns.size != record_size { fail Fault.wrong_length(@columns.size) }
+}
+
+pub fn Record.field(self, first: Size, last: Size) -> [u8] {
+  require first >= 1
+
+  @columns.slice(first - 1, last) else fail Fault.wrong_length(@columns.size)
+}
+
+pub fn Record.text(self, first: Size, last: Size) -> Text {
+  bytes = @field(first, last).trim()
+  if bytes.utf8() is some(text) { text } else { Text.from_latin1(bytes) }
+}
+
+pub fn Record.number(self, first: Size, last: Size, name: Str) -> Int {
+  @field(first, last).parse_digits(10) else fail Fault.bad_field(name)
+}
+
+pub fn Record.cents(self, first: Size, name: Str) -> Cents {
+  Cents.of(@number(first, first + 14, name)) else panic("15 digits fit in Cents")
+}
+
+// A field that isn't in use is filled with zeros or with blanks.
+pub fn Record.is_unused(self, first: Size, last: Size) -> Bool {
+  @field(first, last).all(byte => byte is '0' | ' ')
+}
+
+// Reads DDMMYYYY.
+pub fn Record.day(self, first: Size, name: Str) -> Day {
+  digits = @number(first, first + 7, name)
+  date = time.Date.of(digits % 10_000, digits / 10_000 % 100, digits / 1_000_000)
+    else fail Fault.bad_field(name)
+  date.day_number()
+}
+
+pub fn Record.optional_day(self, first: Size, name: Str) -> Day? {
+  if @is_unused(first, first + 7) { none } else { @day(first, name) }
+}
+
+// Segments P and T name their slip in the same columns.
+pub fn Record.slip(self) -> SlipId {
+  if @is_unused(38, 57) or not @field(38, 57).all(byte => byte is ' '..='~') {
+    fail Fault.bad_field("slip's number")
+  }
+
+  SlipId {
+    bank: @number(1, 3, "bank"),
+    branch: @number(18, 22, "branch"),
+    account: @number(24, 35, "account"),
+    number: @text(38, 57),
+  }
+}

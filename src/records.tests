@@ -1,0 +1,33 @@
+import ./dates { day }
+
+test "a number is digits and nothing else" {
+  expect Record(1, "x0042").number(2, 5, "n") == 42
+  expect Record(1, each("x 042", "x-042", "x+042", "x    ", "x4_20"))
+    .number(2, 5, "n") fails Fault.bad_field("n")
+  expect Record(1, "x004").number(2, 5, "n") fails Fault.wrong_length(4)
+}
+
+test "a date has to be in the calendar" {
+  expect Record(1, "29022028").day(1, "date") == day("2028-02-29")
+  expect Record(1, each("29022026", "00000000", "01132026")).day(1, "date") fails Fault.bad_field(
+    "date"
+  )
+  expect Record(1, each("00000000", "        ")).optional_day(1, "date") is none
+}
+
+test "an accented name takes the same columns in Latin-1 and in UTF-8" {
+  rest = " ".repeat(234) + "42"
+  latin1 = concat(["JO", [0xc3], "O", rest])
+  record = if each(true, false) { Record(1, latin1) } else { Record(1, "JOÃO{rest}") }
+  expect record.check_length() succeeds
+  expect record.text(1, 40) == "JOÃO"
+  expect record.number(239, 240, "n") == 42
+}
+
+test "a slip needs a number of its own" {
+  start = "0010001300001P 010123450000000567890 "
+  expect Record(1, start + "A7".pad_end(20)).slip().show() == "001/1234/56789/A7"
+  expect Record(1, start + each("0", " ", "\t").repeat(20)).slip() fails Fault.bad_field(
+    "slip's number"
+  )
+}
