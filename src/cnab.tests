@@ -1,0 +1,72 @@
+import ./dates { day }
+import ./samples { file_lines, joined, put, segment }
+
+// The segments are on lines 3 to 6.
+fn two_pairs() -> List<Text> {
+  file_lines(2, "2026-03-10", ["T", "U", "T", "U"].map(letter => segment(letter, "06")))
+}
+
+// Each run's letters, with a ? if it may have lost its end.
+fn outline(file: File) -> Text {
+  file.runs
+    .map(run => {
+      letters = run.segments.map(each => "{Char(each.letter)}").join("")
+      if run.is_whole { letters } else { letters + "?" }
+    })
+    .join(" ")
+}
+
+fn faults(file: File) -> List<(Int, Fault)> { file.problems.map(each => (each.line, each.fault)) }
+
+test "a file is read whatever its lines end with" {
+  text = each("", "\u{feff}") + two_pairs().join(each("\n", "\r\n", "\n\n"))
+  file = File.parse("a.ret", text + each("", "\r\n", "\u{1a}", "\r\n\u{1a}"))
+  expect file.direction == :returns and file.source.created == day("2026-03-10")
+  expect outline(file) == "TU TU"
+  expect faults(file) == []
+}
+
+test "a file without a good header isn't read" {
+  lines = two_pairs()
+  expect File.parse("a", each("", "hello\n", joined(lines[1..]))) fails Fault.no_header
+  expect File.parse("a", lines[0].pad_end(400)) fails Fault.wrong_length(400)
+  expect File.parse("a", put(lines[0], 143, "3")) fails Fault.bad_field("header's kind of file")
+}
+
+test "one slip's T isn't joined to the next slip's U" {
+  var lines = two_pairs()
+  lines.remove_range(3, 5)
+  file = File.parse("a", joined(lines))
+  expect outline(file) == "T? U"
+  expect faults(file) == [(5, :wrong_count(6, 4)), (6, :wrong_count(8, 6))]
+}
+
+test "a segment of another batch, or with another code, doesn't continue a run" {
+  var lines = two_pairs()
+  lines[3] = each(put(lines[3], 4, "0002"), put(lines[3], 16, "09"))
+  expect outline(File.parse("a", joined(lines))).starts_with("T? U")
+}
+
+test "a line that isn't a record ends the run before it" {
+  var lines = two_pairs()
+  lines[3] = "garbage"
+  file = File.parse("a", joined(lines))
+  expect outline(file) == "T? TU"
+  expect faults(file) == [(4, :unknown_record)]
+}
+
+test "a pair that was pasted twice is read once" {
+  lines = two_pairs()
+  file = File.parse("a", joined(lines[..4] + lines[2..]))
+  expect outline(file) == "TU? TU"
+  expect faults(file)[0] == (5, :repeated_sequence_number)
+}
+
+test "a file that's cut short, or that goes on, is reported" {
+  lines = two_pairs()
+  short = File.parse("a", joined(lines[..5]))
+  expect outline(short) == "TU T?" and faults(short) == [(5, :no_trailer)]
+
+  long = File.parse("a", joined(lines + lines))
+  expect outline(long) == "TU TU" and faults(long) == [(9, :after_trailer)]
+}

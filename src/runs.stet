@@ -1,0 +1,54 @@
+// A run is the segments that make up one instruction or one answer, such as a T and its U.
+//
+// Only the first segment names the slip. So the rest belong to it only if no record can have been
+// lost in between, which the sequence numbers show.
+import ./records { Record }
+import ./slip_id { SlipId }
+
+// `code` is the instruction's code, or the outcome's.
+pub data Segment { record: Record, batch: Int, sequence: Int, letter: u8, code: Text }
+
+pub fn Segment.parse(take record: Record) -> Segment {
+  batch = record.number(4, 7, "batch number")
+  sequence = record.number(9, 13, "sequence number")
+  letter = record.field(14, 14)[0]
+  code = record.text(16, 17)
+  Segment { record, batch, sequence, letter, code }
+}
+
+pub fn Segment.is_first(self) -> Bool { @letter is 'P' | 'T' }
+
+pub fn Segment.comes_right_after(self, previous: Segment) -> Bool {
+  @batch == previous.batch and @sequence > previous.sequence and @sequence - 1 == previous.sequence
+}
+
+// `is_whole` says that the next record in the file shows that no segment was lost from the end.
+pub type Run { pub readonly segments: List<Segment>, pub is_whole: Bool = false }
+  claim @segments.size >= 1
+  claim every i in 1..@segments.size {
+    @segments[i].batch == @segments[i - 1].batch
+      and @segments[i].sequence == @segments[i - 1].sequence + 1
+      and @segments[i].code == @segments[i - 1].code
+  }
+
+pub fn Run.new(take first: Segment) -> Run { Run { segments: [first] } }
+
+pub fn Run.first(self) -> read Segment { @segments[0] }
+
+pub fn Run.last(self) -> read Segment { @segments[@segments.size - 1] }
+
+pub fn Run.is_continued_by(self, next: Segment) -> Bool {
+  not next.is_first() and next.comes_right_after(@last()) and next.code == @last().code
+}
+
+pub fn Run.add(edit self, take next: Segment) {
+  require @is_continued_by(next)
+
+  @segments.push(next)
+}
+
+// The slip that a run is about, as far as a damaged one tells.
+pub fn Run.slip(self) -> SlipId? {
+  if not @first().is_first() { return none }
+  @first().record.slip() catch _ { none }
+}
