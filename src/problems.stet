@@ -10,6 +10,10 @@ pub type Fault =
   | wrong_count(stated: Int, found: Int)
   | bad_field(Text)
   | repeated_sequence_number
+  | missing_partner(letter: u8)
+  | unexpected_segment(letter: u8)
+  | may_have_lost_segment
+  | unknown_code(Text)
 
 // `slip` is the one that the records were about, if that much could be read.
 pub data Problem { file: Text, line: Int, fault: Fault, slip: SlipId? = none }
@@ -24,5 +28,9 @@ pub fn Fault.describe(self) -> Text {
     :wrong_count(stated, found) => "the trailer counts {stated} records, but there are {found}"
     :bad_field(name) => "the {name} isn't valid"
     :repeated_sequence_number => "an earlier record of this batch has the same sequence number"
+    :missing_partner(letter) => "segment {Char(letter)} is missing its partner"
+    :unexpected_segment(letter) => "segment {Char(letter)} doesn't belong here"
+    :may_have_lost_segment => "the next record is damaged or missing, and may be this one's R"
+    :unknown_code(code) => "code {code} isn't in the tables"
   }
 }

@@ -21,3 +21,20 @@ pub fn file_lines(kind: Int, date: Str, segments: [Text]) -> List<Text> {
 }
 
 pub fn joined(lines: [Text]) -> Text { lines.join("\r\n") + "\r\n" }
+
+// A P or a T for a slip of account 56789 at branch 1234.
+pub fn first_segment(letter: Str, code: Str, number: Str) -> Text {
+  put(segment(letter, code), 18, "012340000000056789  {number}")
+}
+
+pub fn p(code: Str, number: Str, due: Str, cents: Int) -> Text {
+  line = put(first_segment("P", code, number), 78, date_field(due) + cents.zero_pad(15))
+  put(put(line, 118, "3".pad_end(78, '0')), 228, "09")
+}
+
+pub fn q(payer: Str) -> Text { put(segment("Q", "01"), 34, payer) }
+
+// A discount, a fine or interest. The date may be empty.
+pub fn clause(code: Int, date: Str, value: Int) -> Text {
+  "{code}{if date == "" { "00000000" } else { date_field(date) }}{value.zero_pad(15)}"
+}

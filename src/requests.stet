@@ -1,0 +1,176 @@
+// An instruction to the bank: a segment P, with the payer in a Q and any further terms in an R.
+import ./calendar { Day }
+import ./cnab { Place, Source }
+import ./money { Cents }
+import ./problems { Fault }
+import ./records { Record }
+import ./runs { Run }
+import ./slip_id { SlipId }
+import ./tables { Action, Instruction, Tables }
+import ./terms { Charge, Discount, Price, Terms }
+
+pub type Change =
+  | register(Terms)
+  | change_due_date(Day)
+  | grant_discount(List<Discount>)
+  | cancel_discount
+  | grant_rebate(Cents)
+  | cancel_rebate
+  | cancel
+  | other
+
+pub data Request {
+  slip: SlipId,
+  place: Place,
+  instruction: Frozen<Instruction>,
+  change: Change,
+  payer: Text? = none,
+}
+
+pub fn Request.sent(self) -> Day { @place.source.created }
+
+pub fn Request.parse(run: Run, source: Frozen<Source>, tables: Tables) -> Request {
+  claim if succeeds { run.segments[0].letter == 'P' }
+  claim if succeeds and result.change is :register(_) {
+    run.segments.size >= 2 and run.segments[1].letter == 'Q'
+  }
+
+  check_segments(run)
+  p = run.first().record
+  code = run.first().code
+  instruction = tables.instructions.get(code) else fail Fault.unknown_code(code)
+  q = run.segments.get(1)
+  payer: Text? = if q is some(segment) and segment.letter == 'Q' {
+    segment.record.text(34, 73)
+  } else {
+    none
+  }
+
+  if instruction.action is :register and payer is none { fail Fault.missing_partner('P') }
+  change = parse_change(instruction.action, run)
+  Request { slip: p.slip(), place: Place { source, line: p.line }, instruction, change, payer }
+}
+
+// Segments S and Y hold messages and delivery details, which make no difference to what's owed.
+fn check_segments(run: Run) {
+  first = run.first().letter
+  if first is 'Q' | 'R' | 'S' | 'Y' { fail Fault.missing_partner(first) }
+  if first != 'P' { fail Fault.unexpected_segment(first) }
+  for index, segment in run.segments {
+    segment.record.check_length()
+    is_in_place = match segment.letter {
+      'P' => index == 0
+      'Q' => index == 1
+      'R' => index > 0 and run.segments[index - 1].letter is 'P' | 'Q'
+      'S' | 'Y' => true
+      else => false
+    }
+
+    if not is_in_place { fail Fault.unexpected_segment(segment.letter) }
+  }
+}
+
+// Most instructions have no R, so only the next record can show that this one never had one.
+fn segment_r(run: Run) -> Record? {
+  if run.segments.first_where(segment => segment.letter == 'R') is some(r) { return r.record }
+  if not run.is_whole { fail Fault.may_have_lost_segment }
+  none
+}
+
+// An instruction repeats the whole slip, but it asks to change only the part that its code names.
+fn parse_change(action: Action, run: Run) -> Change {
+  claim if succeeds and result is :register(_) { action is :register }
+
+  p = run.first().record
+  match action {
+    :register => :register(parse_terms(p, segment_r(run)))
+    :change_due_date => :change_due_date(parse_due_date(p))
+    :grant_discount => {
+      discounts = parse_discounts(p, segment_r(run))
+      if discounts.is_empty() { fail Fault.bad_field("discount") }
+      :grant_discount(discounts)
+    }
+    :cancel_discount => :cancel_discount
+    :grant_rebate => :grant_rebate(p.cents(181, "rebate"))
+    :cancel_rebate => :cancel_rebate
+    :cancel => :cancel
+    :other => :other
+  }
+}
+
+fn parse_terms(p: Record, extra: Record?) -> Terms {
+  if not p.is_unused(228, 229) and p.text(228, 229) != "09" { fail Fault.bad_field("currency") }
+  Terms {
+    amount: p.cents(86, "amount"),
+    due: parse_due_date(p),
+    rebate: if p.is_unused(181, 195) { 0 } else { p.cents(181, "rebate") },
+    discounts: parse_discounts(p, extra),
+    fine: if extra is some(r) { parse_fine(r) } else { none },
+    interest: parse_interest(p),
+  }
+}
+
+// All ones means "at sight", which would otherwise be read as a day in the year 1111.
+fn parse_due_date(p: Record) -> Day {
+  if p.text(78, 85) == "11111111" { fail Fault.bad_field("due date") }
+  p.day(78, "due date")
+}
+
+// A discount, a fine and interest are each a code of one digit, a date and a value.
+data Clause { code: u8, day: Day?, value: Cents }
+
+fn parse_clause(record: Record, first: Size, name: Str) -> Clause? {
+  code = record.field(first, first)[0]
+  if code is '0' | ' ' and record.is_unused(first + 9, first + 23) { return none }
+  Clause {
+    code,
+    day: record.optional_day(first + 1, "{name}'s date"),
+    value: record.cents(first + 9, name),
+  }
+}
+
+fn parse_discounts(p: Record, extra: Record?) -> List<Discount> {
+  var discounts = List<Discount>()
+  if parse_discount(p, 142) is some(discount) { discounts.push(discount) }
+  r = extra else return discounts
+  for column in [18, 42] {
+    if parse_discount(r, column) is some(discount) { discounts.push(discount) }
+  }
+
+  discounts
+}
+
+fn parse_discount(record: Record, first: Size) -> Discount? {
+  clause = try parse_clause(record, first, "discount")
+  price: Price = match clause.code {
+    '1' => :fixed(clause.value)
+    '2' => :percent(clause.value)
+    '3' => :per_day(clause.value)
+    else => fail Fault.bad_field("discount's code")
+  }
+
+  Discount { price, until: clause.day }
+}
+
+fn parse_fine(r: Record) -> Charge? {
+  clause = try parse_clause(r, 66, "fine")
+  price: Price = match clause.code {
+    '1' => :fixed(clause.value)
+    '2' => :percent(clause.value)
+    else => fail Fault.bad_field("fine's code")
+  }
+
+  Charge { price, from: clause.day }
+}
+
+fn parse_interest(p: Record) -> Charge? {
+  if p.text(118, 118) == "3" { return none }  // The slip is exempt.
+  clause = try parse_clause(p, 118, "interest")
+  price: Price = match clause.code {
+    '1' => :per_day(clause.value)
+    '2' => :percent_per_month(clause.value)
+    else => fail Fault.bad_field("interest's code")
+  }
+
+  Charge { price, from: clause.day }
+}
