@@ -48,6 +48,10 @@ pub fn Record.is_unused(self, first: Size, last: Size) -> Bool {
   @field(first, last).all(byte => byte is '0' | ' ')
 }
 
+pub fn Record.optional_cents(self, first: Size, name: Str) -> Cents? {
+  if @is_unused(first, first + 14) { none } else { @cents(first, name) }
+}
+
 // Reads DDMMYYYY.
 pub fn Record.day(self, first: Size, name: Str) -> Day {
   digits = @number(first, first + 7, name)

@@ -103,7 +103,7 @@ fn parse_terms(p: Record, extra: Record?) -> Terms {
   Terms {
     amount: p.cents(86, "amount"),
     due: parse_due_date(p),
-    rebate: if p.is_unused(181, 195) { 0 } else { p.cents(181, "rebate") },
+    rebate: p.optional_cents(181, "rebate") else 0,
     discounts: parse_discounts(p, extra),
     fine: if extra is some(r) { parse_fine(r) } else { none },
     interest: parse_interest(p),

@@ -38,3 +38,12 @@ pub fn q(payer: Str) -> Text { put(segment("Q", "01"), 34, payer) }
 pub fn clause(code: Int, date: Str, value: Int) -> Text {
   "{code}{if date == "" { "00000000" } else { date_field(date) }}{value.zero_pad(15)}"
 }
+
+pub fn t(code: Str, number: Str, due: Str, cents: Int) -> Text {
+  put(first_segment("T", code, number), 74, date_field(due) + cents.zero_pad(15))
+}
+
+pub fn u(code: Str, date: Str, paid: Int) -> Text {
+  line = put(segment("U", code), 18, "0".repeat(120) + date_field(date))
+  put(line, 78, paid.zero_pad(15))
+}
