@@ -1,0 +1,130 @@
+// Decides which of a slip's requests each answer is about. A return names only the slip and the
+// kind of instruction, and a rejection may not even name that.
+import ./answers { Answer }
+import ./money { Cents }
+import ./requests { Request }
+import ./terms { Discount }
+
+// A confirmation that repeats other terms than were asked for confirms something else. A rejection
+// may repeat either the old terms or the new, so it's not held to them.
+pub fn fits(request: Request, answer: Answer) -> Bool {
+  claim if result { request.sent() <= answer.day }
+  claim if result { answer.outcome.answers.has(request.instruction.code) }
+  claim if result and answer.outcome.effect.confirms and answer.echo.due is some(echoed) {
+    if request.change is :change_due_date(due) { due == echoed }
+  }
+
+  request.sent() <= answer.day
+    and answer.outcome.answers.has(request.instruction.code)
+    and (not answer.outcome.effect.confirms or repeats_terms(request, answer))
+}
+
+fn repeats_terms(request: Request, answer: Answer) -> Bool {
+  echo = answer.echo
+  match request.change {
+    :register(terms) => agrees(echo.amount, terms.amount) and agrees(echo.due, terms.due)
+    :change_due_date(due) => agrees(echo.due, due)
+    :grant_discount(discounts) => discounts.any(discount => could_be(discount, echo.discount))
+    :grant_rebate(cents) => agrees(echo.rebate, cents)
+    :cancel_discount | :cancel_rebate | :cancel | :other => true
+  }
+}
+
+fn agrees(echoed: Int?, asked: Int) -> Bool { echoed is none or echoed == asked }
+
+// The bank repeats an amount, which says nothing certain about a rate.
+fn could_be(discount: Discount, echoed: Cents?) -> Bool {
+  if discount.price is :fixed(cents) { agrees(echoed, cents) } else { true }
+}
+
+// Returns, for each request, the position of its answer. Both lists are in order of time.
+pub fn match_answers(requests: [Request], answers: [Answer]) -> List<Size?> {
+  claim result.size == requests.size
+  claim every r in 0..requests.size {
+    if result[r] is some(a) { a < answers.size and fits(requests[r], answers[a]) }
+  }
+
+  // One answer never settles two requests.
+  claim every r in 0..requests.size {
+    every other in 0..r { result[r] is none or result[r] != result[other] }
+  }
+
+  // A request is left unanswered only if every answer that fits it went to another.
+  claim every r in 0..requests.size {
+    every a in 0..answers.size {
+      if result[r] is none and fits(requests[r], answers[a]) { result.has(a) }
+    }
+  }
+
+  reserved = reserve_for_confirmations(requests, answers)
+  var matches = List<Size?>.filled(requests.size, none)
+  for a, answer in answers {
+    invariant every found in matches {
+      if found is some(earlier) { earlier < a }
+    }
+
+    if choose(requests, matches, reserved, answer, a) is some(r) { matches[r] = a }
+  }
+
+  matches
+}
+
+// Has each confirmation, from the last, reserve the newest request that it fits. That leaves the
+// older ones, which an earlier rejection is likelier to be about.
+fn reserve_for_confirmations(requests: [Request], answers: [Answer]) -> List<Size?> {
+  claim result.size == requests.size
+
+  var reserved = List<Size?>.filled(requests.size, none)
+  for a, answer in reverse answers {
+    if not answer.outcome.effect.confirms { continue }
+    for r, request in reverse requests {
+      if reserved[r] is none and fits(request, answer) {
+        reserved[r] = a
+        break
+      }
+    }
+  }
+
+  reserved
+}
+
+// The bank works in order, so an answer takes the oldest open request that it fits. But if it can,
+// a rejection passes over one that a later confirmation needs.
+fn choose(
+  requests: [Request],
+  matches: [Size?],
+  reserved: [Size?],
+  answer: Answer,
+  position: Size,
+) -> Size? {
+  require matches.size == requests.size and reserved.size == requests.size
+  claim if result is some(r) {
+    r < requests.size and matches[r] is none and fits(requests[r], answer)
+  } else {
+    every r in 0..requests.size { matches[r] is not none or not fits(requests[r], answer) }
+  }
+
+  var oldest: Size? = none
+  for r, request in requests {
+    if matches[r] is not none or not fits(request, answer) { continue }
+    is_needed_later = reserved[r] is some(by) and by > position
+    if answer.outcome.effect.confirms or not is_needed_later { return r }
+    if oldest is none { oldest = r }
+  }
+
+  oldest
+}
+
+// Whether the answer that request `r` was given could as well have gone to a request for something
+// else, and left that one with another fate.
+pub fn is_guess(requests: [Request], answers: [Answer], matches: [Size?], r: Size) -> Bool {
+  answer = answers[matches[r] else return false]
+  for other, request in requests {
+    if request.change == requests[r].change or not fits(request, answer) { continue }
+    rival = answers[matches[other] else return true]
+    is_opposite = rival.outcome.effect.confirms != answer.outcome.effect.confirms
+    if is_opposite and fits(requests[r], rival) { return true }
+  }
+
+  false
+}

@@ -1,0 +1,66 @@
+import ./answers { Echo }
+import ./events { answered, asked, march }
+import ./terms { Terms }
+
+fn extension(on: Int, to: Int) -> Request { asked(on, :change_due_date(march(to))) }
+
+fn discount(on: Int, cents: Cents) -> Request {
+  asked(on, :grant_discount([Discount { price: :fixed(cents) }]))
+}
+
+// Each request's answer, with a ? if that's a guess, or a dash if it has none.
+fn outline(requests: [Request], answers: [Answer]) -> Text {
+  matches = match_answers(requests, answers)
+  var words = List<Text>()
+  for r, found in matches {
+    mark = if is_guess(requests, answers, matches, r) { "?" } else { "" }
+    words.push(if found is some(a) { "{a}{mark}" } else { "-" })
+  }
+
+  words.join(" ")
+}
+
+test "an answer is about a request of its own kind that had been sent by then" {
+  expect outline([extension(2, 20)], [answered(2, "14")]) == "0"
+  expect outline([extension(3, 20)], [answered(2, "14")]) == "-"
+  expect outline([extension(2, 20)], [answered(3, each("07", "03", "06", "28"))]) == "-"
+}
+
+test "a confirmation has to repeat the terms that were asked for" {
+  to_25th = answered(4, "14", Echo { due: march(25) })
+  expect outline([extension(2, 20), extension(3, 25)], [to_25th]) == "- 0"
+  expect outline([discount(2, 5), discount(3, 9)], [answered(4, "07", Echo { discount: 9 })])
+    == "- 0"
+  expect outline([asked(2, :grant_rebate(5))], [answered(4, "12", Echo { rebate: 9 })]) == "-"
+
+  registration = asked(2, :register(Terms { amount: 500, due: march(10) }))
+  expect outline([registration], [answered(3, "02", Echo { amount: 500, due: march(10) })]) == "0"
+  expect outline([registration], [answered(3, "02", Echo { amount: 501 })]) == "-"
+  expect outline([registration], [answered(3, "02", Echo { due: march(11) })]) == "-"
+}
+
+test "a rejection needn't repeat them" {
+  expect outline([extension(2, 20)], [answered(3, "26", Echo { due: march(10) })]) == "0"
+}
+
+test "a rejection passes over a request that's confirmed later" {
+  expect outline([extension(2, 20), discount(2, 5)], [answered(3, "26"), answered(4, "14")])
+    == "1 0"
+}
+
+test "a request that was rejected and sent again is confirmed the second time" {
+  expect outline([discount(2, 5), discount(4, 9)], [answered(3, "26"), answered(5, "07")]) == "0 1"
+}
+
+test "a rejected request isn't revived by a confirmation" {
+  expect outline([discount(2, 5)], [answered(3, "26"), answered(5, "07")]) == "0"
+}
+
+test "answers that fit several requests go in order, and are guesses if the choice matters" {
+  both = [discount(2, 5), discount(2, 9)]
+  expect outline(both, [answered(3, "07"), answered(3, "07")]) == "0 1"
+  expect outline(both, [answered(3, "07")]) == "0? -"
+  expect outline(both, [answered(3, "26"), answered(3, "07")]) == "0? 1?"
+  expect outline(both, [answered(3, "07"), answered(3, "26")]) == "0? 1?"
+  expect outline([discount(2, 5), discount(2, 5)], [answered(3, "07")]) == "0 -"
+}
