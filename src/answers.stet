@@ -26,6 +26,14 @@ pub data Answer {
   reasons: List<Text> = [],
 }
 
+pub fn Answer.is_same_event(self, other: Answer) -> Bool {
+  @day == other.day
+    and @outcome.code == other.outcome.code
+    and @paid == other.paid
+    and @echo == other.echo
+    and @reasons == other.reasons
+}
+
 pub fn Answer.parse(run: Run, source: Frozen<Source>, tables: Tables) -> Answer {
   claim if succeeds {
     run.segments.size >= 2

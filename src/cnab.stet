@@ -13,6 +13,8 @@ pub Source is Ordered
 
 pub data Place { source: Frozen<Source>, line: Int }
 
+pub fn Place.order(self) -> (Source, Int) { (@source, @line) }
+
 pub data File {
   source: Frozen<Source>,
   direction: Direction,

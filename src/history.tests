@@ -1,0 +1,74 @@
+import ./events { answered, asked, march, place }
+import ./terms { Discount, Terms }
+
+fn original() -> Terms { Terms { amount: 100_000, due: march(10) } }
+
+// The history of a slip that was registered on the 2nd.
+fn registered(requests: [Request], answers: [Answer]) -> History {
+  History([asked(1, :register(original()))] + requests, [answered(2, "02")] + answers)
+}
+
+test "a slip has no terms until its registration is confirmed" {
+  expect registered([], []).standing_on(march(1)).terms is none
+  expect registered([], []).standing_on(march(2)).terms == original()
+  expect History([asked(1, :register(original()))], [answered(2, "03")]).steps() == []
+}
+
+test "a change begins on the day that it's confirmed" {
+  history = registered([asked(3, :change_due_date(march(20)))], [answered(6, "14")])
+  expect history.standing_on(march(5)).terms?.due == march(10)
+  expect history.standing_on(march(6)).terms?.due == march(20)
+}
+
+test "a change that's rejected or unanswered, or a confirmation of nothing, changes nothing" {
+  extension = asked(3, :change_due_date(march(20)))
+  history = match each(0..3) {
+    0 => registered([extension], [answered(6, "26")])
+    1 => registered([extension], [])
+    else => registered([], [answered(6, "14")])
+  }
+
+  expect history.standing_on(march(31)) == Standing { terms: original() }
+}
+
+test "a discount and a rebate last until they're cancelled" {
+  discounts: List<Discount> = [Discount { price: :fixed(500) }]
+  history = registered(
+    [
+      asked(3, :grant_discount(discounts)),
+      asked(3, :grant_rebate(70)),
+      asked(5, :cancel_discount),
+      asked(7, :cancel_rebate),
+    ],
+    [answered(4, "07"), answered(4, "12"), answered(6, "08"), answered(8, "13")],
+  )
+
+  expect history.standing_on(march(5)).terms == Terms { ..original(), discounts, rebate: 70 }
+  expect history.standing_on(march(7)).terms == Terms { ..original(), rebate: 70 }
+  expect history.standing_on(march(8)).terms == original()
+}
+
+test "changes that are confirmed on one day apply in the order in which they were asked for" {
+  history = registered(
+    [asked(4, :grant_rebate(70)), asked(3, :cancel_rebate)],
+    [answered(5, "12"), answered(5, "13")],
+  )
+
+  expect history.standing_on(march(5)).terms?.rebate == 70
+}
+
+test "the bank can write a slip off unasked, and it can be registered again" {
+  history = registered([asked(8, :register(original()))], [answered(5, "09"), answered(9, "02")])
+  expect history.standing_on(march(4)).cancelled is none
+  expect history.standing_on(march(8)).cancelled == march(5)
+  expect history.standing_on(march(9)).cancelled is none
+}
+
+test "an event counts as many times as any one file has it" {
+  payment = Answer { ..answered(5, "06"), paid: 100 }
+  resent = Answer { ..payment, place: place(6) }
+  expect History([], [payment, payment]).answers.size == 2
+  expect History([], [resent, payment]).repeats == [resent]
+  expect History([], [payment, resent, resent]).answers.size == 2
+  expect History([], [payment, Answer { ..resent, paid: 101 }]).answers.size == 2
+}
