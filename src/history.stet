@@ -1,7 +1,7 @@
 // Everything that was asked and answered about one slip, and which changes took effect.
 import ./answers { Answer }
 import ./calendar { Day }
-import ./matching { fits, match_answers }
+import ./matching { fits, is_guess, match_answers }
 import ./requests { Request }
 import ./standing { Standing, Step, sets_due_date, standing_on }
 
@@ -48,6 +48,19 @@ pub fn History.answer_to(self, r: Size) -> read Answer? { @answers[try @matches[
 
 // The request that answer `a` is about.
 pub fn History.request_for(self, a: Size) -> Size? { @matches.find(a) }
+
+// A payment, a notice or a write-off needs no request.
+pub fn History.is_unmatched(self, a: Size) -> Bool {
+  @answers[a].outcome.effect is :confirmation | :rejection and @request_for(a) is none
+}
+
+pub fn History.has_unmatched_answer(self) -> Bool {
+  any a in 0..@answers.size { @is_unmatched(a) }
+}
+
+pub fn History.has_guess(self) -> Bool {
+  any r in 0..@requests.size { is_guess(@requests, @answers, @matches, r) }
+}
 
 // Says that a return confirmed request `r` on that day.
 spec fn History.confirmed_on(self, r: Int, day: Day) -> Bool {

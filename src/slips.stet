@@ -1,0 +1,107 @@
+// The conclusion about one slip: its status, and why a person should look at it.
+import time
+import ./calendar { Calendar, Day }
+import ./history { History }
+import ./problems { Problem }
+import ./requests { Request }
+import ./settlement { Settlement, settle }
+import ./slip_id { SlipId }
+import ./standing { Standing }
+
+pub type Status =
+  | open
+  | paid
+  | underpaid
+  | overpaid
+  | cancelled
+  | paid_after_cancellation
+  | paid_on_unknown_terms
+  | awaiting_registration
+  | registration_rejected
+  | unknown_terms
+
+// A reason why the status may be wrong.
+pub table Doubt     | message: Str {
+  records_set_aside | "some of its records were set aside"
+  unmatched_answer  | "an answer fits no instruction"
+  guessed_match     | "an answer fits more than one instruction"
+  repeated_answer   | "an answer came in more than one file"
+  registered_again  | "it was registered more than once"
+}
+
+// `standing` is the latest. `problems` has those of the slip's records that were set aside.
+pub data Slip {
+  id: SlipId,
+  history: History,
+  problems: List<Problem>,
+  standing: Standing,
+  settlement: Settlement?,
+}
+
+const end_of_time: Day = time.Date { year: 9999, month: 12, day: 31 }.day_number()
+
+pub fn Slip.new(
+  take id: SlipId,
+  take history: History,
+  take problems: List<Problem>,
+  calendar: Calendar,
+) -> Slip {
+  standing = history.standing_on(end_of_time)
+  settlement = settle(history, calendar)
+  Slip { id, history, problems, standing, settlement }
+}
+
+pub fn Slip.status(self) -> Status {
+  // An underpayment is never hidden, even one of a cent, and nobody is accused of one wrongly.
+  claim (result is :underpaid)
+    == (@settlement is some(settled)
+      and settled.debt is :billed(bill)
+      and settled.paid < bill.total)
+  claim (result is :paid)
+    == (@settlement is some(settled)
+      and settled.debt is :billed(bill)
+      and settled.paid == bill.total)
+
+  settled = @settlement else return @unpaid_status()
+  match settled.debt {
+    :billed(bill) if settled.paid < bill.total => :underpaid
+    :billed(bill) if settled.paid > bill.total => :overpaid
+    :billed(_) => :paid
+    :cancelled => :paid_after_cancellation
+    :unknown => :paid_on_unknown_terms
+  }
+}
+
+fn Slip.unpaid_status(self) -> Status {
+  if @standing.cancelled is not none { return :cancelled }
+  if @standing.terms is not none { return :open }
+  if @unanswered().any(is_registration) { return :awaiting_registration }
+  if @history.requests.any(is_registration) { :registration_rejected } else { :unknown_terms }
+}
+
+fn is_registration(request: Request) -> Bool { request.change is :register(_) }
+
+pub fn Slip.unanswered(self) -> List<Request> {
+  var unanswered = List<Request>()
+  for r, request in @history.requests {
+    if @history.matches[r] is none { unanswered.push(request) }
+  }
+
+  unanswered
+}
+
+// The name on the last registration that was asked for.
+pub fn Slip.payer(self) -> Text? { try @history.requests.last_where(is_registration)?.payer }
+
+pub fn Slip.doubts(self) -> List<Doubt> { Doubt.all.filter(doubt => @has_doubt(doubt)) }
+
+fn Slip.has_doubt(self, doubt: Doubt) -> Bool {
+  history = @history
+  match doubt {
+    :records_set_aside => not @problems.is_empty()
+    :unmatched_answer => history.has_unmatched_answer()
+    :guessed_match => history.has_guess()
+    :repeated_answer => not history.repeats.is_empty()
+    :registered_again => history.steps().count(step => step.change is :register(_)) > 1
+  }
+}

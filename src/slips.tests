@@ -1,0 +1,82 @@
+import ./answers { Answer }
+import ./events { answered, asked, march, place, slip_id }
+import ./money { Cents, Total }
+import ./terms { Charge, Terms }
+
+// 1000.00, due on the 10th, with interest of 1.00 a day.
+fn registration() -> Request {
+  interest = Charge { price: :per_day(100) }
+  asked(1, :register(Terms { amount: 100_000, due: march(10), interest }))
+}
+
+fn slip(requests: [Request], answers: [Answer]) -> Slip {
+  Slip(slip_id(), History(requests, answers), [], Calendar {})
+}
+
+fn registered(requests: [Request], answers: [Answer]) -> Slip {
+  slip([registration()] + requests, [answered(2, "02")] + answers)
+}
+
+fn payment(on: Int, paid: Cents) -> Answer { Answer { ..answered(on, "06"), paid } }
+
+// The status, the shortfall and the excess.
+fn verdict(paid_slip: Slip) -> (Status, Total, Total) {
+  settled = paid_slip.settlement else panic("it has a payment")
+  (paid_slip.status(), settled.shortfall(), settled.excess())
+}
+
+test "the status of a slip that hasn't been paid" {
+  expect slip([registration()], []).status() == :awaiting_registration
+  expect slip([registration()], [answered(2, "03")]).status() == :registration_rejected
+  expect slip([registration(), registration()], [answered(2, "03")]).status()
+    == :awaiting_registration
+  expect slip([], [answered(2, "11")]).status() == :unknown_terms
+  expect registered([], []).status() == :open
+  expect registered([asked(3, :cancel)], []).status() == :open
+  expect registered([asked(3, :cancel)], [answered(4, "09")]).status() == :cancelled
+}
+
+test "a payment is compared to the cent" {
+  expect verdict(registered([], [payment(12, 100_200)])) == (:paid, 0, 0)
+  expect verdict(registered([], [payment(12, 100_199)])) == (:underpaid, 1, 0)
+  expect verdict(registered([], [payment(12, 100_201)])) == (:overpaid, 0, 1)
+}
+
+test "an extension counts only if it was confirmed by the day of payment" {
+  extension = asked(3, :change_due_date(march(20)))
+  paid = payment(12, 100_000)
+  expect verdict(registered([extension], [paid, answered(12, "14")])) == (:paid, 0, 0)
+  expect verdict(registered([extension], [paid, answered(13, "14")])) == (:underpaid, 200, 0)
+  expect verdict(registered([extension], [paid])) == (:underpaid, 200, 0)
+  expect registered([extension], [paid]).unanswered() == [extension]
+}
+
+test "the day of payment is the event's, however late its file comes" {
+  expect verdict(registered([], [Answer { ..payment(10, 100_000), place: place(20) }])).0 == :paid
+}
+
+test "later payments count towards what was owed at the first" {
+  expect verdict(registered([], [payment(20, 40_000), payment(11, 60_000)])) == (:underpaid, 100, 0)
+  expect verdict(registered([], [payment(9, 100_000), payment(9, 100_000)]))
+    == (:overpaid, 0, 100_000)
+}
+
+test "nothing is owed from the day after a cancellation" {
+  paid = payment(6, 90_000)
+  expect verdict(registered([], [answered(5, "09"), paid])) == (:paid_after_cancellation, 0, 90_000)
+  expect verdict(registered([], [answered(each(6, 7), "09"), paid])) == (:underpaid, 10_000, 0)
+}
+
+test "no debt is made up for a slip whose registration wasn't confirmed" {
+  expect verdict(slip([registration()], [payment(6, 5)])) == (:paid_on_unknown_terms, 0, 0)
+}
+
+test "each reason for a review" {
+  expect registered([], [answered(3, "28"), answered(4, "09"), payment(5, 1)]).doubts() == []
+  expect registered([], [answered(3, each("14", "26"))]).doubts() == [:unmatched_answer]
+  expect registered([asked(3, :cancel), asked(3, :other)], [answered(4, "26")]).doubts()
+    == [:guessed_match]
+  expect registered([], [payment(5, 1), Answer { ..payment(5, 1), place: place(6) }]).doubts()
+    == [:repeated_answer]
+  expect registered([registration()], [answered(3, "02")]).doubts() == [:registered_again]
+}
