@@ -1,7 +1,7 @@
 // Everything that was asked and answered about one slip, and which changes took effect.
 import ./answers { Answer }
 import ./calendar { Day }
-import ./matching { fits, is_guess, match_answers }
+import ./matching { find_guesses, fits, match_answers }
 import ./requests { Request }
 import ./standing { Standing, Step, sets_due_date, standing_on }
 
@@ -58,9 +58,8 @@ pub fn History.has_unmatched_answer(self) -> Bool {
   any a in 0..@answers.size { @is_unmatched(a) }
 }
 
-pub fn History.has_guess(self) -> Bool {
-  any r in 0..@requests.size { is_guess(@requests, @answers, @matches, r) }
-}
+// For each request, whether the choice of its answer was a guess.
+pub fn History.guesses(self) -> List<Bool> { find_guesses(@requests, @answers, @matches) }
 
 // Says that a return confirmed request `r` on that day.
 spec fn History.confirmed_on(self, r: Int, day: Day) -> Bool {

@@ -1,6 +1,7 @@
 // Decides which of a slip's requests each answer is about. A return names only the slip and the
 // kind of instruction, and a rejection may not even name that.
 import ./answers { Answer }
+import ./calendar { Day }
 import ./money { Cents }
 import ./requests { Request }
 import ./terms { Discount }
@@ -115,16 +116,48 @@ fn choose(
   oldest
 }
 
-// Whether the answer that request `r` was given could as well have gone to a request for something
-// else, and left that one with another fate.
-pub fn is_guess(requests: [Request], answers: [Answer], matches: [Size?], r: Size) -> Bool {
-  answer = answers[matches[r] else return false]
-  for other, request in requests {
-    if request.change == requests[r].change or not fits(request, answer) { continue }
-    rival = answers[matches[other] else return true]
-    is_opposite = rival.outcome.effect.confirms != answer.outcome.effect.confirms
-    if is_opposite and fits(requests[r], rival) { return true }
+// For each request, whether its answer could as well have gone to another, with a different result.
+pub fn find_guesses(requests: [Request], answers: [Answer], matches: [Size?]) -> List<Bool> {
+  spare = find_spare(requests, answers, matches)
+  List.filled_by(requests.size, r => {
+    answer = answers[matches[r] else return false]
+    any other in 0..requests.size {
+      other != r
+        and fits(requests[other], answer)
+        and (spare[other] or could_swap(requests[r], answer, answers, matches[other]))
+        and (requests[other].change != requests[r].change
+          or has_answer_between(r, other, answer.day, answers, matches))
+    }
+  })
+}
+
+// The requests that may be the ones without an answer: those that have none, and those whose answer
+// fits another such request.
+fn find_spare(requests: [Request], answers: [Answer], matches: [Size?]) -> List<Bool> {
+  var spare = matches.map(found => found is none), to_visit = List<Size>()
+  for r, is_spare in spare {
+    if is_spare { to_visit.push(r) }
   }
 
-  false
+  while to_visit.pop() is some(vacant) {
+    for r, found in matches {
+      if not spare[r] and found is some(a) and fits(requests[vacant], answers[a]) {
+        spare[r] = true
+        to_visit.push(r)
+      }
+    }
+  }
+
+  spare
+}
+
+// Swapping two confirmations, or two rejections, wouldn't change what took effect.
+fn could_swap(request: Request, answer: Answer, answers: [Answer], rival: Size?) -> Bool {
+  other = answers[rival else return false]
+  other.outcome.effect.confirms != answer.outcome.effect.confirms and fits(request, other)
+}
+
+// Which of two equal requests was answered still decides the order of that day's changes.
+fn has_answer_between(r: Size, other: Size, day: Day, answers: [Answer], matches: [Size?]) -> Bool {
+  matches[min(r, other) + 1..max(r, other)].any(found => found is some(a) and answers[a].day == day)
 }

@@ -11,9 +11,10 @@ fn discount(on: Int, cents: Cents) -> Request {
 // Each request's answer, with a ? if that's a guess, or a dash if it has none.
 fn outline(requests: [Request], answers: [Answer]) -> Text {
   matches = match_answers(requests, answers)
+  guesses = find_guesses(requests, answers, matches)
   var words = List<Text>()
   for r, found in matches {
-    mark = if is_guess(requests, answers, matches, r) { "?" } else { "" }
+    mark = if guesses[r] { "?" } else { "" }
     words.push(if found is some(a) { "{a}{mark}" } else { "-" })
   }
 
@@ -63,4 +64,15 @@ test "answers that fit several requests go in order, and are guesses if the choi
   expect outline(both, [answered(3, "26"), answered(3, "07")]) == "0? 1?"
   expect outline(both, [answered(3, "07"), answered(3, "26")]) == "0? 1?"
   expect outline([discount(2, 5), discount(2, 5)], [answered(3, "07")]) == "0 -"
+}
+
+test "a choice between equal requests is a guess if it could undo a change of the same day" {
+  requests = [asked(2, :cancel_rebate), asked(2, :grant_rebate(5)), asked(2, :cancel_rebate)]
+  expect outline(requests, [answered(3, "12"), answered(3, "13")]) == "1? 0 -"
+  expect outline(requests, [answered(3, "12"), answered(4, "13")]) == "1 0 -"
+}
+
+test "an answer is a guess if every later one could move along by a request" {
+  requests = [discount(2, 5), discount(2, 9), discount(4, 9)]
+  expect outline(requests, [answered(3, "07"), answered(5, "07")]) == "0? 1? -"
 }

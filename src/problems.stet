@@ -3,6 +3,7 @@ import ./slip_id { SlipId }
 
 pub type Fault =
   | no_header
+  | copy_of(Text)
   | no_trailer
   | after_trailer
   | unknown_record
@@ -21,6 +22,7 @@ pub data Problem { file: Text, line: Int, fault: Fault, slip: SlipId? = none }
 pub fn Fault.describe(self) -> Text {
   match self {
     :no_header => "the file doesn't begin with a CNAB 240 header"
+    :copy_of(name) => "the file is a copy of {name}"
     :no_trailer => "the file ends without its trailer, so records may be missing"
     :after_trailer => "the file goes on after its trailer, and the rest wasn't read"
     :unknown_record => "the line isn't a record that belongs here"

@@ -100,7 +100,7 @@ fn Slip.has_doubt(self, doubt: Doubt) -> Bool {
   match doubt {
     :records_set_aside => not @problems.is_empty()
     :unmatched_answer => history.has_unmatched_answer()
-    :guessed_match => history.has_guess()
+    :guessed_match => history.guesses().has(true)
     :repeated_answer => not history.repeats.is_empty()
     :registered_again => history.steps().count(step => step.change is :register(_)) > 1
   }

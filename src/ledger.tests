@@ -1,0 +1,148 @@
+import ./example_tables { example_tables }
+import ./samples { clause, file_lines, joined, p, put, q, t, u }
+
+fn reconciled(files: [Text]) -> Reconciliation {
+  var ledger = Ledger(example_tables())
+  for index, text in files { ledger.add_file("file{index}", text) }
+  ledger.reconcile()
+}
+
+fn march(day: Int) -> Text { "2026-03-{day.zero_pad(2)}" }
+
+fn instructions(day: Int, segments: [Text]) -> Text { joined(file_lines(1, march(day), segments)) }
+
+fn returns(day: Int, segments: [Text]) -> Text { joined(file_lines(2, march(day), segments)) }
+
+// Slips 1 and 2, of 1000.00 each, with interest of 1.00 a day after the 10th.
+fn opening_files() -> List<Text> {
+  var asked = List<Text>(), confirmed = List<Text>()
+  for number in ["1", "2"] {
+    asked += [put(p("01", number, march(10), 100_000), 118, clause(1, "", 100)), q("ANA")]
+    confirmed += [t("02", number, march(10), 100_000), u("02", march(2), 0)]
+  }
+
+  [instructions(1, asked), returns(2, confirmed)]
+}
+
+fn payments() -> List<Text> {
+  file_lines(2, march(11), [
+    t("06", "1", march(10), 100_000),
+    u("06", march(10), 100_000),
+    t("06", "2", march(10), 100_000),
+    u("06", march(10), 70_000),
+  ])
+}
+
+test "whichever lines of a return are lost, a slip gets its own payment or none" {
+  var lines = List<Text>(), kept = List<Bool>()
+  for index, line in payments() {
+    kept.push(index == 0 or each(true, false))
+    if kept[index] { lines.push(line) }
+  }
+
+  found = reconciled(opening_files() + [joined(lines)])
+  expect found.slips[0].status() == if kept[2] and kept[3] { :paid } else { :open }
+  expect found.slips[1].status() == if kept[4] and kept[5] { :underpaid } else { :open }
+  expect found.slips[0].doubts().has(:records_set_aside) == (kept[2] and not kept[3])
+  expect found.problems.is_empty() == kept.all(is_kept => is_kept)
+}
+
+test "a payment counts once, though its file is given twice or sent again" {
+  first = joined(payments())
+  copied = reconciled(opening_files() + [first, first])
+  expect copied.slips[1].settlement?.paid == 70_000
+  expect copied.problems == [Problem { file: "file3", line: 1, fault: :copy_of("file2") }]
+
+  resent = reconciled(opening_files() + [first, put(first, 144, "12")])
+  expect resent.slips[1].settlement?.paid == 70_000
+  expect resent.slips[1].doubts() == [:repeated_answer]
+}
+
+test "another account's slip with the same number is another slip" {
+  var lines = payments()
+  lines[2] = put(lines[2], each(3, 22, 35), "7")
+  found = reconciled(opening_files() + [joined(lines)])
+  expect found.slips.count(slip => slip.status() is :open) == 1
+  expect found.slips.count(slip => slip.status() is :paid_on_unknown_terms) == 1
+}
+
+test "a file that isn't CNAB doesn't stop the others" {
+  found = reconciled(["hello"] + opening_files())
+  expect found.slips.size == 2
+  expect found.problems == [Problem { file: "file0", line: 1, fault: :no_header }]
+}
+
+// The rest is a model of a bank that answers each request on the next day, or loses it.
+
+table Ask   | code: Str | confirmation: Str | value: Int {
+  to_12th   | "06"      | "14"              | 12
+  to_17th   | "06"      | "14"              | 17
+  discount  | "07"      | "07"              | 300
+  bigger    | "07"      | "07"              | 900
+  undo      | "08"      | "08"              | 0
+  rebate    | "04"      | "12"              | 5_000
+  no_rebate | "05"      | "13"              | 0
+}
+
+type Fate = confirmed | rejected | lost
+data Move { ask: Ask, fate: Fate, waits_a_day: Bool }
+type Moves = List<Move> where it.size <= 8
+type PayDay = Int where 3 <= it <= 20
+
+fn segment_for(ask: Ask) -> Text {
+  line = p(ask.code, "1", march(if ask.code == "06" { ask.value } else { 10 }), 100_000)
+  match ask {
+    :discount | :bigger => put(line, 142, clause(1, "", ask.value))
+    :rebate => put(line, 181, ask.value.zero_pad(15))
+    else => line
+  }
+}
+
+// Returns the files, and what the bank knows to be owed. Every due date here is a business day.
+fn play(moves: Moves, pay_day: PayDay) -> (List<Text>, Int) {
+  var sent = Map<Int, List<Text>>(), replies = Map<Int, List<Text>>()
+  var today = 3, due = 10, discount = 0, rebate = 0
+  for move in moves {
+    if move.waits_a_day { today += 1 }
+    sent.get_or_insert(today, []).push(segment_for(move.ask))
+    if move.fate is :lost { continue }
+    code = if move.fate is :confirmed { move.ask.confirmation } else { "26" }
+    echoed_due = if code == "14" { move.ask.value } else { 10 }
+    replies.get_or_insert(today + 1, [])
+      .append([t(code, "1", march(echoed_due), 100_000), u(code, march(today + 1), 0)])
+
+    if move.fate is :rejected or today + 1 > pay_day { continue }
+    match move.ask {
+      :to_12th | :to_17th => due = move.ask.value
+      :discount | :bigger | :undo => discount = move.ask.value
+      :rebate | :no_rebate => rebate = move.ask.value
+    }
+  }
+
+  var files = opening_files()
+  for day, segments in sent { files.push(instructions(day, segments)) }
+  for day, segments in replies { files.push(returns(day, segments)) }
+  files.push(returns(25, [t("06", "1", march(due), 100_000), u("06", march(pay_day), 99_000)]))
+  (files, 100_000 - rebate + if pay_day <= due { -discount } else { 100 * (pay_day - due) })
+}
+
+test "what's owed is what the bank knows, unless the slip is marked for review" (
+  moves: Moves,
+  pay_day: PayDay,
+) {
+  (files, owed) = play(moves, pay_day)
+  found = reconciled(files)
+  slip = found.slips[0]
+  expect found.problems == []
+  expect slip.unanswered().size == moves.count(move => move.fate is :lost)
+  expect slip.doubts() == [:guessed_match] or slip.doubts() == []
+  if moves.all(move => move.fate is :confirmed) { expect slip.doubts() == [] }
+  if slip.doubts() == [] { expect slip.settlement?.owed() == i128(owed) }
+}
+
+test "the order of the files makes no difference" (moves: Moves, pay_day: PayDay) {
+  files = play(moves, pay_day).0
+  var backwards = Ledger(example_tables())
+  for index, text in reverse files { backwards.add_file("file{index}", text) }
+  expect backwards.reconcile() == reconciled(files)
+}
