@@ -90,8 +90,16 @@ pub fn Slip.unanswered(self) -> List<Request> {
   unanswered
 }
 
-// The name on the last registration that was asked for.
-pub fn Slip.payer(self) -> Text? { try @history.requests.last_where(is_registration)?.payer }
+// A registration that was rejected as a duplicate may name someone else, so a confirmed one comes
+// first.
+pub fn Slip.payer(self) -> Text? {
+  for r, request in reverse @history.requests {
+    is_confirmed = @history.answer_to(r) is some(answer) and answer.outcome.effect.confirms
+    if is_registration(request) and is_confirmed { return request.payer }
+  }
+
+  try @history.requests.last_where(is_registration)?.payer
+}
 
 pub fn Slip.doubts(self) -> List<Doubt> { Doubt.all.filter(doubt => @has_doubt(doubt)) }
 

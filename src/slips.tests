@@ -80,3 +80,11 @@ test "each reason for a review" {
     == [:repeated_answer]
   expect registered([registration()], [answered(3, "02")]).doubts() == [:registered_again]
 }
+
+test "the payer is the one whose registration was confirmed" {
+  ana = Request { ..registration(), payer: "ANA" }
+  bia = Request { ..registration(), payer: "BIA", place: place(3) }
+  expect slip([ana, bia], [answered(2, "02"), answered(4, "03")]).payer() == "ANA"
+  expect slip([ana, bia], [answered(2, "03")]).payer() == "BIA"
+  expect slip([], [payment(5, 1)]).payer() is none
+}
