@@ -23,3 +23,11 @@ pub fn Calendar.has_passed(self, deadline: Day, today: Day) -> Bool {
 
   false
 }
+
+// Every year has holidays, so a year with none is one that the table doesn't reach.
+pub fn Calendar.covers(self, day: Day) -> Bool {
+  year = time.Date.from_day_number(day).year
+  first = time.Date { year, month: 1, day: 1 }.day_number()
+  last = time.Date { year, month: 12, day: 31 }.day_number()
+  any each_day in first..=last { @holidays.has(each_day) }
+}

@@ -27,6 +27,7 @@ pub table Doubt     | message: Str {
   guessed_match     | "an answer fits more than one instruction"
   repeated_answer   | "an answer came in more than one file"
   registered_again  | "it was registered more than once"
+  holidays_unknown  | "the tables have no holidays for the year of its payment"
 }
 
 // `standing` is the latest. `problems` has those of the slip's records that were set aside.
@@ -36,6 +37,7 @@ pub data Slip {
   problems: List<Problem>,
   standing: Standing,
   settlement: Settlement?,
+  lacks_holidays: Bool,
 }
 
 const end_of_time: Day = time.Date { year: 9999, month: 12, day: 31 }.day_number()
@@ -48,7 +50,8 @@ pub fn Slip.new(
 ) -> Slip {
   standing = history.standing_on(end_of_time)
   settlement = settle(history, calendar)
-  Slip { id, history, problems, standing, settlement }
+  lacks_holidays = settlement is some(settled) and not calendar.covers(settled.day)
+  Slip { id, history, problems, standing, settlement, lacks_holidays }
 }
 
 pub fn Slip.status(self) -> Status {
@@ -111,5 +114,6 @@ fn Slip.has_doubt(self, doubt: Doubt) -> Bool {
     :guessed_match => history.guesses().has(true)
     :repeated_answer => not history.repeats.is_empty()
     :registered_again => history.steps().count(step => step.change is :register(_)) > 1
+    :holidays_unknown => @lacks_holidays and @status() is :underpaid | :overpaid
   }
 }

@@ -1,5 +1,6 @@
 import ./answers { Answer }
 import ./events { answered, asked, march, place, slip_id }
+import ./example_tables { example_tables }
 import ./money { Cents, Total }
 import ./terms { Charge, Terms }
 
@@ -10,7 +11,7 @@ fn registration() -> Request {
 }
 
 fn slip(requests: [Request], answers: [Answer]) -> Slip {
-  Slip(slip_id(), History(requests, answers), [], Calendar {})
+  Slip(slip_id(), History(requests, answers), [], example_tables().calendar)
 }
 
 fn registered(requests: [Request], answers: [Answer]) -> Slip {
@@ -87,4 +88,13 @@ test "the payer is the one whose registration was confirmed" {
   expect slip([ana, bia], [answered(2, "02"), answered(4, "03")]).payer() == "ANA"
   expect slip([ana, bia], [answered(2, "03")]).payer() == "BIA"
   expect slip([], [payment(5, 1)]).payer() is none
+}
+
+test "an underpayment is in doubt if that year's holidays aren't known" {
+  new_years_eve = Calendar { holidays: Set.of([Int(march(1)) - 60]) }
+  short = registered([], [payment(11, 100_000)])
+  exact = registered([], [payment(11, 100_100)])
+  expect short.doubts() == []
+  expect Slip(slip_id(), short.history, [], new_years_eve).doubts() == [:holidays_unknown]
+  expect Slip(slip_id(), exact.history, [], new_years_eve).doubts() == []
 }
