@@ -1,4 +1,4 @@
-// reconcile --tables FOLDER FILE...
+// reconcile --tables FOLDER [--csv] FILE...
 //
 // Only this module reads or prints anything.
 import cli
@@ -6,11 +6,13 @@ import io
 import system
 import ./ledger { Ledger, Reconciliation }
 import ./report
+import ./sheet
 import ./tables { InvalidTable, Tables }
 
 // Matches a bank's CNAB 240 returns to the instructions that it was sent, and reports on each slip.
 data Options {
   tables: cli.File,  // the folder with the code tables and the holidays
+  csv: Bool,         // write one CSV row for each slip, and any problems to standard error
   files: Files,      // instruction and return files, in any order
 }
 
@@ -46,6 +48,18 @@ fn reconcile(files: [cli.File], tables: Tables) -> Reconciliation {
   ledger.reconcile()
 }
 
+fn print(found: Reconciliation, tables: Tables, as_csv: Bool) {
+  if not as_csv {
+    return io.with_stdout(add => report.write(found, tables, add))
+  }
+
+  for problem in found.problems {
+    _ = complain(exit_problems_in_files, report.describe_problem(problem))
+  }
+
+  io.with_stdout(add => sheet.write(found.slips, add))
+}
+
 fn complain(exit_code: u8, message: Str) -> u8 {
   io.report(exit_code, "reconcile: {system.unquoted_line(message)}")
 }
@@ -60,7 +74,7 @@ fn main() -> u8 {
   }
 
   found = reconcile(options.files, tables) catch e { return complain(exit_unreadable_input, "{e}") }
-  io.with_stdout(add => report.write(found, tables, add)) catch e {
+  print(found, tables, options.csv) catch e {
     return complain(exit_output_lost, "the report is incomplete: {e}")
   }
 

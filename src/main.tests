@@ -21,6 +21,39 @@ test "the example's report, with its files in either order" with scenarios {
   })
 }
 
+test "the example as CSV" with scenarios {
+  rows = [
+    "\u{feff}bank,branch,account,slip,payer,status,amount,due,paid_on,owed,paid,underpaid,overpaid,"
+      + "unanswered,review",
+    "1,1234,56789,101,ANA LIMA,paid,1000.00,2026-03-20,2026-03-18,1000.00,1000.00,,,,",
+    "1,1234,56789,102,JOÃO SOUZA,underpaid,1000.00,2026-03-10,2026-03-18,1022.67,1000.00,22.67,,"
+      + "change_due_date at 0305.rem:4,",
+    "1,1234,56789,103,PADARIA SÃO JORGE,underpaid,480.50,2026-03-10,2026-03-09,480.50,456.47,"
+      + "24.03,,,",
+    "1,1234,56789,104,CARLA MENDES,cancelled,250.00,2026-03-10,,,,,,,",
+    "1,1234,56789,105,OFICINA BOA VISTA,open,730.00,2026-03-10,,,,,,,records_set_aside",
+    "1,1234,56789,106,RUI COSTA,registration_rejected,,,,,,,,,",
+  ]
+
+  with_example(() => {
+    expect run_command("-t tables --csv {example_files}") == CommandResult {
+      exit_code: 1,
+      stdout: joined(rows),
+      stderr: "reconcile: 0319.ret:7: segment T is missing its partner (slip 001/1234/56789/105)\n",
+    }
+  })
+}
+
+test "a payer's name can't run as a formula" with scenarios {
+  with_example(() => {
+    write_file("a.rem", joined(file_lines(1, "2026-03-02", [
+      p("01", "7", "2026-03-10", 5),
+      q("=A1"),
+    ])))
+    expect run_command("-t tables --csv a.rem").stdout.contains("'=A1")
+  })
+}
+
 test "it exits with 0 if every record could be used" with scenarios {
   with_example(() => {
     result = run_command("-t tables 0302.rem 0303.ret")
