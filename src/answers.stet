@@ -26,12 +26,11 @@ pub data Answer {
   reasons: List<Text> = [],
 }
 
-pub fn Answer.is_same_event(self, other: Answer) -> Bool {
-  @day == other.day
-    and @outcome.code == other.outcome.code
-    and @paid == other.paid
-    and @echo == other.echo
-    and @reasons == other.reasons
+// What an answer says about its slip, wherever it's said.
+pub data Event { day: Day, code: Text, paid: Cents, echo: Echo, reasons: List<Text> }
+
+pub fn Answer.event(self) -> Event {
+  Event { day: @day, code: @outcome.code, paid: @paid, echo: @echo, reasons: @reasons }
 }
 
 pub fn Answer.parse(run: Run, source: Frozen<Source>, tables: Tables) -> Answer {

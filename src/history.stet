@@ -1,5 +1,5 @@
 // Everything that was asked and answered about one slip, and which changes took effect.
-import ./answers { Answer }
+import ./answers { Answer, Event }
 import ./calendar { Day }
 import ./matching { find_guesses, fits, match_answers }
 import ./requests { Request }
@@ -21,27 +21,30 @@ pub type History {
 pub fn History.new(take requests: List<Request>, take received: List<Answer>) -> History {
   requests.sort_by(request => request.place.order())
   received.sort_by(answer => (answer.day, answer.place.order()))
-  var answers = List<Answer>(), repeats = List<Answer>()
-  for index, answer in received {
-    if is_repeat(answer, received[..index], answers) {
-      repeats.push(answer)
-    } else {
-      answers.push(answer)
-    }
-  }
-
+  (answers, repeats) = separate_repeats(received)
   matches = match_answers(requests, answers)
   History { requests, answers, matches, repeats }
 }
 
 // A bank may send a return again under a new header. But a payer may also pay twice in a day, so an
 // event counts as many times as any one file has it.
-fn is_repeat(answer: Answer, earlier: [Answer], counted: [Answer]) -> Bool {
-  in_its_file = earlier.count(other => {
-    other.is_same_event(answer) and other.place.source == answer.place.source
-  })
+fn separate_repeats(take received: List<Answer>) -> (List<Answer>, List<Answer>) {
+  var answers = List<Answer>(), repeats = List<Answer>()
+  var times_counted = Map<Event, Int>(), times_in_file = Map<(Event, Text), Int>()
+  for answer in take received {
+    event = answer.event()
+    edit in_file = times_in_file.get_or_insert((event, answer.place.source.name), 0)
+    edit counted = times_counted.get_or_insert(event, 0)
+    in_file += 1
+    if in_file > counted {
+      counted += 1
+      answers.push(answer)
+    } else {
+      repeats.push(answer)
+    }
+  }
 
-  in_its_file < counted.count(other => other.is_same_event(answer))
+  (answers, repeats)
 }
 
 pub fn History.answer_to(self, r: Size) -> read Answer? { @answers[try @matches[r]] }

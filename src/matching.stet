@@ -123,8 +123,8 @@ pub fn find_guesses(requests: [Request], answers: [Answer], matches: [Size?]) ->
     answer = answers[matches[r] else return false]
     any other in 0..requests.size {
       other != r
-        and fits(requests[other], answer)
         and (spare[other] or could_swap(requests[r], answer, answers, matches[other]))
+        and fits(requests[other], answer)
         and (requests[other].change != requests[r].change
           or has_answer_between(r, other, answer.day, answers, matches))
     }
