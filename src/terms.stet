@@ -53,6 +53,14 @@ fn Terms.principal(self) -> Cents { max(@amount - @rebate, 0) }
 
 // A discount by the day counts the days that are left until the due date.
 fn Terms.offer(self, discount: Discount, day: Day, calendar: Calendar) -> Total {
+  // A discount is given in full until the payer has let a business day pass, from its last day on.
+  spec last_day = discount.until else @due
+  claim if any missed in last_day..day { calendar.is_business_day(missed) } {
+    result == 0
+  } else {
+    result == discount.price.cost(@principal(), max(@due - day, 0))
+  }
+
   if calendar.has_passed(discount.until else @due, day) { return 0 }
   discount.price.cost(@principal(), max(@due - day, 0))
 }
