@@ -3,12 +3,13 @@
 ## Open questions
 SPEC.md is a brief, so each of these was decided here. The owner should confirm them.
 
-1. **Which layout?** FEBRABAN's CNAB 240 for collections. A bank's own variant may move fields.
+1. **Which layout?** FEBRABAN's CNAB 240 for collections. A bank's own variant may move fields. Neither the manual nor a real file was at hand, so check the columns against the bank's.
 2. **How is a fraction of a cent rounded?** The discount, the fine and the interest are each rounded once, half up. Some banks truncate.
 3. **When does a confirmed change begin?** On the day that the return gives for it, for the whole of that day. It isn't backdated to the request, so a payer who paid late, before the extension was confirmed, owes the charges.
 4. **What does a second payment do?** The first payment's day fixes what was owed. Later ones count towards that, and the shortfall earns no interest.
 5. **What is owed on a cancelled slip?** Nothing, from the day after the cancellation, even if the bank wrote it off unasked.
 6. **Which request does an answer belong to, if it fits several?** A return doesn't name the request. The oldest is taken, and the slip is marked for review if another choice would have changed the result.
+7. **May the bank choose a slip's number?** Not here. A registration with an empty *nosso número* is set aside, since nothing else is sure to identify the slip.
 
 ## Rules that must always hold
 1. A change that I asked for takes effect only when a return confirms it, and never before that day.
@@ -18,3 +19,28 @@ SPEC.md is a brief, so each of these was decided here. The owner should confirm 
 5. One answer settles at most one request, and no payment is counted twice.
 6. Nothing goes missing in silence: every underpayment, unanswered instruction and record that couldn't be used is in the report.
 7. The order in which I name the files makes no difference.
+
+## Other rules
+### Amounts
+- A due date or a discount's last day that falls on a weekend or a holiday lasts through the next business day. After that, interest counts from the due date itself.
+- Percentages are of the amount less the rebate. A monthly rate is simple interest, with 30 days to the month.
+- A fine or interest with a date of its own begins on that date, but never before the slip is late. An extension doesn't move that date.
+- A discount with no date lasts until the due date, wherever that moves. Of several, the payer gets the best that still stands.
+- A discount is fixed, a percentage or an amount for each calendar day before the due date (codes 1 to 3). An instruction with any other kind, in another currency, or due "at sight" is set aside.
+- A new discount or rebate replaces the old. A new registration replaces all the terms and undoes a cancellation. A change that's confirmed on an earlier day than the registration has no effect.
+- What was paid is the U's amount paid, before the bank's fees. The bank's own figures for the charges aren't used.
+
+### Matching
+- A slip is its bank, branch, account and number. A request is dated by its file's header, and an answer by its U's date of the event.
+- A confirmation has to repeat the requested due date, amount, rebate or fixed discount, unless it leaves that field empty. One that fits no request changes nothing, and the slip is marked for review.
+- A rejection passes over a request that a later confirmation needs, if it fits another.
+- Changes that are confirmed on the same day apply in the order in which they were asked for.
+- A slip is also marked for review if records that name it were set aside, if it was registered twice, or if it's underpaid or overpaid in a year for which the tables have no holidays.
+
+### Files
+- A record has exactly 240 characters, in Latin-1 or UTF-8. Blank lines are skipped.
+- A T needs its U, and a registration's P needs its Q. Other instructions may be a P alone. Segments S and Y are ignored.
+- A registration or a discount with no R is set aside if the next record is damaged or missing, since that may have been its R.
+- Damage, or a code that isn't in the tables, sets aside only that instruction or answer. A wrong count or a missing trailer is reported, and the file's good records still count. A bad header sets aside the whole file, and nothing after the trailer is read.
+- An exact copy of a file is skipped and reported, as is a record that repeats a sequence number of its batch.
+- The same answer in several files counts as many times as any one of them has it, and the slip is marked for review.
