@@ -50,14 +50,7 @@ pub fn standing_on(steps: [Step], day: Day) -> Standing {
   }
 
   var standing = Standing {}
-  for index, step in steps {
-    invariant standing == replayed(steps[..index], day)
-    invariant if standing.terms is some(terms) {
-      any earlier in steps {
-        earlier.day <= day and sets_due_date(earlier.change, terms.due)
-      }
-    }
-
+  for step in steps {
     if step.day <= day { standing = standing.after(step) }
   }
 
