@@ -1,6 +1,6 @@
 // These tests run the real main on a simulated machine that has the files of example/.
 import server/scenarios { CommandResult, run_command, start_command, write_file }
-import ./samples { file_lines, joined, p, q }
+import ./samples { file_lines, joined, p, q, t, u }
 
 const example = embed "../example/"
 const example_report: Str = embed "../example/report.txt"
@@ -99,5 +99,32 @@ test "a reader that goes away ends the tool with 141" with scenarios {
     process = start_command("-t tables 0302.rem")
     process.close_output()
     expect process.wait_for_exit(1m) == 141
+  })
+}
+
+test "the report words each kind of payment, and each problem" with scenarios {
+  var segments = List<Text>()
+  for number in ["101", "104", "106"] {
+    segments += [t("06", number, "2026-03-10", 0), u("06", "2026-03-09", 100_050)]
+  }
+
+  segments += [t("44", "101", "2026-03-10", 0), u("44", "2026-03-09", 0), q("ANA")]
+  with_example(() => {
+    write_file("a.ret", joined(file_lines(2, "2026-03-10", segments)[..12]))
+    printed =
+      run_command("-t tables 0302.rem 0303.ret 0305.rem 0306.ret a.ret a.ret report.txt").stdout
+    expect printed.contains("101 ANA LIMA: overpaid by 0.50\n")
+    expect printed.contains("104 CARLA MENDES: paid after cancellation\n")
+    expect printed.contains("nothing, since the slip had been cancelled. Paid: 1000.50.\n")
+    expect printed.contains("106 RUI COSTA: paid on unknown terms\n")
+    expect printed.contains("unknown, since no registration had been confirmed. Paid: 1000.50.\n")
+    expect printed.contains("""
+      Problems in the files
+        a.ret:1: the file is a copy of a.ret
+        a.ret:9: code 44 isn't in the tables (slip 001/1234/56789/101)
+        a.ret:11: segment Q doesn't belong here
+        a.ret:12: the file ends without its trailer, so records may be missing
+        report.txt:1: the file doesn't begin with a CNAB 240 header
+      """)
   })
 }

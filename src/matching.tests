@@ -76,3 +76,8 @@ test "an answer is a guess if every later one could move along by a request" {
   requests = [discount(2, 5), discount(2, 9), discount(4, 9)]
   expect outline(requests, [answered(3, "07"), answered(5, "07")]) == "0? 1? -"
 }
+
+test "a discount by percentage isn't held to the amount that the bank repeats" {
+  request = asked(2, :grant_discount([Discount { price: :percent(500) }]))
+  expect outline([request], [answered(3, "07", Echo { discount: 2_403 })]) == "0"
+}

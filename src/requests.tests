@@ -73,3 +73,14 @@ test "terms that can't be worked out exactly are refused" {
   expect request([plain("31")]) fails Fault.unknown_code("31")
   expect request([plain("06") + " "]) fails Fault.wrong_length(241)
 }
+
+test "a fine is fixed or a percentage" {
+  start = [plain("01"), q("ANA")]
+  found = request(start + [put(segment("R", "01"), 66, clause(1, "2026-03-12", 900))])
+  fine = Charge { price: :fixed(900), from: day("2026-03-12") }
+  expect found.change == :register(Terms { amount: 100_000, due: day("2026-03-10"), fine })
+  expect request(start + [put(segment("R", "01"), 66, clause(3, "", 900))]) fails Fault.bad_field(
+    "fine's code"
+  )
+  expect request(start + [segment("X", "01")]) fails Fault.unexpected_segment('X')
+}
