@@ -58,8 +58,8 @@ example/tables are a sample, so replace them with the bank's own.
   such change counts. The one exception is a write-off, which needs no request. What each kind of
   change does to the terms, and their order, are only tested.
 - An answer is matched only to a request that had been sent by then, with a code that it can answer,
-  and to at most one. A request is left unanswered only if no unused answer fits it. The choice
-  among several that fit is only tested.
+  and to at most one. A request is left unanswered only if no unused answer fits it. That the
+  right answers do fit, and the choice among several requests, are only tested.
 - An answer is read only from a T and a U with the same batch and code, and consecutive sequence
   numbers. A registration is read only from a P and a Q that are joined in the same way. That good
   pairs are accepted is only tested.
@@ -72,7 +72,8 @@ example/tables are a sample, so replace them with the bank's own.
 ## What's only tested
 
 - Reading fields and tables, counting a repeated file or answer once, that the order of the files
-  doesn't matter, the marks for review, and the wording of both reports.
+  doesn't matter, the marks for review, passing each stage's results to the next, and all that the
+  two reports print.
 - Generated histories are compared with a model of a bank that confirms, rejects and loses requests.
 - test/large.py checks 333,325 slips, the most that fit in one instruction file with their fines,
   against amounts worked out in Python. The program takes about 5 s and 800 MB for those 2.5 million
