@@ -74,16 +74,12 @@ pub fn File.parse(name: Str, bytes: [u8]) -> File {
   last_line = records[records.size - 1].line
   var reader = Reader { file: parse_header(name, records.remove(0)) }
   for record in take records {
-    line = record.line
     if reader.has_ended {
-      reader.report(line, :after_trailer)
+      reader.report(record.line, :after_trailer)
       break
     }
 
-    reader.read(record) catch fault {
-      reader.close_run()
-      reader.report(line, fault)
-    }
+    reader.read(record)
   }
 
   reader.close_run()
@@ -95,15 +91,27 @@ fn Reader.report(edit self, line: Int, take fault: Fault) {
   @file.problems.push(Problem { file: @file.source.name, line, fault })
 }
 
+fn Reader.report_damage(edit self, record: Record, take fault: Fault) {
+  @close_run()
+  @file.problems.push(problem_with(@file.source, record, fault))
+}
+
 fn Reader.read(edit self, take record: Record) {
   @records_in_file += 1
   @records_in_batch += 1
+  if record_type(record) == '3' {
+    @read_segment(Segment.parse(record)) catch e { @report_damage(e.record, e.fault) }
+  } else {
+    @read_frame(record) catch fault { @report_damage(record, fault) }
+  }
+}
+
+fn Reader.read_frame(edit self, record: Record) {
   match record_type(record) {
     some('1') => {
       @close_run()
       @records_in_batch = 1
     }
-    some('3') => @read_segment(Segment.parse(record))
     some('5') => @read_batch_trailer(record)
     some('9') => {
       @close_run()
@@ -145,13 +153,13 @@ fn Reader.close_run(edit self) {
   run = @open_run.take() else return
   start = (run.first().batch, run.first().sequence)
   if @run_starts.has(start) {
-    @file.problems.push(problem_with(@file.source, run, :repeated_sequence_number))
+    @file.problems.push(problem_with(@file.source, run.first().record, :repeated_sequence_number))
   } else {
     @run_starts.add(start)
     @file.runs.push(run)
   }
 }
 
-pub fn problem_with(source: Source, run: Run, take fault: Fault) -> Problem {
-  Problem { file: source.name, line: run.first().record.line, fault, slip: run.slip() }
+pub fn problem_with(source: Source, record: Record, take fault: Fault) -> Problem {
+  Problem { file: source.name, line: record.line, fault, slip: record.named_slip() }
 }

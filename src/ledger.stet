@@ -42,7 +42,9 @@ pub fn Ledger.add_file(edit self, name: Str, bytes: [u8]) {
 
   for problem in file.problems { @report(problem) }
   for run in file.runs {
-    @add_run(file, run) catch fault { @report(cnab.problem_with(file.source, run, fault)) }
+    @add_run(file, run) catch fault {
+      @report(cnab.problem_with(file.source, run.first().record, fault))
+    }
   }
 }
 

@@ -47,6 +47,14 @@ test "whichever lines of a return are lost, a slip gets its own payment or none"
   expect found.problems.is_empty() == kept.all(is_kept => is_kept)
 }
 
+test "a slip is marked for review if its T is too damaged to be a segment" {
+  var lines = payments()
+  lines[2] = put(lines[2], each(4, 8, 13), "x")  // The batch, the type and the sequence number.
+  found = reconciled(opening_files() + [joined(lines)])
+  expect found.slips[0].status() == :open and found.slips[0].doubts() == [:records_set_aside]
+  expect found.slips[1].status() == :underpaid and found.slips[1].doubts() == []
+}
+
 test "a payment counts once, though its file is given twice or sent again" {
   first = joined(payments())
   copied = reconciled(opening_files() + [first, first])

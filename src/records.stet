@@ -77,3 +77,9 @@ pub fn Record.slip(self) -> SlipId {
     number: @text(38, 57),
   }
 }
+
+// The slip that a record is about, as far as a damaged one tells.
+pub fn Record.named_slip(self) -> SlipId? {
+  if @columns.get(13) is not some('P' | 'T') { return none }
+  @slip() catch _ { none }
+}

@@ -2,17 +2,25 @@
 //
 // Only the first segment names the slip. So the rest belong to it only if no record can have been
 // lost in between, which the sequence numbers show.
+import ./problems { Fault }
 import ./records { Record }
-import ./slip_id { SlipId }
 
 // `code` is the instruction's code, or the outcome's.
 pub data Segment { record: Record, batch: Int, sequence: Int, letter: u8, code: Text }
 
+// Hands the record back, since it may still name a slip.
+pub data Unreadable { record: Record, fault: Fault }
+
 pub fn Segment.parse(take record: Record) -> Segment {
-  batch = record.number(4, 7, "batch number")
-  sequence = record.number(9, 13, "sequence number")
-  letter = record.field(14, 14)[0]
-  code = record.text(16, 17)
+  (batch, sequence, letter, code) = (
+    record.number(4, 7, "batch number"),
+    record.number(9, 13, "sequence number"),
+    record.field(14, 14)[0],
+    record.text(16, 17),
+  ) catch fault {
+    fail Unreadable { record, fault }
+  }
+
   Segment { record, batch, sequence, letter, code }
 }
 
@@ -45,10 +53,4 @@ pub fn Run.add(edit self, take next: Segment) {
   require @is_continued_by(next)
 
   @segments.push(next)
-}
-
-// The slip that a run is about, as far as a damaged one tells.
-pub fn Run.slip(self) -> SlipId? {
-  if not @first().is_first() { return none }
-  @first().record.slip() catch _ { none }
 }
