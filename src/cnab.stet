@@ -63,6 +63,7 @@ type Reader {
   open_run: Run? = none,
   records_in_file: Int = 1,
   records_in_batch: Int = 0,
+  is_in_batch: Bool = false,
   has_ended: Bool = false,
   run_starts: Set<(Int, Int)> = Set(),
 }
@@ -109,20 +110,31 @@ fn Reader.read(edit self, take record: Record) {
 fn Reader.read_frame(edit self, record: Record) {
   match record_type(record) {
     some('1') => {
-      @close_run()
+      @leave_batch(record)
+      @is_in_batch = true
       @records_in_batch = 1
     }
     some('5') => @read_batch_trailer(record)
     some('9') => {
-      @close_run()
+      @leave_batch(record)
       @has_ended = true
       check_count(record.number(24, 29, "trailer's count"), @records_in_file)
     }
     else => fail Fault.unknown_record
   }
+
+  // If a line break was lost, the records after this one are on its line.
+  record.check_length()
+}
+
+// With no trailer, nothing has checked the batch's count.
+fn Reader.leave_batch(edit self, next: Record) {
+  @close_run()
+  if @is_in_batch { @report_damage(next, :no_batch_trailer) }
 }
 
 fn Reader.read_segment(edit self, take segment: Segment) {
+  @is_in_batch = true
   if edit @open_run is some(run) {
     if run.is_continued_by(segment) { return run.add(segment) }
     run.is_whole = segment.is_first() and segment.comes_right_after(run.last())
@@ -133,6 +145,7 @@ fn Reader.read_segment(edit self, take segment: Segment) {
 }
 
 fn Reader.read_batch_trailer(edit self, trailer: Record) {
+  @is_in_batch = false
   batch = trailer.number(4, 7, "batch number")
   count = trailer.number(18, 23, "trailer's count")
   if edit @open_run is some(run) {

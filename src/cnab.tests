@@ -70,3 +70,22 @@ test "a file that's cut short, or that goes on, is reported" {
   long = File.parse("a", joined(lines + lines))
   expect outline(long) == "TU TU" and faults(long) == [(9, :after_trailer)]
 }
+
+test "records on the same line as a header or a trailer don't vanish" {
+  var lines = two_pairs()
+  at = each(1, 6, 7)
+  lines[at].add("\r" + segment("T", "06"))
+  expect faults(File.parse("a", joined(lines))) == [(at + 1, :wrong_length(481))]
+}
+
+test "a batch without its trailer is reported, even if the file's count is right" {
+  var lines = two_pairs()
+  lines.remove(6)
+  lines[6] = put(lines[6], 24, "000007")
+  file = File.parse("a", joined(lines))
+  expect outline(file) == "TU TU?" and faults(file) == [(7, :no_batch_trailer)]
+
+  // Nor is a segment that looks like the next batch's header passed over.
+  lines[4] = put(lines[4], 8, "1")
+  expect faults(File.parse("a", joined(lines))) == [(5, :no_batch_trailer), (7, :no_batch_trailer)]
+}

@@ -5,6 +5,7 @@ pub type Fault =
   | no_header
   | copy_of(Text)
   | no_trailer
+  | no_batch_trailer
   | after_trailer
   | unknown_record
   | wrong_length(Int)
@@ -24,6 +25,7 @@ pub fn Fault.describe(self) -> Text {
     :no_header => "the file doesn't begin with a CNAB 240 header"
     :copy_of(name) => "the file is a copy of {name}"
     :no_trailer => "the file ends without its trailer, so records may be missing"
+    :no_batch_trailer => "the batch before this record ends without its trailer"
     :after_trailer => "the file goes on after its trailer, and the rest wasn't read"
     :unknown_record => "the line isn't a record that belongs here"
     :wrong_length(size) => "a record has {size} characters, and not 240"
