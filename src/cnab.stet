@@ -15,10 +15,12 @@ pub data Place { source: Frozen<Source>, line: Int }
 
 pub fn Place.order(self) -> (Source, Int) { (@source, @line) }
 
+// `repeats` has the runs that are left out because they repeat a sequence number.
 pub data File {
   source: Frozen<Source>,
   direction: Direction,
   runs: List<Run> = [],
+  repeats: List<Run> = [],
   problems: List<Problem> = [],
 }
 
@@ -60,12 +62,12 @@ fn parse_header(name: Str, header: Record) -> File {
 // `open_run` is the one that the next segment may continue. The counts include the current record.
 type Reader {
   file: File,
+  runs: List<Run> = [],
   open_run: Run? = none,
   records_in_file: Int = 1,
   records_in_batch: Int = 0,
   is_in_batch: Bool = false,
   has_ended: Bool = false,
-  run_starts: Set<(Int, Int)> = Set(),
 }
 
 // Fails only if the header can't be read. Any later damage goes in the file's `problems`.
@@ -85,7 +87,8 @@ pub fn File.parse(name: Str, bytes: [u8]) -> File {
 
   reader.close_run()
   if not reader.has_ended { reader.report(last_line, :no_trailer) }
-  take reader.file
+  (runs, repeats) = separate_repeats(take reader.runs)
+  File { ..take reader.file, runs, repeats }
 }
 
 fn Reader.report(edit self, line: Int, take fault: Fault) {
@@ -161,16 +164,25 @@ fn check_count(stated: Int, found: Int) {
   if stated != found { fail Fault.wrong_count(stated, found) }
 }
 
-// Lines that were pasted twice would otherwise count as a second payment.
 fn Reader.close_run(edit self) {
-  run = @open_run.take() else return
-  start = (run.first().batch, run.first().sequence)
-  if @run_starts.has(start) {
-    @file.problems.push(problem_with(@file.source, run.first().record, :repeated_sequence_number))
-  } else {
-    @run_starts.add(start)
-    @file.runs.push(run)
+  if @open_run.take() is some(run) { @runs.push(run) }
+}
+
+// Lines that were pasted twice would otherwise count as a second payment.
+fn separate_repeats(take found: List<Run>) -> (List<Run>, List<Run>) {
+  // In an undamaged file the numbers only rise, which is much quicker to see.
+  if every i in 1..found.size { found[i - 1].last().number() < found[i].first().number() } {
+    return (found, [])
   }
+
+  var runs = List<Run>(), repeats = List<Run>(), seen = Set<(Int, Int)>()
+  for run in take found {
+    is_repeat = run.segments.any(segment => seen.has(segment.number()))
+    for segment in run.segments { seen.add(segment.number()) }
+    if is_repeat { repeats.push(run) } else { runs.push(run) }
+  }
+
+  (runs, repeats)
 }
 
 pub fn problem_with(source: Source, record: Record, take fault: Fault) -> Problem {

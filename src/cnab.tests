@@ -59,7 +59,7 @@ test "a pair that was pasted twice is read once" {
   lines = two_pairs()
   file = File.parse("a", joined(lines[..4] + lines[2..]))
   expect outline(file) == "TU? TU"
-  expect faults(file)[0] == (5, :repeated_sequence_number)
+  expect file.repeats.map(run => run.first().record.line) == [5]
 }
 
 test "a file that's cut short, or that goes on, is reported" {

@@ -41,11 +41,14 @@ pub fn Ledger.add_file(edit self, name: Str, bytes: [u8]) {
   }
 
   for problem in file.problems { @report(problem) }
+  for run in file.repeats { @set_aside(file, run, :repeated_sequence_number) }
   for run in file.runs {
-    @add_run(file, run) catch fault {
-      @report(cnab.problem_with(file.source, run.first().record, fault))
-    }
+    @add_run(file, run) catch fault { @set_aside(file, run, fault) }
   }
+}
+
+fn Ledger.set_aside(edit self, file: cnab.File, run: Run, take fault: Fault) {
+  @report(cnab.problem_with(file.source, run.first().record, fault))
 }
 
 fn Ledger.add_run(edit self, file: cnab.File, run: Run) {

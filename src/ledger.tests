@@ -66,6 +66,18 @@ test "a payment counts once, though its file is given twice or sent again" {
   expect resent.slips[1].doubts() == [:repeated_answer]
 }
 
+test "a pair is set aside if either half repeats a sequence number" {
+  var lines = payments()
+  first = each(0, 1, 2)
+  lines[4] = put(lines[2], 9, first.zero_pad(5))
+  lines[5] = put(lines[3], 9, (first + 1).zero_pad(5))
+  found = reconciled(opening_files() + [joined(lines)])
+  slip = found.slips[0]
+  expect slip.settlement?.paid == 100_000 and slip.doubts() == [:records_set_aside]
+  expect found.problems
+    == [Problem { file: "file2", line: 5, fault: :repeated_sequence_number, slip: slip.id }]
+}
+
 test "another account's slip with the same number is another slip" {
   var lines = payments()
   lines[2] = put(lines[2], each(3, 22, 35), "7")

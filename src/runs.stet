@@ -24,6 +24,9 @@ pub fn Segment.parse(take record: Record) -> Segment {
   Segment { record, batch, sequence, letter, code }
 }
 
+// No two segments of a file should have the same.
+pub fn Segment.number(self) -> (Int, Int) { (@batch, @sequence) }
+
 pub fn Segment.is_first(self) -> Bool { @letter is 'P' | 'T' }
 
 pub fn Segment.comes_right_after(self, previous: Segment) -> Bool {
