@@ -3,7 +3,7 @@ import ./answers { Answer, Event }
 import ./calendar { Day }
 import ./matching { find_guesses, fits, match_answers }
 import ./requests { Request }
-import ./standing { Standing, Step, sets_due_date, standing_on }
+import ./standing { Standing, Step, Term, is_as_asked, sets, sets_due_date, standing_on }
 
 // The lists are in order of time. `matches` has the position of each request's answer, and
 // `repeats` has the answers that were left out because an earlier file had already given them.
@@ -64,19 +64,26 @@ pub fn History.has_unmatched_answer(self) -> Bool {
 // For each request, whether the choice of its answer was a guess.
 pub fn History.guesses(self) -> List<Bool> { find_guesses(@requests, @answers, @matches) }
 
-// Says that a return confirmed request `r` on that day.
-spec fn History.confirmed_on(self, r: Int, day: Day) -> Bool {
-  @matches[r] is some(a) and @answers[a].outcome.effect.confirms and @answers[a].day == day
+// The day on which a return confirmed request `r`, if one did.
+spec fn History.confirmed_on(self, r: Int) -> Day? {
+  answer = @answers[try @matches[r]]
+  if answer.outcome.effect is :confirmation | :write_off { answer.day } else { none }
 }
 
-spec fn History.written_off_on(self, day: Day) -> Bool {
-  any answer in @answers { answer.outcome.effect is :write_off and answer.day == day }
+spec fn History.is_unasked_write_off(self, a: Int) -> Bool {
+  @answers[a].outcome.effect is :write_off and every found in @matches { found != a }
 }
 
+// Says that the bank made this change. One that was asked for has its request's position as its
+// rank, and a write-off that wasn't comes after them all.
 spec fn History.backs(self, step: Step) -> Bool {
-  (any r in 0..@requests.size {
-    @requests[r].change == step.change and @confirmed_on(r, step.day)
-  }) or (step.change is :cancel and @written_off_on(step.day))
+  if step.rank < @requests.size {
+    @confirmed_on(step.rank) == step.day and @requests[step.rank].change == step.change
+  } else {
+    step.rank == @requests.size
+      and step.change is :cancel
+      and any a in 0..@answers.size { @is_unasked_write_off(a) and @answers[a].day == step.day }
+  }
 }
 
 // The changes that took effect. Those of one day are in the order in which they were asked for,
@@ -84,26 +91,79 @@ spec fn History.backs(self, step: Step) -> Bool {
 pub fn History.steps(self) -> List<Step> {
   claim every step in result { @backs(step) }
   claim every r in 0..@requests.size {
-    if @matches[r] is some(a) and @answers[a].outcome.effect.confirms {
-      result.has(Step { day: @answers[a].day, change: @requests[r].change })
+    if @confirmed_on(r) is some(day) {
+      result.has(Step { day, rank: r, change: @requests[r].change })
+    }
+  }
+
+  claim every a in 0..@answers.size {
+    if @is_unasked_write_off(a) {
+      result.has(Step { day: @answers[a].day, rank: @requests.size, change: :cancel })
+    }
+  }
+
+  claim every j in 0..result.size {
+    every i in 0..j {
+      (result[i].day, result[i].rank) <= (result[j].day, result[j].rank)
     }
   }
 
   var steps = List<Step>()
   for r, request in @requests {
+    invariant every done in 0..r {
+      if @confirmed_on(done) is some(day) {
+        steps.has(Step { day, rank: done, change: @requests[done].change })
+      }
+    }
+
     if @answer_to(r) is some(answer) and answer.outcome.effect.confirms {
-      steps.push(Step { day: answer.day, change: request.change })
+      steps.push(Step { day: answer.day, rank: r, change: request.change })
     }
   }
 
+  spec asked = steps
   for a, answer in @answers {
+    invariant asked.is_prefix_of(steps)
+    invariant every done in 0..a {
+      if @is_unasked_write_off(done) {
+        steps.has(Step { day: @answers[done].day, rank: @requests.size, change: :cancel })
+      }
+    }
+
     if answer.outcome.effect is :write_off and @request_for(a) is none {
-      steps.push(Step { day: answer.day, change: :cancel })
+      steps.push(Step { day: answer.day, rank: @requests.size, change: :cancel })
     }
   }
 
-  steps.sort_by(step => step.day)
+  steps.sort_by(step => (step.day, step.rank))
   steps
+}
+
+// Says that no request to set `term` was confirmed after `since` and by `day`, nor on `since`
+// itself unless it was asked for no later than `rank`.
+spec fn History.is_unchanged(self, term: Term, since: Day, rank: Int, day: Day) -> Bool {
+  every r in 0..@requests.size {
+    if sets(@requests[r].change, term) and @confirmed_on(r) is some(on) and on <= day {
+      on < since or (on == since and r <= rank)
+    }
+  }
+}
+
+// Says that the bank cancelled the slip on `since`, and hadn't registered it again by `day`.
+spec fn History.is_cancelled(self, since: Day, day: Day) -> Bool {
+  on_request = any r in 0..@requests.size {
+    @requests[r].change is :cancel
+      and @confirmed_on(r) == since
+      and @is_unchanged(:amount_and_charges, since, r, day)
+  }
+
+  unasked = any a in 0..@answers.size {
+    @is_unasked_write_off(a)
+      and @answers[a].day == since
+      and @is_unchanged(:amount_and_charges, since, @requests.size, day)
+  }
+
+  since <= day and (on_request or unasked)
 }
 
 pub fn History.standing_on(self, day: Day) -> Standing {
@@ -115,6 +175,28 @@ pub fn History.standing_on(self, day: Day) -> Standing {
         and @answers[a].outcome.effect.confirms
         and @requests[r].sent() <= @answers[a].day <= day
     }
+  }
+
+  claim (result.terms is not none) == any r in 0..@requests.size {
+    @requests[r].change is :register(_) and @confirmed_on(r) is some(on) and on <= day
+  }
+
+  // Each term is as a request asked, which is the last of its kind to be confirmed by then.
+  claim if result.terms is some(terms) {
+    every term: Term {
+      any r in 0..@requests.size {
+        is_as_asked(terms, term, @requests[r].change)
+          and @confirmed_on(r) is some(since)
+          and @requests[r].place.source.created <= since <= day
+          and @is_unchanged(term, since, r, day)
+      }
+    }
+  }
+
+  // The slip is cancelled exactly when a cancellation stands, and from the first that does.
+  claim if result.cancelled is some(since) { @is_cancelled(since, day) }
+  claim every since: Day {
+    if @is_cancelled(since, day) { result.cancelled is some(first) and first <= since }
   }
 
   standing_on(@steps(), day)

@@ -64,6 +64,21 @@ test "the bank can write a slip off unasked, and it can be registered again" {
   expect history.standing_on(march(9)).cancelled is none
 }
 
+test "a slip is cancelled from its first cancellation" {
+  history = registered([asked(6, :cancel)], [answered(5, "09"), answered(7, "09")])
+  expect history.standing_on(march(31)).cancelled == march(5)
+}
+
+test "a change that's confirmed before the registration, or a protest, leaves the terms alone" {
+  history = History(
+    [asked(1, :register(original())), asked(1, :grant_rebate(70)), asked(4, :other)],
+    [answered(2, "12"), answered(3, "02"), answered(5, "19")],
+  )
+
+  expect history.standing_on(march(2)) == Standing {}
+  expect history.standing_on(march(31)) == Standing { terms: original() }
+}
+
 test "an event counts as many times as any one file has it" {
   payment = Answer { ..answered(5, "06"), paid: 100 }
   resent = Answer { ..payment, place: place(6) }

@@ -3,8 +3,8 @@ import ./calendar { Day }
 import ./requests { Change }
 import ./terms { Terms }
 
-// A change, and the day on which it took effect.
-pub data Step { day: Day, change: Change }
+// A change, and the day on which it took effect. Within a day, a lower `rank` goes first.
+pub data Step { day: Day, rank: Size, change: Change }
 
 // There are no terms until a registration has taken effect.
 pub data Standing { terms: Terms? = none, cancelled: Day? = none }
