@@ -17,11 +17,71 @@ pub type History {
   claim every r in 0..@requests.size {
     if @matches[r] is some(a) { a < @answers.size and fits(@requests[r], @answers[a]) }
   }
+  // One answer never settles two requests.
+  claim every r in 0..@requests.size {
+    every other in 0..r { @matches[r] is none or @matches[r] != @matches[other] }
+  }
+  // A request is left unanswered only if every answer that fits it went to another.
+  claim every r in 0..@requests.size {
+    every a in 0..@answers.size {
+      if @matches[r] is none and fits(@requests[r], @answers[a]) { @matches.has(a) }
+    }
+  }
+
+// Says that two answers tell the same thing. It doesn't use `Answer.event`, which it checks.
+spec fn is_same(a: Answer, b: Answer) -> Bool {
+  a.day == b.day
+    and a.outcome.code == b.outcome.code
+    and a.paid == b.paid
+    and a.echo == b.echo
+    and a.reasons == b.reasons
+}
+
+spec fn times(answers: [Answer], like: Answer) -> Int { answers.count(each => is_same(each, like)) }
+
+// How often the file that `like` came in has it.
+spec fn times_in_its_file(answers: [Answer], like: Answer) -> Int {
+  answers.count(each => is_same(each, like) and each.place.source.name == like.place.source.name)
+}
+
+// A real second payment is kept: an answer counts at least as often as any one file has it.
+spec fn keeps_each(counted: [Answer], received: [Answer]) -> Bool {
+  every answer in received {
+    times(counted, answer) >= times_in_its_file(received, answer)
+  }
+}
+
+// A payment that's sent again isn't a second one: some one file has it as often as it counts.
+spec fn doubles_none(counted: [Answer], received: [Answer]) -> Bool {
+  every answer in counted {
+    any like in received {
+      is_same(like, answer) and times(counted, answer) <= times_in_its_file(received, like)
+    }
+  }
+}
+
+proof fn order_is_ignored(counted: [Answer], sorted: [Answer], received: [Answer]) {
+  require is_permutation(sorted, received),
+    keeps_each(counted, sorted),
+    doubles_none(counted, sorted)
+  claim keeps_each(counted, received) and doubles_none(counted, received)
+
+  prove every like in sorted {
+    times_in_its_file(sorted, like) == times_in_its_file(received, like)
+  }
+}
 
 pub fn History.new(take requests: List<Request>, take received: List<Answer>) -> History {
+  claim is_permutation(result.requests, old requests)
+  claim is_permutation(result.answers + result.repeats, old received)
+  claim keeps_each(result.answers, old received)
+  claim doubles_none(result.answers, old received)
+
   requests.sort_by(request => request.place.order())
   received.sort_by(answer => (answer.day, answer.place.order()))
+  spec sorted = received
   (answers, repeats) = separate_repeats(received)
+  proof order_is_ignored(answers, sorted, old received)
   matches = match_answers(requests, answers)
   History { requests, answers, matches, repeats }
 }
@@ -29,9 +89,28 @@ pub fn History.new(take requests: List<Request>, take received: List<Answer>) ->
 // A bank may send a return again under a new header. But a payer may also pay twice in a day, so an
 // event counts as many times as any one file has it.
 fn separate_repeats(take received: List<Answer>) -> (List<Answer>, List<Answer>) {
+  claim is_permutation(result.0 + result.1, old received)
+  claim keeps_each(result.0, old received)
+  claim doubles_none(result.0, old received)
+
   var answers = List<Answer>(), repeats = List<Answer>()
   var times_counted = Map<Event, Int>(), times_in_file = Map<(Event, Text), Int>()
-  for answer in take received {
+  for at, answer in take received {
+    spec done = (old received)[..at]
+
+    invariant is_permutation(answers + repeats, done)
+    invariant every like: Answer {
+      (times_counted.get(like.event()) else 0) == times(answers, like)
+    }
+
+    invariant every like: Answer {
+      (times_in_file.get((like.event(), like.place.source.name)) else 0)
+        == times_in_its_file(done, like)
+    }
+
+    invariant every like: Answer { times(answers, like) >= times_in_its_file(done, like) }
+    invariant doubles_none(answers, done)
+
     event = answer.event()
     edit in_file = times_in_file.get_or_insert((event, answer.place.source.name), 0)
     edit counted = times_counted.get_or_insert(event, 0)
