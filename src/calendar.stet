@@ -9,6 +9,10 @@ pub data Calendar { holidays: Set<Int> = Set() }
 pub fn show(day: Day) -> Text { "{time.Date.from_day_number(day)}" }
 
 pub fn Calendar.is_business_day(self, day: Int) -> Bool {
+  claim if Day.of(day) is some(known) {
+    result == (time.Date.from_day_number(known).weekday() <= 5 and not @holidays.has(day))
+  }
+
   // Day 2 was a Saturday, and day 3 a Sunday.
   day.floor_mod(7) != 2 and day.floor_mod(7) != 3 and not @holidays.has(day)
 }

@@ -1,6 +1,7 @@
 // Everything that was asked and answered about one slip, and which changes took effect.
 import ./answers { Answer, Event }
 import ./calendar { Day }
+import ./cnab { Place }
 import ./matching { find_guesses, fits, match_answers }
 import ./requests { Request }
 import ./standing { Standing, Step, Term, is_as_asked, sets, sets_due_date, standing_on }
@@ -60,6 +61,12 @@ spec fn doubles_none(counted: [Answer], received: [Answer]) -> Bool {
   }
 }
 
+// Files go by the date, the sequence number and the time in their headers, and only then by name.
+spec fn is_no_later(a: Place, b: Place) -> Bool {
+  (a.source.created, a.source.sequence, a.source.time, a.source.name, a.line)
+    <= (b.source.created, b.source.sequence, b.source.time, b.source.name, b.line)
+}
+
 proof fn order_is_ignored(counted: [Answer], sorted: [Answer], received: [Answer]) {
   require is_permutation(sorted, received),
     keeps_each(counted, sorted),
@@ -76,6 +83,11 @@ pub fn History.new(take requests: List<Request>, take received: List<Answer>) ->
   claim is_permutation(result.answers + result.repeats, old received)
   claim keeps_each(result.answers, old received)
   claim doubles_none(result.answers, old received)
+  claim every j in 0..result.requests.size {
+    every i in 0..j {
+      is_no_later(result.requests[i].place, result.requests[j].place)
+    }
+  }
 
   requests.sort_by(request => request.place.order())
   received.sort_by(answer => (answer.day, answer.place.order()))

@@ -1,9 +1,9 @@
 // Decides which of a slip's requests each answer is about. A return names only the slip and the
 // kind of instruction, and a rejection may not even name that.
-import ./answers { Answer }
+import ./answers { Answer, Echo }
 import ./calendar { Day }
 import ./money { Cents }
-import ./requests { Request }
+import ./requests { Change, Request }
 import ./terms { Discount }
 
 // A confirmation that repeats other terms than were asked for confirms something else. A rejection
@@ -15,9 +15,30 @@ pub fn fits(request: Request, answer: Answer) -> Bool {
     if request.change is :change_due_date(due) { due == echoed }
   }
 
+  // Nothing else keeps an answer from fitting.
+  claim result
+    == (request.place.source.created <= answer.day
+      and answer.outcome.answers.has(request.instruction.code)
+      and not (answer.outcome.effect is :confirmation | :write_off
+        and contradicts(answer.echo, request.change)))
+
   request.sent() <= answer.day
     and answer.outcome.answers.has(request.instruction.code)
     and (not answer.outcome.effect.confirms or repeats_terms(request, answer))
+}
+
+// Says that the bank repeats something other than what was asked for.
+spec fn contradicts(echo: Echo, change: Change) -> Bool {
+  match change {
+    :register(terms) => (echo.amount is some(amount) and amount != terms.amount)
+      or (echo.due is some(due) and due != terms.due)
+    :change_due_date(asked) => echo.due is some(due) and due != asked
+    :grant_rebate(asked) => echo.rebate is some(rebate) and rebate != asked
+    :grant_discount(discounts) => every discount in discounts {
+      discount.price is :fixed(asked) and echo.discount is some(given) and given != asked
+    }
+    :cancel_discount | :cancel_rebate | :cancel | :other => false
+  }
 }
 
 fn repeats_terms(request: Request, answer: Answer) -> Bool {

@@ -52,8 +52,24 @@ OutcomeRow is csv.Csv
 ReasonRow is csv.Csv
 HolidayRow is csv.Csv
 
+// A payment or a notice never passes for an instruction's answer, and a write-off confirms nothing
+// but a cancellation.
+spec fn is_sound(outcome: Outcome, instructions: Map<Text, Frozen<Instruction>>) -> Bool {
+  every code in outcome.answers {
+    outcome.effect is not :payment | :notice
+      and instructions.get(code) is some(instruction)
+      and (outcome.effect is not :write_off or instruction.action is :cancel)
+  }
+}
+
 // Each argument is the text of a CSV file.
 pub fn Tables.parse(instructions: Str, outcomes: Str, reasons: Str, holidays: Str) -> Tables {
+  claim if succeeds {
+    every code, outcome in result.outcomes {
+      outcome.code == code and is_sound(outcome, result.instructions)
+    }
+  }
+
   known_instructions = parse_instructions(instructions)
   known_outcomes = parse_outcomes(outcomes, known_instructions)
   days = rows<HolidayRow>("holidays.csv", holidays).map(row => Int(row.date.day_number()))
@@ -104,6 +120,10 @@ fn parse_outcomes(
   text: Str,
   instructions: Map<Text, Frozen<Instruction>>,
 ) -> Map<Text, Frozen<Outcome>> {
+  claim if succeeds {
+    every code, outcome in result { outcome.code == code and is_sound(outcome, instructions) }
+  }
+
   file = "outcomes.csv"
   var outcomes = Map<Text, Frozen<Outcome>>()
   for row in rows<OutcomeRow>(file, text) {
@@ -127,6 +147,8 @@ fn parse_outcomes(
 }
 
 fn mistake_in(outcome: Outcome, instructions: Map<Text, Frozen<Instruction>>) -> Text? {
+  claim if result is none { is_sound(outcome, instructions) }
+
   if not outcome.effect.is_verdict and not outcome.answers.is_empty() {
     return "is a {outcome.effect.name}, so it can't answer an instruction"
   }
