@@ -63,4 +63,12 @@ pub fn Settlement.shortfall(self) -> Total {
   if @debt is :billed(bill) { max(bill.total - @paid, 0) } else { 0 }
 }
 
-pub fn Settlement.excess(self) -> Total { max(@paid - (@owed() else return 0), 0) }
+pub fn Settlement.excess(self) -> Total {
+  claim result == match @debt {
+    :billed(bill) => max(@paid - bill.total, 0)
+    :cancelled => max(@paid, 0)
+    :unknown => 0
+  }
+
+  max(@paid - (@owed() else return 0), 0)
+}

@@ -42,12 +42,18 @@ pub data Slip {
 
 const end_of_time: Day = time.Date { year: 9999, month: 12, day: 31 }.day_number()
 
+claim every day: Day { day <= end_of_time }
+
 pub fn Slip.new(
   take id: SlipId,
   take history: History,
   take problems: List<Problem>,
   calendar: Calendar,
 ) -> Slip {
+  claim result.id == old id and result.history == old history and result.problems == old problems
+  claim result.settlement == settle(result.history, calendar)
+  claim result.standing == result.history.standing_on(end_of_time)
+
   standing = history.standing_on(end_of_time)
   settlement = settle(history, calendar)
   lacks_holidays = settlement is some(settled) and not calendar.covers(settled.day)
@@ -64,6 +70,15 @@ pub fn Slip.status(self) -> Status {
     == (@settlement is some(settled)
       and settled.debt is :billed(bill)
       and settled.paid == bill.total)
+  claim (result is :overpaid)
+    == (@settlement is some(settled)
+      and settled.debt is :billed(bill)
+      and settled.paid > bill.total)
+  claim (result is :paid_after_cancellation) == (@settlement?.debt is some(:cancelled))
+  claim (result is :paid_on_unknown_terms) == (@settlement?.debt is some(:unknown))
+  claim (result is :cancelled) == (@settlement is none and @standing.cancelled is not none)
+  claim (result is :open)
+    == (@settlement is none and @standing.cancelled is none and @standing.terms is not none)
 
   settled = @settlement else return @unpaid_status()
   match settled.debt {
@@ -85,6 +100,12 @@ fn Slip.unpaid_status(self) -> Status {
 fn is_registration(request: Request) -> Bool { request.change is :register(_) }
 
 pub fn Slip.unanswered(self) -> List<Request> {
+  // Each request that has no answer is listed once, and no other is.
+  claim result
+    == range_list(0, @history.requests.size)
+      .filter(r => @history.matches[r] is none)
+      .map(r => @history.requests[r])
+
   var unanswered = List<Request>()
   for r, request in @history.requests {
     if @history.matches[r] is none { unanswered.push(request) }
@@ -104,7 +125,17 @@ pub fn Slip.payer(self) -> Text? {
   try @history.requests.last_where(is_registration)?.payer
 }
 
-pub fn Slip.doubts(self) -> List<Doubt> { Doubt.all.filter(doubt => @has_doubt(doubt)) }
+pub fn Slip.doubts(self) -> List<Doubt> {
+  // A record that was left out, or a verdict that changed nothing, always calls for a review.
+  claim result.has(:records_set_aside) == (@problems.size > 0)
+  claim result.has(:repeated_answer) == (@history.repeats.size > 0)
+  claim result.has(:unmatched_answer) == any a in 0..@history.answers.size {
+    @history.answers[a].outcome.effect is :confirmation | :rejection
+      and every found in @history.matches { found != a }
+  }
+
+  Doubt.all.filter(doubt => @has_doubt(doubt))
+}
 
 fn Slip.has_doubt(self, doubt: Doubt) -> Bool {
   history = @history
