@@ -1,8 +1,10 @@
 // The bank's word on one slip: a segment T, and the U that has its date and its amounts.
 import ./calendar { Day }
 import ./cnab { Place, Source }
+import ./layout
 import ./money { Cents }
 import ./problems { Fault }
+import ./records { Record }
 import ./runs { Run }
 import ./slip_id { SlipId }
 import ./tables { Outcome, Tables }
@@ -33,6 +35,33 @@ pub fn Answer.event(self) -> Event {
   Event { day: @day, code: @outcome.code, paid: @paid, echo: @echo, reasons: @reasons }
 }
 
+spec fn is_read_from(answer: Answer, t: Record, u: Record) -> Bool {
+  paid = if answer.outcome.effect is :payment { layout.number(u, 78, 92) } else { 0 }
+  layout.names(t, answer.slip)
+    and layout.has_day(u, 138, answer.day)
+    and answer.paid == paid
+    and layout.has_optional_day(t, 74, answer.echo.due)
+    and layout.has_optional_number(t, 82, 96, answer.echo.amount)
+    and layout.has_optional_number(u, 33, 47, answer.echo.discount)
+    and layout.has_optional_number(u, 48, 62, answer.echo.rebate)
+}
+
+spec fn is_good_pair(run: Run, tables: Tables) -> Bool {
+  [t, u, ..] = run.segments else return false
+  outcome = tables.outcomes.get(t.code) else return false
+  t.letter == 'T'
+    and u.letter == 'U'
+    and (every i in 2..run.segments.size { run.segments[i].letter == 'Y' })
+    and (every segment in run.segments { segment.record.columns.size == 240 })
+    and layout.is_slip(t.record)
+    and layout.is_day(u.record, 138)
+    and (outcome.effect is not :payment or layout.number(u.record, 78, 92) is not none)
+    and (layout.is_empty(t.record, 74, 81) or layout.is_day(t.record, 74))
+    and layout.is_optional_number(t.record, 82, 96)
+    and layout.is_optional_number(u.record, 33, 47)
+    and layout.is_optional_number(u.record, 48, 62)
+}
+
 pub fn Answer.parse(run: Run, source: Frozen<Source>, tables: Tables) -> Answer {
   claim if succeeds {
     run.segments.size >= 2
@@ -42,6 +71,15 @@ pub fn Answer.parse(run: Run, source: Frozen<Source>, tables: Tables) -> Answer 
       and run.segments[1].sequence == run.segments[0].sequence + 1
       and run.segments[1].code == run.segments[0].code
   }
+
+  claim if succeeds {
+    is_read_from(result, run.segments[0].record, run.segments[1].record)
+      and result.place == Place { source, line: run.segments[0].record.line }
+      and result.outcome == tables.outcomes.get(run.segments[0].code)
+  }
+
+  // A good pair is never set aside, and no other is used.
+  claim succeeds == is_good_pair(run, tables)
 
   check_segments(run)
   t = run.segments[0].record

@@ -2,6 +2,7 @@
 // and last columns, counted from 1.
 import time
 import ./calendar { Day }
+import ./layout
 import ./money { Cents }
 import ./problems { Fault }
 import ./slip_id { SlipId }
@@ -36,6 +37,9 @@ pub fn Record.text(self, first: Size, last: Size) -> Text {
 }
 
 pub fn Record.number(self, first: Size, last: Size, name: Str) -> Int {
+  claim succeeds == (layout.number(self, first, last) is not none)
+  claim if succeeds { result == layout.number(self, first, last) }
+
   @field(first, last).parse_digits(10) else fail Fault.bad_field(name)
 }
 
@@ -54,6 +58,9 @@ pub fn Record.optional_cents(self, first: Size, name: Str) -> Cents? {
 
 // Reads DDMMYYYY.
 pub fn Record.day(self, first: Size, name: Str) -> Day {
+  claim if succeeds { layout.has_day(self, first, result) }
+  claim succeeds == layout.is_day(self, first)
+
   digits = @number(first, first + 7, name)
   date = time.Date.of(digits % 10_000, digits / 10_000 % 100, digits / 1_000_000)
     else fail Fault.bad_field(name)
@@ -66,6 +73,9 @@ pub fn Record.optional_day(self, first: Size, name: Str) -> Day? {
 
 // Segments P and T name their slip in the same columns.
 pub fn Record.slip(self) -> SlipId {
+  claim succeeds == layout.is_slip(self)
+  claim if succeeds { layout.names(self, result) }
+
   if @is_unused(38, 57) or not @field(38, 57).all(byte => byte is ' '..='~') {
     fail Fault.bad_field("slip's number")
   }
@@ -80,6 +90,12 @@ pub fn Record.slip(self) -> SlipId {
 
 // The slip that a record is about, as far as a damaged one tells.
 pub fn Record.named_slip(self) -> SlipId? {
+  claim if layout.letter(self) is some('P' | 'T') and layout.is_slip(self) {
+    result is some(slip) and layout.names(self, slip)
+  } else {
+    result is none
+  }
+
   if @columns.get(13) is not some('P' | 'T') { return none }
   @slip() catch _ { none }
 }

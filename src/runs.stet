@@ -2,11 +2,23 @@
 //
 // Only the first segment names the slip. So the rest belong to it only if no record can have been
 // lost in between, which the sequence numbers show.
+import ./layout
 import ./problems { Fault }
 import ./records { Record }
 
 // `code` is the instruction's code, or the outcome's.
-pub data Segment { record: Record, batch: Int, sequence: Int, letter: u8, code: Text }
+pub type Segment {
+  pub readonly record: Record,
+  pub readonly batch: Int,
+  pub readonly sequence: Int,
+  pub readonly letter: u8,
+  pub readonly code: Text,
+}
+  claim layout.number(@record, 4, 7) == @batch and layout.number(@record, 9, 13) == @sequence
+  claim layout.letter(@record) == @letter
+  claim if layout.field(@record, 16, 17).is_ascii() {
+    layout.field(@record, 16, 17).trim() == @code.bytes
+  }
 
 // Hands the record back, since it may still name a slip.
 pub data Unreadable { record: Record, fault: Fault }
