@@ -52,7 +52,7 @@ spec fn is_good_pair(run: Run, tables: Tables) -> Bool {
   t.letter == 'T'
     and u.letter == 'U'
     and (every i in 2..run.segments.size { run.segments[i].letter == 'Y' })
-    and (every segment in run.segments { segment.record.columns.size == 240 })
+    and (every segment in run.segments { layout.is_full_length(segment.record) })
     and layout.is_slip(t.record)
     and layout.is_day(u.record, 138)
     and (outcome.effect is not :payment or layout.number(u.record, 78, 92) is not none)

@@ -5,6 +5,8 @@ import ./calendar { Day }
 import ./records { Record }
 import ./slip_id { SlipId }
 
+pub spec fn is_full_length(record: Record) -> Bool { record.columns.size == 240 }
+
 // Empty if the record is too short.
 pub spec fn field(record: Record, first: Int, last: Int) -> [u8] {
   if 0 <= first - 1 <= last <= record.columns.size { record.columns[first - 1..last] } else { [] }
@@ -12,6 +14,10 @@ pub spec fn field(record: Record, first: Int, last: Int) -> [u8] {
 
 // A segment's letter.
 pub spec fn letter(record: Record) -> u8? { field(record, 14, 14).first() }
+
+pub spec fn has_text(record: Record, first: Int, last: Int, text: [u8]) -> Bool {
+  field(record, first, last).trim() == text
+}
 
 pub spec fn number(record: Record, first: Int, last: Int) -> Int? {
   field(record, first, last).parse_digits(10)
@@ -66,5 +72,5 @@ pub spec fn names(record: Record, slip: SlipId) -> Bool {
   number(record, 1, 3) == slip.bank
     and number(record, 18, 22) == slip.branch
     and number(record, 24, 35) == slip.account
-    and field(record, 38, 57).trim() == slip.number.bytes
+    and has_text(record, 38, 57, slip.number)
 }

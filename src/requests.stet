@@ -1,6 +1,9 @@
 // An instruction to the bank: a segment P, with the payer in a Q and any further terms in an R.
+part request_layout
+
 import ./calendar { Day }
 import ./cnab { Place, Source }
+import ./layout
 import ./money { Cents }
 import ./problems { Fault }
 import ./records { Record }
@@ -33,6 +36,23 @@ pub fn Request.parse(run: Run, source: Frozen<Source>, tables: Tables) -> Reques
   claim if succeeds { run.segments[0].letter == 'P' }
   claim if succeeds and result.change is :register(_) {
     run.segments.size >= 2 and run.segments[1].letter == 'Q'
+  }
+
+  claim if succeeds {
+    layout.names(run.segments[0].record, result.slip)
+      and result.place == Place { source, line: run.segments[0].record.line }
+      and result.instruction == tables.instructions.get(run.segments[0].code)
+  }
+
+  // A good instruction is never set aside, and no other is used.
+  claim if succeeds {
+    is_good_instruction(run, result.instruction.action, result.change)
+  }
+
+  claim if tables.instructions.get(run.segments[0].code) is some(known) {
+    every change: Change {
+      if is_good_instruction(run, known.action, change) { succeeds }
+    }
   }
 
   check_segments(run)
@@ -80,6 +100,17 @@ fn segment_r(run: Run) -> Record? {
 // An instruction repeats the whole slip, but it asks to change only the part that its code names.
 fn parse_change(action: Action, run: Run) -> Change {
   claim if succeeds and result is :register(_) { action is :register }
+  claim if succeeds {
+    asks_for(run, action, result) and is_supported(run.segments[0].record, result)
+  }
+
+  claim every change: Change {
+    if run.segments.all(segment => layout.is_full_length(segment.record))
+        and asks_for(run, action, change)
+        and is_supported(run.segments[0].record, change) {
+      succeeds
+    }
+  }
 
   p = run.first().record
   match action {
@@ -99,7 +130,17 @@ fn parse_change(action: Action, run: Run) -> Change {
 }
 
 fn parse_terms(p: Record, extra: Record?) -> Terms {
-  if not p.is_unused(228, 229) and p.text(228, 229) != "09" { fail Fault.bad_field("currency") }
+  claim if succeeds {
+    has_terms(p, extra, result) and is_supported(p, :register(result))
+  }
+
+  claim if are_full_length(p, extra) {
+    every terms: Terms {
+      if has_terms(p, extra, terms) and is_supported(p, :register(terms)) { succeeds }
+    }
+  }
+
+  if not p.is_unused(228, 229) and p.field(228, 229) != "09" { fail Fault.bad_field("currency") }
   Terms {
     amount: p.cents(86, "amount"),
     due: parse_due_date(p),
@@ -112,7 +153,7 @@ fn parse_terms(p: Record, extra: Record?) -> Terms {
 
 // All ones means "at sight", which would otherwise be read as a day in the year 1111.
 fn parse_due_date(p: Record) -> Day {
-  if p.text(78, 85) == "11111111" { fail Fault.bad_field("due date") }
+  if p.field(78, 85) == "11111111" { fail Fault.bad_field("due date") }
   p.day(78, "due date")
 }
 
@@ -130,6 +171,13 @@ fn parse_clause(record: Record, first: Size, name: Str) -> Clause? {
 }
 
 fn parse_discounts(p: Record, extra: Record?) -> List<Discount> {
+  claim if succeeds { has_discounts(p, extra, result) }
+  claim if are_full_length(p, extra) {
+    every discounts: List<Discount> {
+      if has_discounts(p, extra, discounts) { succeeds and result.size == discounts.size }
+    }
+  }
+
   var discounts = List<Discount>()
   if parse_discount(p, 142) is some(discount) { discounts.push(discount) }
   r = extra else return discounts
@@ -164,7 +212,7 @@ fn parse_fine(r: Record) -> Charge? {
 }
 
 fn parse_interest(p: Record) -> Charge? {
-  if p.text(118, 118) == "3" { return none }  // The slip is exempt.
+  if p.field(118, 118) == "3" { return none }  // The slip is exempt.
   clause = try parse_clause(p, 118, "interest")
   price: Price = match clause.code {
     '1' => :per_day(clause.value)

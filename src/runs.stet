@@ -16,9 +16,7 @@ pub type Segment {
 }
   claim layout.number(@record, 4, 7) == @batch and layout.number(@record, 9, 13) == @sequence
   claim layout.letter(@record) == @letter
-  claim if layout.field(@record, 16, 17).is_ascii() {
-    layout.field(@record, 16, 17).trim() == @code.bytes
-  }
+  claim if layout.field(@record, 16, 17).is_ascii() { layout.has_text(@record, 16, 17, @code) }
 
 // Hands the record back, since it may still name a slip.
 pub data Unreadable { record: Record, fault: Fault }
