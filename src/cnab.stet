@@ -1,5 +1,6 @@
 // The frame of a CNAB 240 file: its header, its batches and their counts.
 import ./calendar { Day }
+import ./layout
 import ./problems { Fault, Problem }
 import ./records { Record }
 import ./runs { Run, Segment }
@@ -26,6 +27,15 @@ pub data File {
 
 // The lines that aren't blank. Old systems end a file with Ctrl-Z.
 fn split_records(bytes: [u8]) -> List<Record> {
+  claim every j in 0..result.size {
+    every i in 0..j { result[i].line < result[j].line }
+  }
+
+  claim every index, line in (bytes.strip_prefix("\u{feff}") else bytes).parts('\n') {
+    line.all(byte => byte.is_space() or byte == 0x1a)
+      or any record in result { record.line == index + 1 }
+  }
+
   body = bytes.strip_prefix("\u{feff}") else bytes
   var records = List<Record>(), number = 0
   for line in body.split('\n') {
@@ -70,13 +80,66 @@ type Reader {
   has_ended: Bool = false,
 }
 
+spec fn has_record(run: Run, record: Record) -> Bool {
+  any segment in run.segments { segment.record == record }
+}
+
+spec fn is_in(runs: [Run], record: Record) -> Bool {
+  any run in runs { has_record(run, record) }
+}
+
+// Says that a problem has the record's line, and the slip if it names one.
+pub spec fn is_reported(problems: [Problem], name: Str, record: Record) -> Bool {
+  any problem in problems {
+    problem.file == name and problem.line == record.line and problem.slip == record.named_slip()
+  }
+}
+
+// A batch's header or trailer, or the file's trailer.
+spec fn is_frame(record: Record) -> Bool {
+  layout.is_full_length(record) and layout.field(record, 8, 8).first() is some('1' | '5' | '9')
+}
+
+spec fn is_reported_unread(problems: [Problem], record: Record) -> Bool {
+  any problem in problems {
+    problem.fault is :after_trailer and problem.line <= record.line
+  }
+}
+
+spec fn Reader.has_segment(self, record: Record) -> Bool {
+  is_in(@runs, record) or (@open_run is some(run) and has_record(run, record))
+}
+
+spec fn Reader.accounts_for(self, record: Record) -> Bool {
+  is_frame(record) or @has_segment(record) or is_reported(@file.problems, @file.source.name, record)
+}
+
 // Fails only if the header can't be read. Any later damage goes in the file's `problems`.
 pub fn File.parse(name: Str, bytes: [u8]) -> File {
+  // No record goes missing in silence.
+  claim if succeeds {
+    every index, record in split_records(bytes) {
+      index == 0
+        or is_frame(record)
+        or is_in(result.runs + result.repeats, record)
+        or is_reported(result.problems, name, record)
+        or is_reported_unread(result.problems, record)
+    }
+  }
+
+  claim if succeeds {
+    result.source.name == name and has_no_number_twice(result.runs)
+  }
+
   var records = split_records(bytes)
   if records.is_empty() { fail Fault.no_header }
   last_line = records[records.size - 1].line
   var reader = Reader { file: parse_header(name, records.remove(0)) }
-  for record in take records {
+  spec body = records
+  for at, record in take records {
+    invariant reader.file.source.name == name
+    invariant every done in body[..at] { reader.accounts_for(done) }
+
     if reader.has_ended {
       reader.report(record.line, :after_trailer)
       break
@@ -101,6 +164,11 @@ fn Reader.report_damage(edit self, record: Record, take fault: Fault) {
 }
 
 fn Reader.read(edit self, take record: Record) {
+  claim @file.source == old @file.source and @accounts_for(old record)
+  claim every earlier: Record {
+    if (old self).accounts_for(earlier) { @accounts_for(earlier) }
+  }
+
   @records_in_file += 1
   @records_in_batch += 1
   if record_type(record) == '3' {
@@ -165,18 +233,83 @@ fn check_count(stated: Int, found: Int) {
 }
 
 fn Reader.close_run(edit self) {
+  claim every record: Record { is_in(@runs, record) == (old self).has_segment(record) }
+
   if @open_run.take() is some(run) { @runs.push(run) }
+}
+
+spec fn overlap(a: Run, b: Run) -> Bool {
+  any one in a.segments {
+    any other in b.segments { one.batch == other.batch and one.sequence == other.sequence }
+  }
+}
+
+spec fn has_no_number_twice(runs: [Run]) -> Bool {
+  every j in 0..runs.size {
+    every i in 0..j { not overlap(runs[i], runs[j]) }
+  }
+}
+
+proof fn run_is_between_its_ends(run: Run) {
+  claim every i, segment in run.segments {
+    segment.batch == run.first().batch and segment.sequence == run.first().sequence + i
+  }
+}
+
+proof fn rising_numbers_differ(runs: [Run]) {
+  require every i in 1..runs.size { runs[i - 1].last().number() < runs[i].first().number() }
+  claim has_no_number_twice(runs)
+  claim every i in 0..runs.size - 1 {
+    runs[i].last().number() < runs[runs.size - 1].first().number()
+  }
+
+  if runs.size >= 2 {
+    rising_numbers_differ(runs[..runs.size - 1])
+    run_is_between_its_ends(runs[runs.size - 2])
+    run_is_between_its_ends(runs[runs.size - 1])
+    prove every i in 0..runs.size - 1 {
+      runs[i].last().number() < runs[runs.size - 1].first().number()
+    }
+
+    prove every i in 0..runs.size - 1 { not overlap(runs[i], runs[runs.size - 1]) } by {
+      run_is_between_its_ends(runs[i])
+    }
+  }
 }
 
 // Lines that were pasted twice would otherwise count as a second payment.
 fn separate_repeats(take found: List<Run>) -> (List<Run>, List<Run>) {
+  claim is_permutation(result.0 + result.1, old found)
+  claim has_no_number_twice(result.0)
+  claim every j, run in old found {
+    result.0.has(run) or any i in 0..j { overlap((old found)[i], run) }
+  }
+
   // In an undamaged file the numbers only rise, which is much quicker to see.
   if every i in 1..found.size { found[i - 1].last().number() < found[i].first().number() } {
+    proof rising_numbers_differ(found)
     return (found, [])
   }
 
   var runs = List<Run>(), repeats = List<Run>(), seen = Set<(Int, Int)>()
-  for run in take found {
+  spec all = found
+  for at, run in take found {
+    invariant is_permutation(runs + repeats, all[..at])
+    invariant every kept in runs {
+      every segment in kept.segments { seen.has((segment.batch, segment.sequence)) }
+    }
+
+    invariant every number in seen {
+      any i in 0..at {
+        any segment in all[i].segments { (segment.batch, segment.sequence) == number }
+      }
+    }
+
+    invariant has_no_number_twice(runs)
+    invariant every j in 0..at {
+      runs.has(all[j]) or any i in 0..j { overlap(all[i], all[j]) }
+    }
+
     is_repeat = run.segments.any(segment => seen.has(segment.number()))
     for segment in run.segments { seen.add(segment.number()) }
     if is_repeat { repeats.push(run) } else { runs.push(run) }
