@@ -46,14 +46,14 @@ spec fn times_in_its_file(answers: [Answer], like: Answer) -> Int {
 }
 
 // A real second payment is kept: an answer counts at least as often as any one file has it.
-spec fn keeps_each(counted: [Answer], received: [Answer]) -> Bool {
+pub spec fn keeps_each(counted: [Answer], received: [Answer]) -> Bool {
   every answer in received {
     times(counted, answer) >= times_in_its_file(received, answer)
   }
 }
 
 // A payment that's sent again isn't a second one: some one file has it as often as it counts.
-spec fn doubles_none(counted: [Answer], received: [Answer]) -> Bool {
+pub spec fn doubles_none(counted: [Answer], received: [Answer]) -> Bool {
   every answer in counted {
     any like in received {
       is_same(like, answer) and times(counted, answer) <= times_in_its_file(received, like)

@@ -2,10 +2,11 @@
 import sha256
 import ./answers { Answer }
 import ./cnab
-import ./history { History }
+import ./history { History, doubles_none, keeps_each }
 import ./problems { Fault, Problem }
 import ./requests { Request }
 import ./runs { Run }
+import ./settlement { settle }
 import ./slip_id { SlipId }
 import ./slips { Slip }
 import ./tables { Tables }
@@ -28,8 +29,72 @@ pub data Reconciliation { slips: List<Slip>, problems: List<Problem> }
 
 pub fn Ledger.new(take tables: Tables) -> Ledger { Ledger { tables } }
 
+spec fn Ledger.has_request(self, request: Request) -> Bool {
+  @entries.get(request.slip) is some(found) and found.requests.has(request)
+}
+
+spec fn Ledger.has_answer(self, answer: Answer) -> Bool {
+  @entries.get(answer.slip) is some(found) and found.answers.has(answer)
+}
+
+// How many requests, answers and problems it holds.
+spec fn Ledger.size(self) -> Int {
+  @problems.size + @entries.values().sum(found => found.requests.size + found.answers.size)
+}
+
+spec fn Ledger.keeps_all_of(self, earlier: Ledger) -> Bool {
+  identical(@tables, earlier.tables)
+    and earlier.problems.is_prefix_of(@problems)
+    and (every request: Request {
+      if earlier.has_request(request) { @has_request(request) }
+    })
+    and every answer: Answer {
+      if earlier.has_answer(answer) { @has_answer(answer) }
+    }
+}
+
+spec fn Ledger.reports(self, file: cnab.File, run: Run) -> Bool {
+  cnab.is_reported(@problems, file.source.name, run.first().record)
+}
+
+// Says that the run is filed under its slip if it can be read, and is reported if it can't.
+spec fn Ledger.accounts_for(self, file: cnab.File, run: Run) -> Bool {
+  match file.direction {
+    :instructions => if Request.parse(run, file.source, @tables) returns request {
+      @has_request(request)
+    } else {
+      @reports(file, run)
+    }
+    :returns => if Answer.parse(run, file.source, @tables) returns answer {
+      @has_answer(answer)
+    } else {
+      @reports(file, run)
+    }
+  }
+}
+
 // Whatever can't be used becomes a problem, and the rest of the file still counts.
 pub fn Ledger.add_file(edit self, name: Str, bytes: [u8]) {
+  spec is_new = not (old @names_by_digest).has(sha256.sha256(bytes))
+  claim @keeps_all_of(old self)
+  claim every digest: [u8; 32] {
+    @names_by_digest.has(digest)
+      == ((old @names_by_digest).has(digest) or digest == sha256.sha256(bytes))
+  }
+
+  // Each run and each problem is entered once. A copy, or a file with no header, is one problem.
+  claim if is_new and cnab.File.parse(name, bytes) returns parsed {
+    (every problem in parsed.problems { @problems.has(problem) })
+      and (every run in parsed.repeats { @reports(parsed, run) })
+      and (every run in parsed.runs { @accounts_for(parsed, run) })
+      and @size()
+        == (old self).size() + parsed.problems.size + parsed.repeats.size + parsed.runs.size
+  } else {
+    @problems.last()?.file == name
+      and @problems.size == old @problems.size + 1
+      and identical(@entries, old @entries)
+  }
+
   digest = sha256.sha256(bytes)
   if @names_by_digest.get(digest) is some(original) {
     return @report(Problem { file: name, line: 1, fault: :copy_of(original) })
@@ -40,11 +105,38 @@ pub fn Ledger.add_file(edit self, name: Str, bytes: [u8]) {
     return @report(Problem { file: name, line: 1, fault })
   }
 
-  for problem in file.problems { @report(problem) }
-  for run in file.repeats { @set_aside(file, run, :repeated_sequence_number) }
-  for run in file.runs {
-    @add_run(file, run) catch fault { @set_aside(file, run, fault) }
+  @add_parsed(file)
+}
+
+fn Ledger.add_parsed(edit self, file: cnab.File) {
+  claim @keeps_all_of(old self) and identical(@names_by_digest, old @names_by_digest)
+  claim every problem in file.problems { @problems.has(problem) }
+  claim every run in file.repeats { @reports(file, run) }
+  claim every run in file.runs { @accounts_for(file, run) }
+  claim @size() == (old self).size() + file.problems.size + file.repeats.size + file.runs.size
+
+  @problems.extend(file.problems)
+  spec with_problems = self
+  for at, run in file.repeats {
+    invariant @keeps_all_of(with_problems) and @size() == with_problems.size() + at
+    invariant every done in file.repeats[..at] { @reports(file, done) }
+
+    @set_aside(file, run, :repeated_sequence_number)
   }
+
+  spec with_repeats = self
+  for at, run in file.runs {
+    invariant @keeps_all_of(with_repeats) and @size() == with_repeats.size() + at
+    invariant every done in file.runs[..at] { @accounts_for(file, done) }
+
+    @add_or_set_aside(file, run)
+  }
+}
+
+fn Ledger.add_or_set_aside(edit self, file: cnab.File, run: Run) {
+  claim @keeps_all_of(old self) and @size() == (old self).size() + 1 and @accounts_for(file, run)
+
+  @add_run(file, run) catch fault { @set_aside(file, run, fault) }
 }
 
 fn Ledger.set_aside(edit self, file: cnab.File, run: Run, take fault: Fault) {
@@ -69,12 +161,40 @@ fn Ledger.add_run(edit self, file: cnab.File, run: Run) {
 fn Ledger.report(edit self, take problem: Problem) { @problems.push(problem) }
 
 pub fn Ledger.reconcile(take self) -> Reconciliation {
+  claim is_permutation(result.problems, old @problems)
+  claim result.slips.size == old @entries.size
+  claim every id, found in old @entries {
+    any slip in result.slips {
+      slip.id == id
+        and is_permutation(slip.history.requests, found.requests)
+        and is_permutation(slip.history.answers + slip.history.repeats, found.answers)
+        and keeps_each(slip.history.answers, found.answers)
+        and doubles_none(slip.history.answers, found.answers)
+    }
+  }
+
+  claim every slip in result.slips {
+    slip.settlement == settle(slip.history, old @tables.calendar)
+  }
+
+  claim every slip in result.slips {
+    every problem in result.problems {
+      if problem.slip == slip.id { slip.problems.has(problem) }
+    }
+  }
+
   Ledger { tables, entries, problems, .. } = take self
   var sorted_problems = problems, entries_by_slip = entries
   sorted_problems.sort_by(problem => (problem.file[..], problem.line))
 
   // A damaged record may have a garbled id, so it doesn't bring a slip into being by itself.
-  for problem in sorted_problems {
+  for at, problem in sorted_problems {
+    invariant every earlier in sorted_problems[..at] {
+      if earlier.slip is some(id) and entries_by_slip.get(id) is some(found) {
+        found.problems.has(earlier)
+      }
+    }
+
     if problem.slip is some(id) and edit entries_by_slip.get(id) is some(found) {
       found.problems.push(problem)
     }
@@ -82,6 +202,12 @@ pub fn Ledger.reconcile(take self) -> Reconciliation {
 
   var slips = List<Slip>()
   for id, found in take entries_by_slip {
+    invariant every slip in slips {
+      every problem in sorted_problems {
+        if problem.slip == slip.id { slip.problems.has(problem) }
+      }
+    }
+
     history = History(take found.requests, take found.answers)
     slips.push(Slip(id, history, take found.problems, tables.calendar))
   }
