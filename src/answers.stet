@@ -63,6 +63,7 @@ spec fn is_good_pair(run: Run, tables: Tables) -> Bool {
 }
 
 pub fn Answer.parse(run: Run, source: Frozen<Source>, tables: Tables) -> Answer {
+  claim never panics
   claim if succeeds {
     run.segments.size >= 2
       and run.segments[0].letter == 'T'

@@ -116,6 +116,8 @@ spec fn Reader.accounts_for(self, record: Record) -> Bool {
 
 // Fails only if the header can't be read. Any later damage goes in the file's `problems`.
 pub fn File.parse(name: Str, bytes: [u8]) -> File {
+  claim never panics
+
   // No record goes missing in silence.
   claim if succeeds {
     every index, record in split_records(bytes) {

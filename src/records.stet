@@ -9,6 +9,8 @@ import ./slip_id { SlipId }
 
 const record_size = 240
 
+pub type Column = Int where 1 <= it <= record_size
+
 // There's one byte for each column. A damaged record may be of any length.
 pub data Record { line: Int, columns: List<u8> }
 
@@ -25,39 +27,44 @@ pub fn Record.check_length(self) {
   if @columns.size != record_size { fail Fault.wrong_length(@columns.size) }
 }
 
-pub fn Record.field(self, first: Size, last: Size) -> [u8] {
-  require first >= 1
-
+pub fn Record.field(self, first: Column, last: Size) -> [u8] {
   @columns.slice(first - 1, last) else fail Fault.wrong_length(@columns.size)
 }
 
-pub fn Record.text(self, first: Size, last: Size) -> Text {
+pub fn Record.text(self, first: Column, last: Size) -> Text {
   bytes = @field(first, last).trim()
   if bytes.utf8() is some(text) { text } else { Text.from_latin1(bytes) }
 }
 
-pub fn Record.number(self, first: Size, last: Size, name: Str) -> Int {
+pub fn Record.number(self, first: Column, last: Size, name: Str) -> Int {
   claim succeeds == (layout.number(self, first, last) is not none)
   claim if succeeds { result == layout.number(self, first, last) }
 
   @field(first, last).parse_digits(10) else fail Fault.bad_field(name)
 }
 
-pub fn Record.cents(self, first: Size, name: Str) -> Cents {
+proof fn digits_are_below_power(digits: [u8]) {
+  claim if every c in digits { digit_of(c) < 10 } {
+    value_of_digits(digits, 10) < 10.power(digits.size)
+  }
+}
+
+pub fn Record.cents(self, first: Column, name: Str) -> Cents {
+  proof digits_are_below_power(layout.field(self, first, first + 14))
   Cents.of(@number(first, first + 14, name)) else panic("15 digits fit in Cents")
 }
 
 // A field that isn't in use is filled with zeros or with blanks.
-pub fn Record.is_unused(self, first: Size, last: Size) -> Bool {
+pub fn Record.is_unused(self, first: Column, last: Size) -> Bool {
   @field(first, last).all(byte => byte is '0' | ' ')
 }
 
-pub fn Record.optional_cents(self, first: Size, name: Str) -> Cents? {
+pub fn Record.optional_cents(self, first: Column, name: Str) -> Cents? {
   if @is_unused(first, first + 14) { none } else { @cents(first, name) }
 }
 
 // Reads DDMMYYYY.
-pub fn Record.day(self, first: Size, name: Str) -> Day {
+pub fn Record.day(self, first: Column, name: Str) -> Day {
   claim if succeeds { layout.has_day(self, first, result) }
   claim succeeds == layout.is_day(self, first)
 
@@ -67,7 +74,7 @@ pub fn Record.day(self, first: Size, name: Str) -> Day {
   date.day_number()
 }
 
-pub fn Record.optional_day(self, first: Size, name: Str) -> Day? {
+pub fn Record.optional_day(self, first: Column, name: Str) -> Day? {
   if @is_unused(first, first + 7) { none } else { @day(first, name) }
 }
 

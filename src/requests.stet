@@ -33,6 +33,7 @@ pub data Request {
 pub fn Request.sent(self) -> Day { @place.source.created }
 
 pub fn Request.parse(run: Run, source: Frozen<Source>, tables: Tables) -> Request {
+  claim never panics
   claim if succeeds { run.segments[0].letter == 'P' }
   claim if succeeds and result.change is :register(_) {
     run.segments.size >= 2 and run.segments[1].letter == 'Q'
@@ -160,7 +161,10 @@ fn parse_due_date(p: Record) -> Day {
 // A discount, a fine and interest are each a code of one digit, a date and a value.
 data Clause { code: u8, day: Day?, value: Cents }
 
-fn parse_clause(record: Record, first: Size, name: Str) -> Clause? {
+// A clause is 24 columns wide.
+type ClauseStart = Int where 1 <= it <= 217
+
+fn parse_clause(record: Record, first: ClauseStart, name: Str) -> Clause? {
   code = record.field(first, first)[0]
   if code is '0' | ' ' and record.is_unused(first + 9, first + 23) { return none }
   Clause {
@@ -188,7 +192,7 @@ fn parse_discounts(p: Record, extra: Record?) -> List<Discount> {
   discounts
 }
 
-fn parse_discount(record: Record, first: Size) -> Discount? {
+fn parse_discount(record: Record, first: ClauseStart) -> Discount? {
   clause = try parse_clause(record, first, "discount")
   price: Price = match clause.code {
     '1' => :fixed(clause.value)
