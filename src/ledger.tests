@@ -1,5 +1,5 @@
 import ./example_tables { example_tables }
-import ./samples { clause, file_lines, joined, p, put, q, t, u }
+import ./samples { clause, file_lines, joined, p, put, q, segment, t, u }
 
 fn reconciled(files: [Text]) -> Reconciliation {
   var ledger = Ledger(example_tables())
@@ -45,6 +45,33 @@ test "whichever lines of a return are lost, a slip gets its own payment or none"
   expect found.slips[1].status() == if kept[4] and kept[5] { :underpaid } else { :open }
   expect found.slips[0].doubts().has(:records_set_aside) == (kept[2] and not kept[3])
   expect found.problems.is_empty() == kept.all(is_kept => is_kept)
+}
+
+test "whichever lines of an instruction file are lost, a slip gets all its own terms or none" {
+  var segments = List<Text>()
+  for number in 1..=2 {
+    fine = put(segment("R", "01"), 66, clause(1, "", number))
+    segments += [p("01", "{number}", march(10), 100_000), q("PAYER {number}"), fine]
+  }
+
+  var lines = List<Text>(), kept = List<Bool>()
+  for index, line in file_lines(1, march(1), segments) {
+    kept.push(index == 0 or each(true, false))
+    if kept[index] { lines.push(line) }
+  }
+
+  found = reconciled([joined(lines), opening_files()[1]])
+  expect found.problems.is_empty() == kept.all(is_kept => is_kept)
+  for index, slip in found.slips {
+    own = kept[2 + 3 * index..5 + 3 * index]
+    if own.all(is_kept => is_kept) {
+      expect slip.standing.terms?.fine?.price == :fixed(index + 1)
+      expect slip.payer() == "PAYER {index + 1}"
+    } else {
+      expect slip.status() == :unknown_terms
+      expect slip.doubts().has(:records_set_aside) == own[0]
+    }
+  }
 }
 
 test "a slip is marked for review if its T is too damaged to be a segment" {
