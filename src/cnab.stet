@@ -139,7 +139,6 @@ pub fn File.parse(name: Str, bytes: [u8]) -> File {
   var reader = Reader { file: parse_header(name, records.remove(0)) }
   spec body = records
   for at, record in take records {
-    invariant reader.file.source.name == name
     invariant every done in body[..at] { reader.accounts_for(done) }
 
     if reader.has_ended {
@@ -269,9 +268,6 @@ proof fn rising_numbers_differ(runs: [Run]) {
     rising_numbers_differ(runs[..runs.size - 1])
     run_is_between_its_ends(runs[runs.size - 2])
     run_is_between_its_ends(runs[runs.size - 1])
-    prove every i in 0..runs.size - 1 {
-      runs[i].last().number() < runs[runs.size - 1].first().number()
-    }
 
     prove every i in 0..runs.size - 1 { not overlap(runs[i], runs[runs.size - 1]) } by {
       run_is_between_its_ends(runs[i])

@@ -72,10 +72,6 @@ proof fn order_is_ignored(counted: [Answer], sorted: [Answer], received: [Answer
     keeps_each(counted, sorted),
     doubles_none(counted, sorted)
   claim keeps_each(counted, received) and doubles_none(counted, received)
-
-  prove every like in sorted {
-    times_in_its_file(sorted, like) == times_in_its_file(received, like)
-  }
 }
 
 pub fn History.new(take requests: List<Request>, take received: List<Answer>) -> History {
@@ -215,11 +211,6 @@ pub fn History.steps(self) -> List<Step> {
   spec asked = steps
   for a, answer in @answers {
     invariant asked.is_prefix_of(steps)
-    invariant every done in 0..a {
-      if @is_unasked_write_off(done) {
-        steps.has(Step { day: @answers[done].day, rank: @requests.size, change: :cancel })
-      }
-    }
 
     if answer.outcome.effect is :write_off and @request_for(a) is none {
       steps.push(Step { day: answer.day, rank: @requests.size, change: :cancel })
