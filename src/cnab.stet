@@ -133,6 +133,13 @@ pub fn File.parse(name: Str, bytes: [u8]) -> File {
     result.source.name == name and has_no_number_twice(result.runs)
   }
 
+  claim if succeeds {
+    header = split_records(bytes)[0]
+    layout.has_day(header, 144, result.source.created)
+      and layout.field(header, 143, 143)
+        == if result.direction is :instructions { "1" } else { "2" }
+  }
+
   var records = split_records(bytes)
   if records.is_empty() { fail Fault.no_header }
   last_line = records[records.size - 1].line
@@ -165,7 +172,8 @@ fn Reader.report_damage(edit self, record: Record, take fault: Fault) {
 }
 
 fn Reader.read(edit self, take record: Record) {
-  claim @file.source == old @file.source and @accounts_for(old record)
+  claim @file.source == old @file.source and @file.direction == old @file.direction
+  claim @accounts_for(old record)
   claim every earlier: Record {
     if (old self).accounts_for(earlier) { @accounts_for(earlier) }
   }
