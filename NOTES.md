@@ -10,6 +10,7 @@ SPEC.md is a brief, so each of these was decided here. The owner should confirm 
 5. **What is owed on a cancelled slip?** Nothing, from the day after the cancellation, even if the bank wrote it off unasked.
 6. **Which request does an answer belong to, if it fits several?** A return doesn't name the request. The oldest is taken, and the slip is marked for review if another choice would have changed the result.
 7. **May the bank choose a slip's number?** Not here. A registration with an empty *nosso número* is set aside, since nothing else is sure to identify the slip.
+8. **When is a payment in a second file the same payment?** A return has no id for it. It's a repeat if its day, code, amount, repeated terms and reasons are all the same, and then the slip is marked for review. If any of them differs, it counts as a second payment, with no mark. So a bank that changes those fields when it sends a payment again would have it counted twice.
 
 ## Rules that must always hold
 1. A change that I asked for takes effect only when a return confirms it, and never before that day.
@@ -41,6 +42,6 @@ SPEC.md is a brief, so each of these was decided here. The owner should confirm 
 - A record has exactly 240 characters, in Latin-1 or UTF-8. Blank lines are skipped.
 - A T needs its U, and a registration's P needs its Q. Other instructions may be a P alone. Segments S and Y are ignored.
 - A registration or a discount with no R is set aside if the next record is damaged or missing, since that may have been its R.
-- Damage, or a code that isn't in the tables, sets aside only that instruction or answer. A wrong count or a missing trailer is reported, and the file's good records still count. A bad header sets aside the whole file, and nothing after the trailer is read.
-- An exact copy of a file is skipped and reported, as is a record that repeats a sequence number of its batch.
+- Damage, or a code that isn't in the tables, sets aside only that instruction or answer. A wrong count, a batch or a file with no trailer, and a batch's header or any trailer of the wrong length are reported, and the file's good records still count. A bad file header sets aside the whole file, and nothing after the trailer is read.
+- An exact copy of a file is skipped and reported, as is an instruction or an answer with any segment that repeats a sequence number of its batch.
 - The same answer in several files counts as many times as any one of them has it, and the slip is marked for review.

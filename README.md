@@ -54,26 +54,54 @@ example/tables are a sample, so replace them with the bank's own.
 
 ## What's proved
 
-- A change counts only if an answer confirmed its request, and only from that answer's day. Every
-  such change counts. The one exception is a write-off, which needs no request. What each kind of
-  change does to the terms, and their order, are only tested.
-- An answer is matched only to a request that had been sent by then, with a code that it can answer,
-  and to at most one. A request is left unanswered only if no unused answer fits it. That the
-  right answers do fit, and the choice among several requests, are only tested.
-- An answer is read only from a T and a U with the same batch and code, and consecutive sequence
-  numbers. A registration is read only from a P and a Q that are joined in the same way. That good
-  pairs are accepted is only tested.
-- The discount, the fine and the interest are each exact to the nearest cent, and can't overflow.
-  What's owed is never negative, and never above the slip's amount for someone who pays on time.
-  Which days are business days is only tested.
-- What was owed is worked out under the terms of the first payment's day. The status is underpaid
-  exactly when the payments add up to less than that, and paid exactly when they equal it.
+The claims follow a file from its records to each slip's status. Each item says where they stop.
+
+- **Nothing in a file goes missing.** Every line that isn't blank is a header or a trailer, is part
+  of a request or an answer that reaches its slip's history, or is covered by a problem. A problem
+  with an instruction or an answer gives its first line. One problem covers all that follows the
+  trailer, and one covers a copy or a file with a bad header. If a problem's own line is a P or a T
+  that names a known slip, that slip is marked for review. The checks of the trailers' counts, and
+  which fault a problem names, are only tested.
+- **A lone segment is never applied.** An answer is read only from a T and a U with the same batch
+  and code, and consecutive sequence numbers, and a registration only from a P and a Q that are
+  joined in the same way. Once joined, a well-formed instruction or answer with a known code is
+  always read, and no damage makes the readers panic. That good neighbors do get joined, and
+  noticing that an R may have been lost, are only tested.
+- **Values come from their columns.** That covers a file's date and kind, the slip, the code, the
+  day, the amount paid, the terms that are asked for and those that the bank repeats. The columns
+  are those written in the claims, which nobody has checked against a bank's manual. Turning a line
+  into columns, the payer's name, the reasons and the header's time and sequence number are only
+  tested.
+- **A payment counts once, and a real second one is kept.** An answer counts exactly as many times
+  as the one file that has it most often, and a repeat marks the slip for review. Answers are the
+  same if their day, code, amount paid, repeated terms and reasons are, and files are told apart by
+  name. No two segments that are used from a file have the same batch and sequence number.
+- **An answer settles at most one request,** which had been sent by then, has a code that it can
+  answer, and isn't contradicted by the terms that a confirmation repeats. A request is left
+  unanswered only if no unused answer meets those conditions, and then it's in the slip's list of
+  unanswered instructions. A confirmation or a rejection that's left over marks the slip for review.
+  Tables are refused if a payment or a notice could answer an instruction. The choice among several
+  requests is only tested.
+- **Only confirmed changes count.** On any day, the amount, the charges, the due date, the discounts
+  and the rebate are each what was asked by the last request to set them that had been confirmed by
+  then. Within a day, that's the last one sent. There are no terms until a registration is
+  confirmed. A slip is cancelled exactly when a confirmed cancellation or an unasked write-off has
+  no later registration, and from the first such.
+- **Amounts are exact.** The discount, the fine and the interest are each exact to the nearest cent,
+  and can't overflow. What's owed is never negative, and never above the slip's amount for someone
+  who pays on time. Business days are Monday to Friday, less the listed holidays.
+- **The status follows from those.** What was owed is worked out under the terms of the first
+  payment's day. A slip is underpaid, paid or overpaid exactly when its payments add up to less,
+  the same or more, and the difference is exact. Telling apart the three statuses of an unpaid slip
+  with no confirmed registration is only tested.
 
 ## What's only tested
 
-- Reading fields and tables, counting a repeated file or answer once, that the order of the files
-  doesn't matter, the marks for review, passing each stage's results to the next, and all that the
-  two reports print.
+- Reading the tables, passing each named file to the ledger, that the order of the files doesn't
+  matter, and all that the two reports print. Both reports are compared with a model, on generated
+  payments that are short, doubled, damaged or sent again.
+- The marks for a guessed match, a second registration and a year with no holidays.
+- Every way of losing lines from a small instruction file, and from a small return.
 - Generated histories are compared with a model of a bank that confirms, rejects and loses requests.
 - test/large.py checks 333,325 slips, the most that fit in one instruction file with their fines,
   against amounts worked out in Python. The program takes about 5 s and 800 MB for those 2.5 million
