@@ -93,6 +93,12 @@ test "a payment counts once, though its file is given twice or sent again" {
   expect resent.slips[1].doubts() == [:repeated_answer]
 }
 
+test "an instruction file is still a copy once its lines end differently" {
+  found = reconciled(opening_files() + [opening_files()[0].replace("\r\n", "\n")])
+  expect found.slips[0].unanswered() == []
+  expect found.problems == [Problem { file: "file2", line: 1, fault: :copy_of("file0") }]
+}
+
 test "a pair is set aside if either half repeats a sequence number" {
   var lines = payments()
   first = each(0, 1, 2)
