@@ -199,3 +199,50 @@ test "the order of the files makes no difference" (moves: Moves, pay_day: PayDay
   for index, text in reverse files { backwards.add_file("file{index}", text) }
   expect backwards.reconcile() == reconciled(files)
 }
+
+// The ways in which a transfer or an editor may save the same records.
+type Encoding = latin1 | utf8 | utf8_with_mark
+
+table LineEnd | text: Str {
+  lf          | "\n"
+  cr_lf       | "\r\n"
+  blank_line  | "\r\n \r\n"
+}
+
+data Saving { encoding: Encoding, line_end: LineEnd, ends_last_line: Bool, has_ctrl_z: Bool }
+
+fn saved(file: Str, how: Saving) -> List<u8> {
+  var text = file.replace("ANA", "ÂNA").lines().join(how.line_end.text)
+  if how.ends_last_line { text.add(how.line_end.text) }
+  if how.has_ctrl_z { text.add("\u{1a}") }
+  match how.encoding {
+    :latin1 => text.char_list().map(c => u8(Int(c)))
+    :utf8 => concat([text])
+    :utf8_with_mark => concat(["\u{feff}", text])
+  }
+}
+
+test "a second copy of every file changes no slip, however each was saved" (
+  moves: Moves,
+  pay_day: PayDay,
+  first: Saving,
+  second: Saving,
+) {
+  files = play(moves, pay_day).0
+  var once = Ledger(example_tables())
+  for index, text in files { once.add_file("file{index}", saved(text, first)) }
+  var twice = once
+  for index, text in files { twice.add_file("copy{index}", saved(text, second)) }
+  found = twice.reconcile()
+  expect found.slips == once.reconcile().slips
+  expect found.problems.size == files.size
+  expect found.problems.all(problem => problem.fault is :copy_of(_))
+}
+
+test "a file that differs in any column isn't a copy" {
+  var lines = file_lines(2, march(11), [t("11", "1", march(10), 5), u("11", march(10), 0)])
+  original = joined(lines)
+  at = each(0..6)
+  lines[at] = put(lines[at], each(1..=240), "x")
+  expect not reconciled([original, joined(lines)]).problems.any(each => each.fault is :copy_of(_))
+}
