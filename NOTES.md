@@ -43,5 +43,5 @@ SPEC.md is a brief, so each of these was decided here. The owner should confirm 
 - A T needs its U, and a registration's P needs its Q. Other instructions may be a P alone. Segments S and Y are ignored.
 - A registration or a discount with no R is set aside if the next record is damaged or missing, since that may have been its R.
 - Damage, or a code that isn't in the tables, sets aside only that instruction or answer. A wrong count, a batch or a file with no trailer, and a batch's header or any trailer of the wrong length are reported, and the file's good records still count. A bad file header sets aside the whole file, and nothing after the trailer is read.
-- An exact copy of a file is skipped and reported, as is an instruction or an answer with any segment that repeats a sequence number of its batch.
+- A file with the same records as another is a copy, whatever its encoding and line endings. It's skipped and reported, as is an instruction or an answer with any segment that repeats a sequence number of its batch.
 - The same answer in several files counts as many times as any one of them has it, and the slip is marked for review.

@@ -1,4 +1,5 @@
 // The frame of a CNAB 240 file: its header, its batches and their counts.
+import sha256
 import ./calendar { Day }
 import ./layout
 import ./problems { Fault, Problem }
@@ -46,6 +47,17 @@ fn split_records(bytes: [u8]) -> List<Record> {
   }
 
   records
+}
+
+// The same for two files with the same records, whatever their encodings and line endings.
+pub fn digest(bytes: [u8]) -> [u8; 32] {
+  var hash = sha256.Sha256.new()
+  for record in split_records(bytes) {
+    hash.add(record.columns)
+    hash.add("\n")
+  }
+
+  hash.digest()
 }
 
 fn record_type(record: Record) -> u8? { record.columns.get(7) }

@@ -1,5 +1,4 @@
 // Gathers what all the files say about each slip.
-import sha256
 import ./answers { Answer }
 import ./cnab
 import ./history { History, doubles_none, keeps_each }
@@ -75,11 +74,11 @@ spec fn Ledger.accounts_for(self, file: cnab.File, run: Run) -> Bool {
 
 // Whatever can't be used becomes a problem, and the rest of the file still counts.
 pub fn Ledger.add_file(edit self, name: Str, bytes: [u8]) {
-  spec is_new = not (old @names_by_digest).has(sha256.sha256(bytes))
+  spec is_new = not (old @names_by_digest).has(cnab.digest(bytes))
   claim @keeps_all_of(old self)
   claim every digest: [u8; 32] {
     @names_by_digest.has(digest)
-      == ((old @names_by_digest).has(digest) or digest == sha256.sha256(bytes))
+      == ((old @names_by_digest).has(digest) or digest == cnab.digest(bytes))
   }
 
   // Each run and each problem is entered once. A copy, or a file with no header, is one problem.
@@ -95,7 +94,7 @@ pub fn Ledger.add_file(edit self, name: Str, bytes: [u8]) {
       and identical(@entries, old @entries)
   }
 
-  digest = sha256.sha256(bytes)
+  digest = cnab.digest(bytes)
   if @names_by_digest.get(digest) is some(original) {
     return @report(Problem { file: name, line: 1, fault: :copy_of(original) })
   }
