@@ -40,6 +40,21 @@ test "a confirmation has to repeat the terms that were asked for" {
   expect outline([registration], [answered(3, "02", Echo { due: march(11) })]) == "-"
 }
 
+test "so has a registration's, for its rebate and its discount" {
+  discounts: List<Discount> = [Discount { price: :fixed(10) }, Discount { price: :fixed(5) }]
+  registration = asked(2, :register(Terms { amount: 500, due: march(10), rebate: 50, discounts }))
+  expect outline([registration], [answered(3, "02", Echo { rebate: 50, discount: each(10, 5) })])
+    == "0"
+  expect outline(
+    [registration],
+    [answered(3, "02", each(Echo { rebate: 30 }, Echo { discount: 7 }))],
+  ) == "-"
+
+  // What it didn't ask for may come from another instruction of the same day.
+  plain = asked(2, :register(Terms { amount: 500, due: march(10) }))
+  expect outline([plain], [answered(3, "02", Echo { rebate: 30, discount: 7 })]) == "0"
+}
+
 test "a rejection needn't repeat them" {
   expect outline([extension(2, 20)], [answered(3, "26", Echo { due: march(10) })]) == "0"
 }
