@@ -27,17 +27,38 @@ pub fn fits(request: Request, answer: Answer) -> Bool {
     and (not answer.outcome.effect.confirms or repeats_terms(request, answer))
 }
 
-// Says that the bank repeats something other than what was asked for.
+// Says that the bank repeats something other than what was asked for. It goes term by term, so that
+// no kind of request is let off one that it asks for.
 spec fn contradicts(echo: Echo, change: Change) -> Bool {
+  (change is :register(terms) and echo.amount is some(amount) and amount != terms.amount)
+    or (asked_due(change) is some(asked) and echo.due is some(due) and due != asked)
+    or (asked_rebate(change) is some(cents) and echo.rebate is some(rebate) and rebate != cents)
+    or (asked_discounts(change) is some(discounts) and every discount in discounts {
+      discount.price is :fixed(fixed) and echo.discount is some(given) and given != fixed
+    })
+}
+
+spec fn asked_due(change: Change) -> Day? {
   match change {
-    :register(terms) => (echo.amount is some(amount) and amount != terms.amount)
-      or (echo.due is some(due) and due != terms.due)
-    :change_due_date(asked) => echo.due is some(due) and due != asked
-    :grant_rebate(asked) => echo.rebate is some(rebate) and rebate != asked
-    :grant_discount(discounts) => every discount in discounts {
-      discount.price is :fixed(asked) and echo.discount is some(given) and given != asked
-    }
-    :cancel_discount | :cancel_rebate | :cancel | :other => false
+    :register(terms) => terms.due
+    :change_due_date(due) => due
+    else => none
+  }
+}
+
+spec fn asked_rebate(change: Change) -> Cents? {
+  match change {
+    :register(terms) if terms.rebate > 0 => terms.rebate
+    :grant_rebate(cents) => cents
+    else => none
+  }
+}
+
+spec fn asked_discounts(change: Change) -> List<Discount>? {
+  match change {
+    :register(terms) if terms.discounts.size > 0 => terms.discounts
+    :grant_discount(discounts) => discounts
+    else => none
   }
 }
 
