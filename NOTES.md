@@ -33,7 +33,7 @@ SPEC.md is a brief, so each of these was decided here. The owner should confirm 
 
 ### Matching
 - A slip is its bank, branch, account and number. A request is dated by its file's header, and an answer by its U's date of the event.
-- A confirmation has to repeat the requested due date, amount, rebate or fixed discount, unless it leaves that field empty. One that fits no request changes nothing, and the slip is marked for review.
+- A confirmation has to repeat the requested due date, amount, rebate or fixed discount, unless it leaves that field empty. That goes for a registration's too, but a rebate or a discount that it didn't ask for is ignored. One that fits no request changes nothing, and the slip is marked for review.
 - A rejection passes over a request that a later confirmation needs, if it fits another.
 - Changes that are confirmed on the same day apply in the order in which they were asked for.
 - A slip is also marked for review if records that name it were set aside, if it was registered twice, or if it's underpaid or overpaid in a year for which the tables have no holidays.

@@ -65,9 +65,12 @@ spec fn asked_discounts(change: Change) -> List<Discount>? {
 fn repeats_terms(request: Request, answer: Answer) -> Bool {
   echo = answer.echo
   match request.change {
-    :register(terms) => agrees(echo.amount, terms.amount) and agrees(echo.due, terms.due)
+    :register(terms) => agrees(echo.amount, terms.amount)
+      and agrees(echo.due, terms.due)
+      and (terms.rebate == 0 or agrees(echo.rebate, terms.rebate))
+      and (terms.discounts.is_empty() or could_be_one_of(terms.discounts, echo.discount))
     :change_due_date(due) => agrees(echo.due, due)
-    :grant_discount(discounts) => discounts.any(discount => could_be(discount, echo.discount))
+    :grant_discount(discounts) => could_be_one_of(discounts, echo.discount)
     :grant_rebate(cents) => agrees(echo.rebate, cents)
     :cancel_discount | :cancel_rebate | :cancel | :other => true
   }
@@ -76,8 +79,10 @@ fn repeats_terms(request: Request, answer: Answer) -> Bool {
 fn agrees(echoed: Int?, asked: Int) -> Bool { echoed is none or echoed == asked }
 
 // The bank repeats an amount, which says nothing certain about a rate.
-fn could_be(discount: Discount, echoed: Cents?) -> Bool {
-  if discount.price is :fixed(cents) { agrees(echoed, cents) } else { true }
+fn could_be_one_of(discounts: [Discount], echoed: Cents?) -> Bool {
+  discounts.any(discount => {
+    if discount.price is :fixed(cents) { agrees(echoed, cents) } else { true }
+  })
 }
 
 // Returns, for each request, the position of its answer. Both lists are in order of time.
