@@ -1,11 +1,29 @@
 import ./answers { Echo }
 import ./events { answered, asked, march }
+import ./tables { Instruction, Outcome }
 import ./terms { Terms }
 
 fn extension(on: Int, to: Int) -> Request { asked(on, :change_due_date(march(to))) }
 
 fn discount(on: Int, cents: Cents) -> Request {
   asked(on, :grant_discount([Discount { price: :fixed(cents) }]))
+}
+
+fn registration_for(on: Int, payer: Str) -> Request {
+  Request { ..asked(on, :register(Terms { amount: 500, due: march(10) })), payer }
+}
+
+// A bank's own tables have several instructions that change no terms.
+fn stop_protest(on: Int) -> Request {
+  instruction = Instruction { code: "10", action: :other, description: "Sustar protesto" }
+  Request { ..asked(on, :other), instruction: Frozen.of(instruction) }
+}
+
+// A rejection of any instruction, including that one.
+fn rejection(on: Int) -> Answer {
+  answer = answered(on, "26")
+  outcome = answer.outcome
+  Answer { ..answer, outcome: Frozen.of(Outcome { ..outcome, answers: outcome.answers + ["10"] }) }
 }
 
 // Each request's answer, with a ? if that's a guess, or a dash if it has none.
@@ -95,4 +113,10 @@ test "an answer is a guess if every later one could move along by a request" {
 test "a discount by percentage isn't held to the amount that the bank repeats" {
   request = asked(2, :grant_discount([Discount { price: :percent(500) }]))
   expect outline([request], [answered(3, "07", Echo { discount: 2_403 })]) == "0"
+}
+
+test "a choice between two payers, or two instructions that change no terms, is a guess" {
+  both = [registration_for(2, "ANA"), registration_for(2, "BIA")]
+  expect outline(both, [answered(3, "02"), answered(3, "03")]) == "0? 1?"
+  expect outline([asked(2, :other), stop_protest(2)], [rejection(3)]) == "0? -"
 }
