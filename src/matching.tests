@@ -19,10 +19,10 @@ fn stop_protest(on: Int) -> Request {
   Request { ..asked(on, :other), instruction: Frozen.of(instruction) }
 }
 
-// A rejection of any instruction, including that one.
-fn rejection(on: Int) -> Answer {
-  answer = answered(on, "26")
+// Lets an outcome that can answer a protest answer `stop_protest` too.
+fn with_code_10(answer: Answer) -> Answer {
   outcome = answer.outcome
+  if not outcome.answers.has("09") { return answer }
   Answer { ..answer, outcome: Frozen.of(Outcome { ..outcome, answers: outcome.answers + ["10"] }) }
 }
 
@@ -118,5 +118,72 @@ test "a discount by percentage isn't held to the amount that the bank repeats" {
 test "a choice between two payers, or two instructions that change no terms, is a guess" {
   both = [registration_for(2, "ANA"), registration_for(2, "BIA")]
   expect outline(both, [answered(3, "02"), answered(3, "03")]) == "0? 1?"
-  expect outline([asked(2, :other), stop_protest(2)], [rejection(3)]) == "0? -"
+  expect outline([asked(2, :other), stop_protest(2)], [with_code_10(answered(3, "26"))]) == "0? -"
+}
+
+// The rest is a model of a bank that works in order, but may list a day's answers by code.
+
+table Wish       | confirmation: Str {
+  slip_for_ana   | "02"
+  slip_for_bia   | "02"
+  protest        | "19"
+  no_protest     | "19"
+  small_discount | "07"
+  large_discount | "07"
+  no_discount    | "08"
+}
+
+type Fate = confirmed | rejected | lost
+data Move { wish: Wish, fate: Fate, waits_a_day: Bool, bank_waits_a_day: Bool }
+type Moves = List<Move> where it.size <= 5
+
+fn request_for(wish: Wish, on: Int) -> Request {
+  match wish {
+    :slip_for_ana => registration_for(on, "ANA")
+    :slip_for_bia => registration_for(on, "BIA")
+    :protest => asked(on, :other)
+    :no_protest => stop_protest(on)
+    :small_discount => discount(on, 5)
+    :large_discount => discount(on, 9)
+    :no_discount => asked(on, :cancel_discount)
+  }
+}
+
+test "each thing that was asked for has its true fate, unless a match is marked as a guess" (
+  moves: Moves,
+  lists_by_code: Bool,
+) {
+  var requests = List<Request>(), answers = List<Answer>(), today = 2, banks_day = 2
+  for move in moves {
+    if move.waits_a_day { today += 1 }
+    banks_day = max(banks_day, today) + if move.bank_waits_a_day { 1 } else { 0 }
+    request = request_for(move.wish, today)
+    requests.push(request)
+    match move.fate {
+      :confirmed => answers.push(with_code_10(answered(banks_day, move.wish.confirmation)))
+      :rejected => {
+        code = if request.change is :register(_) { "03" } else { "26" }
+        answers.push(with_code_10(answered(banks_day, code)))
+      }
+      :lost => {}
+    }
+  }
+
+  if lists_by_code {
+    answers.sort_by(answer => (answer.day, answer.outcome.code[..]))
+  }
+
+  matches = match_answers(requests, answers)
+  var found = List<(Text, Text)>()
+  for r, move in moves {
+    fate: Fate = match matches[r] {
+      some(a) => if answers[a].outcome.effect.confirms { :confirmed } else { :rejected }
+      none => :lost
+    }
+
+    found.push((move.wish.name, fate.name))
+  }
+
+  truth = moves.map(move => (Text(move.wish.name), Text(move.fate.name)))
+  expect find_guesses(requests, answers, matches).has(true) or found.sorted() == truth.sorted()
 }
