@@ -172,10 +172,18 @@ pub fn find_guesses(requests: [Request], answers: [Answer], matches: [Size?]) ->
       other != r
         and (spare[other] or could_swap(requests[r], answer, answers, matches[other]))
         and fits(requests[other], answer)
-        and (requests[other].change != requests[r].change
+        and (not ask_the_same(requests[r], requests[other])
           or has_answer_between(r, other, answer.day, answers, matches))
     }
   })
+}
+
+// Instructions with different codes differ even if they change no terms. Only a registration names
+// the slip's payer.
+fn ask_the_same(a: Request, b: Request) -> Bool {
+  a.change == b.change
+    and a.instruction.code == b.instruction.code
+    and (a.change is not :register(_) or a.payer == b.payer)
 }
 
 // The requests that may be the ones without an answer: those that have none, and those whose answer
@@ -198,7 +206,7 @@ fn find_spare(requests: [Request], answers: [Answer], matches: [Size?]) -> List<
   spare
 }
 
-// Swapping two confirmations, or two rejections, wouldn't change what took effect.
+// Two confirmations, or two rejections, aren't swapped, since the bank is taken to work in order.
 fn could_swap(request: Request, answer: Answer, answers: [Answer], rival: Size?) -> Bool {
   other = answers[rival else return false]
   other.outcome.effect.confirms != answer.outcome.effect.confirms and fits(request, other)
