@@ -82,6 +82,21 @@ test "each reason for a review" {
   expect registered([registration()], [answered(3, "02")]).doubts() == [:registered_again]
 }
 
+test "a payment that may have been sent again with other details is marked for review" {
+  half = Answer { ..payment(5, 50_000), reasons: ["03"] }
+  again = Answer { ..half, place: place(6), reasons: ["04"] }
+  expect registered([], [half, again]).doubts() != []
+
+  // One file may have both, and another day's or amount's is another payment.
+  other = each(
+    Answer { ..again, place: half.place },
+    Answer { ..again, day: march(6) },
+    Answer { ..again, paid: 50_001 },
+  )
+
+  expect registered([], [half, other]).doubts() == []
+}
+
 test "the payer is the one whose registration was confirmed" {
   ana = Request { ..registration(), payer: "ANA" }
   bia = Request { ..registration(), payer: "BIA", place: place(3) }
