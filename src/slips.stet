@@ -134,6 +134,18 @@ pub fn Slip.doubts(self) -> List<Doubt> {
       and every found in @history.matches { found != a }
   }
 
+  // Whatever else the bank changes when it sends a payment again, it isn't doubled in silence.
+  claim every a in @history.answers {
+    every b in @history.answers {
+      if a.outcome.effect is :payment
+          and b.outcome.effect is :payment
+          and (a.day, a.paid) == (b.day, b.paid)
+          and a.place.source.name != b.place.source.name {
+        result.size > 0
+      }
+    }
+  }
+
   Doubt.all.filter(doubt => @has_doubt(doubt))
 }
 
