@@ -10,7 +10,7 @@ SPEC.md is a brief, so each of these was decided here. The owner should confirm 
 5. **What is owed on a cancelled slip?** Nothing, from the day after the cancellation, even if the bank wrote it off unasked.
 6. **Which request does an answer belong to, if it fits several?** A return doesn't name the request. The oldest is taken, and the slip is marked for review if another choice would have changed the result.
 7. **May the bank choose a slip's number?** Not here. A registration with an empty *nosso número* is set aside, since nothing else is sure to identify the slip.
-8. **When is a payment in a second file the same payment?** A return has no id for it. It's a repeat if its day, code, amount, repeated terms and reasons are all the same, and then the slip is marked for review. If any of them differs, it counts as a second payment, with no mark. So a bank that changes those fields when it sends a payment again would have it counted twice.
+8. **When is a payment in a second file the same payment?** A return has no id for it. It's a repeat if its day, code, amount, repeated terms and reasons are all the same, and then the slip is marked for review. If only the code, the terms or the reasons differ, it counts as a second payment, and the slip is marked for review. If the day or the amount differs, it counts with no mark.
 
 ## Rules that must always hold
 1. A change that I asked for takes effect only when a return confirms it, and never before that day.

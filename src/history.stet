@@ -3,6 +3,7 @@ import ./answers { Answer, Event }
 import ./calendar { Day }
 import ./cnab { Place }
 import ./matching { find_guesses, fits, match_answers }
+import ./money { Cents }
 import ./requests { Request }
 import ./standing { Standing, Step, Term, is_as_asked, sets, sets_due_date, standing_on }
 
@@ -146,6 +147,41 @@ pub fn History.is_unmatched(self, a: Size) -> Bool {
 
 pub fn History.has_unmatched_answer(self) -> Bool {
   any a in 0..@answers.size { @is_unmatched(a) }
+}
+
+// Two payments that count, though one may be the other sent again with other details.
+pub fn History.has_similar_payments(self) -> Bool {
+  claim result == any a in @answers {
+    any b in @answers {
+      a.outcome.effect is :payment
+        and b.outcome.effect is :payment
+        and (a.day, a.paid) == (b.day, b.paid)
+        and a.place.source.name != b.place.source.name
+    }
+  }
+
+  var files = Map<(Day, Cents), Text>()
+  for at, answer in @answers {
+    invariant every done in @answers[..at] {
+      if done.outcome.effect is :payment {
+        files.get((done.day, done.paid)) == done.place.source.name
+      }
+    }
+
+    invariant every key, name in files {
+      any done in @answers[..at] {
+        done.outcome.effect is :payment
+          and (done.day, done.paid) == key
+          and done.place.source.name == name
+      }
+    }
+
+    if answer.outcome.effect is not :payment { continue }
+    file = answer.place.source.name
+    if files.get_or_insert((answer.day, answer.paid), file) != file { return true }
+  }
+
+  false
 }
 
 // For each request, whether the choice of its answer was a guess.

@@ -26,6 +26,7 @@ pub table Doubt     | message: Str {
   unmatched_answer  | "an answer fits no instruction"
   guessed_match     | "an answer fits more than one instruction"
   repeated_answer   | "an answer came in more than one file"
+  similar_payments  | "payments of the same day and amount were counted from different files"
   registered_again  | "it was registered more than once"
   holidays_unknown  | "the tables have no holidays for the year of its payment"
 }
@@ -156,6 +157,7 @@ fn Slip.has_doubt(self, doubt: Doubt) -> Bool {
     :unmatched_answer => history.has_unmatched_answer()
     :guessed_match => history.guesses().has(true)
     :repeated_answer => not history.repeats.is_empty()
+    :similar_payments => history.has_similar_payments()
     :registered_again => history.steps().count(step => step.change is :register(_)) > 1
     :holidays_unknown => @lacks_holidays and @status() is :underpaid | :overpaid
   }

@@ -85,7 +85,7 @@ test "each reason for a review" {
 test "a payment that may have been sent again with other details is marked for review" {
   half = Answer { ..payment(5, 50_000), reasons: ["03"] }
   again = Answer { ..half, place: place(6), reasons: ["04"] }
-  expect registered([], [half, again]).doubts() != []
+  expect registered([], [half, again]).doubts() == [:similar_payments]
 
   // One file may have both, and another day's or amount's is another payment.
   other = each(
