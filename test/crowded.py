@@ -1,0 +1,32 @@
+#!/usr/bin/env python3
+"""Runs the built program on one slip with thousands of requests. That takes a second or so if time
+grows with their square, and minutes if it grows with their cube."""
+import os
+import subprocess
+import sys
+from datetime import date, timedelta
+from pathlib import Path
+
+sys.dont_write_bytecode = True
+from cnab240 import p, pair, write
+
+REQUESTS = 6_000
+TABLES = Path(__file__).resolve().parent.parent / "example" / "tables"
+START = date(2026, 3, 20)
+
+
+def check(name, requests, answers):
+    """Each answer has to settle one of the requests."""
+    print(name, flush=True)
+    write("a.rem", 1, START, 1, requests)
+    write("a.ret", 2, START, 1, answers)
+    command = [os.environ["PROGRAM"], "--tables", TABLES, "a.rem", "a.ret"]
+    output = subprocess.run(command, check=True, stdout=subprocess.PIPE, timeout=30).stdout
+    assert f"Unanswered instructions: {len(requests) - len(answers)}\n" in output.decode()
+
+
+check(
+    "equal requests, half of them confirmed, one on each day",
+    [[p("05", "7", START, 100)]] * REQUESTS,
+    [pair("13", "7", START, 100, START + timedelta(n)) for n in range(REQUESTS // 2)],
+)
