@@ -5,6 +5,7 @@ import os
 import subprocess
 import sys
 from datetime import date, timedelta
+from itertools import cycle, product
 from pathlib import Path
 
 sys.dont_write_bytecode = True
@@ -25,8 +26,15 @@ def check(name, requests, answers):
     assert f"Unanswered instructions: {len(requests) - len(answers)}\n" in output.decode()
 
 
-check(
-    "equal requests, half of them confirmed, one on each day",
-    [[p("05", "7", START, 100)]] * REQUESTS,
-    [pair("13", "7", START, 100, START + timedelta(n)) for n in range(REQUESTS // 2)],
-)
+REBATES = {"equal requests": lambda n: 5, "different requests": lambda n: n + 1}
+CODES = {"confirmed": ["12"], "rejected": ["26"], "confirmed and rejected by turns": ["12", "26"]}
+DAYS = {"on one day": lambda n: START, "one on each day": lambda n: START + timedelta(n)}
+ANSWERED = {"half": REQUESTS // 2, "all": REQUESTS}
+
+for rebates, answered, codes, days in product(REBATES, ANSWERED, CODES, DAYS):
+    outcomes = cycle(CODES[codes])
+    check(
+        f"{rebates}, {answered} {codes}, {days}",
+        [[p("04", "7", START, 100, rebate=REBATES[rebates](n))] for n in range(REQUESTS)],
+        [pair(next(outcomes), "7", START, 100, DAYS[days](n)) for n in range(ANSWERED[answered])],
+    )
