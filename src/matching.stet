@@ -168,12 +168,12 @@ pub fn find_guesses(requests: [Request], answers: [Answer], matches: [Size?]) ->
   spare = find_spare(requests, answers, matches)
   List.filled_by(requests.size, r => {
     answer = answers[matches[r] else return false]
+    (first, last) = interchangeable_range(r, answer.day, answers, matches)
     any other in 0..requests.size {
       other != r
         and (spare[other] or could_swap(requests[r], answer, answers, matches[other]))
         and fits(requests[other], answer)
-        and (not ask_the_same(requests[r], requests[other])
-          or has_answer_between(r, other, answer.day, answers, matches))
+        and (not ask_the_same(requests[r], requests[other]) or not first <= other <= last)
     }
   })
 }
@@ -212,7 +212,19 @@ fn could_swap(request: Request, answer: Answer, answers: [Answer], rival: Size?)
   other.outcome.effect.confirms != answer.outcome.effect.confirms and fits(request, other)
 }
 
-// Which of two equal requests was answered still decides the order of that day's changes.
-fn has_answer_between(r: Size, other: Size, day: Day, answers: [Answer], matches: [Size?]) -> Bool {
-  matches[min(r, other) + 1..max(r, other)].any(found => found is some(a) and answers[a].day == day)
+// Which of two equal requests was answered still decides the order of that day's changes. So an
+// answer can move freely only as far as the nearest requests that were answered on the same day.
+fn interchangeable_range(r: Size, day: Day, answers: [Answer], matches: [Size?]) -> (Int, Int) {
+  var first = r, last = r
+  for other in reverse 0..r {
+    first = other
+    if matches[other] is some(a) and answers[a].day == day { break }
+  }
+
+  for other in r + 1..matches.size {
+    last = other
+    if matches[other] is some(a) and answers[a].day == day { break }
+  }
+
+  (first, last)
 }
