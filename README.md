@@ -36,7 +36,9 @@ With `--csv` there's one row for each slip, and problems in the files go to stan
 | unknown terms | The files mention it, but have no request to register it |
 | paid on unknown terms | Paid with no confirmed registration, so what was owed isn't known |
 
-A slip whose status may be wrong is marked for review, with the reason.
+A slip is marked for review, with the reason, if its own records leave its status in doubt. Lost or
+unread lines can affect a slip without marking it, so look at the problems first if the exit code
+is 1.
 
 ## The tables
 
@@ -75,13 +77,16 @@ The claims follow a file from its records to each slip's status. Each item says 
 - **A payment counts once, and a real second one is kept.** An answer counts exactly as many times
   as the one file that has it most often, and a repeat marks the slip for review. Answers are the
   same if their day, code, amount paid, repeated terms and reasons are, and files are told apart by
-  name. No two segments that are used from a file have the same batch and sequence number.
+  name. If two payments of the same day and amount both count, from different files, the slip is
+  marked too. No two segments that are used from a file have the same batch and sequence number.
+  Recognizing a copy of a file by its records is only tested.
 - **An answer settles at most one request,** which had been sent by then, has a code that it can
-  answer, and isn't contradicted by the terms that a confirmation repeats. A request is left
-  unanswered only if no unused answer meets those conditions, and then it's in the slip's list of
-  unanswered instructions. A confirmation or a rejection that's left over marks the slip for review.
-  Tables are refused if a payment or a notice could answer an instruction. The choice among several
-  requests is only tested.
+  answer, and didn't ask for another amount, due date, rebate or fixed discount than a confirmation
+  repeats. A discount by percentage or by the day, a fine and interest aren't compared. A request is
+  left unanswered only if no unused answer meets those conditions, and then it's in the slip's list
+  of unanswered instructions. A confirmation or a rejection that's left over marks the slip for
+  review. Tables are refused if a payment or a notice could answer an instruction. The choice among
+  several requests is only tested.
 - **Only confirmed changes count.** On any day, the amount, the charges, the due date, the discounts
   and the rebate are each what was asked by the last request to set them that had been confirmed by
   then. Within a day, that's the last one sent. There are no terms until a registration is
@@ -105,5 +110,7 @@ The claims follow a file from its records to each slip's status. Each item says 
 - Generated histories are compared with a model of a bank that confirms, rejects and loses requests.
 - test/large.py checks 333,325 slips, the most that fit in one instruction file with their fines,
   against amounts worked out in Python. The program takes about 5 s and 800 MB for those 2.5 million
-  lines. Time grows with the square of one slip's requests, so 20,000 for a single slip take 8 s.
+  lines.
+- Time grows with the square of one slip's requests, so 20,000 for a single slip take about 10 s.
+  test/crowded.py tries 6,000, answered in many ways.
 - No file from a real bank was at hand. Every sample was written for this project.
