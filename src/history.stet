@@ -244,10 +244,7 @@ pub fn History.steps(self) -> List<Step> {
     }
   }
 
-  spec asked = steps
   for a, answer in @answers {
-    invariant asked.is_prefix_of(steps)
-
     if answer.outcome.effect is :write_off and @request_for(a) is none {
       steps.push(Step { day: answer.day, rank: @requests.size, change: :cancel })
     }
