@@ -1,7 +1,7 @@
 // These tests run the real main on a simulated machine that has the files of example/.
 import random
 import server/scenarios { CommandResult, read_file, run_command, start_command, write_file }
-import ./samples { file_lines, joined, p, q, t, u }
+import ./samples { clause, file_lines, joined, p, put, q, segment, t, u }
 
 const example = embed "../example/"
 const example_report: Str = embed "../example/report.txt"
@@ -130,7 +130,7 @@ test "the report words each kind of payment, and each problem" with scenarios {
   })
 }
 
-// The rest is a model of both reports, for slips of 10.00 whose payments are damaged or sent again.
+// Next is a model of both reports, for slips of 10.00 whose payments are damaged or sent again.
 
 type Half = t | u
 type Paid = Int where 0 <= it <= 1_200
@@ -245,5 +245,141 @@ test "the order of the files doesn't choose between copies, or between repeats" 
     var rng = random.new(seed)
     rng.shuffle(edit names)
     expect run_command("-t tables {names.join(" ")}") == first
+  })
+}
+
+// The rest is the collections team's cases. Unless one says otherwise, a slip is of 1000.00, due on
+// 2026-03-10, with a fine of 2% and interest of 1% a month.
+
+const usual_due = "2026-03-10"
+
+fn with_small_tables(scene: fn()) {
+  scenarios.run(main, autostart: false, () => {
+    write_file(
+      "t/instructions.csv",
+      """
+        code,action,description
+        01,register,Entrada
+        02,cancel,Pedido de baixa
+        04,grant_rebate,Abatimento
+        06,change_due_date,Novo vencimento
+        """,
+    )
+    write_file(
+      "t/outcomes.csv",
+      """
+        code,effect,answers,reason_group,description
+        02,confirmation,01,,Entrada confirmada
+        06,payment,,settlement,Liquidacao
+        09,write_off,02,settlement,Baixa
+        12,confirmation,04,,Abatimento confirmado
+        14,confirmation,06,,Vencimento confirmado
+        17,payment,,settlement,Liquidacao apos baixa
+        26,rejection,02 04 06,,Instrucao rejeitada
+        """,
+    )
+    write_file(
+      "t/reasons.csv",
+      """
+        group,code,description,meaning
+        settlement,09,Comandada pelo banco,
+        settlement,13,Decurso de prazo,lapse
+        """,
+    )
+    write_file("t/holidays.csv", "date\n2026-01-01\n2026-04-21\n")
+    scene()
+  })
+}
+
+fn registration(number: Int, due: Str = usual_due, discount: Str = "") -> List<Text> {
+  first = put(p("01", "{number}", due, 100_000), 118, clause(2, "", 100) + discount)
+  [first, q("PAYER {number}"), put(segment("R", "01"), 66, clause(2, "", 200))]
+}
+
+fn instruction(code: Str, number: Int, due: Str = usual_due) -> List<Text> {
+  [p(code, "{number}", due, 100_000)]
+}
+
+fn answer(
+  code: Str,
+  number: Int,
+  day: Str,
+  paid: Int = 0,
+  due: Str = usual_due,
+  amount: Int = 100_000,
+  reasons: Str = "",
+) -> List<Text> {
+  [put(t(code, "{number}", due, amount), 214, reasons), u(code, day, paid)]
+}
+
+// Returns the file's lines. Its name says which kind it is.
+fn write_cnab(name: Str, date: Str, sequence: Int, runs: [List<Text>]) -> List<Text> {
+  lines = file_lines(if name.ends_with(".rem") { 1 } else { 2 }, date, runs.join([]), sequence)
+  write_file(name, joined(lines))
+  lines
+}
+
+// Registers the slips from 1 to `last` in a.rem, and confirms them in b.ret.
+fn open_slips(last: Size) {
+  _ = write_cnab("a.rem", "2026-03-02", 1, List.filled_by(last, i => registration(i + 1)))
+  confirmations = List.filled_by(last, i => answer("02", i + 1, "2026-03-03"))
+  _ = write_cnab("b.ret", "2026-03-03", 1, confirmations)
+}
+
+// Each row is given from its status on, and the slips are numbered from 1.
+fn sheet_of(rows: [Str]) -> Text {
+  var lines: List<Text> = [
+    "\u{feff}bank,branch,account,slip,payer,status,amount,due,paid_on,owed,paid,underpaid,overpaid,"
+      + "unanswered,review",
+  ]
+
+  for index, row in rows {
+    lines.push("1,1234,56789,{index + 1},PAYER {index + 1},{row}")
+  }
+
+  joined(lines)
+}
+
+test "a lapse isn't a cancellation" with scenarios {
+  with_small_tables(() => {
+    open_slips(6)
+    _ = write_cnab("c.ret", "2026-05-11", 2, [
+      answer("09", 1, "2026-05-11", reasons: "13"),
+      answer("09", 2, "2026-05-11", reasons: "0913"),
+      answer("09", 3, "2026-05-11", reasons: "13"),
+      answer("09", 4, "2026-05-11", reasons: "09"),
+      answer("09", 5, "2026-05-11", reasons: "13"),
+      answer("09", 6, "2026-05-11", reasons: "13"),
+    ])
+    _ = write_cnab("d.ret", "2026-05-12", 3, [
+      answer("17", 1, "2026-05-12", 104_100),
+      answer("17", 2, "2026-05-12", 100_000),
+      answer("17", 4, "2026-05-12", 104_100),
+    ])
+    _ = write_cnab("e.rem", "2026-05-13", 2, [instruction("02", 5), registration(6, "2026-06-10")])
+    _ = write_cnab("f.ret", "2026-05-14", 4, [
+      answer("09", 5, "2026-05-14"),
+      answer("02", 6, "2026-05-14", due: "2026-06-10"),
+    ])
+    expect run_command("-t t --csv a.rem b.ret c.ret d.ret e.rem f.ret") == CommandResult {
+      stdout: sheet_of([
+        "paid,1000.00,2026-03-10,2026-05-12,1041.00,1041.00,,,,",
+        "underpaid,1000.00,2026-03-10,2026-05-12,1041.00,1000.00,41.00,,,",
+        "lapsed,1000.00,2026-03-10,,,,,,,",
+        "paid_after_cancellation,1000.00,2026-03-10,2026-05-12,0.00,1041.00,,1041.00,,",
+        "cancelled,1000.00,2026-03-10,,,,,,,",
+        "open,1000.00,2026-06-10,,,,,,,registered_again",
+      ]),
+    }
+  })
+}
+
+test "a reason's meaning is a lapse or nothing" with scenarios {
+  with_small_tables(() => {
+    open_slips(1)
+    meaning = each("expired", "Lapse", "none")
+    write_file("t/reasons.csv", "group,code,description,meaning\nsettlement,13,Prazo,{meaning}\n")
+    result = run_command("-t t --csv a.rem b.ret")
+    expect result.exit_code == 2 and result.stdout == "" and result.stderr.contains("reasons.csv")
   })
 }

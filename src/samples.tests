@@ -11,8 +11,9 @@ pub fn date_field(date: Str) -> Text { date[8..10] + date[5..7] + date[..4] }
 pub fn segment(letter: Str, code: Str) -> Text { "0010001300000{letter} {code}".pad_end(240) }
 
 // A file of one batch, whose segments it numbers. `kind` is 1 for instructions and 2 for returns.
-pub fn file_lines(kind: Int, date: Str, segments: [Text]) -> List<Text> {
-  header = put("00100000".pad_end(240), 143, "{kind}{date_field(date)}120000000001")
+pub fn file_lines(kind: Int, date: Str, segments: [Text], sequence: Int = 1) -> List<Text> {
+  stamp = "{date_field(date)}120000{sequence.zero_pad(6)}"
+  header = put("00100000".pad_end(240), 143, "{kind}{stamp}")
   var lines: List<Text> = [header, "00100011".pad_end(240)]
   for index, line in segments { lines.push(put(line, 9, (index + 1).zero_pad(5))) }
   lines.push("00100015         {(segments.size + 2).zero_pad(6)}".pad_end(240))
