@@ -7,11 +7,9 @@ SPEC.md is a brief, so each of these was decided here. The owner should confirm 
 2. **How is a fraction of a cent rounded?** The discount, the fine and the interest are each rounded once, half up. Some banks truncate.
 3. **When does a confirmed change begin?** On the day that the return gives for it, for the whole of that day. It isn't backdated to the request, so a payer who paid late, before the extension was confirmed, owes the charges.
 4. **What does a second payment do?** The first payment's day fixes what was owed. Later ones count towards that, and the shortfall earns no interest. So one cent on time and the rest months late is *paid*, with no charges and no mark.
-5. **What is owed on a cancelled slip?** Nothing, from the day after the cancellation, even if the bank wrote it off unasked. So a payer who pays after the slip has lapsed is shown as having overpaid the whole amount.
 6. **Which request does an answer belong to, if it fits several?** A return doesn't name the request. The oldest is taken, and the slip is marked for review if a bank that works in order could have meant another, with a different result. A bank that confirms two rebates or discounts in the opposite order, on different days and without repeating their amounts, gets the wrong one applied with no mark. Marking that would also mark ordinary changes on consecutive days.
 7. **May the bank choose a slip's number?** Not here. A registration with an empty *nosso número* is set aside, since nothing else is sure to identify the slip.
 8. **When is a payment in a second file the same payment?** A return has no id for it. It's a repeat if its day, code, amount, repeated terms and reasons are all the same, and then the slip is marked for review. If only the code, the terms or the reasons differ, it counts as a second payment, and the slip is marked for review. If the day or the amount differs, it counts with no mark.
-9. **Does any write-off answer a request to cancel?** Yes, even if its reason says that the slip lapsed, since the tables don't say what a reason does. So a cancellation that was lost is shown as confirmed, and one that was rejected can pass its rejection to another open request, with no mark. The tables could list the reasons that mean "as requested".
 10. **Should a slip be marked if its payment repeats other terms than those in force?** It isn't. If an extension was made outside these files, the payer is shown as underpaid, though the payment's T has the later due date.
 11. **Should a slip be marked if it's named only in lines that weren't read?** It isn't. A payment after a file's trailer, as when two returns are joined, or in a file with a bad header, leaves its slip *open* with no mark. The problem is listed, and the exit code is 1.
 12. **Is part of an instruction file a copy?** No. If both a cut-short or edited file and its original are given, the instructions that they share count twice, and one of each pair is shown as unanswered. Files with the same header could be refused.
@@ -25,6 +23,7 @@ SPEC.md is a brief, so each of these was decided here. The owner should confirm 
 5. One answer settles at most one request, and no payment is counted twice.
 6. Nothing goes missing in silence: every underpayment, unanswered instruction and record that couldn't be used is in the report.
 7. The order in which I name the files makes no difference.
+8. A lapse never lowers what a payer owes, and never hides an unanswered instruction.
 
 ## Other rules
 ### Amounts
@@ -34,6 +33,7 @@ SPEC.md is a brief, so each of these was decided here. The owner should confirm 
 - A discount with no date lasts until the due date, wherever that moves. Of several, the payer gets the best that still stands.
 - A discount is fixed, a percentage or an amount for each calendar day before the due date (codes 1 to 3). An instruction with any other kind, in another currency, or due "at sight" is set aside.
 - A new discount or rebate replaces the old. A new registration replaces all the terms and undoes a cancellation. A change that's confirmed on an earlier day than the registration has no effect.
+- Nothing is owed from the day after a cancellation, even if the bank made it unasked.
 - What was paid is the U's amount paid, before the bank's fees. The bank's own figures for the charges aren't used.
 
 ### Matching

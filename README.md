@@ -29,9 +29,10 @@ With `--csv` there's one row for each slip, and problems in the files go to stan
 
 | Status | Meaning |
 |-|-|
-| open | Registered, and neither paid nor cancelled |
+| open | Registered, and not paid, lapsed or cancelled |
+| lapsed | Written off for its age, with no registration confirmed on a later day, and neither paid nor cancelled. The debt stands, so a payment is judged by the terms as usual |
 | paid, underpaid, overpaid | Its payments, compared with what was owed |
-| cancelled, paid after cancellation | Written off, on request or by the bank |
+| cancelled, paid after cancellation | Written off, on request or by the bank, and not for a lapse |
 | awaiting registration, registration rejected | No return has confirmed its registration |
 | unknown terms | The files mention it, but have no request to register it |
 | paid on unknown terms | Paid with no confirmed registration, so what was owed isn't known |
@@ -49,7 +50,7 @@ example/tables are a sample, so replace them with the bank's own.
 |-|-|
 | instructions.csv | `code`, `description`, and an `action`: register, change_due_date, grant_discount, cancel_discount, grant_rebate, cancel_rebate, cancel, or other for one that changes no terms |
 | outcomes.csv | `code`, `description`, an `effect` (confirmation, rejection, write_off, payment or notice), the instruction codes that it `answers`, with spaces between them, and its `reason_group` |
-| reasons.csv | `group`, `code`, `description` |
+| reasons.csv | `group`, `code`, `description`, and optionally a `meaning`, which is empty or `lapse`. A write-off with a lapse among its reasons answers no request and cancels nothing. Without the column, nothing lapses |
 | holidays.csv | `date`, as 2026-04-21 |
 
 [NOTES.md](NOTES.md) has the finer rules, and the questions that are open.
@@ -80,9 +81,10 @@ The claims follow a file from its records to each slip's status. Each item says 
   name. If two payments of the same day and amount both count, from different files, the slip is
   marked too. No two segments that are used from a file have the same batch and sequence number.
   Recognizing a copy of a file by its records is only tested.
-- **An answer settles at most one request,** which had been sent by then, has a code that it can
-  answer, and didn't ask for another amount, due date, rebate or fixed discount than a confirmation
-  repeats. A discount by percentage or by the day, a fine and interest aren't compared. A request is
+- **An answer settles at most one request,** and a lapse settles none. The request had been sent by
+  then, has a code that it can answer, and didn't ask for another amount, due date, rebate or fixed
+  discount than a confirmation repeats.
+  A discount by percentage or by the day, a fine and interest aren't compared. A request is
   left unanswered only if no unused answer meets those conditions, and then it's in the slip's list
   of unanswered instructions. A confirmation or a rejection that's left over marks the slip for
   review. Tables are refused if a payment or a notice could answer an instruction. The choice among
@@ -90,15 +92,17 @@ The claims follow a file from its records to each slip's status. Each item says 
 - **Only confirmed changes count.** On any day, the amount, the charges, the due date, the discounts
   and the rebate are each what was asked by the last request to set them that had been confirmed by
   then. Within a day, that's the last one sent. There are no terms until a registration is
-  confirmed. A slip is cancelled exactly when a confirmed cancellation or an unasked write-off has
-  no later registration, and from the first such.
+  confirmed. A slip is cancelled exactly when a confirmed cancellation, or an unasked write-off
+  that isn't a lapse, has no later registration, and from the first such. A write-off is a lapse
+  exactly when the tables say so of one of its reasons.
 - **Amounts are exact.** The discount, the fine and the interest are each exact to the nearest cent,
   and can't overflow. What's owed is never negative, and never above the slip's amount for someone
   who pays on time. Business days are Monday to Friday, less the listed holidays.
 - **The status follows from those.** What was owed is worked out under the terms of the first
   payment's day. A slip is underpaid, paid or overpaid exactly when its payments add up to less,
-  the same or more, and the difference is exact. Telling apart the three statuses of an unpaid slip
-  with no confirmed registration is only tested.
+  the same or more, and the difference is exact. One that's neither paid nor cancelled is lapsed
+  exactly when it has a lapse with no registration confirmed on a later day. Telling apart the other
+  three statuses of an unpaid slip with no confirmed registration is only tested.
 
 ## What's only tested
 
@@ -108,6 +112,8 @@ The claims follow a file from its records to each slip's status. Each item says 
 - The marks for a guessed match, a second registration and a year with no holidays.
 - Every way of losing lines from a small instruction file, and from a small return.
 - Generated histories are compared with a model of a bank that confirms, rejects and loses requests.
+  Others are compared with themselves less their lapses, which mustn't change what's owed or
+  unanswered.
 - test/large.py checks 333,325 slips, the most that fit in one instruction file with their fines,
   against amounts worked out in Python. The program takes about 5 s and 800 MB for those 2.5 million
   lines.

@@ -17,7 +17,8 @@ pub data Echo {
   rebate: Cents? = none,
 }
 
-// `paid` is what the payer paid, before the bank's fees.
+// `paid` is what the payer paid, before the bank's fees. A lapse is a write-off for the slip's age,
+// which answers no request and cancels nothing.
 pub data Answer {
   slip: SlipId,
   place: Place,
@@ -26,6 +27,7 @@ pub data Answer {
   paid: Cents = 0,
   echo: Echo = Echo {},
   reasons: List<Text> = [],
+  is_lapse: Bool = false,
 }
 
 // What an answer says about its slip, wherever it's said.
@@ -79,6 +81,13 @@ pub fn Answer.parse(run: Run, source: Frozen<Source>, tables: Tables) -> Answer 
       and result.outcome == tables.outcomes.get(run.segments[0].code)
   }
 
+  claim if succeeds {
+    result.is_lapse
+      == (result.outcome.effect is :write_off and any code in result.reasons {
+        tables.reasons.get((result.outcome.reason_group, code))?.meaning is some(:lapse)
+      })
+  }
+
   // A good pair is never set aside, and no other is used.
   claim succeeds == is_good_pair(run, tables)
 
@@ -107,6 +116,7 @@ pub fn Answer.parse(run: Run, source: Frozen<Source>, tables: Tables) -> Answer 
     day: u.day(138, "date of the event"),
     paid: if outcome.effect is :payment { u.cents(78, "amount paid") } else { 0 },
     echo,
+    is_lapse: tables.is_lapse(outcome, reasons),
     reasons,
   }
 }

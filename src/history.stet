@@ -193,19 +193,21 @@ spec fn History.confirmed_on(self, r: Int) -> Day? {
   if answer.outcome.effect is :confirmation | :write_off { answer.day } else { none }
 }
 
-spec fn History.is_unasked_write_off(self, a: Int) -> Bool {
-  @answers[a].outcome.effect is :write_off and every found in @matches { found != a }
+spec fn History.is_unasked_cancellation(self, a: Int) -> Bool {
+  @answers[a].outcome.effect is :write_off
+    and not @answers[a].is_lapse
+    and every found in @matches { found != a }
 }
 
 // Says that the bank made this change. One that was asked for has its request's position as its
-// rank, and a write-off that wasn't comes after them all.
+// rank, and a cancellation that wasn't comes after them all.
 spec fn History.backs(self, step: Step) -> Bool {
   if step.rank < @requests.size {
     @confirmed_on(step.rank) == step.day and @requests[step.rank].change == step.change
   } else {
     step.rank == @requests.size
       and step.change is :cancel
-      and any a in 0..@answers.size { @is_unasked_write_off(a) and @answers[a].day == step.day }
+      and any a in 0..@answers.size { @is_unasked_cancellation(a) and @answers[a].day == step.day }
   }
 }
 
@@ -220,7 +222,7 @@ pub fn History.steps(self) -> List<Step> {
   }
 
   claim every a in 0..@answers.size {
-    if @is_unasked_write_off(a) {
+    if @is_unasked_cancellation(a) {
       result.has(Step { day: @answers[a].day, rank: @requests.size, change: :cancel })
     }
   }
@@ -245,13 +247,26 @@ pub fn History.steps(self) -> List<Step> {
   }
 
   for a, answer in @answers {
-    if answer.outcome.effect is :write_off and @request_for(a) is none {
+    if answer.outcome.effect is :write_off and not answer.is_lapse and @request_for(a) is none {
       steps.push(Step { day: answer.day, rank: @requests.size, change: :cancel })
     }
   }
 
   steps.sort_by(step => (step.day, step.rank))
   steps
+}
+
+// Whether the slip has a lapse, with no registration confirmed on a later day.
+pub fn History.has_lapsed(self) -> Bool {
+  claim result == any answer in @answers {
+    answer.is_lapse and every r in 0..@requests.size {
+      if @requests[r].change is :register(_) and @confirmed_on(r) is some(on) { on <= answer.day }
+    }
+  }
+
+  latest = @answers.filter_map(answer => if answer.is_lapse { answer.day } else { none }).max()
+    else return false
+  not @steps().any(step => step.change is :register(_) and step.day > latest)
 }
 
 // Says that no request to set `term` was confirmed after `since` and by `day`, nor on `since`
@@ -273,7 +288,7 @@ spec fn History.is_cancelled(self, since: Day, day: Day) -> Bool {
   }
 
   unasked = any a in 0..@answers.size {
-    @is_unasked_write_off(a)
+    @is_unasked_cancellation(a)
       and @answers[a].day == since
       and @is_unchanged(:amount_and_charges, since, @requests.size, day)
   }

@@ -306,7 +306,7 @@ test "a lapse changes nothing but the status of a slip that's neither paid nor c
   })
 
   if has_lapsed and without.settlement is none and without.status() is not :cancelled {
-    expect slip.status().name == "lapsed"
+    expect slip.status() == :lapsed
   } else {
     expect slip.status() == without.status()
   }

@@ -383,3 +383,36 @@ test "a reason's meaning is a lapse or nothing" with scenarios {
     expect result.exit_code == 2 and result.stdout == "" and result.stderr.contains("reasons.csv")
   })
 }
+
+test "a lapsed slip shows its terms, and its lost request to cancel" with scenarios {
+  with_small_tables(() => {
+    open_slips(2)
+    _ = write_cnab("c.rem", "2026-03-05", 2, [instruction("02", 1)])
+    _ = write_cnab("d.ret", "2026-05-11", 2, [answer("09", 1, "2026-05-11", reasons: "13")])
+    terms = "1000.00 due 2026-03-10; fine 2.00%; interest 1.00% a month"
+    expect run_command("-t t a.rem b.ret c.rem d.ret") == CommandResult {
+      stdout: """
+        001/1234/56789/1 PAYER 1: lapsed, 1 instruction unanswered
+          2026-03-02 sent a.rem:3 01 Entrada ({terms}), confirmed by b.ret:3
+          2026-03-03 bank b.ret:3 02 Entrada confirmada
+          2026-03-05 sent c.rem:3 02 Pedido de baixa, unanswered
+          2026-05-11 bank d.ret:3 09 Baixa (13 Decurso de prazo)
+          Terms in force: {terms}.
+
+        001/1234/56789/2 PAYER 2: open
+          2026-03-02 sent a.rem:6 01 Entrada ({terms}), confirmed by b.ret:5
+          2026-03-03 bank b.ret:5 02 Entrada confirmada
+          Terms in force: {terms}.
+
+        Slips: 2
+          open: 1
+          lapsed: 1
+        Underpaid in all: 0.00
+        Unanswered instructions: 1
+        Slips to review: 0
+        Problems in the files: 0
+
+        """,
+    }
+  })
+}

@@ -10,6 +10,7 @@ import ./terms { Discount }
 // may repeat either the old terms or the new, so it's not held to them.
 pub fn fits(request: Request, answer: Answer) -> Bool {
   claim if result { request.sent() <= answer.day }
+  claim if result { not answer.is_lapse }
   claim if result { answer.outcome.answers.has(request.instruction.code) }
   claim if result and answer.outcome.effect.confirms and answer.echo.due is some(echoed) {
     if request.change is :change_due_date(due) { due == echoed }
@@ -18,11 +19,13 @@ pub fn fits(request: Request, answer: Answer) -> Bool {
   // Nothing else keeps an answer from fitting.
   claim result
     == (request.place.source.created <= answer.day
+      and not answer.is_lapse
       and answer.outcome.answers.has(request.instruction.code)
       and not (answer.outcome.effect is :confirmation | :write_off
         and contradicts(answer.echo, request.change)))
 
   request.sent() <= answer.day
+    and not answer.is_lapse
     and answer.outcome.answers.has(request.instruction.code)
     and (not answer.outcome.effect.confirms or repeats_terms(request, answer))
 }

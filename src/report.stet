@@ -33,7 +33,7 @@ fn slip_lines(slip: Slip, tables: Tables) -> List<Text> {
   var details = timeline.lines(slip.history, tables)
   if slip.settlement is some(settled) {
     details.push(describe_settlement(settled))
-  } else if slip.status() is :open and slip.standing.terms is some(terms) {
+  } else if slip.status() is :open | :lapsed and slip.standing.terms is some(terms) {
     details.push("Terms in force: {timeline.describe_terms(terms).join("; ")}.")
   }
 

@@ -10,6 +10,7 @@ import ./standing { Standing }
 
 pub type Status =
   | open
+  | lapsed
   | paid
   | underpaid
   | overpaid
@@ -78,8 +79,10 @@ pub fn Slip.status(self) -> Status {
   claim (result is :paid_after_cancellation) == (@settlement?.debt is some(:cancelled))
   claim (result is :paid_on_unknown_terms) == (@settlement?.debt is some(:unknown))
   claim (result is :cancelled) == (@settlement is none and @standing.cancelled is not none)
+  spec is_outstanding = @settlement is none and @standing.cancelled is none
+  claim (result is :lapsed) == (is_outstanding and @history.has_lapsed())
   claim (result is :open)
-    == (@settlement is none and @standing.cancelled is none and @standing.terms is not none)
+    == (is_outstanding and not @history.has_lapsed() and @standing.terms is not none)
 
   settled = @settlement else return @unpaid_status()
   match settled.debt {
@@ -93,6 +96,7 @@ pub fn Slip.status(self) -> Status {
 
 fn Slip.unpaid_status(self) -> Status {
   if @standing.cancelled is not none { return :cancelled }
+  if @history.has_lapsed() { return :lapsed }
   if @standing.terms is not none { return :open }
   if @unanswered().any(is_registration) { return :awaiting_registration }
   if @history.requests.any(is_registration) { :registration_rejected } else { :unknown_terms }

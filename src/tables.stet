@@ -34,17 +34,22 @@ pub data Outcome {
 
 pub data Instruction { code: Text, action: Action, description: Text }
 
+// A write-off for a `lapse` is the bank dropping a slip for its age. The debt still stands.
+pub type Meaning = | lapse
+
+pub data Reason { description: Text, meaning: Meaning? }
+
 pub data Tables {
   instructions: Map<Text, Frozen<Instruction>>,
   outcomes: Map<Text, Frozen<Outcome>>,
-  reasons: Map<(Text, Text), Text>,
+  reasons: Map<(Text, Text), Reason>,
   calendar: Calendar,
 }
 
 pub data InvalidTable { file: Text, message: Text }
 
 data OutcomeRow { code: Text, effect: Effect, answers: Text, reason_group: Text, description: Text }
-data ReasonRow { group: Text, code: Text, description: Text }
+data ReasonRow { group: Text, code: Text, description: Text, meaning: Meaning? }
 data HolidayRow { date: time.Date }
 
 Instruction is csv.Csv
@@ -83,14 +88,19 @@ pub fn Tables.parse(instructions: Str, outcomes: Str, reasons: Str, holidays: St
 
 // The same reason code means different things after a rejection and after a payment.
 pub fn Tables.describe_reason(self, outcome: Outcome, code: Str) -> Text {
-  description = @reasons.get((outcome.reason_group, Text(code))) else return "{code} unknown reason"
-  "{code} {description}"
+  reason = @reasons.get((outcome.reason_group, Text(code))) else return "{code} unknown reason"
+  "{code} {reason.description}"
+}
+
+pub fn Tables.is_lapse(self, outcome: Outcome, reasons: [Text]) -> Bool {
+  outcome.effect is :write_off
+    and reasons.any(code => @reasons.get((outcome.reason_group, code))?.meaning is some(:lapse))
 }
 
 // A spreadsheet that's set up for Brazil separates its cells with semicolons.
-fn rows<T: csv.Csv + Owned>(file: Str, text: Str) -> List<T> {
+fn rows<T: csv.Csv + Owned>(file: Str, text: Str, allow_missing: [Str] = []) -> List<T> {
   separator: csv.Separator = if text.cut('\n').0.has(';') { ';' } else { ',' }
-  csv.decode<T>(text, separator, csv.RecordOptions { trim_cells: true }) catch e {
+  csv.decode<T>(text, separator, csv.RecordOptions { allow_missing, trim_cells: true }) catch e {
     fail InvalidTable { file, message: "{e}" }
   }
 }
@@ -167,13 +177,13 @@ fn mistake_in(outcome: Outcome, instructions: Map<Text, Frozen<Instruction>>) ->
   none
 }
 
-fn parse_reasons(text: Str) -> Map<(Text, Text), Text> {
+fn parse_reasons(text: Str) -> Map<(Text, Text), Reason> {
   file = "reasons.csv"
-  var reasons = Map<(Text, Text), Text>()
-  for row in rows<ReasonRow>(file, text) {
+  var reasons = Map<(Text, Text), Reason>()
+  for row in rows<ReasonRow>(file, text, allow_missing: ["meaning"]) {
     key = (row.group, row.code)
     check_code(file, row.code, reasons.has(key))
-    reasons[key] = row.description
+    reasons[key] = Reason { description: row.description, meaning: row.meaning }
   }
 
   reasons

@@ -20,6 +20,18 @@ test "a reason's meaning depends on the outcome" {
   expect tables.describe_reason(written_off, "Z9") == "Z9 unknown reason"
 }
 
+test "only a write-off lapses, by a reason of its own group, and only if the tables say so" {
+  tables = example_tables()
+  written_off = tables.outcomes.get("09") else panic("it's in the table")
+  expect tables.is_lapse(written_off, ["ZZ", "13", "09"])
+  expect not tables.is_lapse(written_off, ["ZZ", "09"])
+  expect not tables.is_lapse(Outcome { ..written_off, effect: :payment }, ["13"])
+  expect not tables.is_lapse(Outcome { ..written_off, reason_group: "fee" }, ["13"])
+
+  reasons = parse_reasons("group,code,description\nsettlement,13,Decurso de prazo\n")
+  expect not Tables { ..tables, reasons }.is_lapse(written_off, ["13"])
+}
+
 test "a table may be separated by semicolons" {
   instructions = parse_instructions("code;action;description\r\n01;register;Entrada, nova\r\n")
   expect instructions.get("01")?.description == "Entrada, nova"
