@@ -384,11 +384,14 @@ test "a reason's meaning is a lapse or nothing" with scenarios {
   })
 }
 
-test "a lapsed slip shows its terms, and its lost request to cancel" with scenarios {
+test "the report on a lapse, and on a payment under other terms" with scenarios {
   with_small_tables(() => {
-    open_slips(2)
+    open_slips(3)
     _ = write_cnab("c.rem", "2026-03-05", 2, [instruction("02", 1)])
-    _ = write_cnab("d.ret", "2026-05-11", 2, [answer("09", 1, "2026-05-11", reasons: "13")])
+    _ = write_cnab("d.ret", "2026-05-11", 2, [
+      answer("06", 3, "2026-03-20", 100_000, due: "2026-03-20"),
+      answer("09", 1, "2026-05-11", reasons: "13"),
+    ])
     terms = "1000.00 due 2026-03-10; fine 2.00%; interest 1.00% a month"
     expect run_command("-t t a.rem b.ret c.rem d.ret") == CommandResult {
       stdout: """
@@ -396,7 +399,7 @@ test "a lapsed slip shows its terms, and its lost request to cancel" with scenar
           2026-03-02 sent a.rem:3 01 Entrada ({terms}), confirmed by b.ret:3
           2026-03-03 bank b.ret:3 02 Entrada confirmada
           2026-03-05 sent c.rem:3 02 Pedido de baixa, unanswered
-          2026-05-11 bank d.ret:3 09 Baixa (13 Decurso de prazo)
+          2026-05-11 bank d.ret:5 09 Baixa (13 Decurso de prazo)
           Terms in force: {terms}.
 
         001/1234/56789/2 PAYER 2: open
@@ -404,15 +407,57 @@ test "a lapsed slip shows its terms, and its lost request to cancel" with scenar
           2026-03-03 bank b.ret:5 02 Entrada confirmada
           Terms in force: {terms}.
 
-        Slips: 2
+        001/1234/56789/3 PAYER 3: underpaid by 23.33
+          2026-03-02 sent a.rem:9 01 Entrada ({terms}), confirmed by b.ret:7
+          2026-03-03 bank b.ret:7 02 Entrada confirmada
+          2026-03-20 bank d.ret:3 06 Liquidacao (paid 1000.00)
+          Owed on 2026-03-20: 1000.00 + fine 20.00 + interest 3.33 = 1023.33. Paid: 1000.00.
+          Review: a payment repeats other terms than those in force.
+
+        Slips: 3
           open: 1
           lapsed: 1
-        Underpaid in all: 0.00
+          underpaid: 1
+        Underpaid in all: 23.33
         Unanswered instructions: 1
-        Slips to review: 0
+        Slips to review: 1
         Problems in the files: 0
 
         """,
+    }
+  })
+}
+
+test "a payment's T is compared with the terms of its day" with scenarios {
+  with_small_tables(() => {
+    write_file("t/reasons.csv", "group,code,description\nsettlement,13,Decurso de prazo\n")
+    open_slips(6)
+    later = "2026-03-20"
+    _ = write_cnab("c.rem", "2026-03-04", 2, [
+      instruction("06", 4, later),
+      instruction("06", 5, later),
+    ])
+    _ = write_cnab("d.ret", "2026-03-06", 2, [
+      answer("06", 4, "2026-03-05", 100_000),
+      answer("14", 4, "2026-03-06", due: later),
+      answer("14", 5, "2026-03-06", due: later),
+    ])
+    _ = write_cnab("e.ret", "2026-05-11", 3, [
+      answer("06", 1, "2026-03-10", 90_000, amount: 90_000),
+      answer("06", 2, "2026-03-10", 100_000, amount: 120_000),
+      answer("06", 3, "2026-03-10", 100_000, due: "0000-00-00", amount: 0),
+      answer("06", 5, later, 100_000, due: later),
+      answer("09", 6, "2026-05-11", reasons: "13"),
+    ])
+    expect run_command("-t t --csv a.rem b.ret c.rem d.ret e.ret") == CommandResult {
+      stdout: sheet_of([
+        "underpaid,1000.00,2026-03-10,2026-03-10,1000.00,900.00,100.00,,,terms_differ",
+        "paid,1000.00,2026-03-10,2026-03-10,1000.00,1000.00,,,,terms_differ",
+        "paid,1000.00,2026-03-10,2026-03-10,1000.00,1000.00,,,,",
+        "paid,1000.00,2026-03-20,2026-03-05,1000.00,1000.00,,,,",
+        "paid,1000.00,2026-03-20,2026-03-20,1000.00,1000.00,,,,",
+        "cancelled,1000.00,2026-03-10,,,,,,,",
+      ]),
     }
   })
 }
