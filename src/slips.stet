@@ -151,6 +151,15 @@ pub fn Slip.doubts(self) -> List<Doubt> {
     }
   }
 
+  // Nobody is judged in silence by other terms than the bank says that they paid under.
+  claim every answer in @history.answers {
+    if answer.outcome.effect is :payment and @history.standing_on(answer.day).terms is some(terms) {
+      result.size > 0
+        or ((answer.echo.due else terms.due) == terms.due
+          and (answer.echo.amount else terms.amount) == terms.amount)
+    }
+  }
+
   Doubt.all.filter(doubt => @has_doubt(doubt))
 }
 
