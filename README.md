@@ -103,6 +103,8 @@ The claims follow a file from its records to each slip's status. Each item says 
   the same or more, and the difference is exact. One that's neither paid nor cancelled is lapsed
   exactly when it has a lapse with no registration confirmed on a later day. Telling apart the other
   three statuses of an unpaid slip with no confirmed registration is only tested.
+- **A payment under other terms is marked,** exactly when it counts and its T gives another due date
+  or amount than was in force on its day.
 
 ## What's only tested
 
@@ -118,5 +120,6 @@ The claims follow a file from its records to each slip's status. Each item says 
   against amounts worked out in Python. The program takes about 5 s and 800 MB for those 2.5 million
   lines.
 - Time grows with the square of one slip's requests, so 20,000 for a single slip take about 10 s.
+  It also grows with the slip's payments times its changes, so 20,000 payments add another 10 s.
   test/crowded.py tries 6,000, answered in many ways.
 - No file from a real bank was at hand. Every sample was written for this project.

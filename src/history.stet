@@ -2,7 +2,7 @@
 import ./answers { Answer, Event }
 import ./calendar { Day }
 import ./cnab { Place }
-import ./matching { find_guesses, fits, match_answers }
+import ./matching { agrees, find_guesses, fits, match_answers }
 import ./money { Cents }
 import ./requests { Request }
 import ./standing { Standing, Step, Term, is_as_asked, sets, sets_due_date, standing_on }
@@ -267,6 +267,16 @@ pub fn History.has_lapsed(self) -> Bool {
   latest = @answers.filter_map(answer => if answer.is_lapse { answer.day } else { none }).max()
     else return false
   not @steps().any(step => step.change is :register(_) and step.day > latest)
+}
+
+// Whether a payment repeats another due date or amount than was in force on its own day.
+pub fn History.has_payment_under_other_terms(self) -> Bool {
+  steps = @steps()
+  @answers.any(answer => {
+    answer.outcome.effect is :payment
+      and standing_on(steps, answer.day).terms is some(terms)
+      and not (agrees(answer.echo.due, terms.due) and agrees(answer.echo.amount, terms.amount))
+  })
 }
 
 // Says that no request to set `term` was confirmed after `since` and by `day`, nor on `since`

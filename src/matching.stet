@@ -79,7 +79,7 @@ fn repeats_terms(request: Request, answer: Answer) -> Bool {
   }
 }
 
-fn agrees(echoed: Int?, asked: Int) -> Bool { echoed is none or echoed == asked }
+pub fn agrees(echoed: Int?, asked: Int) -> Bool { echoed is none or echoed == asked }
 
 // The bank repeats an amount, which says nothing certain about a rate.
 fn could_be_one_of(discounts: [Discount], echoed: Cents?) -> Bool {

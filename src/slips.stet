@@ -30,6 +30,7 @@ pub table Doubt     | message: Str {
   similar_payments  | "payments of the same day and amount were counted from different files"
   registered_again  | "it was registered more than once"
   holidays_unknown  | "the tables have no holidays for the year of its payment"
+  terms_differ      | "a payment repeats other terms than those in force"
 }
 
 // `standing` is the latest. `problems` has those of the slip's records that were set aside.
@@ -152,12 +153,11 @@ pub fn Slip.doubts(self) -> List<Doubt> {
   }
 
   // Nobody is judged in silence by other terms than the bank says that they paid under.
-  claim every answer in @history.answers {
-    if answer.outcome.effect is :payment and @history.standing_on(answer.day).terms is some(terms) {
-      result.size > 0
-        or ((answer.echo.due else terms.due) == terms.due
-          and (answer.echo.amount else terms.amount) == terms.amount)
-    }
+  claim result.has(:terms_differ) == any answer in @history.answers {
+    answer.outcome.effect is :payment
+      and @history.standing_on(answer.day).terms is some(terms)
+      and ((answer.echo.due is some(due) and due != terms.due)
+        or (answer.echo.amount is some(amount) and amount != terms.amount))
   }
 
   Doubt.all.filter(doubt => @has_doubt(doubt))
@@ -173,5 +173,6 @@ fn Slip.has_doubt(self, doubt: Doubt) -> Bool {
     :similar_payments => history.has_similar_payments()
     :registered_again => history.steps().count(step => step.change is :register(_)) > 1
     :holidays_unknown => @lacks_holidays and @status() is :underpaid | :overpaid
+    :terms_differ => history.has_payment_under_other_terms()
   }
 }

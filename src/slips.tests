@@ -1,4 +1,4 @@
-import ./answers { Answer }
+import ./answers { Answer, Echo }
 import ./events { answered, asked, march, place, slip_id }
 import ./example_tables { example_tables }
 import ./money { Cents, Total }
@@ -95,6 +95,20 @@ test "a payment that may have been sent again with other details is marked for r
   )
 
   expect registered([], [half, other]).doubts() == []
+}
+
+test "each payment is held to the terms of its own day, whatever the status" {
+  extension = asked(3, :change_due_date(march(20)))
+  first = Answer { ..payment(4, 1), echo: Echo { due: march(10) } }
+  later = Answer { ..first, day: march(7) }
+  extended = Answer { ..later, echo: Echo { due: march(20) } }
+  expect registered([extension], [first, answered(5, "14"), extended]).doubts() == []
+  expect registered([extension], [first, answered(5, "14"), later]).doubts() == [:terms_differ]
+  expect registered([], [answered(5, "09"), extended]).doubts() == [:terms_differ]
+
+  // There are no terms before the registration, and a notice isn't a payment.
+  expect registered([], [Answer { ..extended, day: march(1) }]).doubts() == []
+  expect registered([], [answered(5, "11", extended.echo)]).doubts() == []
 }
 
 test "the payer is the one whose registration was confirmed" {
