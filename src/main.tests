@@ -461,3 +461,35 @@ test "a payment's T is compared with the terms of its day" with scenarios {
     }
   })
 }
+
+test "a slip is marked if it's named in lines that weren't read" with scenarios {
+  with_small_tables(() => {
+    open_slips(4)
+    paying = [1, 9].map(number => answer("06", number, "2026-03-09", 100_000))
+    second = file_lines(2, "2026-03-09", paying.join([]), 2)
+    write_file("b.ret", ((read_file("b.ret") else panic("it was written")).bytes) + joined(second))
+
+    var damaged = file_lines(2, "2026-03-10", answer("06", 2, "2026-03-10", 100_000), 3)
+    damaged[0].truncate(163)
+    write_file("c.ret", joined(damaged))
+    for name in ["d.ret", "e.ret"] {
+      _ = write_cnab(name, "2026-03-11", 4, [answer("06", 3, "2026-03-10", 100_000)])
+    }
+
+    expect run_command("-t t --csv a.rem b.ret c.ret d.ret e.ret") == CommandResult {
+      exit_code: 1,
+      stdout: sheet_of([
+        "open,1000.00,2026-03-10,,,,,,,records_set_aside",
+        "open,1000.00,2026-03-10,,,,,,,records_set_aside",
+        "paid,1000.00,2026-03-10,2026-03-10,1000.00,1000.00,,,,",
+        "open,1000.00,2026-03-10,,,,,,,",
+      ]),
+      stderr: """
+        reconcile: b.ret:13: the file goes on after its trailer, and the rest wasn't read
+        reconcile: c.ret:1: a record has 163 characters, and not 240
+        reconcile: e.ret:1: the file is a copy of d.ret
+
+        """,
+    }
+  })
+}
