@@ -311,3 +311,48 @@ test "a lapse changes nothing but the status of a slip that's neither paid nor c
     expect slip.status() == without.status()
   }
 }
+
+// Last, a file that names slips 1, 2 and 9 is damaged anywhere. No other file names slip 9.
+
+type Harm = lost | cut_short | after_a_trailer | after_garbage
+type LineIndex = Int where 0 <= it <= 9
+type Harms = List<(LineIndex, Harm)> where it.size <= 3
+
+test "a known slip is marked exactly when a P or a T that names it isn't used" (
+  harms: Harms,
+  is_return: Bool,
+) {
+  numbers = ["1", "9", "2"]
+  var segments = List<Text>()
+  for number in numbers {
+    segments += if is_return {
+      [t("06", number, march(10), 100_000), u("06", march(10), 5)]
+    } else {
+      [p("02", number, march(10), 100_000), segment("Q", "02")]
+    }
+  }
+
+  whole = file_lines(if is_return { 2 } else { 1 }, march(11), segments)
+  var lines = List<Text>()
+  for at, line in whole {
+    if harms.has((at, :after_garbage)) { lines.push("garbage") }
+    if harms.has((at, :after_a_trailer)) { lines.push(whole[9]) }
+    if harms.has((at, :lost)) { continue }
+    lines.push(if harms.has((at, :cut_short)) { line[..100] } else { line })
+  }
+
+  found = reconciled(opening_files() + [joined(lines)])
+  for index, number in numbers {
+    at = 2 + 2 * index
+    is_unread = lines[0] != whole[0] or any i in 0..=at { harms.has((i, :after_a_trailer)) }
+    slip = found.slips.first_where(each => each.id.number == number)
+    is_used = slip is some(known) and (known.settlement is not none or known.unanswered().size > 0)
+    expect not (is_unread and is_used)
+    if number == "9" {
+      expect (slip is not none) == is_used
+    } else {
+      is_named = not harms.has((at, :lost))
+      expect slip?.doubts().has(:records_set_aside) == (is_named and not is_used)
+    }
+  }
+}
