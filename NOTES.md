@@ -10,7 +10,6 @@ SPEC.md is a brief, so each of these was decided here. The owner should confirm 
 6. **Which request does an answer belong to, if it fits several?** A return doesn't name the request. The oldest is taken, and the slip is marked for review if a bank that works in order could have meant another, with a different result. A bank that confirms two rebates or discounts in the opposite order, on different days and without repeating their amounts, gets the wrong one applied with no mark. Marking that would also mark ordinary changes on consecutive days.
 7. **May the bank choose a slip's number?** Not here. A registration with an empty *nosso número* is set aside, since nothing else is sure to identify the slip.
 8. **When is a payment in a second file the same payment?** A return has no id for it. It's a repeat if its day, code, amount, repeated terms and reasons are all the same, and then the slip is marked for review. If only the code, the terms or the reasons differ, it counts as a second payment, and the slip is marked for review. If the day or the amount differs, it counts with no mark.
-11. **Should a slip be marked if it's named only in lines that weren't read?** It isn't. A payment after a file's trailer, as when two returns are joined, or in a file with a bad header, leaves its slip *open* with no mark. The problem is listed, and the exit code is 1.
 12. **Is part of an instruction file a copy?** No. If both a cut-short or edited file and its original are given, the instructions that they share count twice, and one of each pair is shown as unanswered. Files with the same header could be refused.
 13. **Which years' holidays have to be known?** Only the payment's year is checked. If 31 December was a holiday and the tables begin with the next year, a slip that was due then and paid on 2 January is underpaid, with no mark. The sample tables don't list 31 December at all.
 
@@ -23,6 +22,7 @@ SPEC.md is a brief, so each of these was decided here. The owner should confirm 
 6. Nothing goes missing in silence: every underpayment, unanswered instruction and record that couldn't be used is in the report.
 7. The order in which I name the files makes no difference.
 8. A lapse never lowers what a payer owes, and never hides an unanswered instruction.
+9. Lines that weren't read are never applied.
 
 ## Other rules
 ### Amounts
@@ -40,13 +40,13 @@ SPEC.md is a brief, so each of these was decided here. The owner should confirm 
 - A confirmation has to repeat the requested due date, amount, rebate or fixed discount, unless it leaves that field empty. That goes for a registration's too, but a rebate or a discount that it didn't ask for is ignored. One that fits no request changes nothing, and the slip is marked for review.
 - A rejection passes over a request that a later confirmation needs, if it fits another.
 - Changes that are confirmed on the same day apply in the order in which they were asked for.
-- A slip is also marked for review if a P or a T that names it was read and set aside, if it was registered twice, or if it's underpaid or overpaid in a year for which the tables have no holidays.
+- A slip is also marked for review if a P or a T that names it was set aside or left unread (but not in a skipped copy), if it was registered twice, or if it's underpaid or overpaid in a year for which the tables have no holidays.
 - Whatever its status, a slip is marked `terms_differ` if a counted payment's T gives another due date or amount than was in force on that payment's day. The amount is the slip's own, before any rebate. An empty field, or a day with no terms, gives no mark.
 
 ### Files
 - A record has exactly 240 characters, in Latin-1 or UTF-8. Blank lines are skipped.
 - A T needs its U, and a registration's P needs its Q. Other instructions may be a P alone. Segments S and Y are ignored.
 - A registration or a discount with no R is set aside if the next record is damaged or missing, since that may have been its R.
-- Damage, or a code that isn't in the tables, sets aside only that instruction or answer. A wrong count of records, a batch or a file with no trailer, and a batch's header or any trailer of the wrong length are reported, and the file's good records still count. A bad file header sets aside the whole file, and nothing after the trailer is read.
+- Damage, or a code that isn't in the tables, sets aside only that instruction or answer. A wrong count of records, a batch or a file with no trailer, and a batch's header or any trailer of the wrong length are reported, and the file's good records still count. A bad file header sets aside the whole file, and nothing after the trailer is read. Lines that are set aside or unread bring no slip into being.
 - A file with the same records as another is a copy, whatever its encoding and line endings. It's skipped and reported, as is an instruction or an answer with any segment that repeats a sequence number of its batch.
 - The same answer in several files counts as many times as any one of them has it, and the slip is marked for review.

@@ -37,9 +37,9 @@ With `--csv` there's one row for each slip, and problems in the files go to stan
 | unknown terms | The files mention it, but have no request to register it |
 | paid on unknown terms | Paid with no confirmed registration, so what was owed isn't known |
 
-A slip is marked for review, with the reason, if its own records leave its status in doubt. Lost or
-unread lines can affect a slip without marking it, so look at the problems first if the exit code
-is 1.
+A slip is marked for review, with the reason, if its own records leave its status in doubt. Lines that
+are lost, or too damaged to name their slip, can affect it without marking it, so look at the
+problems first if the exit code is 1.
 
 ## The tables
 
@@ -62,9 +62,10 @@ The claims follow a file from its records to each slip's status. Each item says 
 - **Nothing in a file goes missing.** Every line that isn't blank is a header or a trailer, is part
   of a request or an answer that reaches its slip's history, or is covered by a problem. A problem
   with an instruction or an answer gives its first line. One problem covers all that follows the
-  trailer, and one covers a copy or a file with a bad header. If a problem's own line is a P or a T
-  that names a known slip, that slip is marked for review. The checks of the trailers' counts, and
-  which fault a problem names, are only tested.
+  trailer, and one covers a copy or a file with a bad header. A known slip is marked for review if
+  it's named by a P or a T that's a problem's own line, follows the trailer or is in a file with a
+  bad header. Those unread lines are never applied, and a copy marks no slip. The checks of the
+  trailers' counts, and which fault a problem names, are only tested.
 - **A lone segment is never applied.** An answer is read only from a T and a U with the same batch
   and code, and consecutive sequence numbers, and a registration only from a P and a Q that are
   joined in the same way. Once joined, a well-formed instruction or answer with a known code is

@@ -17,17 +17,19 @@ pub data Place { source: Frozen<Source>, line: Int }
 
 pub fn Place.order(self) -> (Source, Int) { (@source, @line) }
 
-// `repeats` has the runs that are left out because they repeat a sequence number.
+// `repeats` has the runs that are left out because they repeat a sequence number, and `unread`
+// has the records after the trailer.
 pub data File {
   source: Frozen<Source>,
   direction: Direction,
   runs: List<Run> = [],
   repeats: List<Run> = [],
+  unread: List<Record> = [],
   problems: List<Problem> = [],
 }
 
 // The lines that aren't blank. Old systems end a file with Ctrl-Z.
-fn split_records(bytes: [u8]) -> List<Record> {
+pub fn split_records(bytes: [u8]) -> List<Record> {
   claim every j in 0..result.size {
     every i in 0..j { result[i].line < result[j].line }
   }
@@ -137,8 +139,13 @@ pub fn File.parse(name: Str, bytes: [u8]) -> File {
         or is_frame(record)
         or is_in(result.runs + result.repeats, record)
         or is_reported(result.problems, name, record)
-        or is_reported_unread(result.problems, record)
+        or (result.unread.has(record) and is_reported_unread(result.problems, record))
     }
+  }
+
+  // What wasn't read is part of no instruction and no answer.
+  claim if succeeds {
+    every record in result.unread { not is_in(result.runs, record) }
   }
 
   claim if succeeds {
@@ -159,9 +166,13 @@ pub fn File.parse(name: Str, bytes: [u8]) -> File {
   spec body = records
   for at, record in take records {
     invariant every done in body[..at] { reader.accounts_for(done) }
+    invariant every kept: Record {
+      if reader.has_segment(kept) { body[..at].has(kept) }
+    }
 
     if reader.has_ended {
       reader.report(record.line, :after_trailer)
+      reader.file.unread = split_records(bytes)[at + 1..]
       break
     }
 
@@ -185,7 +196,12 @@ fn Reader.report_damage(edit self, record: Record, take fault: Fault) {
 
 fn Reader.read(edit self, take record: Record) {
   claim @file.source == old @file.source and @file.direction == old @file.direction
+  claim @file.unread == old @file.unread
   claim @accounts_for(old record)
+  claim every kept: Record {
+    if @has_segment(kept) { kept == old record or (old self).has_segment(kept) }
+  }
+
   claim every earlier: Record {
     if (old self).accounts_for(earlier) { @accounts_for(earlier) }
   }

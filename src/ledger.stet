@@ -3,6 +3,7 @@ import ./answers { Answer }
 import ./cnab
 import ./history { History, doubles_none, keeps_each }
 import ./problems { Fault, Problem }
+import ./records { Record }
 import ./requests { Request }
 import ./runs { Run }
 import ./settlement { settle }
@@ -16,10 +17,13 @@ data Entries {
   problems: List<Problem> = [],
 }
 
+// `unread` has a problem for each P or T that wasn't read. Those only mark their slips, since
+// `problems` has one for all of a file's unread lines.
 pub type Ledger {
   tables: Tables,
   entries: Map<SlipId, Entries> = Map(),
   problems: List<Problem> = [],
+  unread: List<Problem> = [],
   names_by_digest: Map<[u8; 32], Text> = Map(),
 }
 
@@ -44,6 +48,7 @@ spec fn Ledger.size(self) -> Int {
 spec fn Ledger.keeps_all_of(self, earlier: Ledger) -> Bool {
   identical(@tables, earlier.tables)
     and earlier.problems.is_prefix_of(@problems)
+    and earlier.unread.is_prefix_of(@unread)
     and (every request: Request {
       if earlier.has_request(request) { @has_request(request) }
     })
@@ -72,6 +77,12 @@ spec fn Ledger.accounts_for(self, file: cnab.File, run: Run) -> Bool {
   }
 }
 
+spec fn Ledger.marks_slips_of(self, name: Str, records: [Record]) -> Bool {
+  every record in records {
+    record.named_slip() is none or cnab.is_reported(@unread, name, record)
+  }
+}
+
 // Whatever can't be used becomes a problem, and the rest of the file still counts.
 pub fn Ledger.add_file(edit self, name: Str, bytes: [u8]) {
   spec is_new = not (old @names_by_digest).has(cnab.digest(bytes))
@@ -94,6 +105,15 @@ pub fn Ledger.add_file(edit self, name: Str, bytes: [u8]) {
       and identical(@entries, old @entries)
   }
 
+  // Each P or T that isn't read marks its slip, unless it's in a copy.
+  claim if not is_new {
+    @unread == old @unread
+  } else if cnab.File.parse(name, bytes) returns parsed {
+    @marks_slips_of(name, parsed.unread)
+  } else {
+    @marks_slips_of(name, cnab.split_records(bytes))
+  }
+
   digest = cnab.digest(bytes)
   if @names_by_digest.get(digest) is some(original) {
     return @report(Problem { file: name, line: 1, fault: :copy_of(original) })
@@ -101,10 +121,22 @@ pub fn Ledger.add_file(edit self, name: Str, bytes: [u8]) {
 
   @names_by_digest[digest] = name
   file = cnab.File.parse(name, bytes) catch fault {
+    @leave_unread(name, cnab.split_records(bytes), fault)
     return @report(Problem { file: name, line: 1, fault })
   }
 
+  @leave_unread(name, file.unread, :after_trailer)
   @add_parsed(file)
+}
+
+fn Ledger.leave_unread(edit self, name: Str, records: [Record], fault: Fault) {
+  claim @marks_slips_of(name, records) and (old @unread).is_prefix_of(@unread)
+  claim identical(self, Ledger { ..old self, unread: @unread })
+
+  for record in records {
+    slip = record.named_slip() else continue
+    @unread.push(Problem { file: name, line: record.line, fault, slip })
+  }
 }
 
 fn Ledger.add_parsed(edit self, file: cnab.File) {
@@ -177,18 +209,19 @@ pub fn Ledger.reconcile(take self) -> Reconciliation {
   }
 
   claim every slip in result.slips {
-    every problem in result.problems {
+    every problem in result.problems + old @unread {
       if problem.slip == slip.id { slip.problems.has(problem) }
     }
   }
 
-  Ledger { tables, entries, problems, .. } = take self
+  Ledger { tables, entries, problems, unread, .. } = take self
   var sorted_problems = problems, entries_by_slip = entries
   sorted_problems.sort_by(problem => (problem.file[..], problem.line))
 
-  // A damaged record may have a garbled id, so it doesn't bring a slip into being by itself.
-  for at, problem in sorted_problems {
-    invariant every earlier in sorted_problems[..at] {
+  // A damaged or unread record may have a garbled id, so it doesn't bring a slip into being.
+  marks = sorted_problems + unread
+  for at, problem in marks {
+    invariant every earlier in marks[..at] {
       if earlier.slip is some(id) and entries_by_slip.get(id) is some(found) {
         found.problems.has(earlier)
       }
@@ -202,7 +235,7 @@ pub fn Ledger.reconcile(take self) -> Reconciliation {
   var slips = List<Slip>()
   for id, found in take entries_by_slip {
     invariant every slip in slips {
-      every problem in sorted_problems {
+      every problem in marks {
         if problem.slip == slip.id { slip.problems.has(problem) }
       }
     }

@@ -33,7 +33,8 @@ pub table Doubt     | message: Str {
   terms_differ      | "a payment repeats other terms than those in force"
 }
 
-// `standing` is the latest. `problems` has those of the slip's records that were set aside.
+// `standing` is the latest. `problems` has those of the slip's records that were set aside or
+// unread.
 pub data Slip {
   id: SlipId,
   history: History,
