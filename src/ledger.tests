@@ -1,6 +1,9 @@
 import ./dates { day }
 import ./example_tables { example_tables }
 import ./samples { clause, file_lines, joined, p, put, q, segment, t, u }
+import ./settlement { Settlement }
+import ./slips { Status }
+import ./standing { Standing }
 
 fn reconciled(files: [Text]) -> Reconciliation {
   var ledger = Ledger(example_tables())
@@ -238,6 +241,37 @@ test "a second copy of every file changes no slip, however each was saved" (
   expect found.slips == once.reconcile().slips
   expect found.problems.size == files.size
   expect found.problems.all(problem => problem.fault is :copy_of(_))
+}
+
+// What the reports say of a slip, but for the places of its records and its marks.
+fn verdicts(found: Reconciliation) -> List<(SlipId, Status, Standing, Settlement?, Int)> {
+  found.slips.map(slip => {
+    (slip.id, slip.status(), slip.standing, slip.settlement, slip.unanswered().size)
+  })
+}
+
+// Where a file is cut: after some lines, and some bytes into the next.
+data Cut { lines: u8, bytes: u8 }
+
+fn cut_short(file: Str, cut: Cut) -> Str {
+  file[..(242 * Int(cut.lines) + min(Int(cut.bytes), 239)) % file.size]
+}
+
+test "a cut-short copy of an instruction file changes no slip, whatever its name" (
+  moves: Moves,
+  pay_day: PayDay,
+  cut: Cut,
+  comes_first: Bool,
+) {
+  files = play(moves, pay_day).0
+  copies = files.filter(file => file[142] == '1').map(file => Text(cut_short(file, cut)))
+  var ledger = Ledger(example_tables())
+  for index, text in files { ledger.add_file("file{index}", text) }
+  for index, text in copies {
+    ledger.add_file("{if comes_first { "a" } else { "z" }}{index}", text)
+  }
+
+  expect verdicts(ledger.reconcile()) == verdicts(reconciled(files))
 }
 
 test "a file that differs in any column isn't a copy" {
