@@ -10,7 +10,6 @@ SPEC.md is a brief, so each of these was decided here. The owner should confirm 
 6. **Which request does an answer belong to, if it fits several?** A return doesn't name the request. The oldest is taken, and the slip is marked for review if a bank that works in order could have meant another, with a different result. A bank that confirms two rebates or discounts in the opposite order, on different days and without repeating their amounts, gets the wrong one applied with no mark. Marking that would also mark ordinary changes on consecutive days.
 7. **May the bank choose a slip's number?** Not here. A registration with an empty *nosso número* is set aside, since nothing else is sure to identify the slip.
 8. **When is a payment in a second file the same payment?** A return has no id for it. It's a repeat if its day, code, amount, repeated terms and reasons are all the same, and then the slip is marked for review. If only the code, the terms or the reasons differ, it counts as a second payment, and the slip is marked for review. If the day or the amount differs, it counts with no mark.
-12. **Is part of an instruction file a copy?** No. If both a cut-short or edited file and its original are given, the instructions that they share count twice, and one of each pair is shown as unanswered. Files with the same header could be refused.
 13. **Which years' holidays have to be known?** Only the payment's year is checked. If 31 December was a holiday and the tables begin with the next year, a slip that was due then and paid on 2 January is underpaid, with no mark. The sample tables don't list 31 December at all.
 
 ## Rules that must always hold
@@ -23,6 +22,7 @@ SPEC.md is a brief, so each of these was decided here. The owner should confirm 
 7. The order in which I name the files makes no difference.
 8. A lapse never lowers what a payer owes, and never hides an unanswered instruction.
 9. Lines that weren't read are never applied.
+10. Adding a cut-short copy of an instruction file changes no slip's status, amounts or number of unanswered instructions.
 
 ## Other rules
 ### Amounts
@@ -50,3 +50,4 @@ SPEC.md is a brief, so each of these was decided here. The owner should confirm 
 - Damage, or a code that isn't in the tables, sets aside only that instruction or answer. A wrong count of records, a batch or a file with no trailer, and a batch's header or any trailer of the wrong length are reported, and the file's good records still count. A bad file header sets aside the whole file, and nothing after the trailer is read. Lines that are set aside or unread bring no slip into being.
 - A file with the same records as another is a copy, whatever its encoding and line endings. It's skipped and reported, as is an instruction or an answer with any segment that repeats a sequence number of its batch.
 - The same answer in several files counts as many times as any one of them has it, and the slip is marked for review.
+- Among files whose headers have the same date, time and sequence number, an instruction counts as many times as any one of them has it, and the first file by name is preferred. The history shows the others as repeats that aren't counted, with no mark.

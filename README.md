@@ -82,6 +82,11 @@ The claims follow a file from its records to each slip's status. Each item says 
   name. If two payments of the same day and amount both count, from different files, the slip is
   marked too. No two segments that are used from a file have the same batch and sequence number.
   Recognizing a copy of a file by its records is only tested.
+- **A cut-short or edited file doubles no instruction.** Among files whose headers have the same
+  date, time and sequence number, an instruction counts exactly as many times as the one that has it
+  most often. Instructions are the same if their slip, code and requested terms are, and for
+  registrations the payer too. Which file's is counted, and that a cut-short copy changes no slip's
+  status or amounts, are only tested.
 - **An answer settles at most one request,** and a lapse settles none. The request had been sent by
   then, has a code that it can answer, and didn't ask for another amount, due date, rebate or fixed
   discount than a confirmation repeats.

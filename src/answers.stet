@@ -5,6 +5,7 @@ import ./layout
 import ./money { Cents }
 import ./problems { Fault }
 import ./records { Record }
+import ./repeats { Repeatable }
 import ./runs { Run }
 import ./slip_id { SlipId }
 import ./tables { Outcome, Tables }
@@ -33,8 +34,23 @@ pub data Answer {
 // What an answer says about its slip, wherever it's said.
 pub data Event { day: Day, code: Text, paid: Cents, echo: Echo, reasons: List<Text> }
 
-pub fn Answer.event(self) -> Event {
-  Event { day: @day, code: @outcome.code, paid: @paid, echo: @echo, reasons: @reasons }
+// A bank may send a return again under a new header.
+pub Answer is Repeatable {
+  fn gist(self) -> Event {
+    Event { day: @day, code: @outcome.code, paid: @paid, echo: @echo, reasons: @reasons }
+  }
+
+  fn file(self) -> Text { @place.source.name }
+}
+
+pub proof fn when_answers_are_the_same(a: Answer, b: Answer) {
+  claim (a.gist() == b.gist())
+    == (a.day == b.day
+      and a.outcome.code == b.outcome.code
+      and a.paid == b.paid
+      and a.echo == b.echo
+      and a.reasons == b.reasons)
+  claim (a.file() == b.file()) == (a.place.source.name == b.place.source.name)
 }
 
 spec fn is_read_from(answer: Answer, t: Record, u: Record) -> Bool {

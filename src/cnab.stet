@@ -13,6 +13,8 @@ pub data Source { created: Day, sequence: Int, time: Int, name: Text }
 
 pub Source is Ordered
 
+pub fn Source.header(self) -> (Day, Int, Int) { (@created, @sequence, @time) }
+
 pub data Place { source: Frozen<Source>, line: Int }
 
 pub fn Place.order(self) -> (Source, Int) { (@source, @line) }

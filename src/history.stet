@@ -1,19 +1,22 @@
 // Everything that was asked and answered about one slip, and which changes took effect.
-import ./answers { Answer, Event }
+import ./answers { Answer }
 import ./calendar { Day }
 import ./cnab { Place }
 import ./matching { agrees, find_guesses, fits, match_answers }
 import ./money { Cents }
+import ./repeats { doubles_none, keeps_each, keeps_order, order_is_ignored, separate }
 import ./requests { Request }
 import ./standing { Standing, Step, Term, is_as_asked, sets, sets_due_date, standing_on }
 
-// The lists are in order of time. `matches` has the position of each request's answer, and
-// `repeats` has the answers that were left out because an earlier file had already given them.
+// The lists are in order of time. `matches` has the position of each request's answer.
+// `repeats` has the answers that were left out because an earlier file had already given them, and
+// `repeated_requests` has the same for requests.
 pub type History {
   pub readonly requests: List<Request>,
   pub readonly answers: List<Answer>,
   pub readonly matches: List<Size?>,
   pub readonly repeats: List<Answer>,
+  pub readonly repeated_requests: List<Request>,
 }
   claim @matches.size == @requests.size
   claim every r in 0..@requests.size {
@@ -30,109 +33,43 @@ pub type History {
     }
   }
 
-// Says that two answers tell the same thing. It doesn't use `Answer.event`, which it checks.
-spec fn is_same(a: Answer, b: Answer) -> Bool {
-  a.day == b.day
-    and a.outcome.code == b.outcome.code
-    and a.paid == b.paid
-    and a.echo == b.echo
-    and a.reasons == b.reasons
-}
-
-spec fn times(answers: [Answer], like: Answer) -> Int { answers.count(each => is_same(each, like)) }
-
-// How often the file that `like` came in has it.
-spec fn times_in_its_file(answers: [Answer], like: Answer) -> Int {
-  answers.count(each => is_same(each, like) and each.place.source.name == like.place.source.name)
-}
-
-// A real second payment is kept: an answer counts at least as often as any one file has it.
-pub spec fn keeps_each(counted: [Answer], received: [Answer]) -> Bool {
-  every answer in received {
-    times(counted, answer) >= times_in_its_file(received, answer)
-  }
-}
-
-// A payment that's sent again isn't a second one: some one file has it as often as it counts.
-pub spec fn doubles_none(counted: [Answer], received: [Answer]) -> Bool {
-  every answer in counted {
-    any like in received {
-      is_same(like, answer) and times(counted, answer) <= times_in_its_file(received, like)
-    }
-  }
-}
-
 // Files go by the date, the sequence number and the time in their headers, and only then by name.
 spec fn is_no_later(a: Place, b: Place) -> Bool {
   (a.source.created, a.source.sequence, a.source.time, a.source.name, a.line)
     <= (b.source.created, b.source.sequence, b.source.time, b.source.name, b.line)
 }
 
-proof fn order_is_ignored(counted: [Answer], sorted: [Answer], received: [Answer]) {
-  require is_permutation(sorted, received),
-    keeps_each(counted, sorted),
-    doubles_none(counted, sorted)
-  claim keeps_each(counted, received) and doubles_none(counted, received)
+spec fn are_in_order(requests: [Request]) -> Bool {
+  every j in 0..requests.size {
+    every i in 0..j { is_no_later(requests[i].place, requests[j].place) }
+  }
 }
 
-pub fn History.new(take requests: List<Request>, take received: List<Answer>) -> History {
-  claim is_permutation(result.requests, old requests)
+proof fn stay_in_order(counted: [Request], sorted: [Request]) {
+  require are_in_order(sorted), keeps_order(counted, sorted)
+  claim are_in_order(counted)
+}
+
+pub fn History.new(take sent: List<Request>, take received: List<Answer>) -> History {
+  claim is_permutation(result.requests + result.repeated_requests, old sent)
+  claim keeps_each(result.requests, old sent)
+  claim doubles_none(result.requests, old sent)
   claim is_permutation(result.answers + result.repeats, old received)
   claim keeps_each(result.answers, old received)
   claim doubles_none(result.answers, old received)
-  claim every j in 0..result.requests.size {
-    every i in 0..j {
-      is_no_later(result.requests[i].place, result.requests[j].place)
-    }
-  }
+  claim are_in_order(result.requests)
 
-  requests.sort_by(request => request.place.order())
+  sent.sort_by(request => request.place.order())
   received.sort_by(answer => (answer.day, answer.place.order()))
-  spec sorted = received
-  (answers, repeats) = separate_repeats(received)
-  proof order_is_ignored(answers, sorted, old received)
+  spec sorted_requests = sent
+  spec sorted_answers = received
+  (requests, repeated_requests) = separate(sent)
+  (answers, repeats) = separate(received)
+  proof stay_in_order(requests, sorted_requests)
+  proof order_is_ignored(requests, sorted_requests, old sent)
+  proof order_is_ignored(answers, sorted_answers, old received)
   matches = match_answers(requests, answers)
-  History { requests, answers, matches, repeats }
-}
-
-// A bank may send a return again under a new header. But a payer may also pay twice in a day, so an
-// event counts as many times as any one file has it.
-fn separate_repeats(take received: List<Answer>) -> (List<Answer>, List<Answer>) {
-  claim is_permutation(result.0 + result.1, old received)
-  claim keeps_each(result.0, old received)
-  claim doubles_none(result.0, old received)
-
-  var answers = List<Answer>(), repeats = List<Answer>()
-  var times_counted = Map<Event, Int>(), times_in_file = Map<(Event, Text), Int>()
-  for at, answer in take received {
-    spec done = (old received)[..at]
-
-    invariant is_permutation(answers + repeats, done)
-    invariant every like: Answer {
-      (times_counted.get(like.event()) else 0) == times(answers, like)
-    }
-
-    invariant every like: Answer {
-      (times_in_file.get((like.event(), like.place.source.name)) else 0)
-        == times_in_its_file(done, like)
-    }
-
-    invariant every like: Answer { times(answers, like) >= times_in_its_file(done, like) }
-    invariant doubles_none(answers, done)
-
-    event = answer.event()
-    edit in_file = times_in_file.get_or_insert((event, answer.place.source.name), 0)
-    edit counted = times_counted.get_or_insert(event, 0)
-    in_file += 1
-    if in_file > counted {
-      counted += 1
-      answers.push(answer)
-    } else {
-      repeats.push(answer)
-    }
-  }
-
-  (answers, repeats)
+  History { requests, answers, matches, repeats, repeated_requests }
 }
 
 pub fn History.answer_to(self, r: Size) -> read Answer? { @answers[try @matches[r]] }

@@ -1,3 +1,4 @@
+import ./cnab { Source }
 import ./events { answered, asked, march, place }
 import ./terms { Discount, Terms }
 
@@ -86,4 +87,20 @@ test "an event counts as many times as any one file has it" {
   expect History([], [resent, payment]).repeats == [resent]
   expect History([], [payment, resent, resent]).answers.size == 2
   expect History([], [payment, Answer { ..resent, paid: 101 }]).answers.size == 2
+}
+
+fn in_file(name: Str, request: Request) -> Request {
+  source = Source { ..request.place.source, name }
+  Request { ..request, place: Place { ..request.place, source: Frozen.of(source) } }
+}
+
+test "so does an instruction under one header, and the first file by name is preferred" {
+  first = in_file("a", asked(3, :grant_rebate(70)))
+  second = in_file("b", Request { ..first, payer: "ANA" })
+  history = History([second, second, first], [])
+  expect history.requests == [first, second] and history.repeated_requests == [second]
+
+  ana = Request { ..asked(3, :register(original())), payer: "ANA" }
+  expect History([ana, in_file("b", Request { ..ana, payer: "BIA" })], []).requests.size == 2
+  expect History([first, Request { ..second, change: :grant_rebate(71) }], []).requests.size == 2
 }

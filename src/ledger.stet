@@ -1,9 +1,10 @@
 // Gathers what all the files say about each slip.
 import ./answers { Answer }
 import ./cnab
-import ./history { History, doubles_none, keeps_each }
+import ./history { History }
 import ./problems { Fault, Problem }
 import ./records { Record }
+import ./repeats { doubles_none, keeps_each }
 import ./requests { Request }
 import ./runs { Run }
 import ./settlement { settle }
@@ -197,7 +198,9 @@ pub fn Ledger.reconcile(take self) -> Reconciliation {
   claim every id, found in old @entries {
     any slip in result.slips {
       slip.id == id
-        and is_permutation(slip.history.requests, found.requests)
+        and is_permutation(slip.history.requests + slip.history.repeated_requests, found.requests)
+        and keeps_each(slip.history.requests, found.requests)
+        and doubles_none(slip.history.requests, found.requests)
         and is_permutation(slip.history.answers + slip.history.repeats, found.answers)
         and keeps_each(slip.history.answers, found.answers)
         and doubles_none(slip.history.answers, found.answers)

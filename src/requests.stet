@@ -7,6 +7,7 @@ import ./layout
 import ./money { Cents }
 import ./problems { Fault }
 import ./records { Record }
+import ./repeats { Repeatable }
 import ./runs { Run }
 import ./slip_id { SlipId }
 import ./tables { Action, Instruction, Tables }
@@ -31,6 +32,30 @@ pub data Request {
 }
 
 pub fn Request.sent(self) -> Day { @place.source.created }
+
+// What a request asks of its slip, and under which header. Only a registration names the payer.
+pub data Ask { header: (Day, Int, Int), code: Text, change: Change, payer: Text? }
+
+// A cut-short or edited file keeps its original's header. Under another, it's asked for anew.
+pub Request is Repeatable {
+  fn gist(self) -> Ask {
+    payer = if @change is :register(_) { @payer } else { none }
+    Ask { header: @place.source.header(), code: @instruction.code, change: @change, payer }
+  }
+
+  fn file(self) -> Text { @place.source.name }
+}
+
+pub proof fn when_requests_are_the_same(a: Request, b: Request) {
+  claim (a.gist() == b.gist())
+    == (a.place.source.created == b.place.source.created
+      and a.place.source.time == b.place.source.time
+      and a.place.source.sequence == b.place.source.sequence
+      and a.instruction.code == b.instruction.code
+      and a.change == b.change
+      and (a.change is not :register(_) or a.payer == b.payer))
+  claim (a.file() == b.file()) == (a.place.source.name == b.place.source.name)
+}
 
 pub fn Request.parse(run: Run, source: Frozen<Source>, tables: Tables) -> Request {
   claim never panics

@@ -26,6 +26,11 @@ pub fn lines(history: History, tables: Tables) -> List<Text> {
     events.push(Event { day: request.sent(), verb: "sent", details })
   }
 
+  for request in history.repeated_requests {
+    details = describe_request(request) + ", a repeat that isn't counted"
+    events.push(Event { day: request.sent(), verb: "sent", details })
+  }
+
   for a, answer in history.answers {
     remark = if history.is_unmatched(a) { ", which fits no instruction" } else { "" }
     details = describe_answer(answer, tables) + remark
