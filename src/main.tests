@@ -546,3 +546,20 @@ test "an edited file repeats its original, but one with another header doesn't" 
     }
   })
 }
+
+test "a cut-short copy doesn't move its original ahead of another file with that header"
+    with scenarios {
+  with_small_tables(() => {
+    open_slips(1)
+    _ = write_cnab("d.rem", "2026-03-04", 2, [rebate(1, 5_000)])
+    whole = write_cnab("e.rem", "2026-03-04", 2, [rebate(1, 10_000)])
+    write_file("c.rem", joined(whole[..3]))
+    _ = write_cnab("f.ret", "2026-03-10", 2, [
+      answer("12", 1, "2026-03-05"),
+      answer("12", 1, "2026-03-05"),
+      answer("06", 1, "2026-03-10", 90_000),
+    ])
+    expect run_command("-t t --csv a.rem b.ret d.rem e.rem f.ret {each("", "c.rem")}".trim()).stdout
+      == sheet_of(["paid,1000.00,2026-03-10,2026-03-10,900.00,900.00,,,,"])
+  })
+}
