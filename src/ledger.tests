@@ -1,5 +1,6 @@
 import ./dates { day }
 import ./example_tables { example_tables }
+import ./requests { Change }
 import ./samples { clause, file_lines, joined, p, put, q, segment, t, u }
 import ./settlement { Settlement }
 import ./slips { Status }
@@ -250,12 +251,12 @@ fn verdicts(found: Reconciliation) -> List<(SlipId, Status, Standing, Settlement
   })
 }
 
-// Where a file is cut: after some lines, and some bytes into the next.
-data Cut { lines: u8, bytes: u8 }
+// A file loses its last lines, but for some bytes of the first of them.
+type LostLines = Int where 1 <= it <= 12
+type KeptBytes = Int where 0 <= it <= 239
+data Cut { lost: LostLines, kept: KeptBytes }
 
-fn cut_short(file: Str, cut: Cut) -> Str {
-  file[..(242 * Int(cut.lines) + min(Int(cut.bytes), 239)) % file.size]
-}
+fn cut_short(file: Str, cut: Cut) -> Str { file[..max(file.size - 242 * cut.lost + cut.kept, 0)] }
 
 test "a cut-short copy of an instruction file changes no slip, whatever its name" (
   moves: Moves,
@@ -272,6 +273,35 @@ test "a cut-short copy of an instruction file changes no slip, whatever its name
   }
 
   expect verdicts(ledger.reconcile()) == verdicts(reconciled(files))
+}
+
+// A file of instructions under a shared header, which may itself be cut short.
+type Asks = List<Ask> where it.size <= 3
+data Version { asks: Asks, cut: Cut? }
+type Versions = List<Version> where 2 <= it.size <= 4
+
+test "nor does it among edited files with the same header" (versions: Versions, kept: KeptBytes) {
+  texts = versions.map(version => {
+    whole = instructions(3, version.asks.map(segment_for))
+    if version.cut is some(cut) { Text(cut_short(whole, cut)) } else { whole }
+  })
+
+  var ledger = Ledger(example_tables())
+  for index, text in texts { ledger.add_file("{index}", text) }
+  expected = changes_in_order(ledger)
+  for original in texts {
+    for lost in 1..=4 {
+      for name in ["!", "0a", "z"] {
+        var with_copy = ledger
+        with_copy.add_file(name, cut_short(original, Cut { lost, kept }))
+        expect changes_in_order(with_copy) == expected
+      }
+    }
+  }
+}
+
+fn changes_in_order(take ledger: Ledger) -> List<Change> {
+  ledger.reconcile().slips.flat_map(slip => slip.history.requests.map(request => request.change))
 }
 
 test "a file that differs in any column isn't a copy" {
