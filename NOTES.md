@@ -11,6 +11,8 @@ SPEC.md is a brief, so each of these was decided here. The owner should confirm 
 7. **May the bank choose a slip's number?** Not here. A registration with an empty *nosso número* is set aside, since nothing else is sure to identify the slip.
 8. **When is a payment in a second file the same payment?** A return has no id for it. It's a repeat if its day, code, amount, repeated terms and reasons are all the same, and then the slip is marked for review. If only the code, the terms or the reasons differ, it counts as a second payment, and the slip is marked for review. If the day or the amount differs, it counts with no mark.
 13. **Which years' holidays have to be known?** Only the payment's year is checked. If 31 December was a holiday and the tables begin with the next year, a slip that was due then and paid on 2 January is underpaid, with no mark. The sample tables don't list 31 December at all.
+14. **What if the first file by name is a cut-short copy, and a third file has the same header?** Preferring the copy could reorder a slip's instructions, against rule 10, so the rule wins. The copy takes its original's turn, and a file that comes before the original by name is preferred to both.
+15. **What if an instruction is damaged in the original, and the copy is cut just before the damage?** If the copy has a P that can stand alone, such as an extension whose Q is the damaged line, it counts, since one of the files has it. That's an exception to rule 10. The slip is marked for review with or without the copy.
 
 ## Rules that must always hold
 1. A change that I asked for takes effect only when a return confirms it, and never before that day.
@@ -51,3 +53,4 @@ SPEC.md is a brief, so each of these was decided here. The owner should confirm 
 - A file with the same records as another is a copy, whatever its encoding and line endings. It's skipped and reported, as is an instruction or an answer with any segment that repeats a sequence number of its batch.
 - The same answer in several files counts as many times as any one of them has it, and the slip is marked for review.
 - Among files whose headers have the same date, time and sequence number, an instruction counts as many times as any one of them has it, and the first file by name is preferred. The history shows the others as repeats that aren't counted, with no mark.
+- Files go in the order of their headers' dates, sequence numbers and times, and then of their names.

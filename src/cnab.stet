@@ -3,13 +3,17 @@ import sha256
 import ./calendar { Day }
 import ./layout
 import ./problems { Fault, Problem }
-import ./records { Record }
+import ./records { Record, record_size }
 import ./runs { Run, Segment }
 
 pub type Direction = instructions | returns
 
-// Sources sort in the order in which they were made.
-pub data Source { created: Day, sequence: Int, time: Int, name: Text }
+// The reach of a file that ends with its trailer, which is beyond that of any that's cut short.
+pub const whole = Int.max_value()
+
+// Sources sort in the order in which they were made. If a file is cut short, `reach` is the
+// character at which it ends, at 240 to a record.
+pub data Source { created: Day, sequence: Int, time: Int, name: Text, reach: Int = whole }
 
 pub Source is Ordered
 
@@ -66,7 +70,12 @@ pub fn digest(bytes: [u8]) -> [u8; 32] {
 
 fn record_type(record: Record) -> u8? { record.columns.get(7) }
 
-fn parse_header(name: Str, header: Record) -> File {
+fn reach_of(last: Record, records_before: Size) -> Int {
+  if record_type(last) == '9' and last.columns.size == record_size { return whole }
+  records_before * record_size + last.columns.size
+}
+
+fn parse_header(name: Str, header: Record, reach: Int) -> File {
   if record_type(header) != '0' { fail Fault.no_header }
   header.check_length()
   direction: Direction = match header.field(143, 143)[0] {
@@ -80,6 +89,7 @@ fn parse_header(name: Str, header: Record) -> File {
     time: header.number(152, 157, "header's time"),
     sequence: header.number(158, 163, "header's sequence number"),
     name,
+    reach,
   }
 
   File { source: Frozen.of(source), direction }
@@ -164,7 +174,8 @@ pub fn File.parse(name: Str, bytes: [u8]) -> File {
   var records = split_records(bytes)
   if records.is_empty() { fail Fault.no_header }
   last_line = records[records.size - 1].line
-  var reader = Reader { file: parse_header(name, records.remove(0)) }
+  reach = reach_of(records[records.size - 1], records.size - 1)
+  var reader = Reader { file: parse_header(name, records.remove(0), reach) }
   spec body = records
   for at, record in take records {
     invariant every done in body[..at] { reader.accounts_for(done) }

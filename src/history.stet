@@ -1,10 +1,10 @@
 // Everything that was asked and answered about one slip, and which changes took effect.
 import ./answers { Answer }
 import ./calendar { Day }
-import ./cnab { Place }
 import ./matching { agrees, find_guesses, fits, match_answers }
 import ./money { Cents }
 import ./repeats { doubles_none, keeps_each, keeps_order, order_is_ignored, separate }
+import ./request_order { are_in_order, sort_requests }
 import ./requests { Request }
 import ./standing { Standing, Step, Term, is_as_asked, sets, sets_due_date, standing_on }
 
@@ -33,18 +33,6 @@ pub type History {
     }
   }
 
-// Files go by the date, the sequence number and the time in their headers, and only then by name.
-spec fn is_no_later(a: Place, b: Place) -> Bool {
-  (a.source.created, a.source.sequence, a.source.time, a.source.name, a.line)
-    <= (b.source.created, b.source.sequence, b.source.time, b.source.name, b.line)
-}
-
-spec fn are_in_order(requests: [Request]) -> Bool {
-  every j in 0..requests.size {
-    every i in 0..j { is_no_later(requests[i].place, requests[j].place) }
-  }
-}
-
 proof fn stay_in_order(counted: [Request], sorted: [Request]) {
   require are_in_order(sorted), keeps_order(counted, sorted)
   claim are_in_order(counted)
@@ -59,7 +47,7 @@ pub fn History.new(take sent: List<Request>, take received: List<Answer>) -> His
   claim doubles_none(result.answers, old received)
   claim are_in_order(result.requests)
 
-  sent.sort_by(request => request.place.order())
+  sort_requests(edit sent)
   received.sort_by(answer => (answer.day, answer.place.order()))
   spec sorted_requests = sent
   spec sorted_answers = received

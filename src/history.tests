@@ -1,4 +1,4 @@
-import ./cnab { Source }
+import ./cnab { Place, Source }
 import ./events { answered, asked, march, place }
 import ./terms { Discount, Terms }
 

@@ -7,7 +7,7 @@ import ./money { Cents }
 import ./problems { Fault }
 import ./slip_id { SlipId }
 
-const record_size = 240
+pub const record_size = 240
 
 pub type Column = Int where 1 <= it <= record_size
 
