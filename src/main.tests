@@ -563,3 +563,35 @@ test "a cut-short copy doesn't move its original ahead of another file with that
       == sheet_of(["paid,1000.00,2026-03-10,2026-03-10,900.00,900.00,,,,"])
   })
 }
+
+test "a slip is marked if a deadline that has gone by is in a year with no holidays"
+    with scenarios {
+  with_small_tables(() => {
+    dues = ["2025-12-31", "2026-01-20", "2026-01-05", "2025-12-31", "2027-01-11"]
+    _ = write_cnab("a.rem", "2025-12-01", 1, [
+      registration(1, dues[0]),
+      registration(2, dues[1], discount: clause(1, "2025-12-31", 5_000)),
+      registration(3, dues[2]),
+      registration(4, dues[3]),
+      registration(5, dues[4]),
+    ])
+    confirmations = List.filled_by(5, i => answer("02", i + 1, "2025-12-02", due: dues[i]))
+    _ = write_cnab("b.ret", "2025-12-02", 1, confirmations)
+    _ = write_cnab("c.ret", "2026-01-06", 2, [
+      answer("06", 1, "2026-01-02", 100_000, dues[0]),
+      answer("06", 2, "2026-01-02", 95_000, dues[1]),
+      answer("06", 3, "2026-01-06", 100_000, dues[2]),
+      answer("06", 4, "2026-01-02", 102_067, dues[3]),
+      answer("06", 5, "2026-01-02", 90_000, dues[4]),
+    ])
+    expect run_command("-t t --csv a.rem b.ret c.ret") == CommandResult {
+      stdout: sheet_of([
+        "underpaid,1000.00,2025-12-31,2026-01-02,1020.67,1000.00,20.67,,,holidays_unknown",
+        "underpaid,1000.00,2026-01-20,2026-01-02,1000.00,950.00,50.00,,,holidays_unknown",
+        "underpaid,1000.00,2026-01-05,2026-01-06,1020.33,1000.00,20.33,,,",
+        "paid,1000.00,2025-12-31,2026-01-02,1020.67,1020.67,,,,",
+        "underpaid,1000.00,2027-01-11,2026-01-02,1000.00,900.00,100.00,,,",
+      ]),
+    }
+  })
+}
