@@ -1,8 +1,10 @@
 import ./answers { Answer, Echo }
+import ./cnab { Place, Source }
+import ./dates { day }
 import ./events { answered, asked, march, place, slip_id }
 import ./example_tables { example_tables }
 import ./money { Cents, Total }
-import ./terms { Charge, Terms }
+import ./terms { Charge, Discount, Terms }
 
 // 1000.00, due on the 10th, with interest of 1.00 a day.
 fn registration() -> Request {
@@ -126,4 +128,50 @@ test "an underpayment is in doubt if that year's holidays aren't known" {
   expect short.doubts() == []
   expect Slip(slip_id(), short.history, [], new_years_eve).doubts() == [:holidays_unknown]
   expect Slip(slip_id(), exact.history, [], new_years_eve).doubts() == []
+}
+
+// A day from 27 December 2025 to 5 January 2026.
+type NearNewYear = Int where -5 <= it <= 4
+
+fn near_new_year(offset: NearNewYear) -> Day { day("2026-01-01") + offset }
+
+test "no holiday that the tables couldn't know of changes an unmarked shortfall or excess" (
+  due: NearNewYear,
+  until: NearNewYear?,
+  paid_on: NearNewYear,
+  knows_2025: Bool,
+) {
+  terms = Terms {
+    amount: 100_000,
+    due: near_new_year(due),
+    discounts: [Discount { price: :fixed(500), until: until.map(near_new_year) }],
+    fine: Charge { price: :fixed(900) },
+  }
+
+  // Everything is sent and confirmed on 1 December.
+  source = Source { ..place(1).source, created: day("2025-12-01") }
+  request = Request {
+    ..asked(1, :register(terms)),
+    place: Place { source: Frozen.of(source), line: 3 },
+  }
+
+  history = History(
+    [request],
+    [
+      Answer { ..answered(1, "02"), day: source.created },
+      Answer { ..payment(1, each(1, 200_000)), day: near_new_year(paid_on) },
+    ],
+  )
+
+  // In the other year, any number of days up to the turn of the year may have been holidays.
+  listed = Calendar {
+    holidays: Set.of([Int(day(if knows_2025 { "2025-12-25" } else { "2026-01-01" }))]),
+  }
+
+  found = Slip(slip_id(), history, [], listed)
+  var real = listed
+  for offset in 0..5 {
+    real.holidays.add(near_new_year(if knows_2025 { offset } else { -1 - offset }))
+    expect found.doubts() == [:holidays_unknown] or settle(history, real) == found.settlement
+  }
 }
