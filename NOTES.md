@@ -10,7 +10,6 @@ SPEC.md is a brief, so each of these was decided here. The owner should confirm 
 6. **Which request does an answer belong to, if it fits several?** A return doesn't name the request. The oldest is taken, and the slip is marked for review if a bank that works in order could have meant another, with a different result. A bank that confirms two rebates or discounts in the opposite order, on different days and without repeating their amounts, gets the wrong one applied with no mark. Marking that would also mark ordinary changes on consecutive days.
 7. **May the bank choose a slip's number?** Not here. A registration with an empty *nosso número* is set aside, since nothing else is sure to identify the slip.
 8. **When is a payment in a second file the same payment?** A return has no id for it. It's a repeat if its day, code, amount, repeated terms and reasons are all the same, and then the slip is marked for review. If only the code, the terms or the reasons differ, it counts as a second payment, and the slip is marked for review. If the day or the amount differs, it counts with no mark.
-13. **Which years' holidays have to be known?** Only the payment's year is checked. If 31 December was a holiday and the tables begin with the next year, a slip that was due then and paid on 2 January is underpaid, with no mark. The sample tables don't list 31 December at all.
 14. **What if the first file by name is a cut-short copy, and a third file has the same header?** Preferring the copy could reorder a slip's instructions, against rule 10, so the rule wins. The copy takes its original's turn, and a file that comes before the original by name is preferred to both.
 15. **What if an instruction is damaged in the original, and the copy is cut just before the damage?** If the copy has a P that can stand alone, such as an extension whose Q is the damaged line, it counts, since one of the files has it. That's an exception to rule 10. The slip is marked for review with or without the copy.
 
@@ -42,7 +41,8 @@ SPEC.md is a brief, so each of these was decided here. The owner should confirm 
 - A confirmation has to repeat the requested due date, amount, rebate or fixed discount, unless it leaves that field empty. That goes for a registration's too, but a rebate or a discount that it didn't ask for is ignored. One that fits no request changes nothing, and the slip is marked for review.
 - A rejection passes over a request that a later confirmation needs, if it fits another.
 - Changes that are confirmed on the same day apply in the order in which they were asked for.
-- A slip is also marked for review if a P or a T that names it was set aside or left unread (but not in a skipped copy), if it was registered twice, or if it's underpaid or overpaid in a year for which the tables have no holidays.
+- A slip is also marked for review if a P or a T that names it was set aside or left unread (but not in a skipped copy), or if it was registered twice.
+- An underpaid or overpaid slip is marked `holidays_unknown` if the tables have no holidays for the year of its first payment, of its due date or of a discount's last day. Only dates that were in force on the day of that payment, and earlier than it, count.
 - Whatever its status, a slip is marked `terms_differ` if a counted payment's T gives another due date or amount than was in force on that payment's day. The amount is the slip's own, before any rebate. An empty field, or a day with no terms, gives no mark.
 
 ### Files

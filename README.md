@@ -111,13 +111,16 @@ The claims follow a file from its records to each slip's status. Each item says 
   three statuses of an unpaid slip with no confirmed registration is only tested.
 - **A payment under other terms is marked,** exactly when it counts and its T gives another due date
   or amount than was in force on its day.
+- **Unknown holidays are marked.** An underpaid or overpaid slip is marked exactly when the tables
+  list no holiday in the year of its first payment, or of an earlier due date or discount's last day
+  that was then in force. A year with one holiday listed is taken to have them all.
 
 ## What's only tested
 
 - Reading the tables, passing each named file to the ledger, that the order of the files doesn't
   matter, and all that the two reports print. Both reports are compared with a model, on generated
   payments that are short, doubled, damaged or sent again.
-- The marks for a guessed match, a second registration and a year with no holidays.
+- The marks for a guessed match and a second registration.
 - Every way of losing lines from a small instruction file, and from a small return.
 - Generated histories are compared with a model of a bank that confirms, rejects and loses requests.
   Others are compared with themselves less their lapses, which mustn't change what's owed or

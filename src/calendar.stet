@@ -30,6 +30,11 @@ pub fn Calendar.has_passed(self, deadline: Day, today: Day) -> Bool {
 
 // Every year has holidays, so a year with none is one that the table doesn't reach.
 pub fn Calendar.covers(self, day: Day) -> Bool {
+  claim result == any holiday: Day {
+    @holidays.has(holiday)
+      and time.Date.from_day_number(holiday).year == time.Date.from_day_number(day).year
+  }
+
   year = time.Date.from_day_number(day).year
   first = time.Date { year, month: 1, day: 1 }.day_number()
   last = time.Date { year, month: 12, day: 31 }.day_number()

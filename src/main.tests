@@ -593,5 +593,9 @@ test "a slip is marked if a deadline that has gone by is in a year with no holid
         "underpaid,1000.00,2027-01-11,2026-01-02,1000.00,900.00,100.00,,,",
       ]),
     }
+
+    expect run_command("-t t a.rem b.ret c.ret").stdout.contains(
+      "Review: the tables have no holidays for the year of its payment or of an earlier deadline.\n"
+    )
   })
 }

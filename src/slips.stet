@@ -29,7 +29,7 @@ pub table Doubt     | message: Str {
   repeated_answer   | "an answer came in more than one file"
   similar_payments  | "payments of the same day and amount were counted from different files"
   registered_again  | "it was registered more than once"
-  holidays_unknown  | "the tables have no holidays for the year of its payment"
+  holidays_unknown  | "the tables have no holidays for the year of its payment or of an earlier deadline"
   terms_differ      | "a payment repeats other terms than those in force"
 }
 
@@ -57,11 +57,27 @@ pub fn Slip.new(
   claim result.id == old id and result.history == old history and result.problems == old problems
   claim result.settlement == settle(result.history, calendar)
   claim result.standing == result.history.standing_on(end_of_time)
+  claim result.lacks_holidays
+    == (result.settlement is some(settled)
+      and (not calendar.covers(settled.day)
+        or (result.history.standing_on(settled.day).terms is some(terms)
+          and ((terms.due < settled.day and not calendar.covers(terms.due))
+            or any discount in terms.discounts {
+              discount.until is some(until) and until < settled.day and not calendar.covers(until)
+            }))))
 
   standing = history.standing_on(end_of_time)
   settlement = settle(history, calendar)
-  lacks_holidays = settlement is some(settled) and not calendar.covers(settled.day)
+  lacks_holidays =
+    settlement is some(settled) and not knows_holidays(history, settled.day, calendar)
   Slip { id, history, problems, standing, settlement, lacks_holidays }
+}
+
+// Whether a deadline had passed depends on the holidays from then until the payment.
+fn knows_holidays(history: History, paid_on: Day, calendar: Calendar) -> Bool {
+  if not calendar.covers(paid_on) { return false }
+  terms = history.standing_on(paid_on).terms else return true
+  terms.deadlines().all(deadline => deadline >= paid_on or calendar.covers(deadline))
 }
 
 pub fn Slip.status(self) -> Status {
@@ -140,6 +156,8 @@ pub fn Slip.doubts(self) -> List<Doubt> {
     @history.answers[a].outcome.effect is :confirmation | :rejection
       and every found in @history.matches { found != a }
   }
+
+  claim result.has(:holidays_unknown) == (@lacks_holidays and @status() is :underpaid | :overpaid)
 
   // Whatever else the bank changes when it sends a payment again, it isn't doubled in silence.
   claim every a in @history.answers {

@@ -51,6 +51,11 @@ fn Price.cost(self, principal: Cents, days: Days) -> Total {
 // The amount that percentages are taken of.
 fn Terms.principal(self) -> Cents { max(@amount - @rebate, 0) }
 
+// The due date, and each discount's own last day.
+pub fn Terms.deadlines(self) -> List<Day> {
+  [@due] + @discounts.filter_map(discount => discount.until)
+}
+
 // A discount by the day counts the days that are left until the due date.
 fn Terms.offer(self, discount: Discount, day: Day, calendar: Calendar) -> Total {
   // A discount is given in full until the payer has let a business day pass, from its last day on.
