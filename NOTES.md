@@ -1,17 +1,11 @@
 # Notes
 
 ## Open questions
-SPEC.md is a brief, so each of these was decided here. The owner should confirm them.
+Each of these was decided here, and the owner should confirm it. The missing numbers are settled.
 
-1. **Which layout?** FEBRABAN's CNAB 240 for collections. A bank's own variant may move fields. Neither the manual nor a real file was at hand, so check the columns against the bank's.
-2. **How is a fraction of a cent rounded?** The discount, the fine and the interest are each rounded once, half up. Some banks truncate.
-3. **When does a confirmed change begin?** On the day that the return gives for it, for the whole of that day. It isn't backdated to the request, so a payer who paid late, before the extension was confirmed, owes the charges.
-4. **What does a second payment do?** The first payment's day fixes what was owed. Later ones count towards that, and the shortfall earns no interest. So one cent on time and the rest months late is *paid*, with no charges and no mark.
-6. **Which request does an answer belong to, if it fits several?** A return doesn't name the request. The oldest is taken, and the slip is marked for review if a bank that works in order could have meant another, with a different result. A bank that confirms two rebates or discounts in the opposite order, on different days and without repeating their amounts, gets the wrong one applied with no mark. Marking that would also mark ordinary changes on consecutive days.
-7. **May the bank choose a slip's number?** Not here. A registration with an empty *nosso número* is set aside, since nothing else is sure to identify the slip.
-8. **When is a payment in a second file the same payment?** A return has no id for it. It's a repeat if its day, code, amount, repeated terms and reasons are all the same, and then the slip is marked for review. If only the code, the terms or the reasons differ, it counts as a second payment, and the slip is marked for review. If the day or the amount differs, it counts with no mark.
-14. **What if the first file by name is a cut-short copy, and a third file has the same header?** Preferring the copy could reorder a slip's instructions, against rule 10, so the rule wins. The copy takes its original's turn, and a file that comes before the original by name is preferred to both.
-15. **What if an instruction is damaged in the original, and the copy is cut just before the damage?** If the copy has a P that can stand alone, such as an extension whose Q is the damaged line, it counts, since one of the files has it. That's an exception to rule 10. The slip is marked for review with or without the copy.
+- **4. What does a second payment do?** The first payment's day fixes what was owed. Later ones count towards that, and the shortfall earns no interest. So one cent on time and the rest months late is *paid*, with no charges and no mark. The owner has left this as it is, for now.
+- **14. What if the first file by name is a cut-short copy, and a third file has the same header?** Preferring the copy could reorder a slip's instructions, against rule 10, so the rule wins. The copy takes its original's turn, and a file that comes before the original by name is preferred to both.
+- **15. What if an instruction is damaged in the original, and the copy is cut just before the damage?** If the copy has a P that can stand alone, such as an extension whose Q is the damaged line, it counts, since one of the files has it. That's an exception to rule 10. The slip is marked for review with or without the copy.
 
 ## Rules that must always hold
 1. A change that I asked for takes effect only when a return confirms it, and never before that day.
@@ -27,6 +21,8 @@ SPEC.md is a brief, so each of these was decided here. The owner should confirm 
 
 ## Other rules
 ### Amounts
+- The discount, the fine and the interest are each rounded once, half up.
+- A confirmed change begins on the day that the return gives for it, for the whole of that day. It isn't backdated to the request, so a payer who paid late, before the extension was confirmed, owes the charges.
 - A due date or a discount's last day that falls on a weekend or a holiday lasts through the next business day. After that, interest counts from the due date itself.
 - Percentages are of the amount less the rebate. A monthly rate is simple interest, with 30 days to the month.
 - A fine or interest with a date of its own begins on that date, but never before the slip is late. An extension doesn't move that date.
@@ -39,6 +35,7 @@ SPEC.md is a brief, so each of these was decided here. The owner should confirm 
 ### Matching
 - A slip is its bank, branch, account and number. A request is dated by its file's header, and an answer by its U's date of the event.
 - A confirmation has to repeat the requested due date, amount, rebate or fixed discount, unless it leaves that field empty. That goes for a registration's too, but a rebate or a discount that it didn't ask for is ignored. One that fits no request changes nothing, and the slip is marked for review.
+- An answer that fits several requests goes to the oldest. The slip is marked for review if a bank that works in order could have meant another, with a different result.
 - A rejection passes over a request that a later confirmation needs, if it fits another.
 - Changes that are confirmed on the same day apply in the order in which they were asked for.
 - A slip is also marked for review if a P or a T that names it was set aside or left unread (but not in a skipped copy), or if it was registered twice.
@@ -46,11 +43,13 @@ SPEC.md is a brief, so each of these was decided here. The owner should confirm 
 - Whatever its status, a slip is marked `terms_differ` if a counted payment's T gives another due date or amount than was in force on that payment's day. The amount is the slip's own, before any rebate. An empty field, or a day with no terms, gives no mark.
 
 ### Files
+- A registration with an empty *nosso número* is set aside, so the bank may not choose a slip's number.
 - A record has exactly 240 characters, in Latin-1 or UTF-8. Blank lines are skipped.
 - A T needs its U, and a registration's P needs its Q. Other instructions may be a P alone. Segments S and Y are ignored.
 - A registration or a discount with no R is set aside if the next record is damaged or missing, since that may have been its R.
 - Damage, or a code that isn't in the tables, sets aside only that instruction or answer. A wrong count of records, a batch or a file with no trailer, and a batch's header or any trailer of the wrong length are reported, and the file's good records still count. A bad file header sets aside the whole file, and nothing after the trailer is read. Lines that are set aside or unread bring no slip into being.
 - A file with the same records as another is a copy, whatever its encoding and line endings. It's skipped and reported, as is an instruction or an answer with any segment that repeats a sequence number of its batch.
 - The same answer in several files counts as many times as any one of them has it, and the slip is marked for review.
+- A payment in a second file is the same one if its day, code, amount, repeated terms and reasons all are. If only the code, the terms or the reasons differ, it counts as a second payment, and the slip is marked for review.
 - Among files whose headers have the same date, time and sequence number, an instruction counts as many times as any one of them has it, and the first file by name is preferred. The history shows the others as repeats that aren't counted, with no mark.
 - Files go in the order of their headers' dates, sequence numbers and times, and then of their names.

@@ -55,6 +55,17 @@ example/tables are a sample, so replace them with the bank's own.
 
 [NOTES.md](NOTES.md) has the finer rules, and the questions that are open.
 
+## Limits
+
+- **The layout is FEBRABAN's CNAB 240 for collections.** A bank's own variant may move fields.
+  Neither the manual nor a real file was at hand, so check the columns against the bank's.
+- **The bank is taken to work in order,** since a return doesn't name the request that it answers.
+  If it confirms two rebates or discounts in the opposite order, on different days and without
+  repeating their amounts, the wrong one is applied, with no mark.
+- **A payment has no id.** If the bank sends one again with another day or amount, it counts twice,
+  with no mark. A real second payment that's in another file, and the same in every detail, counts
+  once, and the slip is marked.
+
 ## What's proved
 
 The claims follow a file from its records to each slip's status. Each item says where they stop.
