@@ -53,6 +53,9 @@ pub fn separate<T: Repeatable + Equal + Copy + Owned>(take given: List<T>) -> (L
   claim doubles_none(result.0, old given)
   claim keeps_order(result.0, old given)
 
+  // Most slips have one request, and this spares them the maps.
+  if given.size < 2 { return (given, []) }
+
   var counted = List<T>(), repeats = List<T>()
   var times_counted = Map<T.Gist, Int>(), times_in_file = Map<(T.Gist, Text), Int>()
   for at, item in take given {
