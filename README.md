@@ -75,8 +75,8 @@ The claims follow a file from its records to each slip's status. Each item says 
   with an instruction or an answer gives its first line. One problem covers all that follows the
   trailer, and one covers a copy or a file with a bad header. A known slip is marked for review if
   it's named by a P or a T that's a problem's own line, follows the trailer or is in a file with a
-  bad header. Those unread lines are never applied, and a copy marks no slip. The checks of the
-  trailers' counts, and which fault a problem names, are only tested.
+  bad header. Those unread lines are never applied, and a copy marks no slip. That reading stops at
+  the trailer, the checks of the trailers' counts, and which fault a problem names, are only tested.
 - **A lone segment is never applied.** An answer is read only from a T and a U with the same batch
   and code, and consecutive sequence numbers, and a registration only from a P and a Q that are
   joined in the same way. Once joined, a well-formed instruction or answer with a known code is
@@ -97,15 +97,14 @@ The claims follow a file from its records to each slip's status. Each item says 
   date, time and sequence number, an instruction counts exactly as many times as the one that has it
   most often. Instructions are the same if their slip, code and requested terms are, and for
   registrations the payer too. Which file's is counted, and that a cut-short copy changes no slip's
-  status or amounts, are only tested.
+  status or amounts, are only tested. NOTES.md's question 15 has one exception to that.
 - **An answer settles at most one request,** and a lapse settles none. The request had been sent by
   then, has a code that it can answer, and didn't ask for another amount, due date, rebate or fixed
-  discount than a confirmation repeats.
-  A discount by percentage or by the day, a fine and interest aren't compared. A request is
-  left unanswered only if no unused answer meets those conditions, and then it's in the slip's list
-  of unanswered instructions. A confirmation or a rejection that's left over marks the slip for
-  review. Tables are refused if a payment or a notice could answer an instruction. The choice among
-  several requests is only tested.
+  discount than a confirmation repeats. A discount by percentage or by the day, a fine and interest
+  aren't compared. A request is left unanswered only if no unused answer meets those conditions, and
+  then it's in the slip's list of unanswered instructions. A confirmation or a rejection that's left
+  over marks the slip for review. Tables are refused if a payment or a notice could answer an
+  instruction. The choice among several requests is only tested.
 - **Only confirmed changes count.** On any day, the amount, the charges, the due date, the discounts
   and the rebate are each what was asked by the last request to set them that had been confirmed by
   then. Within a day, that's the last one sent. There are no terms until a registration is

@@ -108,7 +108,7 @@ pub fn Ledger.add_file(edit self, name: Str, bytes: [u8]) {
 
   // Each P or T that isn't read marks its slip, unless it's in a copy.
   claim if not is_new {
-    @unread == old @unread
+    @unread == old @unread and @problems.last() is some(problem) and problem.slip is none
   } else if cnab.File.parse(name, bytes) returns parsed {
     @marks_slips_of(name, parsed.unread)
   } else {
@@ -192,19 +192,22 @@ fn Ledger.add_run(edit self, file: cnab.File, run: Run) {
 
 fn Ledger.report(edit self, take problem: Problem) { @problems.push(problem) }
 
+// Says that each request and each answer is counted or is a repeat, and that the right number
+// count.
+spec fn is_history_of(history: History, found: Entries) -> Bool {
+  is_permutation(history.requests + history.repeated_requests, found.requests)
+    and keeps_each(history.requests, found.requests)
+    and doubles_none(history.requests, found.requests)
+    and is_permutation(history.answers + history.repeats, found.answers)
+    and keeps_each(history.answers, found.answers)
+    and doubles_none(history.answers, found.answers)
+}
+
 pub fn Ledger.reconcile(take self) -> Reconciliation {
   claim is_permutation(result.problems, old @problems)
   claim result.slips.size == old @entries.size
   claim every id, found in old @entries {
-    any slip in result.slips {
-      slip.id == id
-        and is_permutation(slip.history.requests + slip.history.repeated_requests, found.requests)
-        and keeps_each(slip.history.requests, found.requests)
-        and doubles_none(slip.history.requests, found.requests)
-        and is_permutation(slip.history.answers + slip.history.repeats, found.answers)
-        and keeps_each(slip.history.answers, found.answers)
-        and doubles_none(slip.history.answers, found.answers)
-    }
+    any slip in result.slips { slip.id == id and is_history_of(slip.history, found) }
   }
 
   claim every slip in result.slips {
