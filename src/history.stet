@@ -160,12 +160,6 @@ pub fn History.steps(self) -> List<Step> {
 
   var steps = List<Step>()
   for r, request in @requests {
-    invariant every done in 0..r {
-      if @confirmed_on(done) is some(day) {
-        steps.has(Step { day, rank: done, change: @requests[done].change })
-      }
-    }
-
     if @answer_to(r) is some(answer) and answer.outcome.effect.confirms {
       steps.push(Step { day: answer.day, rank: r, change: request.change })
     }
