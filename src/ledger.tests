@@ -156,8 +156,9 @@ fn segment_for(ask: Ask) -> Text {
   }
 }
 
-// Returns the files, and what the bank knows to be owed. Every due date here is a business day.
-fn play(moves: Moves, pay_day: PayDay) -> (List<Text>, Int) {
+// Returns the files, and what the bank knows to be owed and when it was due. Every due date here is
+// a business day.
+fn play(moves: Moves, pay_day: PayDay) -> (List<Text>, Int, Int) {
   var sent = Map<Int, List<Text>>(), replies = Map<Int, List<Text>>()
   var today = 3, due = 10, discount = 0, rebate = 0
   for move in moves {
@@ -181,21 +182,36 @@ fn play(moves: Moves, pay_day: PayDay) -> (List<Text>, Int) {
   for day, segments in sent { files.push(instructions(day, segments)) }
   for day, segments in replies { files.push(returns(day, segments)) }
   files.push(returns(25, [t("06", "1", march(due), 100_000), u("06", march(pay_day), 99_000)]))
-  (files, 100_000 - rebate + if pay_day <= due { -discount } else { 100 * (pay_day - due) })
+  (files, 100_000 - rebate + if pay_day <= due { -discount } else { 100 * (pay_day - due) }, due)
 }
 
 test "what's owed is what the bank knows, unless the slip is marked for review" (
   moves: Moves,
   pay_day: PayDay,
 ) {
-  (files, owed) = play(moves, pay_day)
+  (files, owed, due) = play(moves, pay_day)
   found = reconciled(files)
   slip = found.slips[0]
   expect found.problems == []
   expect slip.unanswered().size == moves.count(move => move.fate is :lost)
-  expect slip.doubts() == [:guessed_match] or slip.doubts() == []
+  if slip.history.standing_on(day(march(pay_day))).terms?.due == day(march(due)) {
+    expect slip.doubts() == [:guessed_match] or slip.doubts() == []
+  } else {
+    expect slip.doubts() == [:guessed_match, :terms_differ]
+  }
+
   if moves.all(move => move.fate is :confirmed) { expect slip.doubts() == [] }
   if slip.doubts() == [] { expect slip.settlement?.owed() == i128(owed) }
+}
+
+test "a wrong guess at the due date shows in the payment's T" {
+  moves: Moves = [
+    Move { ask: :to_17th, fate: :lost, waits_a_day: false },
+    Move { ask: :to_12th, fate: :confirmed, waits_a_day: false },
+    Move { ask: :to_17th, fate: :confirmed, waits_a_day: false },
+  ]
+
+  expect reconciled(play(moves, 4).0).slips[0].doubts() == [:guessed_match, :terms_differ]
 }
 
 test "the order of the files makes no difference" (moves: Moves, pay_day: PayDay) {
