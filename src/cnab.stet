@@ -178,18 +178,24 @@ pub fn File.parse(name: Str, bytes: [u8]) -> File {
   var reader = Reader { file: parse_header(name, records.remove(0), reach) }
   spec body = records
   for at, record in take records {
-    invariant every done in body[..at] { reader.accounts_for(done) }
+    invariant every done in body[..at] {
+      reader.accounts_for(done)
+        or (reader.file.unread.has(done) and is_reported_unread(reader.file.problems, done))
+    }
+
+    invariant reader.file.unread.is_empty()
+      or (reader.has_ended and at > 0 and is_reported_unread(reader.file.problems, body[at - 1]))
+    invariant every left in reader.file.unread { not reader.has_segment(left) }
     invariant every kept: Record {
       if reader.has_segment(kept) { body[..at].has(kept) }
     }
 
     if reader.has_ended {
-      reader.report(record.line, :after_trailer)
-      reader.file.unread = split_records(bytes)[at + 1..]
-      break
+      if reader.file.unread.is_empty() { reader.report(record.line, :after_trailer) }
+      reader.file.unread.push(record)
+    } else {
+      reader.read(record)
     }
-
-    reader.read(record)
   }
 
   reader.close_run()
