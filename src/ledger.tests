@@ -194,12 +194,9 @@ test "what's owed is what the bank knows, unless the slip is marked for review" 
   slip = found.slips[0]
   expect found.problems == []
   expect slip.unanswered().size == moves.count(move => move.fate is :lost)
-  if slip.history.standing_on(day(march(pay_day))).terms?.due == day(march(due)) {
-    expect slip.doubts() == [:guessed_match] or slip.doubts() == []
-  } else {
-    expect slip.doubts() == [:guessed_match, :terms_differ]
-  }
-
+  has_wrong_due = slip.history.standing_on(day(march(pay_day))).terms?.due != day(march(due))
+  expect (slip.doubts() == [:guessed_match, :terms_differ]) == has_wrong_due
+  expect has_wrong_due or slip.doubts() == [:guessed_match] or slip.doubts() == []
   if moves.all(move => move.fate is :confirmed) { expect slip.doubts() == [] }
   if slip.doubts() == [] { expect slip.settlement?.owed() == i128(owed) }
 }
