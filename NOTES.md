@@ -3,9 +3,10 @@
 ## Open questions
 Each of these was decided here, and the owner should confirm it. The missing numbers are settled.
 
-- **4. What does a second payment do?** The first payment's day fixes what was owed. Later ones count towards that, and the shortfall earns no interest. So one cent on time and the rest months late is *paid*, with no charges and no mark. The owner has left this as it is, for now.
-- **14. What if the first file by name is a cut-short copy, and a third file has the same header?** Preferring the copy could reorder a slip's instructions, against rule 10, so the rule wins. The copy takes its original's turn, and a file that comes before the original by name is preferred to both.
-- **15. What if an instruction is damaged in the original, and the copy is cut just before the damage?** If the copy has a P that can stand alone, such as an extension whose Q is the damaged line, it counts, since one of the files has it. That's an exception to rule 10. The slip is marked for review with or without the copy.
+- **16. When does a cancellation "still stand" for a payment?** On the payment's own day. So a payment between a cancellation and a new registration bears no charges, and its day is passed over.
+- **17. Does `holidays_unknown` check a day that's passed over?** No, since no holiday could change what that payment bears.
+- **18. What if a balance is paid on the day of a reversal that has the same amount, and fits nothing else?** The reversal undoes that payment, so rule 12 wins over rule 11, and the slip isn't paid.
+- **19. Does a damaged record from after the as-of day mark its slip?** Yes, if the slip is in the report, since a damaged record's date can't be trusted.
 
 ## Rules that must always hold
 1. A change that I asked for takes effect only when a return confirms it, and never before that day.
@@ -17,20 +18,41 @@ Each of these was decided here, and the owner should confirm it. The missing num
 7. The order in which I name the files makes no difference.
 8. A lapse never lowers what a payer owes, and never hides an unanswered instruction.
 9. Lines that weren't read are never applied.
-10. Adding a cut-short copy of an instruction file changes no slip's status, amounts or number of unanswered instructions.
+10. Adding a cut-short copy of an instruction file changes no slip's status, amounts or number of unanswered instructions. The one exception is under Files.
+11. Paying exactly a balance above zero, on its day, leaves the slip paid.
+12. A payment that's been undone never counts, and one reversal undoes at most one payment.
+13. Nothing dated after the as-of day changes a slip's status or amounts.
 
 ## Other rules
 ### Amounts
-- The discount, the fine and the interest are each rounded once, half up.
+- The discount, and each share of the exact fine and of the exact interest, are each rounded once, half up.
 - A confirmed change begins on the day that the return gives for it, for the whole of that day. It isn't backdated to the request, so a payer who paid late, before the extension was confirmed, owes the charges.
 - A due date or a discount's last day that falls on a weekend or a holiday lasts through the next business day. After that, interest counts from the due date itself.
-- Percentages are of the amount less the rebate. A monthly rate is simple interest, with 30 days to the month.
+- Percentages are of the principal, which is the amount less the rebate. A monthly rate is simple interest, with 30 days to the month.
 - A fine or interest with a date of its own begins on that date, but never before the slip is late. An extension doesn't move that date.
 - A discount with no date lasts until the due date, wherever that moves. Of several, the payer gets the best that still stands.
 - A discount is fixed, a percentage or an amount for each calendar day before the due date (codes 1 to 3). An instruction with any other kind, in another currency, or due "at sight" is set aside.
 - A new discount or rebate replaces the old. A new registration replaces all the terms and undoes a cancellation. A change that's confirmed on an earlier day than the registration has no effect.
 - Nothing is owed from the day after a cancellation, even if the bank made it unasked.
 - What was paid is the U's amount paid, before the bank's fees. The bank's own figures for the charges aren't used.
+
+### Instalments
+- Each day's payments are added up. What's owed on a day is that day's principal, less its discount, plus shares of the fine and the interest, whether those are fixed or percentages.
+- Each earlier day's payment bears its share (payment ÷ that day's principal) of its own day's charges, under its own day's terms. Any principal that those payments leave unpaid bears its share of this day's. With no earlier payment, this day's charges are owed in full.
+- The debt is fixed on the first day of payment when the payments so far cover the principal less that day's discount. Later payments count towards it, and it never changes.
+- A slip is judged on that day, or else on its last day of payment, and the reports give the day judged.
+- A payment under no terms, or after a cancellation that still stands, counts as paid, but bears no charges, and its day is passed over. If all are, the first one's day says whether the slip is paid after cancellation or on unknown terms.
+
+### Reversals
+- An outcome whose effect is `reversal` answers no instruction.
+- In order of day, each reversal undoes one counted payment that isn't yet undone and has its U's amount paid: the latest from an earlier day, or else from its own. Within a day, the latest is the last in the order of the files and their lines.
+- Status and amounts are then as if that payment had never been made, though `similar_payments` and `terms_differ` still see it.
+- A slip is marked `reversal_in_doubt`, after its other marks, if a reversal fits no payment, or payments of different days. A payment from a later day doesn't fit, and nor does one that's already undone.
+
+### The as-of day
+- `--as-of` reports the position at the end of a day, past or future. Instructions and answers dated later are left out, as are slips that have nothing else. Every problem in the files is still listed.
+- A slip's balance is its fixed debt, or else what's owed on that day, less all its payments, and never below 0.00. It's empty with no terms, and otherwise 0.00 if a cancellation stands, even one of that day.
+- A balance above zero is late once the due date then in force has passed, allowing for weekends and holidays. Days late are calendar days from that due date.
 
 ### Matching
 - A slip is its bank, branch, account and number. A request is dated by its file's header, and an answer by its U's date of the event.
@@ -39,7 +61,7 @@ Each of these was decided here, and the owner should confirm it. The missing num
 - A rejection passes over a request that a later confirmation needs, if it fits another.
 - Changes that are confirmed on the same day apply in the order in which they were asked for.
 - A slip is also marked for review if a P or a T that names it was set aside or left unread (but not in a skipped copy), or if it was registered twice.
-- An underpaid or overpaid slip is marked `holidays_unknown` if the tables have no holidays for the year of its first payment, of its due date or of a discount's last day. Only dates that were in force on the day of that payment, and earlier than it, count.
+- An underpaid or overpaid slip is marked `holidays_unknown` if the tables have no holidays for the year of a day of payment up to the one judged, or of a due date or a discount's last day that was in force on such a day and earlier than it. For a balance above zero whose debt isn't fixed, those days and the as-of day are checked, whatever the status.
 - Whatever its status, a slip is marked `terms_differ` if a counted payment's T gives another due date or amount than was in force on that payment's day. The amount is the slip's own, before any rebate. An empty field, or a day with no terms, gives no mark.
 
 ### Files
@@ -52,4 +74,6 @@ Each of these was decided here, and the owner should confirm it. The missing num
 - The same answer in several files counts as many times as any one of them has it, and the slip is marked for review.
 - A payment in a second file is the same one if its day, code, amount, repeated terms and reasons all are. If only the code, the terms or the reasons differ, it counts as a second payment, and the slip is marked for review.
 - Among files whose headers have the same date, time and sequence number, an instruction counts as many times as any one of them has it, and the first file by name is preferred. The history shows the others as repeats that aren't counted, with no mark.
+- A cut-short copy takes its original's turn among those files, so a file that comes before the original by name is preferred to both.
+- If an instruction is damaged in the original, and a copy is cut just before the damage, the copy's P counts if it can stand alone. That's the exception to rule 10. The slip is marked for review with or without the copy.
 - Files go in the order of their headers' dates, sequence numbers and times, and then of their names.

@@ -97,7 +97,7 @@ The claims follow a file from its records to each slip's status. Each item says 
   date, time and sequence number, an instruction counts exactly as many times as the one that has it
   most often. Instructions are the same if their slip, code and requested terms are, and for
   registrations the payer too. Which file's is counted, and that a cut-short copy changes no slip's
-  status or amounts, are only tested. NOTES.md's question 15 has one exception to that.
+  status or amounts, are only tested. NOTES.md gives one exception to that.
 - **An answer settles at most one request,** and a lapse settles none. The request had been sent by
   then, has a code that it can answer, and didn't ask for another amount, due date, rebate or fixed
   discount than a confirmation repeats. A discount by percentage or by the day, a fine and interest
