@@ -22,6 +22,9 @@ pub type Price = fixed(Cents) | percent(Rate) | per_day(Cents) | percent_per_mon
 // What is owed on one day, and its parts.
 pub data Bill { principal: Cents, discount: Total, fine: Total, interest: Total, total: Total }
 
+// What a part of the principal bears for being paid late.
+pub data Charges { fine: Total = 0, interest: Total = 0 }
+
 // Any distance between two days.
 type Days = Int where 0 <= it <= 4_000_000
 
@@ -48,8 +51,26 @@ fn Price.cost(self, principal: Cents, days: Days) -> Total {
   }
 }
 
+// The share of the exact cost that `part` of the principal bears.
+fn Price.share(self, part: Cents, principal: Cents, days: Days) -> Total {
+  require part <= principal
+  claim 0 <= result <= 100_000_000_000_000_000_000_000_000_000_000
+  claim if part == principal { result == @cost(principal, days) }
+  claim if principal > 0 {
+    match self {
+      :fixed(cents) => is_rounded(result, cents * part, principal)
+      :percent(rate) => is_rounded(result, part * rate, 100 * 100)
+      :per_day(cents) => is_rounded(result, cents * days * part, principal)
+      :percent_per_month(rate) => is_rounded(result, part * rate * days, 100 * 100 * 30)
+    }
+  }
+
+  if part == principal or self is :percent(_) | :percent_per_month(_) { return @cost(part, days) }
+  @cost(principal, days).mul_div(part, principal, :half_up) else never
+}
+
 // The amount that percentages are taken of.
-fn Terms.principal(self) -> Cents { max(@amount - @rebate, 0) }
+pub fn Terms.principal(self) -> Cents { max(@amount - @rebate, 0) }
 
 // The due date, and each discount's own last day.
 pub fn Terms.deadlines(self) -> List<Day> {
@@ -82,12 +103,13 @@ fn Terms.best_offer(self, day: Day, calendar: Calendar) -> Total {
 }
 
 // Once a payment is late, the days count from the due date itself, even if that was a Sunday.
-fn Terms.late_cost(self, late_charge: Charge?, day: Day, calendar: Calendar) -> Total {
+fn Terms.late_cost(self, late_charge: Charge?, part: Cents, day: Day, calendar: Calendar) -> Total {
+  require part <= @principal()
   claim if late_charge is some(charge) and calendar.has_passed(@due, day) {
     if charge.from is some(from) and from > @due {
-      result == if day < from { 0 } else { charge.price.cost(@principal(), day - from + 1) }
+      result == if day < from { 0 } else { charge.price.share(part, @principal(), day - from + 1) }
     } else {
-      result == charge.price.cost(@principal(), day - @due)
+      result == charge.price.share(part, @principal(), day - @due)
     }
   } else {
     result == 0
@@ -96,15 +118,32 @@ fn Terms.late_cost(self, late_charge: Charge?, day: Day, calendar: Calendar) -> 
   charge = late_charge else return 0
   last_free_day = max(@due, (charge.from else @due) - 1)
   if day <= last_free_day or not calendar.has_passed(@due, day) { return 0 }
-  charge.price.cost(@principal(), day - last_free_day)
+  charge.price.share(part, @principal(), day - last_free_day)
 }
 
+// What `part` of the principal bears if it's paid on `day`.
+pub fn Terms.charges(self, part: Cents, day: Day, calendar: Calendar) -> Charges {
+  require part <= @principal()
+  claim never panics
+  claim result.fine == if part == 0 { 0 } else { @late_cost(@fine, part, day, calendar) }
+  claim result.interest == if part == 0 { 0 } else { @late_cost(@interest, part, day, calendar) }
+  claim result.fine >= 0 and result.interest >= 0
+  claim if not calendar.has_passed(@due, day) { result == Charges {} }
+
+  if part == 0 { return Charges {} }
+  Charges {
+    fine: @late_cost(@fine, part, day, calendar),
+    interest: @late_cost(@interest, part, day, calendar),
+  }
+}
+
+// What's owed on `day` if nothing was paid before it.
 pub fn Terms.bill(self, day: Day, calendar: Calendar) -> Bill {
   claim never panics
   claim result.principal == max(@amount - @rebate, 0)
   claim result.discount == min(@best_offer(day, calendar), i128(result.principal))
-  claim result.fine == @late_cost(@fine, day, calendar)
-  claim result.interest == @late_cost(@interest, day, calendar)
+  claim result.fine == @late_cost(@fine, result.principal, day, calendar)
+  claim result.interest == @late_cost(@interest, result.principal, day, calendar)
   claim result.total == result.principal - result.discount + result.fine + result.interest
 
   // Nobody owes less than nothing, and nobody who pays on time owes more than the slip says.
@@ -118,7 +157,7 @@ pub fn Terms.bill(self, day: Day, calendar: Calendar) -> Bill {
 
   principal = @principal()
   discount = min(@best_offer(day, calendar), i128(principal))
-  fine = @late_cost(@fine, day, calendar)
-  interest = @late_cost(@interest, day, calendar)
+  fine = @late_cost(@fine, principal, day, calendar)
+  interest = @late_cost(@interest, principal, day, calendar)
   Bill { principal, discount, fine, interest, total: i128(principal) - discount + fine + interest }
 }

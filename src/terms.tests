@@ -80,3 +80,36 @@ test "the largest field, charged daily for centuries, is still exact" {
   terms = Terms { amount: 1, due: day("2000-01-03"), interest }
   expect owed(terms, "2400-01-03") == 146_096_999_999_999_853_904
 }
+
+fn borne(terms: Terms, part: Cents, date: Str) -> Charges {
+  terms.charges(part, day(date), Calendar {})
+}
+
+test "a part of the principal bears its share of each charge, fixed or not" {
+  expect borne(usual(), 50_000, "2026-03-10") == Charges {}
+  expect borne(usual(), 50_000, "2026-06-10") == Charges { fine: 1_000, interest: 1_533 }
+
+  fine = Charge { price: :fixed(1_000) }
+  fixed = Terms { ..usual(), fine, interest: Charge { price: :per_day(33) } }
+  expect borne(fixed, 50_000, "2026-03-13") == Charges { fine: 500, interest: 50 }
+  expect borne(fixed, 49_999, "2026-03-13") == Charges { fine: 500, interest: 49 }
+  expect borne(Terms { ..fixed, rebate: 50_000 }, 25_000, "2026-03-13").fine == 500
+}
+
+test "a share is of the exact charge, and not of the rounded one" {
+  expect owed(usual(), "2026-03-12") - 102_000 == 67
+  expect borne(usual(), 50_000, "2026-03-12").interest == 33
+}
+
+test "a fixed fine is owed on a principal of nothing, but no part of that bears it" {
+  terms = Terms { ..usual(), rebate: 100_000, fine: Charge { price: :fixed(1_000) } }
+  expect owed(terms, "2026-03-11") == 1_000
+  expect borne(terms, 0, "2026-03-11") == Charges {}
+}
+
+test "a share of the largest field, charged daily for centuries, is exact" {
+  largest = 999_999_999_999_999
+  interest = Charge { price: :per_day(largest) }
+  terms = Terms { amount: largest, due: day("2000-01-03"), interest }
+  expect borne(terms, largest - 1, "2400-01-03").interest == 146_096_999_999_999_707_806
+}
