@@ -8,6 +8,12 @@ import ./request_order { are_in_order, sort_requests }
 import ./requests { Request }
 import ./standing { Standing, Step, Term, is_as_asked, sets, sets_due_date, standing_on }
 
+pub spec fn are_by_day(answers: [Answer]) -> Bool {
+  every j in 0..answers.size {
+    every i in 0..j { answers[i].day <= answers[j].day }
+  }
+}
+
 // The lists are in order of time. `matches` has the position of each request's answer.
 // `repeats` has the answers that were left out because an earlier file had already given them, and
 // `repeated_requests` has the same for requests.
@@ -18,6 +24,7 @@ pub type History {
   pub readonly repeats: List<Answer>,
   pub readonly repeated_requests: List<Request>,
 }
+  claim are_by_day(@answers)
   claim @matches.size == @requests.size
   claim every r in 0..@requests.size {
     if @matches[r] is some(a) { a < @answers.size and fits(@requests[r], @answers[a]) }
@@ -72,6 +79,14 @@ pub fn History.is_unmatched(self, a: Size) -> Bool {
 
 pub fn History.has_unmatched_answer(self) -> Bool {
   any a in 0..@answers.size { @is_unmatched(a) }
+}
+
+// The payments that count.
+pub fn History.payments(self) -> List<Answer> {
+  claim result == @answers.filter(answer => answer.outcome.effect is :payment)
+  claim are_by_day(result)
+
+  @answers.filter(answer => answer.outcome.effect is :payment)
 }
 
 // Two payments that count, though one may be the other sent again with other details.

@@ -2,6 +2,7 @@
 import ./answers { Answer }
 import ./cnab
 import ./history { History }
+import ./instalments { instalments_of }
 import ./problems { Fault, Problem }
 import ./records { Record }
 import ./repeats { doubles_none, keeps_each }
@@ -211,7 +212,7 @@ pub fn Ledger.reconcile(take self) -> Reconciliation {
   }
 
   claim every slip in result.slips {
-    slip.settlement == settle(slip.history, old @tables.calendar)
+    slip.settlement == settle(instalments_of(slip.history), old @tables.calendar)
   }
 
   claim every slip in result.slips {

@@ -252,6 +252,9 @@ test "the order of the files doesn't choose between copies, or between repeats" 
 // 2026-03-10, with a fine of 2% and interest of 1% a month.
 
 const usual_due = "2026-03-10"
+const usual_fine = clause(2, "", 200)
+const usual_interest = clause(2, "", 100)
+const usual_charges = "fine 2.00%; interest 1.00% a month"
 
 fn with_small_tables(scene: fn()) {
   scenarios.run(main, autostart: false, () => {
@@ -291,9 +294,15 @@ fn with_small_tables(scene: fn()) {
   })
 }
 
-fn registration(number: Int, due: Str = usual_due, discount: Str = "") -> List<Text> {
-  first = put(p("01", "{number}", due, 100_000), 118, clause(2, "", 100) + discount)
-  [first, q("PAYER {number}"), put(segment("R", "01"), 66, clause(2, "", 200))]
+fn registration(
+  number: Int,
+  due: Str = usual_due,
+  discount: Str = "",
+  fine: Str = usual_fine,
+  interest: Str = usual_interest,
+) -> List<Text> {
+  first = put(p("01", "{number}", due, 100_000), 118, interest + discount)
+  [first, q("PAYER {number}"), put(segment("R", "01"), 66, fine)]
 }
 
 fn instruction(code: Str, number: Int, due: Str = usual_due) -> List<Text> {
@@ -597,5 +606,133 @@ test "a slip is marked if a deadline that has gone by is in a year with no holid
     expect run_command("-t t a.rem b.ret c.ret").stdout.contains(
       "Review: the tables have no holidays for the year of its payment or of an earlier deadline.\n"
     )
+  })
+}
+
+// Each writes the file of one day of 2026, such as 03-02, and names it for that day.
+fn send(day: Str, sequence: Int, runs: [List<Text>]) {
+  _ = write_cnab("{day.replace("-", "")}.rem", "2026-{day}", sequence, runs)
+}
+
+fn receive(day: Str, sequence: Int, runs: [List<Text>]) {
+  _ = write_cnab("{day.replace("-", "")}.ret", "2026-{day}", sequence, runs)
+}
+
+test "a slip is judged on the day that fixes its debt, or else on its last day of payment"
+    with scenarios {
+  with_small_tables(() => {
+    early = clause(2, "2026-03-05", 1_000)
+    send("03-02", 1, List.filled_by(8, i => {
+      if i + 1 is 2 | 5 { registration(i + 1, discount: early) } else { registration(i + 1) }
+    }))
+
+    receive("03-03", 2, List.filled_by(7, i => answer("02", i + 1, "2026-03-03")))
+    receive("03-04", 3, [
+      answer("06", 2, "2026-03-04", 1),
+      answer("06", 3, "2026-03-04", 50_000),
+      answer("06", 5, "2026-03-04", 40_000),
+      answer("06", 6, "2026-03-04", 50_000),
+      answer("17", 8, "2026-03-04", 25_000, due: "0000-00-00"),
+    ])
+    send("03-05", 4, [rebate(3, 10_000), instruction("02", 6)])
+    receive("03-05", 5, [answer("06", 5, "2026-03-05", 50_000), answer("02", 8, "2026-03-05")])
+    receive("03-06", 6, [answer("12", 3, "2026-03-06"), answer("09", 6, "2026-03-06")])
+    receive("03-10", 7, [
+      answer("06", 1, "2026-03-10", 50_000),
+      answer("06", 3, "2026-03-10", 40_000),
+      answer("06", 7, "2026-03-10", 100_000),
+    ])
+    receive("03-18", 8, [
+      answer("06", 4, "2026-03-18", 100_000),
+      answer("17", 6, "2026-03-18", 50_000),
+      answer("06", 8, "2026-03-18", 25_000),
+    ])
+    receive("06-10", 9, [
+      answer("06", 1, "2026-06-10", 50_000),
+      answer("06", 2, "2026-06-10", 89_999),
+      answer("06", 4, "2026-06-10", 2_267),
+      answer("06", 7, "2026-06-10", 100_000),
+    ])
+    files = "0302.rem 0303.ret 0304.ret 0305.rem 0305.ret 0306.ret 0310.ret 0318.ret 0610.ret"
+    expect run_command("-t t --csv {files}") == CommandResult {
+      stdout: sheet_of([
+        "underpaid,1000.00,2026-03-10,2026-06-10,1025.33,1000.00,25.33,,,",
+        "underpaid,1000.00,2026-03-10,2026-06-10,1050.67,900.00,150.67,,,",
+        "paid,1000.00,2026-03-10,2026-03-10,900.00,900.00,,,,",
+        "paid,1000.00,2026-03-10,2026-03-18,1022.67,1022.67,,,,",
+        "paid,1000.00,2026-03-10,2026-03-05,900.00,900.00,,,,",
+        "paid,1000.00,2026-03-10,2026-03-04,1000.00,1000.00,,,,",
+        "overpaid,1000.00,2026-03-10,2026-03-10,1000.00,2000.00,,1000.00,,",
+        "underpaid,1000.00,2026-03-10,2026-03-18,1017.00,500.00,517.00,,,",
+      ]),
+    }
+  })
+}
+
+test "the report on instalments" with scenarios {
+  with_small_tables(() => {
+    sunday = "2026-03-15"
+    extended = "2026-03-31"
+    send("03-02", 1, [
+      registration(1, fine: clause(1, "", 1_000), interest: clause(1, "", 33)),
+      registration(2, sunday),
+      registration(3),
+    ])
+    receive("03-03", 2, [
+      answer("02", 1, "2026-03-03"),
+      answer("02", 2, "2026-03-03", due: sunday),
+      answer("02", 3, "2026-03-03"),
+    ])
+    receive("03-13", 3, List.filled(2, answer("06", 1, "2026-03-13", 25_000)))
+    receive("03-16", 4, [
+      answer("06", 2, "2026-03-16", 50_000, sunday),
+      answer("06", 3, "2026-03-16", 40_000),
+    ])
+    send("03-17", 5, [instruction("06", 3, extended)])
+    receive("03-18", 6, [
+      answer("06", 2, "2026-03-18", 51_050, sunday),
+      answer("14", 3, "2026-03-18", due: extended),
+    ])
+    receive("03-31", 7, [
+      answer("06", 1, extended, 50_000),
+      answer("06", 3, extended, 60_000, extended),
+    ])
+    files = "0302.rem 0303.ret 0313.ret 0316.ret 0317.rem 0318.ret 0331.ret"
+    expect run_command("-t t {files}") == CommandResult {
+      stdout: """
+        001/1234/56789/1 PAYER 1: underpaid by 13.97
+          2026-03-02 sent 0302.rem:3 01 Entrada (1000.00 due 2026-03-10; fine 10.00; interest 0.33 a day), confirmed by 0303.ret:3
+          2026-03-03 bank 0303.ret:3 02 Entrada confirmada
+          2026-03-13 bank 0313.ret:3 06 Liquidacao (paid 250.00)
+          2026-03-13 bank 0313.ret:5 06 Liquidacao (paid 250.00)
+          2026-03-31 bank 0331.ret:3 06 Liquidacao (paid 500.00)
+          Owed on 2026-03-31: 1000.00 + fine 10.00 + interest 3.97 = 1013.97. Paid: 1000.00.
+
+        001/1234/56789/2 PAYER 2: paid
+          2026-03-02 sent 0302.rem:6 01 Entrada (1000.00 due 2026-03-15; {usual_charges}), confirmed by 0303.ret:5
+          2026-03-03 bank 0303.ret:5 02 Entrada confirmada
+          2026-03-16 bank 0316.ret:3 06 Liquidacao (paid 500.00)
+          2026-03-18 bank 0318.ret:3 06 Liquidacao (paid 510.50)
+          Owed on 2026-03-18: 1000.00 + fine 10.00 + interest 0.50 = 1010.50. Paid: 1010.50.
+
+        001/1234/56789/3 PAYER 3: underpaid by 8.80
+          2026-03-02 sent 0302.rem:9 01 Entrada (1000.00 due 2026-03-10; {usual_charges}), confirmed by 0303.ret:7
+          2026-03-03 bank 0303.ret:7 02 Entrada confirmada
+          2026-03-16 bank 0316.ret:5 06 Liquidacao (paid 400.00)
+          2026-03-17 sent 0317.rem:3 06 Novo vencimento (due 2026-03-31), confirmed by 0318.ret:5
+          2026-03-18 bank 0318.ret:5 14 Vencimento confirmado
+          2026-03-31 bank 0331.ret:5 06 Liquidacao (paid 600.00)
+          Owed on 2026-03-31: 1000.00 + fine 8.00 + interest 0.80 = 1008.80. Paid: 1000.00.
+
+        Slips: 3
+          paid: 1
+          underpaid: 2
+        Underpaid in all: 22.77
+        Unanswered instructions: 0
+        Slips to review: 0
+        Problems in the files: 0
+
+        """,
+    }
   })
 }

@@ -1,51 +1,57 @@
 // Compares what a payer paid with what they owed.
-import ./answers { Answer }
 import ./calendar { Calendar, Day }
-import ./history { History }
+import ./instalments { Instalment, bill_after, covers, find_fixing, paid_in_all }
 import ./money { Total }
-import ./standing { Standing }
 import ./terms { Bill }
 
 pub type Debt = billed(Bill) | cancelled | unknown
 
-// `day` is that of the first payment, which fixes the debt. `paid` adds up all the payments.
-pub data Settlement { day: Day, paid: Total, debt: Debt }
+// `day` is the day judged, and `debt` is what was owed on it. `paid` adds up all the payments.
+pub data Settlement { day: Day, paid: Total, debt: Debt, is_fixed: Bool = false }
 
-fn is_payment(answer: Answer) -> Bool { answer.outcome.effect is :payment }
-
-// A cancellation doesn't undo a payment of the same day, since some banks write off what's been
-// paid.
-fn debt_on(standing: Standing, day: Day, calendar: Calendar) -> Debt {
-  if standing.cancelled is some(cancelled) and cancelled < day { return :cancelled }
-  terms = standing.terms else return :unknown
-  :billed(terms.bill(day, calendar))
+// Says that instalment `at` is the first to cover the debt, or else the last that has terms.
+pub spec fn is_judged(instalments: [Instalment], at: Int, calendar: Calendar) -> Bool {
+  instalments[at].terms() is not none
+    and (every earlier in 0..at { not covers(instalments, earlier, calendar) })
+    and (covers(instalments, at, calendar)
+      or every later in at + 1..instalments.size { instalments[later].terms() is none })
 }
 
-pub fn settle(history: History, calendar: Calendar) -> Settlement? {
-  claim (result is none) == not history.answers.any(answer => answer.outcome.effect is :payment)
+pub fn settle(instalments: [Instalment], calendar: Calendar) -> Settlement? {
+  claim (result is none) == instalments.is_empty()
+  claim if result is some(settled) { settled.paid == instalments.sum(each => each.paid) }
   claim if result is some(settled) {
-    payments = history.answers.filter(answer => answer.outcome.effect is :payment)
-    settled.paid == payments.sum(payment => payment.paid)
-      and payments.any(payment => payment.day == settled.day)
-      and payments.all(payment => payment.day >= settled.day)
-  }
-
-  claim if result is some(settled) {
-    standing = history.standing_on(settled.day)
-    if standing.cancelled is some(cancelled) and cancelled < settled.day {
-      settled.debt is :cancelled
-    } else if standing.terms is some(terms) {
-      settled.debt == :billed(terms.bill(settled.day, calendar))
+    if instalments.all(each => each.terms() is none) {
+      first = instalments[0]
+      settled.day == first.day
+        and not settled.is_fixed
+        and if first.standing.cancelled is some(cancelled) and cancelled < first.day {
+          settled.debt is :cancelled
+        } else {
+          settled.debt is :unknown
+        }
     } else {
-      settled.debt is :unknown
+      any at in 0..instalments.size {
+        is_judged(instalments, at, calendar)
+          and settled.day == instalments[at].day
+          and settled.is_fixed == covers(instalments, at, calendar)
+          and instalments[at].terms() is some(terms)
+          and settled.debt == :billed(bill_after(instalments[..at], terms, settled.day, calendar))
+      }
     }
   }
 
-  payments = history.answers.filter(is_payment)
-  first = try payments.min_by(payment => payment.day)
-  var paid: Total = 0
-  for payment in payments { paid += payment.paid }
-  debt = debt_on(history.standing_on(first.day), first.day, calendar)
+  first = try instalments.first()
+  paid = paid_in_all(instalments)
+  fixing = find_fixing(instalments, calendar)
+  judged = fixing else instalments.find_last_where(each => each.terms() is not none)
+  if judged is some(at) and instalments[at].terms() is some(terms) {
+    day = instalments[at].day
+    debt: Debt = :billed(bill_after(instalments[..at], terms, day, calendar))
+    return Settlement { day, paid, debt, is_fixed: fixing is not none }
+  }
+
+  debt: Debt = if first.is_after_cancellation() { :cancelled } else { :unknown }
   Settlement { day: first.day, paid, debt }
 }
 

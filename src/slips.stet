@@ -2,11 +2,13 @@
 import time
 import ./calendar { Calendar, Day }
 import ./history { History }
+import ./instalments { Instalment, instalments_of }
 import ./problems { Problem }
 import ./requests { Request }
 import ./settlement { Settlement, settle }
 import ./slip_id { SlipId }
 import ./standing { Standing }
+import ./terms { Terms }
 
 pub type Status =
   | open
@@ -55,29 +57,38 @@ pub fn Slip.new(
   calendar: Calendar,
 ) -> Slip {
   claim result.id == old id and result.history == old history and result.problems == old problems
-  claim result.settlement == settle(result.history, calendar)
+  claim result.settlement == settle(instalments_of(result.history), calendar)
   claim result.standing == result.history.standing_on(end_of_time)
   claim result.lacks_holidays
-    == (result.settlement is some(settled)
-      and (not calendar.covers(settled.day)
-        or (result.history.standing_on(settled.day).terms is some(terms)
-          and ((terms.due < settled.day and not calendar.covers(terms.due))
-            or any discount in terms.discounts {
-              discount.until is some(until) and until < settled.day and not calendar.covers(until)
-            }))))
+    == (result.settlement is some(settled) and any each in instalments_of(result.history) {
+      each.day <= settled.day
+        and each.terms() is some(terms)
+        and not knows_holidays(terms, each.day, calendar)
+    })
 
   standing = history.standing_on(end_of_time)
-  settlement = settle(history, calendar)
-  lacks_holidays =
-    settlement is some(settled) and not knows_holidays(history, settled.day, calendar)
+  instalments = instalments_of(history)
+  settlement = settle(instalments, calendar)
+  lacks_holidays = settlement is some(settled) and instalments.any(each => {
+    each.day <= settled.day
+      and each.terms() is some(terms)
+      and not knows_holidays(terms, each.day, calendar)
+  })
+
   Slip { id, history, problems, standing, settlement, lacks_holidays }
 }
 
-// Whether a deadline had passed depends on the holidays from then until the payment.
-fn knows_holidays(history: History, paid_on: Day, calendar: Calendar) -> Bool {
-  if not calendar.covers(paid_on) { return false }
-  terms = history.standing_on(paid_on).terms else return true
-  terms.deadlines().all(deadline => deadline >= paid_on or calendar.covers(deadline))
+// Whether a deadline had passed by `day` depends on the holidays from the one until the other.
+fn knows_holidays(terms: Terms, day: Day, calendar: Calendar) -> Bool {
+  claim result
+    == (calendar.covers(day)
+      and (terms.due >= day or calendar.covers(terms.due))
+      and every discount in terms.discounts {
+        if discount.until is some(until) and until < day { calendar.covers(until) }
+      })
+
+  calendar.covers(day)
+    and terms.deadlines().all(deadline => deadline >= day or calendar.covers(deadline))
 }
 
 pub fn Slip.status(self) -> Status {

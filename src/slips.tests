@@ -4,7 +4,7 @@ import ./dates { day }
 import ./events { answered, asked, march, place, slip_id }
 import ./example_tables { example_tables }
 import ./money { Cents, Total }
-import ./terms { Charge, Discount, Terms }
+import ./terms { Charge, Discount }
 
 // 1000.00, due on the 10th, with interest of 1.00 a day.
 fn registration() -> Request {
@@ -58,8 +58,9 @@ test "the day of payment is the event's, however late its file comes" {
   expect verdict(registered([], [Answer { ..payment(10, 100_000), place: place(20) }])).0 == :paid
 }
 
-test "later payments count towards what was owed at the first" {
-  expect verdict(registered([], [payment(20, 40_000), payment(11, 60_000)])) == (:underpaid, 100, 0)
+test "each instalment bears its own day's charges, until the debt is fixed" {
+  expect verdict(registered([], [payment(20, 40_000), payment(11, 60_000)])) == (:underpaid, 460, 0)
+  expect verdict(registered([], [payment(20, 40), payment(11, 100_000)])) == (:underpaid, 60, 0)
   expect verdict(registered([], [payment(9, 100_000), payment(9, 100_000)]))
     == (:overpaid, 0, 100_000)
 }
@@ -68,6 +69,13 @@ test "nothing is owed from the day after a cancellation" {
   paid = payment(6, 90_000)
   expect verdict(registered([], [answered(5, "09"), paid])) == (:paid_after_cancellation, 0, 90_000)
   expect verdict(registered([], [answered(each(6, 7), "09"), paid])) == (:underpaid, 10_000, 0)
+}
+
+test "a payment between a cancellation and a new registration bears no charges" {
+  again = Request { ..registration(), place: place(14) }
+  answers = [answered(11, "09"), payment(12, 50_000), answered(15, "02")]
+  expect verdict(registered([again], answers)) == (:paid_after_cancellation, 0, 50_000)
+  expect verdict(registered([again], answers + [payment(20, 50_000)])) == (:underpaid, 500, 0)
 }
 
 test "no debt is made up for a slip whose registration wasn't confirmed" {
@@ -130,6 +138,15 @@ test "an underpayment is in doubt if that year's holidays aren't known" {
   expect Slip(slip_id(), exact.history, [], new_years_eve).doubts() == []
 }
 
+test "that goes for each day of payment up to the one judged, unless it's passed over" {
+  next_year = Answer { ..payment(11, 5), day: day("2028-01-03") }
+  expect registered([], [payment(11, 99_999), next_year]).doubts() == [:holidays_unknown]
+  expect registered([], [payment(11, 100_000), next_year]).doubts() == []
+
+  unregistered = Answer { ..payment(11, 5), day: day("2025-12-30") }
+  expect registered([], [unregistered, payment(11, 5)]).doubts() == []
+}
+
 // A day from 27 December 2025 to 5 January 2026.
 type NearNewYear = Int where -5 <= it <= 4
 
@@ -172,6 +189,7 @@ test "no holiday that the tables couldn't know of changes an unmarked shortfall 
   var real = listed
   for offset in 0..5 {
     real.holidays.add(near_new_year(if knows_2025 { offset } else { -1 - offset }))
-    expect found.doubts() == [:holidays_unknown] or settle(history, real) == found.settlement
+    expect found.doubts() == [:holidays_unknown]
+      or settle(instalments_of(history), real) == found.settlement
   }
 }
