@@ -18,8 +18,8 @@ pub data Echo {
   rebate: Cents? = none,
 }
 
-// `paid` is what the payer paid, before the bank's fees. A lapse is a write-off for the slip's age,
-// which answers no request and cancels nothing.
+// `paid` is what the payer paid, before the bank's fees, or what a reversal takes back. A lapse is
+// a write-off for the slip's age, which answers no request and cancels nothing.
 pub data Answer {
   slip: SlipId,
   place: Place,
@@ -54,7 +54,7 @@ pub proof fn when_answers_are_the_same(a: Answer, b: Answer) {
 }
 
 spec fn is_read_from(answer: Answer, t: Record, u: Record) -> Bool {
-  paid = if answer.outcome.effect is :payment { layout.number(u, 78, 92) } else { 0 }
+  paid = if answer.outcome.effect is :payment | :reversal { layout.number(u, 78, 92) } else { 0 }
   layout.names(t, answer.slip)
     and layout.has_day(u, 138, answer.day)
     and answer.paid == paid
@@ -73,7 +73,7 @@ spec fn is_good_pair(run: Run, tables: Tables) -> Bool {
     and (every segment in run.segments { layout.is_full_length(segment.record) })
     and layout.is_slip(t.record)
     and layout.is_day(u.record, 138)
-    and (outcome.effect is not :payment or layout.number(u.record, 78, 92) is not none)
+    and (outcome.effect is not :payment | :reversal or layout.number(u.record, 78, 92) is not none)
     and (layout.is_empty(t.record, 74, 81) or layout.is_day(t.record, 74))
     and layout.is_optional_number(t.record, 82, 96)
     and layout.is_optional_number(u.record, 33, 47)
@@ -130,7 +130,7 @@ pub fn Answer.parse(run: Run, source: Frozen<Source>, tables: Tables) -> Answer 
     place: Place { source, line: t.line },
     outcome,
     day: u.day(138, "date of the event"),
-    paid: if outcome.effect is :payment { u.cents(78, "amount paid") } else { 0 },
+    paid: if outcome.effect is :payment | :reversal { u.cents(78, "amount paid") } else { 0 },
     echo,
     is_lapse: tables.is_lapse(outcome, reasons),
     reasons,

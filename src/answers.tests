@@ -42,3 +42,10 @@ test "a pair is refused if either half is damaged" {
     "99"
   )
 }
+
+test "a reversal has its U's amount paid, and is refused without one" {
+  reversal_t = t("44", "7", "2026-03-10", 100_000)
+  reversal_u = u("44", "2026-03-11", 99_000)
+  expect answer([reversal_t, reversal_u]).paid == 99_000
+  expect answer([reversal_t, put(reversal_u, 80, " ")]) fails Fault.bad_field("amount paid")
+}

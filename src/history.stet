@@ -6,6 +6,7 @@ import ./money { Cents }
 import ./repeats { doubles_none, keeps_each, keeps_order, order_is_ignored, separate }
 import ./request_order { are_in_order, sort_requests }
 import ./requests { Request }
+import ./reversals { are_one_to_one, is_in_doubt, match_reversals, undo_the_latest }
 import ./standing { Standing, Step, Term, is_as_asked, sets, sets_due_date, standing_on }
 
 pub spec fn are_by_day(answers: [Answer]) -> Bool {
@@ -14,13 +15,15 @@ pub spec fn are_by_day(answers: [Answer]) -> Bool {
   }
 }
 
-// The lists are in order of time. `matches` has the position of each request's answer.
+// The lists are in order of time. `matches` has the position of each request's answer, and
+// `undone_by` has, for each answer that's a payment, the position of the reversal that undid it.
 // `repeats` has the answers that were left out because an earlier file had already given them, and
 // `repeated_requests` has the same for requests.
 pub type History {
   pub readonly requests: List<Request>,
   pub readonly answers: List<Answer>,
   pub readonly matches: List<Size?>,
+  pub readonly undone_by: List<Size?>,
   pub readonly repeats: List<Answer>,
   pub readonly repeated_requests: List<Request>,
 }
@@ -39,6 +42,8 @@ pub type History {
       if @matches[r] is none and fits(@requests[r], @answers[a]) { @matches.has(a) }
     }
   }
+  claim are_one_to_one(@answers, @undone_by)
+  claim undo_the_latest(@answers, @undone_by, @answers.size)
 
 proof fn stay_in_order(counted: [Request], sorted: [Request]) {
   require are_in_order(sorted), keeps_order(counted, sorted)
@@ -64,7 +69,8 @@ pub fn History.new(take sent: List<Request>, take received: List<Answer>) -> His
   proof order_is_ignored(requests, sorted_requests, old sent)
   proof order_is_ignored(answers, sorted_answers, old received)
   matches = match_answers(requests, answers)
-  History { requests, answers, matches, repeats, repeated_requests }
+  undone_by = match_reversals(answers)
+  History { requests, answers, matches, undone_by, repeats, repeated_requests }
 }
 
 pub fn History.answer_to(self, r: Size) -> read Answer? { @answers[try @matches[r]] }
@@ -72,7 +78,7 @@ pub fn History.answer_to(self, r: Size) -> read Answer? { @answers[try @matches[
 // The request that answer `a` is about.
 pub fn History.request_for(self, a: Size) -> Size? { @matches.find(a) }
 
-// A payment, a notice or a write-off needs no request.
+// A payment, a reversal, a notice or a write-off needs no request.
 pub fn History.is_unmatched(self, a: Size) -> Bool {
   @answers[a].outcome.effect is :confirmation | :rejection and @request_for(a) is none
 }
@@ -81,15 +87,29 @@ pub fn History.has_unmatched_answer(self) -> Bool {
   any a in 0..@answers.size { @is_unmatched(a) }
 }
 
-// The payments that count.
+// The payments that haven't been undone.
 pub fn History.payments(self) -> List<Answer> {
-  claim result == @answers.filter(answer => answer.outcome.effect is :payment)
+  claim result
+    == range_list(0, @answers.size)
+      .filter(a => @answers[a].outcome.effect is :payment and @undone_by[a] is none)
+      .map(a => @answers[a])
   claim are_by_day(result)
 
-  @answers.filter(answer => answer.outcome.effect is :payment)
+  var payments = List<Answer>()
+  for a, answer in @answers {
+    if answer.outcome.effect is :payment and @undone_by[a] is none { payments.push(answer) }
+  }
+
+  payments
 }
 
-// Two payments that count, though one may be the other sent again with other details.
+pub fn History.has_reversal_in_doubt(self) -> Bool {
+  any a in 0..@answers.size {
+    @answers[a].outcome.effect is :reversal and is_in_doubt(@answers, @undone_by, a)
+  }
+}
+
+// Two payments, undone or not, of which one may be the other sent again with other details.
 pub fn History.has_similar_payments(self) -> Bool {
   claim result == any a in @answers {
     any b in @answers {

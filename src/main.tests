@@ -109,7 +109,7 @@ test "the report words each kind of payment, and each problem" with scenarios {
     segments += [t("06", number, "2026-03-10", 0), u("06", "2026-03-09", 100_050)]
   }
 
-  segments += [t("44", "101", "2026-03-10", 0), u("44", "2026-03-09", 0), q("ANA")]
+  segments += [t("45", "101", "2026-03-10", 0), u("45", "2026-03-09", 0), q("ANA")]
   with_example(() => {
     write_file("a.ret", joined(file_lines(2, "2026-03-10", segments)[..12]))
     printed =
@@ -122,7 +122,7 @@ test "the report words each kind of payment, and each problem" with scenarios {
     expect printed.contains("""
       Problems in the files
         a.ret:1: the file is a copy of a.ret
-        a.ret:9: code 44 isn't in the tables (slip 001/1234/56789/101)
+        a.ret:9: code 45 isn't in the tables (slip 001/1234/56789/101)
         a.ret:11: segment Q doesn't belong here
         a.ret:12: the file ends without its trailer, so records may be missing
         report.txt:1: the file doesn't begin with a CNAB 240 header
@@ -279,6 +279,7 @@ fn with_small_tables(scene: fn()) {
         14,confirmation,06,,Vencimento confirmado
         17,payment,,settlement,Liquidacao apos baixa
         26,rejection,02 04 06,,Instrucao rejeitada
+        44,reversal,,,Cheque devolvido
         """,
     )
     write_file(
@@ -733,6 +734,92 @@ test "the report on instalments" with scenarios {
         Problems in the files: 0
 
         """,
+    }
+  })
+}
+
+test "the report on reversals" with scenarios {
+  with_small_tables(() => {
+    send("03-02", 1, List.filled_by(5, i => registration(i + 1)))
+    receive("03-03", 2, List.filled_by(5, i => answer("02", i + 1, "2026-03-03")))
+    receive("03-10", 3, [1, 2, 3, 4, 5, 5].map(number => answer("06", number, usual_due, 100_000)))
+    receive("03-13", 4, [
+      answer("44", 1, "2026-03-13", 100_000),
+      answer("44", 2, "2026-03-13", 100_000),
+      answer("44", 3, "2026-03-13", 90_000),
+      answer("06", 4, "2026-03-13", 100_000),
+      answer("44", 4, "2026-03-13", 100_000),
+      answer("44", 5, "2026-03-13", 100_000),
+    ])
+    receive("03-18", 5, [answer("06", 2, "2026-03-18", 100_000)])
+    receive("03-19", 9, [answer("44", 5, "2026-03-13", 100_000)])
+    files = "0302.rem 0303.ret 0310.ret 0313.ret 0318.ret 0319.ret"
+    expect run_command("-t t {files}") == CommandResult {
+      stdout: """
+        001/1234/56789/1 PAYER 1: open
+          2026-03-02 sent 0302.rem:3 01 Entrada (1000.00 due 2026-03-10; {usual_charges}), confirmed by 0303.ret:3
+          2026-03-03 bank 0303.ret:3 02 Entrada confirmada
+          2026-03-10 bank 0310.ret:3 06 Liquidacao (paid 1000.00), reversed by 0313.ret:3
+          2026-03-13 bank 0313.ret:3 44 Cheque devolvido (reversed 1000.00)
+          Terms in force: 1000.00 due 2026-03-10; {usual_charges}.
+
+        001/1234/56789/2 PAYER 2: underpaid by 22.67
+          2026-03-02 sent 0302.rem:6 01 Entrada (1000.00 due 2026-03-10; {usual_charges}), confirmed by 0303.ret:5
+          2026-03-03 bank 0303.ret:5 02 Entrada confirmada
+          2026-03-10 bank 0310.ret:5 06 Liquidacao (paid 1000.00), reversed by 0313.ret:5
+          2026-03-13 bank 0313.ret:5 44 Cheque devolvido (reversed 1000.00)
+          2026-03-18 bank 0318.ret:3 06 Liquidacao (paid 1000.00)
+          Owed on 2026-03-18: 1000.00 + fine 20.00 + interest 2.67 = 1022.67. Paid: 1000.00.
+
+        001/1234/56789/3 PAYER 3: paid
+          2026-03-02 sent 0302.rem:9 01 Entrada (1000.00 due 2026-03-10; {usual_charges}), confirmed by 0303.ret:7
+          2026-03-03 bank 0303.ret:7 02 Entrada confirmada
+          2026-03-10 bank 0310.ret:7 06 Liquidacao (paid 1000.00)
+          2026-03-13 bank 0313.ret:7 44 Cheque devolvido (reversed 900.00), which fits no payment
+          Owed on 2026-03-10: 1000.00. Paid: 1000.00.
+          Review: a reversal fits no payment, or payments of different days.
+
+        001/1234/56789/4 PAYER 4: underpaid by 21.00
+          2026-03-02 sent 0302.rem:12 01 Entrada (1000.00 due 2026-03-10; {usual_charges}), confirmed by 0303.ret:9
+          2026-03-03 bank 0303.ret:9 02 Entrada confirmada
+          2026-03-10 bank 0310.ret:9 06 Liquidacao (paid 1000.00), reversed by 0313.ret:11
+          2026-03-13 bank 0313.ret:9 06 Liquidacao (paid 1000.00)
+          2026-03-13 bank 0313.ret:11 44 Cheque devolvido (reversed 1000.00)
+          Owed on 2026-03-13: 1000.00 + fine 20.00 + interest 1.00 = 1021.00. Paid: 1000.00.
+          Review: a reversal fits no payment, or payments of different days.
+
+        001/1234/56789/5 PAYER 5: paid
+          2026-03-02 sent 0302.rem:15 01 Entrada (1000.00 due 2026-03-10; {usual_charges}), confirmed by 0303.ret:11
+          2026-03-03 bank 0303.ret:11 02 Entrada confirmada
+          2026-03-10 bank 0310.ret:11 06 Liquidacao (paid 1000.00)
+          2026-03-10 bank 0310.ret:13 06 Liquidacao (paid 1000.00), reversed by 0313.ret:13
+          2026-03-13 bank 0313.ret:13 44 Cheque devolvido (reversed 1000.00)
+          2026-03-13 bank 0319.ret:3 44 Cheque devolvido (reversed 1000.00), a repeat that isn't counted
+          Owed on 2026-03-10: 1000.00. Paid: 1000.00.
+          Review: an answer came in more than one file.
+
+        Slips: 5
+          open: 1
+          paid: 2
+          underpaid: 2
+        Underpaid in all: 43.67
+        Unanswered instructions: 0
+        Slips to review: 3
+        Problems in the files: 0
+
+        """,
+    }
+  })
+}
+
+test "a reversal can't answer an instruction" with scenarios {
+  with_small_tables(() => {
+    open_slips(1)
+    outcomes = read_file("t/outcomes.csv") else panic("it was written")
+    write_file("t/outcomes.csv", outcomes.replace("44,reversal,", "44,reversal,02"))
+    expect run_command("-t t --csv a.rem b.ret") == CommandResult {
+      exit_code: 2,
+      stderr: "reconcile: outcomes.csv: code 44 is a reversal, so it can't answer an instruction\n",
     }
   })
 }

@@ -5,6 +5,7 @@ import ./history { History }
 import ./instalments { Instalment, instalments_of }
 import ./problems { Problem }
 import ./requests { Request }
+import ./reversals { is_in_doubt }
 import ./settlement { Settlement, settle }
 import ./slip_id { SlipId }
 import ./standing { Standing }
@@ -33,6 +34,7 @@ pub table Doubt     | message: Str {
   registered_again  | "it was registered more than once"
   holidays_unknown  | "the tables have no holidays for the year of its payment or of an earlier deadline"
   terms_differ      | "a payment repeats other terms than those in force"
+  reversal_in_doubt | "a reversal fits no payment, or payments of different days"
 }
 
 // `standing` is the latest. `problems` has those of the slip's records that were set aside or
@@ -190,6 +192,11 @@ pub fn Slip.doubts(self) -> List<Doubt> {
         or (answer.echo.amount is some(amount) and amount != terms.amount))
   }
 
+  claim result.has(:reversal_in_doubt) == any a in 0..@history.answers.size {
+    @history.answers[a].outcome.effect is :reversal
+      and is_in_doubt(@history.answers, @history.undone_by, a)
+  }
+
   Doubt.all.filter(doubt => @has_doubt(doubt))
 }
 
@@ -204,5 +211,6 @@ fn Slip.has_doubt(self, doubt: Doubt) -> Bool {
     :registered_again => history.steps().count(step => step.change is :register(_)) > 1
     :holidays_unknown => @lacks_holidays and @status() is :underpaid | :overpaid
     :terms_differ => history.has_payment_under_other_terms()
+    :reversal_in_doubt => history.has_reversal_in_doubt()
   }
 }

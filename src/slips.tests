@@ -121,6 +121,37 @@ test "each payment is held to the terms of its own day, whatever the status" {
   expect registered([], [answered(5, "11", extended.echo)]).doubts() == []
 }
 
+fn reversal(on: Int, paid: Cents) -> Answer { Answer { ..answered(on, "44"), paid } }
+
+// The days of the payments that still count, and whether a reversal is in doubt.
+fn left_by(answers: [Answer]) -> (List<Int>, Bool) {
+  found = registered([], answers)
+  days = found.history.payments().map(each => each.day - march(1) + 1)
+  (days, found.doubts().has(:reversal_in_doubt))
+}
+
+test "a reversal undoes the latest payment of its amount from an earlier day, or else its own" {
+  expect left_by([payment(4, 5), payment(5, 6), reversal(6, 5)]) == ([5], false)
+  expect left_by([payment(4, 5), payment(5, 5), reversal(6, 5)]) == ([4], true)
+  expect left_by([payment(4, 5), payment(6, 5), reversal(6, 5)]) == ([6], true)
+  expect left_by([reversal(6, 5), payment(6, 5)]) == ([], false)
+  expect left_by([reversal(6, 5), payment(7, 5)]) == ([7], true)
+}
+
+test "a payment is undone once, and then fits no other reversal" {
+  expect left_by([payment(4, 5), payment(4, 5), reversal(5, 5)]) == ([4], false)
+  expect left_by([payment(4, 5), reversal(5, 5), payment(6, 5), reversal(7, 5)]) == ([], false)
+  expect left_by([payment(4, 5), reversal(5, 5), reversal(6, 5), payment(7, 5)]) == ([7], true)
+}
+
+test "a payment that's been undone still gives its marks, and a reversal's comes last" {
+  first = Answer { ..payment(5, 1), echo: Echo { amount: 7 } }
+  second = Answer { ..payment(5, 1), place: place(6) }
+  found = registered([], [first, second, reversal(7, 1), reversal(8, 1), reversal(9, 1)])
+  expect found.status() == :open
+  expect found.doubts() == [:similar_payments, :terms_differ, :reversal_in_doubt]
+}
+
 test "the payer is the one whose registration was confirmed" {
   ana = Request { ..registration(), payer: "ANA" }
   bia = Request { ..registration(), payer: "BIA", place: place(3) }

@@ -15,11 +15,13 @@ pub type Action =
   | other
 
 // What an outcome says. A write-off confirms a cancellation, but the bank may also do it unasked.
+// A reversal undoes a payment, such as a cheque that bounced.
 pub table Effect | confirms: Bool | is_verdict: Bool {
   confirmation   | true           | true
   write_off      | true           | true
   rejection      | false          | true
   payment        | false          | false
+  reversal       | false          | false
   notice         | false          | false
 }
 
@@ -57,11 +59,11 @@ OutcomeRow is csv.Csv
 ReasonRow is csv.Csv
 HolidayRow is csv.Csv
 
-// A payment or a notice never passes for an instruction's answer, and a write-off confirms nothing
-// but a cancellation.
+// A payment, a reversal or a notice never passes for an instruction's answer, and a write-off
+// confirms nothing but a cancellation.
 spec fn is_sound(outcome: Outcome, instructions: Map<Text, Frozen<Instruction>>) -> Bool {
   every code in outcome.answers {
-    outcome.effect is not :payment | :notice
+    outcome.effect is not :payment | :reversal | :notice
       and instructions.get(code) is some(instruction)
       and (outcome.effect is not :write_off or instruction.action is :cancel)
   }

@@ -51,6 +51,7 @@ test complaint {
   "5,notice,,,x"          => "code 5 isn't two characters"
   "06,notice,,,x"         => "code 06 is listed twice"
   "50,payment,01,,x"      => "code 50 is a payment, so it can't answer an instruction"
+  "50,reversal,02,,x"     => "code 50 is a reversal, so it can't answer an instruction"
   "50,rejection,,,x"      => "code 50 has to list the instructions that it answers"
   "50,confirmation,77,,x" => "code 50 answers 77, which isn't an instruction"
   "50,write_off,06,,x"    => "code 50 is a write_off, so it can only answer a cancellation"

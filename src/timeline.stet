@@ -32,8 +32,7 @@ pub fn lines(history: History, tables: Tables) -> List<Text> {
   }
 
   for a, answer in history.answers {
-    remark = if history.is_unmatched(a) { ", which fits no instruction" } else { "" }
-    details = describe_answer(answer, tables) + remark
+    details = describe_answer(answer, tables) + remark_on(history, a)
     events.push(Event { day: answer.day, verb: "bank", details })
   }
 
@@ -44,6 +43,16 @@ pub fn lines(history: History, tables: Tables) -> List<Text> {
 
   events.sort_by(event => event.day)
   events.map(event => "{calendar.show(event.day)} {event.verb} {event.details}")
+}
+
+fn remark_on(history: History, a: Size) -> Text {
+  if history.is_unmatched(a) { return ", which fits no instruction" }
+  if history.undone_by[a] is some(r) {
+    return ", reversed by {show_place(history.answers[r].place)}"
+  }
+
+  is_idle = history.answers[a].outcome.effect is :reversal and not history.undone_by.has(a)
+  if is_idle { ", which fits no payment" } else { "" }
 }
 
 pub fn show_place(place: Place) -> Text { "{place.source.name}:{place.line}" }
@@ -58,6 +67,7 @@ fn describe_answer(answer: Answer, tables: Tables) -> Text {
   outcome = answer.outcome
   var details = answer.reasons.map(code => tables.describe_reason(outcome, code))
   if outcome.effect is :payment { details.insert(0, "paid {money.show(answer.paid)}") }
+  if outcome.effect is :reversal { details.insert(0, "reversed {money.show(answer.paid)}") }
   with_details("{show_place(answer.place)} {outcome.code} {outcome.description}", details)
 }
 

@@ -13,3 +13,4 @@ code,effect,answers,reason_group,description
 19,confirmation,09,,Instrução de protesto confirmada
 26,rejection,02 04 05 06 07 08 09,rejection,Instrução rejeitada
 28,notice,,fee,Débito de tarifas
+44,reversal,,,Cheque devolvido
