@@ -1,5 +1,6 @@
 // Gathers what all the files say about each slip.
 import ./answers { Answer }
+import ./calendar { Day }
 import ./cnab
 import ./history { History }
 import ./instalments { instalments_of }
@@ -30,7 +31,7 @@ pub type Ledger {
 }
 
 // The slips are in order of their ids, and the problems in order of file and line.
-pub data Reconciliation { slips: List<Slip>, problems: List<Problem> }
+pub data Reconciliation { slips: List<Slip>, problems: List<Problem>, as_of: Day? }
 
 pub fn Ledger.new(take tables: Tables) -> Ledger { Ledger { tables } }
 
@@ -204,11 +205,37 @@ spec fn is_history_of(history: History, found: Entries) -> Bool {
     and doubles_none(history.answers, found.answers)
 }
 
-pub fn Ledger.reconcile(take self) -> Reconciliation {
-  claim is_permutation(result.problems, old @problems)
-  claim result.slips.size == old @entries.size
+// Leaves out what's dated after the as-of day, and is none if there's nothing else. That has to
+// come before the matching, in which a later confirmation can sway an earlier rejection.
+fn Entries.until(take self, as_of: Day?) -> Entries? {
+  claim if as_of is some(day) {
+    requests = (old @requests).filter(request => request.place.source.created <= day)
+    answers = (old @answers).filter(answer => answer.day <= day)
+    if result is some(kept) {
+      kept.requests == requests
+        and kept.answers == answers
+        and kept.problems == old @problems
+        and requests.size + answers.size > 0
+    } else {
+      requests.size + answers.size == 0
+    }
+  } else {
+    result == old self
+  }
+
+  day = as_of else return self
+  @requests.retain(request => request.sent() <= day)
+  @answers.retain(answer => answer.day <= day)
+  if @requests.is_empty() and @answers.is_empty() { none } else { self }
+}
+
+pub fn Ledger.reconcile(take self, as_of: Day? = none) -> Reconciliation {
+  claim is_permutation(result.problems, old @problems) and result.as_of == as_of
+  claim result.slips.size == (old @entries).values().count(found => found.until(as_of) is not none)
   claim every id, found in old @entries {
-    any slip in result.slips { slip.id == id and is_history_of(slip.history, found) }
+    if found.until(as_of) is some(kept) {
+      any slip in result.slips { slip.id == id and is_history_of(slip.history, kept) }
+    }
   }
 
   claim every slip in result.slips {
@@ -247,10 +274,11 @@ pub fn Ledger.reconcile(take self) -> Reconciliation {
       }
     }
 
-    history = History(take found.requests, take found.answers)
-    slips.push(Slip(id, history, take found.problems, tables.calendar))
+    kept = found.until(as_of) else continue
+    history = History(take kept.requests, take kept.answers)
+    slips.push(Slip(id, history, take kept.problems, tables.calendar))
   }
 
   slips.sort_with((a, b) => a.id < b.id)
-  Reconciliation { slips, problems: sorted_problems }
+  Reconciliation { slips, problems: sorted_problems, as_of }
 }

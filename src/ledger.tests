@@ -6,10 +6,10 @@ import ./settlement { Settlement }
 import ./slips { Status }
 import ./standing { Standing }
 
-fn reconciled(files: [Text]) -> Reconciliation {
+fn reconciled(files: [Text], as_of: Day? = none) -> Reconciliation {
   var ledger = Ledger(example_tables())
   for index, text in files { ledger.add_file("file{index}", text) }
-  ledger.reconcile()
+  ledger.reconcile(as_of)
 }
 
 fn march(day: Int) -> Text { "2026-03-{day.zero_pad(2)}" }
@@ -338,6 +338,7 @@ table Deed        | code: Str | is_answer: Bool | reasons: Str {
   lapse           | "09"      | true            | "13"
   lapse_and_other | "09"      | true            | "1013"
   payment         | "17"      | true            | "13"
+  reversal        | "44"      | true            | ""
 }
 
 type DiaryDay = Int where 9 <= it <= 13
@@ -348,7 +349,7 @@ fn is_lapse(entry: Entry) -> Bool { entry.deed is :lapse | :lapse_and_other }
 
 // Each entry is a file of its own. A slip is registered as due on the 10th, and extended to the
 // 12th.
-fn slip_after(diary: [Entry], is_opened: Bool) -> Slip {
+fn slip_after(diary: [Entry], is_opened: Bool, as_of: Day? = none) -> Slip {
   var files: List<Text> = [returns(1, [t("11", "1", march(10), 0), u("11", march(1), 0)])]
   if is_opened { files += opening_files() }
   for index, entry in diary {
@@ -364,7 +365,7 @@ fn slip_after(diary: [Entry], is_opened: Bool) -> Slip {
     files.push(joined(file_lines(kind, march(entry.day), segments, index + 2)))
   }
 
-  reconciled(files).slips[0]
+  reconciled(files, as_of).slips[0]
 }
 
 test "a lapse changes nothing but the status of a slip that's neither paid nor cancelled" (
@@ -387,6 +388,37 @@ test "a lapse changes nothing but the status of a slip that's neither paid nor c
   } else {
     expect slip.status() == without.status()
   }
+}
+
+test "nothing dated after the as-of day changes a slip" (
+  diary: Diary,
+  is_opened: Bool,
+  last: DiaryDay,
+) {
+  // The later entries come last, so that the others' files have the same names in both.
+  until_then = diary.filter(entry => entry.day <= last)
+  later = diary.filter(entry => entry.day > last)
+  as_of = day(march(last))
+  slip = slip_after(until_then + later, is_opened, as_of)
+  expect slip == slip_after(until_then, is_opened, as_of)
+  expect slip.history == slip_after(until_then, is_opened).history
+}
+
+test "an answer is dated by its event, and a slip with nothing by then is left out" {
+  files = opening_files() + [joined(payments())]
+  expect reconciled(files, day(march(10))).slips[0].status() == :paid
+  expect reconciled(files, day(march(9))).slips[0].status() == :open
+  expect reconciled(files, day(march(1))).slips[0].status() == :awaiting_registration
+  expect reconciled(files, day("2026-02-28")).slips == []
+}
+
+test "a later problem is still listed, and marks its slip if that's in the report" {
+  files = opening_files() + [returns(20, [t("06", "1", march(10), 100_000)])]
+  as_of = each(march(5), "2026-02-28")
+  found = reconciled(files, day(as_of))
+  expect found.problems.size == 1 and found.problems == reconciled(files).problems
+  expect found.slips.first()?.doubts().has(:records_set_aside)
+    == if as_of == march(5) { true } else { none }
 }
 
 // Last, a file that names slips 1, 2 and 9 is damaged anywhere. No other file names slip 9.

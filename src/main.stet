@@ -1,9 +1,11 @@
-// reconcile --tables FOLDER [--csv] FILE...
+// reconcile --tables FOLDER [--csv] [--as-of DATE] FILE...
 //
 // Only this module reads or prints anything.
 import cli
 import io
 import system
+import time
+import ./calendar { Day }
 import ./ledger { Ledger, Reconciliation }
 import ./report
 import ./sheet
@@ -11,14 +13,17 @@ import ./tables { InvalidTable, Tables }
 
 // Matches a bank's CNAB 240 returns to the instructions that it was sent, and reports on each slip.
 data Options {
-  tables: cli.File,  // the folder with the code tables and the holidays
-  csv: Bool,         // write one CSV row for each slip, and any problems to standard error
-  files: Files,      // instruction and return files, in any order
+  tables: cli.File,   // the folder with the code tables and the holidays
+  csv: Bool,          // write one CSV row for each slip, and any problems to standard error
+  as_of: time.Date?,  // report the position at the end of this day, such as 2026-06-10
+  files: Files,       // instruction and return files, in any order
 }
 
 type Files = List<cli.File> where it.size > 0
 
-Options is cli.Cli { tables as "-t --tables FOLDER", files as "FILE" }
+Options is cli.Cli {
+  tables as "-t --tables FOLDER", as_of as "--as-of DATE", files as "FILE"
+}
 
 const exit_problems_in_files: u8 = 1
 const exit_unreadable_input: u8 = 2
@@ -42,10 +47,10 @@ fn read_tables(folder: Path) -> Tables {
 fn name_of(file: cli.File) -> Text { file.text() }
 
 // The files are taken by name, so that the same one of two copies is used whatever their order.
-fn reconcile(files: [cli.File], tables: Tables) -> Reconciliation {
+fn reconcile(files: [cli.File], tables: Tables, as_of: Day?) -> Reconciliation {
   var ledger = Ledger(tables)
   for file in files.sorted_by(name_of) { ledger.add_file(name_of(file), io.read(file.path())) }
-  ledger.reconcile()
+  ledger.reconcile(as_of)
 }
 
 fn print(found: Reconciliation, tables: Tables, as_csv: Bool) {
@@ -73,7 +78,10 @@ fn main() -> u8 {
     }
   }
 
-  found = reconcile(options.files, tables) catch e { return complain(exit_unreadable_input, "{e}") }
+  found = reconcile(options.files, tables, options.as_of?.day_number()) catch e {
+    return complain(exit_unreadable_input, "{e}")
+  }
+
   print(found, tables, options.csv) catch e {
     return complain(exit_output_lost, "the report is incomplete: {e}")
   }

@@ -823,3 +823,12 @@ test "a reversal can't answer an instruction" with scenarios {
     }
   })
 }
+
+test "the as-of day has to be a date" with scenarios {
+  with_small_tables(() => {
+    open_slips(1)
+    date = each("2026-02-30", "2026-6-10", "10/06/2026", "2026-06-10T00:00:00Z", "today")
+    result = run_command("-t t --csv --as-of {date} a.rem b.ret")
+    expect result.exit_code == 2 and result.stdout == "" and result.stderr.contains("--as-of")
+  })
+}
