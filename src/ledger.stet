@@ -1,5 +1,6 @@
 // Gathers what all the files say about each slip.
 import ./answers { Answer }
+import ./balance { balance_on }
 import ./calendar { Day }
 import ./cnab
 import ./history { History }
@@ -243,6 +244,15 @@ pub fn Ledger.reconcile(take self, as_of: Day? = none) -> Reconciliation {
   }
 
   claim every slip in result.slips {
+    if as_of is some(day) {
+      slip.balance
+        == balance_on(day, slip.standing, instalments_of(slip.history), old @tables.calendar)
+    } else {
+      slip.balance is none
+    }
+  }
+
+  claim every slip in result.slips {
     every problem in result.problems + old @unread {
       if problem.slip == slip.id { slip.problems.has(problem) }
     }
@@ -276,7 +286,7 @@ pub fn Ledger.reconcile(take self, as_of: Day? = none) -> Reconciliation {
 
     kept = found.until(as_of) else continue
     history = History(take kept.requests, take kept.answers)
-    slips.push(Slip(id, history, take kept.problems, tables.calendar))
+    slips.push(Slip(id, history, take kept.problems, tables.calendar, as_of))
   }
 
   slips.sort_with((a, b) => a.id < b.id)

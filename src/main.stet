@@ -62,7 +62,7 @@ fn print(found: Reconciliation, tables: Tables, as_csv: Bool) {
     _ = complain(exit_problems_in_files, report.describe_problem(problem))
   }
 
-  io.with_stdout(add => sheet.write(found.slips, add))
+  io.with_stdout(add => sheet.write(found, add))
 }
 
 fn complain(exit_code: u8, message: Str) -> u8 {

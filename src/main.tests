@@ -337,10 +337,10 @@ fn open_slips(last: Size) {
 }
 
 // Each row is given from its status on, and the slips are numbered from 1.
-fn sheet_of(rows: [Str]) -> Text {
+fn sheet_of(rows: [Str], more_columns: Str = "") -> Text {
   var lines: List<Text> = [
     "\u{feff}bank,branch,account,slip,payer,status,amount,due,paid_on,owed,paid,underpaid,overpaid,"
-      + "unanswered,review",
+      + "unanswered,review{more_columns}",
   ]
 
   for index, row in rows {
@@ -830,5 +830,88 @@ test "the as-of day has to be a date" with scenarios {
     date = each("2026-02-30", "2026-6-10", "10/06/2026", "2026-06-10T00:00:00Z", "today")
     result = run_command("-t t --csv --as-of {date} a.rem b.ret")
     expect result.exit_code == 2 and result.stdout == "" and result.stderr.contains("--as-of")
+  })
+}
+
+test "the CSV as of a day has balances, and nothing from later but the problems" with scenarios {
+  with_small_tables(() => {
+    sunday = "2026-03-15"
+    extended = "2026-03-31"
+    send("03-02", 1, [1, 2, 3, 4, 5, 7, 8].map(number => {
+      registration(number, if number == 3 { sunday } else { usual_due })
+    }))
+
+    receive("03-03", 2, [1, 2, 3, 4, 7, 8].map(number => {
+      answer("02", number, "2026-03-03", due: if number == 3 { sunday } else { usual_due })
+    }))
+
+    receive("03-10", 3, [
+      answer("06", 1, "2026-03-10", 100_000),
+      answer("06", 4, "2026-03-10", 40_000),
+      answer("06", 7, "2026-03-10", 40_000),
+    ])
+    send("03-13", 4, [instruction("02", 4), rebate(7, 70_000)])
+    send("03-16", 5, [instruction("06", 2, extended)])
+    receive("03-16", 6, [
+      answer("09", 4, "2026-03-16"),
+      answer("12", 7, "2026-03-16"),
+      answer("06", 8, "2026-03-16", 40_000),
+    ])
+    send("03-17", 7, [registration(6, extended)])
+    receive("03-18", 8, [
+      answer("44", 1, "2026-03-18", 100_000),
+      answer("14", 2, "2026-03-18", due: extended),
+      answer("06", 3, "2026-03-18", 100_000, sunday),
+      answer("02", 5, "2026-03-18"),
+      answer("02", 6, "2026-03-18", due: extended),
+      [t("06", "9", usual_due, 100_000)],
+    ])
+    files = "0302.rem 0303.ret 0310.ret 0313.rem 0316.rem 0316.ret 0317.rem 0318.ret"
+    first_five = sheet_of(
+      [
+        "paid,1000.00,2026-03-10,2026-03-10,1000.00,1000.00,,,,,0.00,",
+        "open,1000.00,2026-03-10,,,,,,change_due_date at 0316.rem:3,,1022.00,6",
+        "open,1000.00,2026-03-15,,,,,,,,1000.00,",
+        "underpaid,1000.00,2026-03-10,2026-03-10,1000.00,400.00,600.00,,,,0.00,",
+        "awaiting_registration,,,,,,,,register at 0302.rem:15,,,",
+      ],
+      ",balance,days_late",
+    )
+    expect run_command("-t t --csv --as-of 2026-03-16 {files}") == CommandResult {
+      exit_code: 1,
+      stdout: first_five + joined([
+        "1,1234,56789,7,PAYER 7,underpaid,1000.00,2026-03-10,2026-03-10,1000.00,400.00,600.00,,,,"
+          + "0.00,",
+        "1,1234,56789,8,PAYER 8,underpaid,1000.00,2026-03-10,2026-03-16,1022.00,400.00,622.00,,,,"
+          + "622.00,6",
+      ]),
+      stderr: "reconcile: 0318.ret:13: segment T is missing its partner (slip 001/1234/56789/9)\n",
+    }
+  })
+}
+
+test "a balance that isn't fixed is marked if the as-of day's holidays aren't known"
+    with scenarios {
+  with_small_tables(() => {
+    open_slips(4)
+    receive("03-10", 3, [answer("06", 3, usual_due, 50_000), answer("06", 4, usual_due, 100_000)])
+    receive("03-18", 4, [
+      answer("06", 2, "2026-03-18", 100_000),
+      answer("44", 4, "2026-03-18", 90_000),
+    ])
+    receive("05-11", 5, [answer("09", 1, "2026-05-11", reasons: "13")])
+    _ = write_cnab("0104.ret", "2027-01-04", 6, [answer("06", 3, "2027-01-04", 50_000)])
+    files = "a.rem b.ret 0310.ret 0318.ret 0511.ret 0104.ret"
+    expect run_command("-t t --csv --as-of 2027-01-05 {files}") == CommandResult {
+      stdout: sheet_of(
+        [
+          "lapsed,1000.00,2026-03-10,,,,,,,holidays_unknown,1120.33,301",
+          "underpaid,1000.00,2026-03-10,2026-03-18,1022.67,1000.00,22.67,,,,22.67,301",
+          "underpaid,1000.00,2026-03-10,2027-01-04,1060.00,1000.00,60.00,,,holidays_unknown,60.00,301",
+          "paid,1000.00,2026-03-10,2026-03-10,1000.00,1000.00,,,,reversal_in_doubt,0.00,",
+        ],
+        ",balance,days_late",
+      ),
+    }
   })
 }

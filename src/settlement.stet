@@ -55,6 +55,10 @@ pub fn settle(instalments: [Instalment], calendar: Calendar) -> Settlement? {
   Settlement { day: first.day, paid, debt }
 }
 
+pub fn Settlement.fixed_debt(self) -> Bill? {
+  if @is_fixed and @debt is :billed(bill) { bill } else { none }
+}
+
 pub fn Settlement.owed(self) -> Total? {
   match @debt {
     :billed(bill) => bill.total

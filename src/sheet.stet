@@ -2,6 +2,7 @@
 import csv
 import printf
 import ./calendar
+import ./ledger { Reconciliation }
 import ./money { Total }
 import ./slips { Slip }
 import ./timeline
@@ -22,17 +23,21 @@ table Column | format: csv.ColumnFormat {
   overpaid   | :general
   unanswered | :words
   review     | :words
+  balance    | :general
+  days_late  | :general
 }
 
-pub fn write<E>(slips: [Slip], add: fn([u8]) fails E) {
-  var writer = csv.Writer.for_people(',', Column.all.map(column => column.format))
-  writer.write_row(Column.all.map(column => Text(column.name)))
+pub fn write<E>(found: Reconciliation, add: fn([u8]) fails E) {
+  columns =
+    Column.all.filter(column => found.as_of is not none or column is not :balance | :days_late)
+  var writer = csv.Writer.for_people(',', columns.map(column => column.format))
+  writer.write_row(columns.map(column => Text(column.name)))
 
   // Without a byte-order mark, Excel garbles accented names.
   add("\u{feff}" + writer.take_text())
-  for slip in slips {
+  for slip in found.slips {
     writer.write_row(
-      Column.all.map(column => printf.replace_control_chars(cell(slip, column) else ""))
+      columns.map(column => printf.replace_control_chars(cell(slip, column) else ""))
     )
     add(writer.take_text())
   }
@@ -60,6 +65,8 @@ fn cell(slip: Slip, column: Column) -> Text? {
       })
       .join("; ")
     :review => slip.doubts().map(doubt => doubt.name).join("; ")
+    :balance => money.show((try slip.balance).amount)
+    :days_late => "{try (try slip.balance).days_late}"
   }
 }
 

@@ -1,5 +1,6 @@
 // The conclusion about one slip: its status, and why a person should look at it.
 import time
+import ./balance { Balance, balance_on }
 import ./calendar { Calendar, Day }
 import ./history { History }
 import ./instalments { Instalment, instalments_of }
@@ -38,7 +39,7 @@ pub table Doubt     | message: Str {
 }
 
 // `standing` is the latest. `problems` has those of the slip's records that were set aside or
-// unread.
+// unread. `lacks_holidays` is about its days of payment. There's a `balance` only as of a day.
 pub data Slip {
   id: SlipId,
   history: History,
@@ -46,17 +47,21 @@ pub data Slip {
   standing: Standing,
   settlement: Settlement?,
   lacks_holidays: Bool,
+  balance: Balance?,
+  balance_lacks_holidays: Bool,
 }
 
 const end_of_time: Day = time.Date { year: 9999, month: 12, day: 31 }.day_number()
 
 claim every day: Day { day <= end_of_time }
 
+// `history` has nothing from after the as-of day.
 pub fn Slip.new(
   take id: SlipId,
   take history: History,
   take problems: List<Problem>,
   calendar: Calendar,
+  as_of: Day? = none,
 ) -> Slip {
   claim result.id == old id and result.history == old history and result.problems == old problems
   claim result.settlement == settle(instalments_of(result.history), calendar)
@@ -68,6 +73,19 @@ pub fn Slip.new(
         and not knows_holidays(terms, each.day, calendar)
     })
 
+  claim if as_of is some(day) {
+    result.balance == balance_on(day, result.standing, instalments_of(result.history), calendar)
+  } else {
+    result.balance is none
+  }
+
+  claim result.balance_lacks_holidays
+    == (result.balance is some(balance)
+      and balance.amount > 0
+      and not balance.is_fixed
+      and result.standing.terms is some(terms)
+      and (result.lacks_holidays or not knows_holidays(terms, balance.day, calendar)))
+
   standing = history.standing_on(end_of_time)
   instalments = instalments_of(history)
   settlement = settle(instalments, calendar)
@@ -77,7 +95,22 @@ pub fn Slip.new(
       and not knows_holidays(terms, each.day, calendar)
   })
 
-  Slip { id, history, problems, standing, settlement, lacks_holidays }
+  balance = if as_of is some(day) { balance_on(day, standing, instalments, calendar) } else { none }
+  balance_lacks_holidays = balance is some(owing)
+    and owing.amount > 0
+    and not owing.is_fixed
+    and standing.terms is some(terms)
+    and (lacks_holidays or not knows_holidays(terms, owing.day, calendar))
+  Slip {
+    id,
+    history,
+    problems,
+    standing,
+    settlement,
+    lacks_holidays,
+    balance,
+    balance_lacks_holidays,
+  }
 }
 
 // Whether a deadline had passed by `day` depends on the holidays from the one until the other.
@@ -170,7 +203,8 @@ pub fn Slip.doubts(self) -> List<Doubt> {
       and every found in @history.matches { found != a }
   }
 
-  claim result.has(:holidays_unknown) == (@lacks_holidays and @status() is :underpaid | :overpaid)
+  claim result.has(:holidays_unknown)
+    == (@balance_lacks_holidays or (@lacks_holidays and @status() is :underpaid | :overpaid))
 
   // Whatever else the bank changes when it sends a payment again, it isn't doubled in silence.
   claim every a in @history.answers {
@@ -209,7 +243,8 @@ fn Slip.has_doubt(self, doubt: Doubt) -> Bool {
     :repeated_answer => not history.repeats.is_empty()
     :similar_payments => history.has_similar_payments()
     :registered_again => history.steps().count(step => step.change is :register(_)) > 1
-    :holidays_unknown => @lacks_holidays and @status() is :underpaid | :overpaid
+    :holidays_unknown =>
+      @balance_lacks_holidays or (@lacks_holidays and @status() is :underpaid | :overpaid)
     :terms_differ => history.has_payment_under_other_terms()
     :reversal_in_doubt => history.has_reversal_in_doubt()
   }
