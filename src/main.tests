@@ -915,3 +915,101 @@ test "a balance that isn't fixed is marked if the as-of day's holidays aren't kn
     }
   })
 }
+
+test "the report as of a day has each balance, and totals by lateness" with scenarios {
+  with_small_tables(() => {
+    dues = [usual_due, "2026-06-10", "2026-06-09", "2026-05-11", "2026-03-12", usual_due]
+    send("03-02", 1, List.filled_by(6, i => {
+      registration(i + 1, dues[i], discount: if i == 1 { clause(2, "", 500) } else { "" })
+    }))
+
+    receive("03-03", 2, List.filled_by(6, i => answer("02", i + 1, "2026-03-03", due: dues[i])))
+    receive("03-10", 3, [answer("06", 1, usual_due, 50_000), answer("06", 6, usual_due, 100_000)])
+    receive("05-12", 4, [answer("06", 4, "2026-05-12", 100_000, dues[3])])
+    files = "0302.rem 0303.ret 0310.ret 0512.ret"
+    expect run_command("-t t --as-of 2026-06-10 {files}") == CommandResult {
+      stdout: """
+        001/1234/56789/1 PAYER 1: underpaid by 500.00
+          2026-03-02 sent 0302.rem:3 01 Entrada (1000.00 due 2026-03-10; {usual_charges}), confirmed by 0303.ret:3
+          2026-03-03 bank 0303.ret:3 02 Entrada confirmada
+          2026-03-10 bank 0310.ret:3 06 Liquidacao (paid 500.00)
+          Owed on 2026-03-10: 1000.00. Paid: 500.00.
+          Balance on 2026-06-10: 1000.00 + fine 10.00 + interest 15.33 - paid 500.00 = 525.33, 92 days late.
+
+        001/1234/56789/2 PAYER 2: open
+          2026-03-02 sent 0302.rem:6 01 Entrada (1000.00 due 2026-06-10; discount 5.00% until due; {usual_charges}), confirmed by 0303.ret:5
+          2026-03-03 bank 0303.ret:5 02 Entrada confirmada
+          Terms in force: 1000.00 due 2026-06-10; discount 5.00% until due; {usual_charges}.
+          Balance on 2026-06-10: 1000.00 - discount 50.00 = 950.00.
+
+        001/1234/56789/3 PAYER 3: open
+          2026-03-02 sent 0302.rem:9 01 Entrada (1000.00 due 2026-06-09; {usual_charges}), confirmed by 0303.ret:7
+          2026-03-03 bank 0303.ret:7 02 Entrada confirmada
+          Terms in force: 1000.00 due 2026-06-09; {usual_charges}.
+          Balance on 2026-06-10: 1000.00 + fine 20.00 + interest 0.33 = 1020.33, 1 day late.
+
+        001/1234/56789/4 PAYER 4: underpaid by 20.33
+          2026-03-02 sent 0302.rem:12 01 Entrada (1000.00 due 2026-05-11; {usual_charges}), confirmed by 0303.ret:9
+          2026-03-03 bank 0303.ret:9 02 Entrada confirmada
+          2026-05-12 bank 0512.ret:3 06 Liquidacao (paid 1000.00)
+          Owed on 2026-05-12: 1000.00 + fine 20.00 + interest 0.33 = 1020.33. Paid: 1000.00.
+          Balance on 2026-06-10: 1000.00 + fine 20.00 + interest 0.33 - paid 1000.00 = 20.33, 30 days late.
+
+        001/1234/56789/5 PAYER 5: open
+          2026-03-02 sent 0302.rem:15 01 Entrada (1000.00 due 2026-03-12; {usual_charges}), confirmed by 0303.ret:11
+          2026-03-03 bank 0303.ret:11 02 Entrada confirmada
+          Terms in force: 1000.00 due 2026-03-12; {usual_charges}.
+          Balance on 2026-06-10: 1000.00 + fine 20.00 + interest 30.00 = 1050.00, 90 days late.
+
+        001/1234/56789/6 PAYER 6: paid
+          2026-03-02 sent 0302.rem:18 01 Entrada (1000.00 due 2026-03-10; {usual_charges}), confirmed by 0303.ret:13
+          2026-03-03 bank 0303.ret:13 02 Entrada confirmada
+          2026-03-10 bank 0310.ret:5 06 Liquidacao (paid 1000.00)
+          Owed on 2026-03-10: 1000.00. Paid: 1000.00.
+
+        Slips: 6
+          open: 3
+          paid: 1
+          underpaid: 2
+        Underpaid in all: 520.33
+        Balance on 2026-06-10: 3565.99
+          not late: 950.00
+          1 to 30 days late: 1040.66
+          31 to 60 days late: 0.00
+          61 to 90 days late: 1050.00
+          over 90 days late: 525.33
+        Unanswered instructions: 0
+        Slips to review: 0
+        Problems in the files: 0
+
+        """,
+    }
+  })
+}
+
+test "the totals and the columns are there even if no slip is" with scenarios {
+  with_small_tables(() => {
+    open_slips(1)
+    expect run_command("-t t --csv --as-of 2026-03-01 a.rem b.ret").stdout
+      == sheet_of([], ",balance,days_late")
+    expect run_command("-t t --as-of 2026-03-01 a.rem b.ret").stdout.starts_with("""
+      Slips: 0
+      Underpaid in all: 0.00
+      Balance on 2026-03-01: 0.00
+        not late: 0.00
+        1 to 30 days late: 0.00
+        31 to 60 days late: 0.00
+        61 to 90 days late: 0.00
+        over 90 days late: 0.00
+      Unanswered instructions: 0
+      """)
+  })
+}
+
+test "a balance comes before the marks" with scenarios {
+  with_small_tables(() => {
+    open_slips(1)
+    expect run_command("-t t --as-of 2027-01-05 a.rem b.ret").stdout
+      .contains(" = 1120.33, 301 days late.\n  Review: the tables have no holidays")
+  })
+}

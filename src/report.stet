@@ -1,6 +1,7 @@
 // The report for people: each slip with its history, then what was set aside, then the totals.
 import printf
-import ./calendar
+import ./balance { Balance }
+import ./calendar { Day }
 import ./ledger { Reconciliation }
 import ./money { Total }
 import ./problems { Problem }
@@ -37,6 +38,10 @@ fn slip_lines(slip: Slip, tables: Tables) -> List<Text> {
     details.push("Terms in force: {timeline.describe_terms(terms).join("; ")}.")
   }
 
+  if slip.balance is some(balance) and balance.amount > 0 {
+    details.push(describe_balance(balance))
+  }
+
   for doubt in slip.doubts() { details.push("Review: {doubt.message}.") }
   [headline(slip)] + details.map(line => "  {line}")
 }
@@ -68,12 +73,23 @@ fn describe_settlement(settled: Settlement) -> Text {
   "Owed on {calendar.show(settled.day)}: {owed}. Paid: {money.show(settled.paid)}."
 }
 
-fn describe_bill(bill: Bill) -> Text {
+fn describe_balance(balance: Balance) -> Text {
+  lateness = match balance.days_late {
+    none => ""
+    some(1) => ", 1 day late"
+    some(days) => ", {days} days late"
+  }
+
+  "Balance on {calendar.show(balance.day)}: {describe_bill(balance.bill, balance.paid)}{lateness}."
+}
+
+fn describe_bill(bill: Bill, paid: Total = 0) -> Text {
   var parts = ""
   if bill.discount > 0 { parts.add(" - discount {money.show(bill.discount)}") }
   if bill.fine > 0 { parts.add(" + fine {money.show(bill.fine)}") }
   if bill.interest > 0 { parts.add(" + interest {money.show(bill.interest)}") }
-  total = money.show(bill.total)
+  if paid > 0 { parts.add(" - paid {money.show(paid)}") }
+  total = money.show(bill.total - paid)
   if parts.is_empty() { total } else { "{money.show(bill.principal)}{parts} = {total}" }
 }
 
@@ -97,10 +113,39 @@ fn summary_lines(found: Reconciliation) -> List<Text> {
     if count > 0 { lines.push("  {status_in_words(status)}: {count}") }
   }
 
+  lines.push("Underpaid in all: {money.show(shortfall)}")
+  if found.as_of is some(day) { lines.append(balance_lines(found.slips, day)) }
   lines + [
-    "Underpaid in all: {money.show(shortfall)}",
     "Unanswered instructions: {unanswered}",
     "Slips to review: {doubtful}",
     "Problems in the files: {found.problems.size}",
   ]
+}
+
+table Lateness | label: Str {
+  not_late     | "not late"
+  up_to_30     | "1 to 30 days late"
+  up_to_60     | "31 to 60 days late"
+  up_to_90     | "61 to 90 days late"
+  over_90      | "over 90 days late"
+}
+
+table lateness_of(days_late: Int?) -> Lateness {
+  none          => :not_late
+  some(1..=30)  => :up_to_30
+  some(31..=60) => :up_to_60
+  some(61..=90) => :up_to_90
+  else          => :over_90
+}
+
+fn balance_lines(slips: [Slip], day: Day) -> List<Text> {
+  var totals = List<Total>.filled(Lateness.all.size, 0)
+  for slip in slips {
+    if slip.balance is some(balance) {
+      totals[Int(lateness_of(balance.days_late))] += balance.amount
+    }
+  }
+
+  ["Balance on {calendar.show(day)}: {money.show(totals.sum())}"]
+    + Lateness.all.map(each => "  {each.label}: {money.show(totals[Int(each)])}")
 }
