@@ -1,6 +1,6 @@
 #!/usr/bin/env python3
-"""Runs the built program on one slip with thousands of requests. That takes a second or so if time
-grows with their square, and minutes if it grows with their cube."""
+"""Runs the built program on one slip with thousands of requests or payments. That takes a second or
+so if time grows with their square, and minutes if it grows with their cube."""
 import os
 import subprocess
 import sys
@@ -9,7 +9,7 @@ from itertools import cycle, product
 from pathlib import Path
 
 sys.dont_write_bytecode = True
-from cnab240 import p, pair, write
+from cnab240 import p, pair, q, write
 
 REQUESTS = 6_000
 TABLES = Path(__file__).resolve().parent.parent / "example" / "tables"
@@ -38,3 +38,17 @@ for rebates, answered, codes, days in product(REBATES, ANSWERED, CODES, DAYS):
         [[p("04", "7", START, 100, rebate=REBATES[rebates](n))] for n in range(REQUESTS)],
         [pair(next(outcomes), "7", START, 100, DAYS[days](n)) for n in range(ANSWERED[answered])],
     )
+
+# Each day has two payments of 1.00, and one of them bounces. The slip never falls due.
+print("instalments and reversals", flush=True)
+due, amount = date(2099, 1, 1), 1_000_000
+write("a.rem", 1, START, 1, [[p("01", "7", due, amount), q("ANA")]])
+paying = [
+    pair(code, "7", due, amount, START + timedelta(n), 100)
+    for n in range(REQUESTS)
+    for code in ["06", "06", "44"]
+]
+write("a.ret", 2, START, 1, [pair("02", "7", due, amount, START)] + paying)
+command = [os.environ["PROGRAM"], "--tables", TABLES, "--as-of", "2098-01-01", "a.rem", "a.ret"]
+output = subprocess.run(command, check=True, stdout=subprocess.PIPE, timeout=30).stdout.decode()
+assert "Balance on 2098-01-01: 10000.00 - paid 6000.00 = 4000.00.\n" in output
