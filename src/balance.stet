@@ -1,6 +1,6 @@
 // What a payer still has to pay at the end of a given day.
 import ./calendar { Calendar, Day }
-import ./instalments { Instalment, bill_after, paid_in_all }
+import ./instalments { Instalment, bill_after, covers, find_fixing, paid_in_all }
 import ./money { Total }
 import ./settlement { settle }
 import ./standing { Standing }
@@ -58,4 +58,40 @@ pub fn balance_on(
   is_late = amount > 0 and calendar.has_passed(terms.due, day)
   days_late: Int? = if is_late { day - terms.due } else { none }
   Balance { day, bill, is_fixed: fixed is not none, paid, amount, days_late }
+}
+
+// Paying exactly a balance above zero, on its day, leaves the slip paid. The payment is in the last
+// of `after`, with whatever `before` has for that day.
+pub proof fn paying_it_settles(before: [Instalment], after: [Instalment], calendar: Calendar) {
+  require after.size > 0 and after.size - 1 <= before.size <= after.size
+
+  spec end = after.size - 1
+  spec last = after[end]
+
+  require before[..end] == after[..end], every each in after[..end] { each.day < last.day }
+  require if before.get(end) is some(each) {
+    each.day == last.day and each.standing == last.standing
+  }
+
+  require balance_on(last.day, last.standing, before, calendar) is some(balance)
+    and balance.amount > 0
+    and last.paid == (before.get(end)?.paid else 0) + balance.amount
+
+  claim settle(after, calendar) is some(settled)
+    and settled.debt is :billed(bill)
+    and settled.paid == bill.total
+
+  prove every at in 0..end { covers(before, at, calendar) == covers(after, at, calendar) } by {
+    prove before[..at + 1] == after[..at + 1]
+  }
+
+  prove before.filter(each => each.day < last.day) == after[..end]
+  prove before.sum(each => each.paid)
+    == after[..end].sum(each => each.paid) + (before.get(end)?.paid else 0)
+  prove after.sum(each => each.paid) == after[..end].sum(each => each.paid) + last.paid
+  if find_fixing(before, calendar) is some(at) {
+    prove before[..at] == after[..at]
+    prove covers(after, at, calendar)
+    prove find_fixing(after, calendar) == at
+  }
 }

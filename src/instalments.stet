@@ -1,4 +1,5 @@
 // A slip's payments, day by day, and what they leave its payer owing.
+import ./answers { Answer }
 import ./calendar { Calendar, Day }
 import ./history { History }
 import ./money { Cents, Total }
@@ -14,6 +15,10 @@ pub spec fn are_by_day(instalments: [Instalment]) -> Bool {
   }
 }
 
+spec fn paid_on(payments: [Answer], day: Day) -> Int {
+  payments.sum(payment => if payment.day == day { payment.paid } else { 0 })
+}
+
 pub fn instalments_of(history: History) -> List<Instalment> {
   spec counted = history.payments()
   claim are_by_day(result)
@@ -21,14 +26,22 @@ pub fn instalments_of(history: History) -> List<Instalment> {
   claim result.sum(each => each.paid) == counted.sum(payment => payment.paid)
   claim every each in result {
     counted.any(payment => payment.day == each.day)
-      and each.paid
-        == counted.sum(payment => if payment.day == each.day { payment.paid } else { 0 })
+      and each.paid == paid_on(counted, each.day)
       and each.standing == history.standing_on(each.day)
   }
 
   steps = history.steps()
   var instalments = List<Instalment>()
-  for payment in history.payments() {
+  for at, payment in history.payments() {
+    spec done = counted[..at]
+
+    invariant are_by_day(instalments) and instalments.last()?.day == done.last()?.day
+    invariant every earlier in done { instalments.any(each => each.day == earlier.day) }
+    invariant instalments.sum(each => each.paid) == done.sum(earlier => earlier.paid)
+    invariant every each in instalments { done.any(earlier => earlier.day == each.day) }
+    invariant every each in instalments { each.paid == paid_on(done, each.day) }
+    invariant every each in instalments { each.standing == history.standing_on(each.day) }
+
     if instalments.last()?.day == payment.day {
       instalments[instalments.size - 1].paid += payment.paid
     } else {
@@ -48,6 +61,9 @@ pub fn Instalment.is_after_cancellation(self) -> Bool {
 
 // The terms that it's judged by. With none, it still counts as paid, but its day is passed over.
 pub fn Instalment.terms(self) -> read Terms? {
+  claim result
+    == if @standing.cancelled is some(since) and since < @day { none } else { @standing.terms }
+
   if @is_after_cancellation() { none } else { @standing.terms }
 }
 
@@ -89,6 +105,13 @@ pub spec fn is_partial(each: Instalment) -> Bool {
 
 // Its share of its own day's charges.
 fn Instalment.charges(self, calendar: Calendar) -> Charges {
+  proved require is_partial(self)
+  claim if @terms() is some(terms) {
+    result == terms.charges(Cents(@paid), @day, calendar)
+  } else {
+    result == Charges {}
+  }
+
   terms = @terms() else return Charges {}
   terms.charges(Cents(@paid), @day, calendar)
 }
@@ -119,7 +142,12 @@ pub fn bill_after(earlier: [Instalment], terms: Terms, day: Day, calendar: Calen
   if earlier.is_empty() { return bill }
   unpaid = Cents(max(bill.principal - paid_in_all(earlier), 0))
   var owed = terms.charges(unpaid, day, calendar)
-  for each in earlier {
+  spec on_unpaid = owed
+  for at, each in earlier {
+    invariant owed.fine == on_unpaid.fine + earlier[..at].sum(done => done.charges(calendar).fine)
+    invariant owed.interest
+      == on_unpaid.interest + earlier[..at].sum(done => done.charges(calendar).interest)
+
     share = each.charges(calendar)
     owed.fine += share.fine
     owed.interest += share.interest

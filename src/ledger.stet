@@ -206,37 +206,53 @@ spec fn is_history_of(history: History, found: Entries) -> Bool {
     and doubles_none(history.answers, found.answers)
 }
 
-// Leaves out what's dated after the as-of day, and is none if there's nothing else. That has to
+spec fn Entries.until(self, day: Day) -> Entries {
+  Entries {
+    requests: @requests.filter(request => request.place.source.created <= day),
+    answers: @answers.filter(answer => answer.day <= day),
+    problems: @problems,
+  }
+}
+
+// Leaves out what's dated after the as-of day, and the slips that have nothing else. That has to
 // come before the matching, in which a later confirmation can sway an earlier rejection.
-fn Entries.until(take self, as_of: Day?) -> Entries? {
+fn entries_until(take entries: Map<SlipId, Entries>, as_of: Day?) -> Map<SlipId, Entries> {
   claim if as_of is some(day) {
-    requests = (old @requests).filter(request => request.place.source.created <= day)
-    answers = (old @answers).filter(answer => answer.day <= day)
-    if result is some(kept) {
-      kept.requests == requests
-        and kept.answers == answers
-        and kept.problems == old @problems
-        and requests.size + answers.size > 0
-    } else {
-      requests.size + answers.size == 0
+    every id: SlipId {
+      if (old entries).get(id) is some(found)
+          and found.until(day).requests.size + found.until(day).answers.size > 0 {
+        result.get(id) == found.until(day)
+      } else {
+        not result.has(id)
+      }
     }
   } else {
-    result == old self
+    identical(result, old entries)
   }
 
-  day = as_of else return self
-  @requests.retain(request => request.sent() <= day)
-  @answers.retain(answer => answer.day <= day)
-  if @requests.is_empty() and @answers.is_empty() { none } else { self }
+  day = as_of else return entries
+  for _, edit found in entries {
+    invariant every id: SlipId {
+      if (old entries).get(id) is some(whole) {
+        entries.get(id) == if _rest.has(id) { whole } else { whole.until(day) }
+      } else {
+        not entries.has(id)
+      }
+    }
+
+    found.requests.retain(request => request.sent() <= day)
+    found.answers.retain(answer => answer.day <= day)
+  }
+
+  entries.retain((_, found) => found.requests.size + found.answers.size > 0)
+  entries
 }
 
 pub fn Ledger.reconcile(take self, as_of: Day? = none) -> Reconciliation {
   claim is_permutation(result.problems, old @problems) and result.as_of == as_of
-  claim result.slips.size == (old @entries).values().count(found => found.until(as_of) is not none)
-  claim every id, found in old @entries {
-    if found.until(as_of) is some(kept) {
-      any slip in result.slips { slip.id == id and is_history_of(slip.history, kept) }
-    }
+  claim result.slips.size == entries_until(old @entries, as_of).size
+  claim every id, found in entries_until(old @entries, as_of) {
+    any slip in result.slips { slip.id == id and is_history_of(slip.history, found) }
   }
 
   claim every slip in result.slips {
@@ -259,12 +275,18 @@ pub fn Ledger.reconcile(take self, as_of: Day? = none) -> Reconciliation {
   }
 
   Ledger { tables, entries, problems, unread, .. } = take self
-  var sorted_problems = problems, entries_by_slip = entries
+  var sorted_problems = problems, entries_by_slip = entries_until(entries, as_of)
   sorted_problems.sort_by(problem => (problem.file[..], problem.line))
 
   // A damaged or unread record may have a garbled id, so it doesn't bring a slip into being.
   marks = sorted_problems + unread
   for at, problem in marks {
+    invariant every id, found in entries_until(old @entries, as_of) {
+      entries_by_slip.get(id) is some(now)
+        and now.requests == found.requests
+        and now.answers == found.answers
+    }
+
     invariant every earlier in marks[..at] {
       if earlier.slip is some(id) and entries_by_slip.get(id) is some(found) {
         found.problems.has(earlier)
@@ -284,9 +306,8 @@ pub fn Ledger.reconcile(take self, as_of: Day? = none) -> Reconciliation {
       }
     }
 
-    kept = found.until(as_of) else continue
-    history = History(take kept.requests, take kept.answers)
-    slips.push(Slip(id, history, take kept.problems, tables.calendar, as_of))
+    history = History(take found.requests, take found.answers)
+    slips.push(Slip(id, history, take found.problems, tables.calendar, as_of))
   }
 
   slips.sort_with((a, b) => a.id < b.id)

@@ -80,6 +80,18 @@ fn choose(answers: [Answer], undone_by: [Size?], r: Size) -> Size? {
 
   var same_day: Size? = none
   for p, payment in reverse answers {
+    invariant if same_day is some(found) {
+      p <= found < answers.size
+        and undone_by[found] is none
+        and could_undo(answers[r], answers[found])
+    }
+
+    invariant every later in p..answers.size {
+      if undone_by[later] is none and could_undo(answers[r], answers[later]) {
+        answers[later].day == answers[r].day and same_day is some(found) and later <= found
+      }
+    }
+
     if undone_by[p] is not none or not could_undo(answers[r], payment) { continue }
     if payment.day < answers[r].day { return p }
     if same_day is none { same_day = p }
@@ -99,6 +111,13 @@ pub fn is_in_doubt(answers: [Answer], undone_by: [Size?], r: Size) -> Bool {
 
   var first: Size? = none
   for p, payment in answers {
+    invariant if first is some(found) { found < p and fits_in_turn(answers, undone_by, r, found) }
+    invariant every earlier in 0..p {
+      if fits_in_turn(answers, undone_by, r, earlier) {
+        first is some(found) and answers[earlier].day == answers[found].day
+      }
+    }
+
     was_undone = undone_by[p] is some(by) and by < r
     if was_undone or not could_undo(answers[r], payment) { continue }
     if first is some(found) and answers[found].day != payment.day { return true }
