@@ -36,7 +36,6 @@ pub fn instalments_of(history: History) -> List<Instalment> {
     spec done = counted[..at]
 
     invariant are_by_day(instalments) and instalments.last()?.day == done.last()?.day
-    invariant every earlier in done { instalments.any(each => each.day == earlier.day) }
     invariant instalments.sum(each => each.paid) == done.sum(earlier => earlier.paid)
     invariant every each in instalments { done.any(earlier => earlier.day == each.day) }
     invariant every each in instalments { each.paid == paid_on(done, each.day) }

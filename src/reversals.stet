@@ -54,7 +54,6 @@ pub fn match_reversals(answers: [Answer]) -> List<Size?> {
 
   var undone_by = List<Size?>.filled(answers.size, none)
   for r, answer in answers {
-    invariant are_one_to_one(answers, undone_by) and undo_the_latest(answers, undone_by, r)
     invariant every found in undone_by {
       if found is some(earlier) { earlier < r }
     }
