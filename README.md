@@ -9,6 +9,7 @@ and reports its status, any underpayment and any instruction that was never answ
     stet build
     tmp/main --tables example/tables example/*.rem example/*.ret
     tmp/main --tables example/tables --csv example/*.rem example/*.ret
+    tmp/main --tables example/tables --as-of 2026-06-10 example/*.rem example/*.ret
 
 Name the files in any order, since each one's header says what it is. Nothing is saved between runs,
 so include the files that registered the slips. [example/report.txt](example/report.txt) has the
@@ -17,8 +18,22 @@ like this:
 
     Owed on 2026-03-18: 1000.00 + fine 20.00 + interest 2.67 = 1022.67. Paid: 1000.00.
 
+A slip may be paid in instalments. Each bears its share of its own day's fine and interest, until
+the payments cover the principal less that day's discount, which fixes the debt. The slip is judged
+on that day, or else on its last day of payment. A payment that a reversal undoes, such as a bounced
+cheque, doesn't count.
+
 With `--csv` there's one row for each slip, and problems in the files go to standard error. Its
-`amount` and `due` are the latest confirmed, while `owed` is as of the day of payment.
+`amount` and `due` are the latest confirmed, while `paid_on` is the day judged, and `owed` is as of
+that day.
+
+`--as-of` reports the position at the end of a day, past or future. Instructions and answers dated
+later are left out, but every problem in the files is still listed. Each slip with terms gets a
+balance, which is its fixed debt, or else what's owed on that day, less its payments. The CSV gains
+`balance` and `days_late`. The text report gains totals by lateness, and a line for each balance
+above zero:
+
+    Balance on 2026-06-10: 1000.00 + fine 10.00 + interest 15.33 - paid 500.00 = 525.33, 92 days late.
 
 | Exit code | Meaning |
 |-|-|
@@ -31,7 +46,7 @@ With `--csv` there's one row for each slip, and problems in the files go to stan
 |-|-|
 | open | Registered, and not paid, lapsed or cancelled |
 | lapsed | Written off for its age, with no registration confirmed on a later day, and neither paid nor cancelled. The debt stands, so a payment is judged by the terms as usual |
-| paid, underpaid, overpaid | Its payments, compared with what was owed |
+| paid, underpaid, overpaid | Its payments, compared with what was owed on the day judged |
 | cancelled, paid after cancellation | Written off, on request or by the bank, and not for a lapse |
 | awaiting registration, registration rejected | No return has confirmed its registration |
 | unknown terms | The files mention it, but have no request to register it |
@@ -49,7 +64,7 @@ example/tables are a sample, so replace them with the bank's own.
 | File | Columns |
 |-|-|
 | instructions.csv | `code`, `description`, and an `action`: register, change_due_date, grant_discount, cancel_discount, grant_rebate, cancel_rebate, cancel, or other for one that changes no terms |
-| outcomes.csv | `code`, `description`, an `effect` (confirmation, rejection, write_off, payment or notice), the instruction codes that it `answers`, with spaces between them, and its `reason_group` |
+| outcomes.csv | `code`, `description`, an `effect` (confirmation, rejection, write_off, payment, reversal or notice), the instruction codes that it `answers`, with spaces between them, and its `reason_group` |
 | reasons.csv | `group`, `code`, `description`, and optionally a `meaning`, which is empty or `lapse`. A write-off with a lapse among its reasons answers no request and cancels nothing. Without the column, nothing lapses |
 | holidays.csv | `date`, as 2026-04-21 |
 
@@ -65,13 +80,19 @@ example/tables are a sample, so replace them with the bank's own.
 - **A payment has no id.** If the bank sends one again with another day or amount, it counts twice,
   with no mark. A real second payment that's in another file, and the same in every detail, counts
   once, and the slip is marked.
+- **A reversal doesn't name its payment.** It undoes the latest payment of its amount from an
+  earlier day, or else from its own. If it fits payments of different days, that may be the wrong
+  one, and if it fits none, as when it's for a part of one, it undoes nothing. Either way the slip
+  is marked `reversal_in_doubt`. Like a payment, a reversal that's sent again with other details
+  counts twice.
 
 ## What's proved
 
 The claims follow a file from its records to each slip's status. Each item says where they stop.
 
 - **Nothing in a file goes missing.** Every line that isn't blank is a header or a trailer, is part
-  of a request or an answer that reaches its slip's history, or is covered by a problem. A problem
+  of a request or an answer that reaches its slip's history or is dated after the as-of day, or is
+  covered by a problem. A problem
   with an instruction or an answer gives its first line. One problem covers all that follows the
   trailer, and one covers a copy or a file with a bad header. A known slip is marked for review if
   it's named by a P or a T that's a problem's own line, follows the trailer or is in a file with a
@@ -103,42 +124,65 @@ The claims follow a file from its records to each slip's status. Each item says 
   discount than a confirmation repeats. A discount by percentage or by the day, a fine and interest
   aren't compared. A request is left unanswered only if no unused answer meets those conditions, and
   then it's in the slip's list of unanswered instructions. A confirmation or a rejection that's left
-  over marks the slip for review. Tables are refused if a payment or a notice could answer an
-  instruction. The choice among several requests is only tested.
+  over marks the slip for review. Tables are refused if a payment, a reversal or a notice could
+  answer an instruction. The choice among several requests is only tested.
 - **Only confirmed changes count.** On any day, the amount, the charges, the due date, the discounts
   and the rebate are each what was asked by the last request to set them that had been confirmed by
   then. Within a day, that's the last one sent. There are no terms until a registration is
   confirmed. A slip is cancelled exactly when a confirmed cancellation, or an unasked write-off
   that isn't a lapse, has no later registration, and from the first such. A write-off is a lapse
   exactly when the tables say so of one of its reasons.
-- **Amounts are exact.** The discount, the fine and the interest are each exact to the nearest cent,
-  and can't overflow. What's owed is never negative, and never above the slip's amount for someone
-  who pays on time. Business days are Monday to Friday, less the listed holidays.
-- **The status follows from those.** What was owed is worked out under the terms of the first
-  payment's day. A slip is underpaid, paid or overpaid exactly when its payments add up to less,
-  the same or more, and the difference is exact. One that's neither paid nor cancelled is lapsed
-  exactly when it has a lapse with no registration confirmed on a later day. Telling apart the other
-  three statuses of an unpaid slip with no confirmed registration is only tested.
+- **A payment that's been undone never counts,** and one reversal undoes at most one payment, of its
+  own amount and from no later day. In order of day, each undoes the latest that's left from an
+  earlier day, or else from its own. A slip is marked exactly when one fits no payment that's left,
+  or payments of different days. The order of the payments within a day is only tested.
+- **Amounts are exact.** The discount, and each share of the fine and the interest, are exact to the
+  nearest cent, and can't overflow. Adding up the shares is checked for overflow on every call. Each
+  earlier day's payments bear their share under their own day's terms, and the principal that's left
+  bears its share of this day's charges. What's owed is never negative, and never above the slip's
+  amount for someone whose every payment is on time. Business days are Monday to Friday, less the
+  listed holidays.
+- **The status follows from those.** A slip is judged on the first day of payment when the payments
+  so far cover the principal less the discount, or else on the last. A day with no terms, or after a
+  cancellation, is passed over, and if all are, the first is taken. A slip is underpaid, paid or
+  overpaid exactly when its payments add up to less than was owed on that day, the same or more, and
+  the difference is exact. One that's neither paid nor cancelled is lapsed exactly when it has a
+  lapse with no registration confirmed on a later day. Telling apart the other three statuses of an
+  unpaid slip with no confirmed registration is only tested.
+- **Nothing dated after the as-of day is in a slip's history,** from which its status and amounts
+  are worked out, and nothing dated earlier is left out. A slip is reported exactly when it has
+  something by then. Passing the option's date on is only tested.
+- **A balance is the fixed debt, or else what's owed on the as-of day, less the payments.** It's
+  never negative, it's empty exactly when there are no terms, and it's 0.00 if a cancellation
+  stands. It's late exactly when it's above zero and a business day has gone by from the due date
+  on. If that day's payments grow by exactly a balance above zero, the slip is paid. That one more
+  payment in a return makes them grow so is only tested, and NOTES.md's question 18 has an
+  exception.
 - **A payment under other terms is marked,** exactly when it counts and its T gives another due date
   or amount than was in force on its day.
-- **Unknown holidays are marked.** An underpaid or overpaid slip is marked exactly when the tables
-  list no holiday in the year of its first payment, or of an earlier due date or discount's last day
-  that was then in force. A year with one holiday listed is taken to have them all.
+- **Unknown holidays are marked.** A day's holidays are unknown if the tables list none in its year,
+  or in that of an earlier due date or discount's last day that was then in force. An underpaid or
+  overpaid slip is marked if that's so of a day of payment up to the one judged, unless it's passed
+  over. A slip whose balance is above zero and not fixed is marked if it's so of one of those days
+  or of the as-of day. No other is marked. A year with one holiday listed is taken to have them all.
 
 ## What's only tested
 
 - Reading the tables, passing each named file to the ledger, that the order of the files doesn't
-  matter, and all that the two reports print. Both reports are compared with a model, on generated
-  payments that are short, doubled, damaged or sent again.
+  matter, and all that the two reports print, including the totals by lateness. Both reports are
+  compared with a model, on generated payments that are short, doubled, damaged or sent again.
 - The marks for a guessed match and a second registration.
 - Every way of losing lines from a small instruction file, and from a small return.
 - Generated histories are compared with a model of a bank that confirms, rejects and loses requests.
   Others are compared with themselves less their lapses, which mustn't change what's owed or
   unanswered.
+- Generated instalments, reversals and changes are compared with a model that goes a day at a time.
+  Each is also given one more payment, of its balance.
 - test/large.py checks 333,325 slips, the most that fit in one instruction file with their fines,
-  against amounts worked out in Python. The program takes about 5 s and 800 MB for those 2.5 million
-  lines.
+  against amounts worked out in Python, and then their balances after half have bounced. The program
+  takes about 5 s and 850 MB for those 3 million lines.
 - Time grows with the square of one slip's requests, so 20,000 for a single slip take about 10 s.
   It also grows with the slip's payments times its changes, so 20,000 payments add another 10 s.
-  test/crowded.py tries 6,000, answered in many ways.
+  So it does with its payments times its reversals, and 20,000 of each take about 8 s.
+  test/crowded.py tries 6,000 requests, answered in many ways, and 6,000 reversals.
 - No file from a real bank was at hand. Every sample was written for this project.
