@@ -6,7 +6,7 @@ Each of these was decided here, and the owner should confirm it. The missing num
 - **16. When does a cancellation "still stand" for a payment?** On the payment's own day. So a payment between a cancellation and a new registration bears no charges, and its day is passed over.
 - **17. Does `holidays_unknown` check a day that's passed over?** No, since no holiday could change what that payment bears.
 - **18. What if a balance is paid on the day of a reversal that has the same amount, and fits nothing else?** The reversal undoes that payment, as the rule on reversals says, so the slip isn't paid. That's an exception to rule 11, since an undone payment never counts (rule 12).
-- **19. Does a damaged record from after the as-of day mark its slip?** Yes, if the slip is in the report, since a damaged record's date can't be trusted.
+- **19. Does a damaged record from after the as-of day mark its slip?** Yes, if the slip is in the report, since a damaged record's date can't be trusted. Files are read in the same way whatever the day, so an answer that repeats the sequence number of a later-dated one is still set aside, and its slip is marked.
 
 ## Rules that must always hold
 1. A change that I asked for takes effect only when a return confirms it, and never before that day.
