@@ -4,13 +4,13 @@ slip against amounts that are worked out here, in exact fractions. Then it does 
 later day, by which every other slip's payment has bounced and left an instalment."""
 import csv
 import io
-import math
 import os
 import random
 import subprocess
 import sys
 from datetime import date, timedelta
 from fractions import Fraction
+from functools import cache
 from pathlib import Path
 
 sys.dont_write_bytecode = True
@@ -28,6 +28,7 @@ def day(offset):
     return START + timedelta(offset)
 
 
+@cache
 def last_day_for(deadline):
     while deadline.weekday() >= 5 or deadline in HOLIDAYS:
         deadline += timedelta(1)
@@ -35,14 +36,14 @@ def last_day_for(deadline):
 
 
 def rounded(cents):
-    return math.floor(cents + Fraction(1, 2))
+    return (2 * cents.numerator + cents.denominator) // (2 * cents.denominator)
 
 
 def charges(part, due, fine, interest, paid_on):
     if paid_on <= last_day_for(due):
         return 0
-    days = (paid_on - due).days
-    return rounded(Fraction(part * fine, 10_000)) + rounded(Fraction(part * interest * days, 300_000))
+    accrued = Fraction(part * interest * (paid_on - due).days, 10_000 * 30)
+    return rounded(Fraction(part * fine, 10_000)) + rounded(accrued)
 
 
 def owed(amount, due, discount, discount_until, fine, interest, paid_on):
@@ -116,7 +117,9 @@ files = ["1.rem", "2.rem", "1.ret", "2.ret"]
 check(
     files,
     expected,
-    lambda row: (row["status"], row["owed"], row["underpaid"], row["unanswered"] != "", row["review"]),
+    lambda row: (
+        row["status"], row["owed"], row["underpaid"], row["unanswered"] != "", row["review"]
+    ),
 )
 check(
     ["--as-of", str(AS_OF), *files, "3.ret"],
