@@ -3,10 +3,8 @@
 ## Open questions
 Each of these was decided here, and the owner should confirm it. The missing numbers are settled.
 
-- **16. When does a cancellation "still stand" for a payment?** On the payment's own day. So a payment between a cancellation and a new registration bears no charges, and its day is passed over.
-- **17. Does `holidays_unknown` check a day that's passed over?** No, since no holiday could change what that payment bears.
-- **18. What if a balance is paid on the day of a reversal that has the same amount, and fits nothing else?** The reversal undoes that payment, as the rule on reversals says, so the slip isn't paid. That's an exception to rule 11, since an undone payment never counts (rule 12).
-- **19. Does a damaged record from after the as-of day mark its slip?** Yes, if the slip is in the report, since a damaged record's date can't be trusted. Files are read in the same way whatever the day, so an answer that repeats the sequence number of a later-dated one is still set aside, and its slip is marked.
+- **20. Is the last record of a trimmed file padded, if the file may have been cut there?** Not where blanks could stand for something else: a P or a T that ends before column 57 (the slip's number), an R before column 89 (its discounts and fine), or a file's trailer before column 29 (its count). Those are damaged, as before. The ticket would pad them, but then a cut-short copy could cancel slip 1 for slip 12, or register a slip without its fine, against rules 3 and 10. The price is that a sound R with no fine is set aside too, if its file ends there with no trailers. A file that reaches the end of its trailer's count is taken as whole, so it goes by its own name among files with the same header.
+- **21. Is a trimmed record that's valid UTF-8 counted in characters or in bytes?** In characters. A file in UTF-8 whose records were filled to 240 *bytes* is read by bytes while it has its blanks. Once it's trimmed nothing shows that, so the fields after an accented letter are misread. Does any customer or the bank write such files?
 
 ## Rules that must always hold
 1. A change that I asked for takes effect only when a return confirms it, and never before that day.
@@ -19,9 +17,10 @@ Each of these was decided here, and the owner should confirm it. The missing num
 8. A lapse never lowers what a payer owes, and never hides an unanswered instruction.
 9. Lines that weren't read are never applied.
 10. Adding a cut-short copy of an instruction file changes no slip's status, amounts or number of unanswered instructions. The one exception is under Files.
-11. Paying exactly a balance above zero, on its day, leaves the slip paid.
+11. Paying exactly a balance above zero, on its day, leaves the slip paid. The one exception is under Reversals.
 12. A payment that's been undone never counts, and one reversal undoes at most one payment.
-13. Nothing dated after the as-of day changes a slip's status or amounts.
+13. Nothing dated after the as-of day changes a slip's status or amounts. The one exception is under The as-of day.
+14. A good file gives the same report and exit code with its trailing blanks or without them.
 
 ## Other rules
 ### Amounts
@@ -41,16 +40,19 @@ Each of these was decided here, and the owner should confirm it. The missing num
 - Each earlier day's payment bears its share (payment ÷ that day's principal) of its own day's charges, under its own day's terms. Any principal that those payments leave unpaid bears its share of this day's. With no earlier payment, this day's charges are owed in full.
 - The debt is fixed on the first day of payment when the payments so far cover the principal less that day's discount. Later payments count towards it, and it never changes.
 - A slip is judged on that day, or else on its last day of payment, and the reports give the day judged.
-- A payment under no terms, or after a cancellation that still stands, counts as paid, but bears no charges, and its day is passed over. If all are, the first one's day says whether the slip is paid after cancellation or on unknown terms.
+- A payment under no terms, or after a cancellation that still stands on the payment's own day, counts as paid, but bears no charges, and its day is passed over. That includes one between a cancellation and a new registration. If all are, the first one's day says whether the slip is paid after cancellation or on unknown terms.
 
 ### Reversals
 - An outcome whose effect is `reversal` answers no instruction.
 - In order of day, each reversal undoes one counted payment that isn't yet undone and has its U's amount paid: the latest from an earlier day, or else from its own. Within a day, the latest is the last in the order of the files and their lines.
+- If a balance is paid on the day of a reversal that has the same amount and fits nothing else, the reversal undoes that payment, so the slip isn't paid. That's the exception to rule 11.
 - Status and amounts are then as if that payment had never been made, though `similar_payments` and `terms_differ` still see it.
 - A slip is marked `reversal_in_doubt`, after its other marks, if a reversal fits no payment, or payments of different days. A payment from a later day doesn't fit, and nor does one that's already undone.
 
 ### The as-of day
 - `--as-of` reports the position at the end of a day, past or future. Instructions and answers dated later are left out, as are slips that have nothing else. Every problem in the files is still listed.
+- Files are read in the same way whatever the day. A damaged record from a later day marks its slip, if that's in the report, since its date can't be trusted.
+- An answer that repeats the sequence number of a later-dated one is still set aside, and its slip is marked. That's the exception to rule 13.
 - A slip's balance is its fixed debt, or else what's owed on that day, less all its payments, and never below 0.00. It's empty with no terms, and otherwise 0.00 if a cancellation stands, even one of that day.
 - A balance above zero is late once the due date then in force has passed, allowing for weekends and holidays. Days late are calendar days from that due date.
 
@@ -61,16 +63,17 @@ Each of these was decided here, and the owner should confirm it. The missing num
 - A rejection passes over a request that a later confirmation needs, if it fits another.
 - Changes that are confirmed on the same day apply in the order in which they were asked for.
 - A slip is also marked for review if a P or a T that names it was set aside or left unread (but not in a skipped copy), or if it was registered twice.
-- An underpaid or overpaid slip is marked `holidays_unknown` if the tables have no holidays for the year of a day of payment up to the one judged, or of a due date or a discount's last day that was in force on such a day and earlier than it. For a balance above zero whose debt isn't fixed, those days and the as-of day are checked, whatever the status.
+- An underpaid or overpaid slip is marked `holidays_unknown` if the tables have no holidays for the year of a day of payment up to the one judged, or of a due date or a discount's last day that was in force on such a day and earlier than it. For a balance above zero whose debt isn't fixed, those days and the as-of day are checked, whatever the status. A day that's passed over isn't checked.
 - Whatever its status, a slip is marked `terms_differ` if a counted payment's T gives another due date or amount than was in force on that payment's day. The amount is the slip's own, before any rebate. An empty field, or a day with no terms, gives no mark.
 
 ### Files
 - A registration with an empty *nosso número* is set aside, so the bank may not choose a slip's number.
 - A record has exactly 240 characters, in Latin-1 or UTF-8. Blank lines are skipped.
+- A file is trimmed if none of its records ends in a blank, which is a space. Line endings and blank lines don't count. Its short records are read as if filled with blanks to 240 characters, with no problem or mark, except as in question 20. In any other file a short record is damaged, and a long one always is.
 - A T needs its U, and a registration's P needs its Q. Other instructions may be a P alone. Segments S and Y are ignored.
 - A registration or a discount with no R is set aside if the next record is damaged or missing, since that may have been its R.
 - Damage, or a code that isn't in the tables, sets aside only that instruction or answer. A wrong count of records, a batch or a file with no trailer, and a batch's header or any trailer of the wrong length are reported, and the file's good records still count. A bad file header sets aside the whole file, and nothing after the trailer is read. Lines that are set aside or unread bring no slip into being.
-- A file with the same records as another is a copy, whatever its encoding and line endings. It's skipped and reported, as is an instruction or an answer with any segment that repeats a sequence number of its batch.
+- A file with the same records as another is a copy, whatever its encoding and line endings, and once a trimmed file has its blanks back. It's skipped and reported, as is an instruction or an answer with any segment that repeats a sequence number of its batch.
 - The same answer in several files counts as many times as any one of them has it, and the slip is marked for review.
 - A payment in a second file is the same one if its day, code, amount, repeated terms and reasons all are. If only the code, the terms or the reasons differ, it counts as a second payment, and the slip is marked for review.
 - Among files whose headers have the same date, time and sequence number, an instruction counts as many times as any one of them has it, and the first file by name is preferred. The history shows the others as repeats that aren't counted, with no mark.

@@ -156,8 +156,8 @@ The claims follow a file from its records to each slip's status. Each item says 
   never negative, it's empty exactly when there are no terms, and it's 0.00 if a cancellation
   stands. It's late exactly when it's above zero and a business day has gone by from the due date
   on. If that day's payments grow by exactly a balance above zero, the slip is paid. That one more
-  payment in a return makes them grow so is only tested, and NOTES.md's question 18 has an
-  exception.
+  payment in a return makes them grow so is only tested, and NOTES.md has an exception
+  under Reversals.
 - **A payment under other terms is marked,** exactly when it counts and its T gives another due date
   or amount than was in force on its day.
 - **Unknown holidays are marked.** A day's holidays are unknown if the tables list none in its year,
