@@ -34,7 +34,15 @@ pub data File {
   problems: List<Problem> = [],
 }
 
-// The lines that aren't blank. Old systems end a file with Ctrl-Z.
+// Old systems end a file with Ctrl-Z.
+fn is_blank(line: [u8]) -> Bool { line.all(byte => byte.is_space() or byte == 0x1a) }
+
+fn without_ending(line: [u8]) -> [u8] {
+  unmarked = line.strip_suffix("\u{1a}") else line
+  unmarked.strip_suffix("\r") else unmarked
+}
+
+// The lines that aren't blank. If none ends in a blank, the file is trimmed, and they're padded.
 pub fn split_records(bytes: [u8]) -> List<Record> {
   claim every j in 0..result.size {
     every i in 0..j { result[i].line < result[j].line }
@@ -46,18 +54,20 @@ pub fn split_records(bytes: [u8]) -> List<Record> {
   }
 
   body = bytes.strip_prefix("\u{feff}") else bytes
+  is_trimmed = body.split('\n').all(line => is_blank(line) or without_ending(line).last() != ' ')
   var records = List<Record>(), number = 0
   for line in body.split('\n') {
     number += 1
-    if line.all(byte => byte.is_space() or byte == 0x1a) { continue }
-    unmarked = line.strip_suffix("\u{1a}") else line
-    records.push(Record(number, unmarked.strip_suffix("\r") else unmarked))
+    if is_blank(line) { continue }
+    content = without_ending(line)
+    records.push(if is_trimmed { Record.padded(number, content) } else { Record(number, content) })
   }
 
   records
 }
 
-// The same for two files with the same records, whatever their encodings and line endings.
+// The same for two files with the same records, whatever their encodings and line endings, and
+// whether or not they're trimmed.
 pub fn digest(bytes: [u8]) -> [u8; 32] {
   var hash = sha256.Sha256.new()
   for record in split_records(bytes) {

@@ -1,5 +1,5 @@
 import ./dates { day }
-import ./samples { file_lines, joined, put, segment }
+import ./samples { file_lines, joined, put, segment, trimmed }
 
 // The segments are on lines 3 to 6.
 fn two_pairs() -> List<Text> {
@@ -24,6 +24,36 @@ test "a file is read whatever its lines end with" {
   expect file.direction == :returns and file.source.created == day("2026-03-10")
   expect outline(file) == "TU TU"
   expect faults(file) == []
+}
+
+test "so is a trimmed file, whose blank lines may have blanks" {
+  lines = trimmed(joined(two_pairs())).lines()
+  text = each("", "\u{feff}") + lines.join(each("\n", "\r\n", "\r\n  \r\n"))
+  file = File.parse("a.ret", text + each("", "\r\n", "\u{1a}", "\r\n\u{1a}", "\n "))
+  expect outline(file) == "TU TU" and faults(file) == []
+  expect file.source == File.parse("a.ret", joined(two_pairs())).source
+  expect digest(text) == digest(joined(two_pairs()))
+}
+
+test "one record that ends in a blank leaves the short ones damaged" {
+  var lines = two_pairs().map(line => Text(line.trim_end()))
+  lines[each(1..8)].add(" ")
+  text = lines.join(each("\n", "\r\n")) + each("", "\r\n", "\u{1a}")
+  expect File.parse("a", text) fails Fault.wrong_length(163)
+}
+
+test "a file with one trimmed record isn't a copy of the good one" {
+  var lines = two_pairs()
+  at = each(0..8)
+  lines[at] = Text(lines[at].trim_end())
+  expect digest(joined(lines)) != digest(joined(two_pairs()))
+}
+
+test "a long record is damaged in a trimmed file too" {
+  var lines = two_pairs()
+  at = each(1, 6, 7)
+  lines[at].add("x")
+  expect faults(File.parse("a", trimmed(joined(lines)))) == [(at + 1, :wrong_length(241))]
 }
 
 test "a file without a good header isn't read" {

@@ -1,7 +1,7 @@
 import ./dates { day }
 import ./example_tables { example_tables }
 import ./requests { Change }
-import ./samples { clause, file_lines, joined, p, put, q, segment, t, u }
+import ./samples { clause, file_lines, joined, p, put, q, segment, t, trimmed, u }
 import ./settlement { Settlement }
 import ./slips { Status }
 import ./standing { Standing }
@@ -227,10 +227,18 @@ table LineEnd | text: Str {
   blank_line  | "\r\n \r\n"
 }
 
-data Saving { encoding: Encoding, line_end: LineEnd, ends_last_line: Bool, has_ctrl_z: Bool }
+data Saving {
+  encoding: Encoding,
+  line_end: LineEnd,
+  ends_last_line: Bool,
+  has_ctrl_z: Bool,
+  is_trimmed: Bool,
+}
 
 fn saved(file: Str, how: Saving) -> List<u8> {
-  var text = file.replace("ANA", "ÂNA").lines().join(how.line_end.text)
+  var text = file.replace("ANA", "ÂNA")
+  if how.is_trimmed { text = trimmed(text) }
+  text = text.lines().join(how.line_end.text)
   if how.ends_last_line { text.add(how.line_end.text) }
   if how.has_ctrl_z { text.add("\u{1a}") }
   match how.encoding {
@@ -255,6 +263,23 @@ test "a second copy of every file changes no slip, however each was saved" (
   expect found.slips == once.reconcile().slips
   expect found.problems.size == files.size
   expect found.problems.all(problem => problem.fault is :copy_of(_))
+}
+
+type Savings = List<Saving> where it.size >= 1
+
+test "good files give the same result, whichever of them are trimmed" (
+  moves: Moves,
+  pay_day: PayDay,
+  savings: Savings,
+) {
+  var as_saved = Ledger(example_tables()), untrimmed = Ledger(example_tables())
+  for index, text in play(moves, pay_day).0 {
+    how = savings[index % savings.size]
+    as_saved.add_file("file{index}", saved(text, how))
+    untrimmed.add_file("file{index}", saved(text, Saving { ..how, is_trimmed: false }))
+  }
+
+  expect as_saved.reconcile() == untrimmed.reconcile()
 }
 
 // What the reports say of a slip, but for the places of its records and its marks.

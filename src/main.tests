@@ -1,7 +1,7 @@
 // These tests run the real main on a simulated machine that has the files of example/.
 import random
 import server/scenarios { CommandResult, read_file, run_command, start_command, write_file }
-import ./samples { clause, file_lines, joined, p, put, q, segment, t, u }
+import ./samples { clause, file_lines, joined, p, put, q, segment, t, trimmed, u }
 
 const example = embed "../example/"
 const example_report: Str = embed "../example/report.txt"
@@ -1011,5 +1011,115 @@ test "a balance comes before the marks" with scenarios {
     open_slips(1)
     expect run_command("-t t --as-of 2027-01-05 a.rem b.ret").stdout
       .contains(" = 1120.33, 301 days late.\n  Review: the tables have no holidays")
+  })
+}
+
+fn trim_file(name: Str) {
+  write_file(name, trimmed(read_file(name) else panic("it was written")))
+}
+
+// Slip 1 is paid on time, and slip 2 late, without its charges.
+fn two_payments() -> List<List<Text>> {
+  [answer("06", 1, usual_due, 100_000), answer("06", 2, "2026-03-18", 100_000)]
+}
+
+const paid_on_time = "paid,1000.00,2026-03-10,2026-03-10,1000.00,1000.00,,,,"
+const paid_late = "underpaid,1000.00,2026-03-10,2026-03-18,1022.67,1000.00,22.67,,,"
+const payment_set_aside = "open,1000.00,2026-03-10,,,,,,,records_set_aside"
+
+test "the reports are the same whichever files are trimmed" with scenarios {
+  with_small_tables(() => {
+    open_slips(2)
+    _ = write_cnab("c.ret", "2026-03-19", 2, two_payments())
+    report = run_command("-t t a.rem b.ret c.ret")
+    for name in ["a.rem", "b.ret", "c.ret"] {
+      if each(true, false) { trim_file(name) }
+    }
+
+    expect run_command("-t t a.rem b.ret c.ret") == report
+    expect run_command("-t t --csv a.rem b.ret c.ret")
+      == CommandResult { stdout: sheet_of([paid_on_time, paid_late]) }
+  })
+}
+
+test "a trimmed file's accented names keep their columns" with scenarios {
+  with_small_tables(() => {
+    open_slips(2)
+    names = ["ASSOCIAÇÃO DOS ARTESÃOS DE SÃO JOSÉ LTDA", "JOÃO"]
+    var asked = [registration(1), registration(2)]
+    for index, name in names {
+      asked[index][1] = q("")[..33] + name + " ".repeat(40 - name.char_count()) + "RUA UM 1"
+    }
+
+    _ = write_cnab("a.rem", "2026-03-02", 1, asked)
+    trim_file("a.rem")
+    _ = write_cnab("c.ret", "2026-03-19", 2, two_payments())
+    sheet = sheet_of([paid_on_time, paid_late])
+    expect run_command("-t t --csv a.rem b.ret c.ret")
+      == CommandResult { stdout: sheet.replace("PAYER 1", names[0]).replace("PAYER 2", names[1]) }
+  })
+}
+
+test "a trimmed record's last fields are empty" with scenarios {
+  with_small_tables(() => {
+    // Each R ends after a discount, with no fine.
+    asked = [1, 2].map(number => [
+      p("01", "{number}", usual_due, 100_000),
+      q("PAYER {number}"),
+      put(segment("R", "01"), 18, clause(1, "2026-03-05", 5_000)),
+    ])
+
+    open_slips(2)
+    _ = write_cnab("a.rem", "2026-03-02", 1, asked.map(run => copy run[..]))
+    _ = write_cnab("c.ret", "2026-03-19", 2, [
+      answer("06", 1, "2026-03-05", 95_000),
+      answer("06", 2, "2026-03-18", 100_000),
+    ])
+    for name in ["a.rem", "b.ret", "c.ret"] {
+      write_file(name, trimmed(read_file(name) else panic("it was written")).trim_end())
+    }
+
+    expect run_command("-t t --csv a.rem b.ret c.ret") == CommandResult {
+      stdout: sheet_of([
+        "paid,1000.00,2026-03-10,2026-03-05,950.00,950.00,,,,",
+        "paid,1000.00,2026-03-10,2026-03-18,1000.00,1000.00,,,,",
+      ]),
+    }
+  })
+}
+
+test "of a file and its trimmed copy, the later by name is skipped" with scenarios {
+  with_small_tables(() => {
+    open_slips(2)
+    for name in ["c.ret", "d.ret"] { _ = write_cnab(name, "2026-03-19", 2, two_payments()) }
+    trim_file(each("c.ret", "d.ret"))
+    expect run_command("-t t --csv a.rem b.ret c.ret d.ret") == CommandResult {
+      exit_code: 1,
+      stdout: sheet_of([paid_on_time, paid_late]),
+      stderr: "reconcile: d.ret:1: the file is a copy of c.ret\n",
+    }
+  })
+}
+
+test "a lone T and a long U are damaged in a trimmed file, and a short U in any other"
+    with scenarios {
+  with_small_tables(() => {
+    open_slips(2)
+    for name in ["a.rem", "b.ret"] { trim_file(name) }
+    [first_t, first_u] = two_payments()[0] else panic("it's a pair")
+    cases: List<(List<Text>, Bool, Str)> = [
+      ([first_t], true, "segment T is missing its partner"),
+      ([first_t, first_u + "X"], true, "a record has 241 characters, and not 240"),
+      ([first_t, first_u[..145] + "00000000"], false, "a record has 153 characters, and not 240"),
+    ]
+
+    (damaged, is_trimmed, message) = each(cases)
+    _ = write_cnab("c.ret", "2026-03-19", 2, [damaged, two_payments()[1]])
+    if is_trimmed { trim_file("c.ret") }
+    expect run_command("-t t --csv a.rem b.ret c.ret") == CommandResult {
+      exit_code: 1,
+      stdout: sheet_of([payment_set_aside, paid_late]),
+      stderr: "reconcile: c.ret:3: {message} (slip 001/1234/56789/1)\n",
+    }
   })
 }

@@ -17,11 +17,25 @@ pub data Record { line: Int, columns: List<u8> }
 // The layout is in Latin-1, but an editor may have saved it as UTF-8, with wider accented letters.
 pub fn Record.new(line: Int, bytes: [u8]) -> Record {
   if bytes.size > record_size and bytes.utf8() is some(text) and text.char_count() == record_size {
-    return Record { line, columns: text.char_list().map(c => u8.of(Int(c)) else '?') }
+    return Record { line, columns: to_latin1(text) }
   }
 
   Record { line, columns: bytes }
 }
+
+// Gives a record of a trimmed file its blanks back. Its length can't tell which encoding it's in,
+// but accented letters in Latin-1 hardly ever make valid UTF-8.
+pub fn Record.padded(line: Int, bytes: [u8]) -> Record {
+  var columns = copy bytes
+  if not bytes.is_ascii() and bytes.utf8() is some(text) and text.char_count() <= record_size {
+    columns = to_latin1(text)
+  }
+
+  columns.grow_to(record_size, ' ')
+  Record { line, columns }
+}
+
+fn to_latin1(text: Str) -> List<u8> { text.char_list().map(c => u8.of(Int(c)) else '?') }
 
 pub fn Record.check_length(self) {
   if @columns.size != record_size { fail Fault.wrong_length(@columns.size) }

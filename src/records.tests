@@ -24,6 +24,17 @@ test "an accented name takes the same columns in Latin-1 and in UTF-8" {
   expect record.number(239, 240, "n") == 42
 }
 
+test "a trimmed record is padded to what it was, in Latin-1 and in UTF-8" {
+  // The name may end the record, and its extra bytes may take the record to 240 or beyond.
+  name = each("ANA", "JOÃO", "IRMÃ", "CONCEIÇÃO")
+  text = "x".repeat(each(0..=237)) + name + each("", " 42")
+  latin1 = text.char_list().map(c => u8(Int(c)))
+  expect Record.padded(1, latin1).columns == Record(1, latin1 + blanks_after(text)).columns
+  expect Record.padded(1, text).columns == Record(1, concat([text, blanks_after(text)])).columns
+}
+
+fn blanks_after(text: Str) -> List<u8> { List.filled(max(240 - text.char_count(), 0), ' ') }
+
 test "a slip needs a number of its own" {
   start = "0010001300001P 010123450000000567890 "
   expect Record(1, start + "A7".pad_end(20)).slip().show() == "001/1234/56789/A7"

@@ -23,6 +23,9 @@ pub fn file_lines(kind: Int, date: Str, segments: [Text], sequence: Int = 1) -> 
 
 pub fn joined(lines: [Text]) -> Text { lines.join("\r\n") + "\r\n" }
 
+// The file as a transfer program leaves it, with no blanks at the ends of its lines.
+pub fn trimmed(file: Str) -> Text { joined(file.lines().map(line => Text(line.trim_end()))) }
+
 // A P or a T for a slip of account 56789 at branch 1234.
 pub fn first_segment(letter: Str, code: Str, number: Str) -> Text {
   put(segment(letter, code), 18, "012340000000056789  {number}")
