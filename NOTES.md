@@ -3,8 +3,9 @@
 ## Open questions
 Each of these was decided here, and the owner should confirm it. The missing numbers are settled.
 
-- **20. Is the last record of a trimmed file padded, if the file may have been cut there?** Not where blanks could stand for something else: a P or a T that ends before column 57 (the slip's number), an R before column 89 (its discounts and fine), or a file's trailer before column 29 (its count). Those are damaged, as before. The ticket would pad them, but then a cut-short copy could cancel slip 1 for slip 12, or register a slip without its fine, against rules 3 and 10. The price is that a sound R with no fine is set aside too, if its file ends there with no trailers. A file that reaches the end of its trailer's count is taken as whole, so it goes by its own name among files with the same header.
+- **20. Is the last record of a trimmed file padded, if the file may have been cut there?** Not where blanks could stand for something else: a P or a T that ends before column 57 (the slip's number), an R before column 89 (its discounts and fine), or a file's trailer before column 29 (its count). Those are damaged, as before. The ticket would pad them, but then a cut-short copy could cancel slip 1 for slip 12, or register a slip without its fine, against rules 3 and 10. The price is that a sound R with no fine is set aside too, if its file ends there with no trailers.
 - **21. Is a trimmed record that's valid UTF-8 counted in characters or in bytes?** In characters. A file in UTF-8 whose records were filled to 240 *bytes* is read by bytes while it has its blanks. Once it's trimmed nothing shows that, so the fields after an accented letter are misread. Does any customer or the bank write such files?
+- **22. Which cut-short copies of a trimmed file can't be told from a sound one?** Two kinds, and both are read as the ticket says, though they stretch rule 10. One is cut after its trailer's count. It has every record, so it's taken as whole, and like any whole copy it goes by its own name among files with the same header. The other is cut before the only records that end in a blank. Its original isn't trimmed, and is set aside whole, as when it's itself cut among a record's blanks. So that's taken as a copy that's cut before the damage.
 
 ## Rules that must always hold
 1. A change that I asked for takes effect only when a return confirms it, and never before that day.
@@ -78,5 +79,5 @@ Each of these was decided here, and the owner should confirm it. The missing num
 - A payment in a second file is the same one if its day, code, amount, repeated terms and reasons all are. If only the code, the terms or the reasons differ, it counts as a second payment, and the slip is marked for review.
 - Among files whose headers have the same date, time and sequence number, an instruction counts as many times as any one of them has it, and the first file by name is preferred. The history shows the others as repeats that aren't counted, with no mark.
 - A cut-short copy takes its original's turn among those files, so a file that comes before the original by name is preferred to both.
-- If an instruction is damaged in the original, and a copy is cut just before the damage, the copy's P counts if it can stand alone. That's the exception to rule 10. The slip is marked for review with or without the copy.
+- If an instruction is damaged in the original, and a copy is cut just before the damage, the copy's P counts if it can stand alone. That's the exception to rule 10, and question 22 says how it applies to trimmed files. The slip is marked for review with or without the copy.
 - Files go in the order of their headers' dates, sequence numbers and times, and then of their names.

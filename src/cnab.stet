@@ -63,7 +63,23 @@ pub fn split_records(bytes: [u8]) -> List<Record> {
     records.push(if is_trimmed { Record.padded(number, content) } else { Record(number, content) })
   }
 
+  if edit records.last() is some(last) and last.size_in_file() < size_to_trust(last) {
+    last.unpad()
+  }
+
   records
+}
+
+// A file's last record may have been cut short, and then it has lost more than blanks. If it ends
+// before this column, padding could make it another good record, so it's left damaged. A cut in
+// any other field that matters leaves blanks that the field refuses.
+fn size_to_trust(last: Record) -> Int {
+  match (record_type(last), last.columns.get(13)) {
+    (some('3'), some('P' | 'T')) => 57  // It could name another slip.
+    (some('3'), some('R')) => 89        // It could lose a discount or its fine.
+    (some('9'), _) => 29                // The file would pass for whole.
+    else => 0
+  }
 }
 
 // The same for two files with the same records, whatever their encodings and line endings, and
@@ -82,7 +98,7 @@ fn record_type(record: Record) -> u8? { record.columns.get(7) }
 
 fn reach_of(last: Record, records_before: Size) -> Int {
   if record_type(last) == '9' and last.columns.size == record_size { return whole }
-  records_before * record_size + last.columns.size
+  records_before * record_size + last.size_in_file()
 }
 
 fn parse_header(name: Str, header: Record, reach: Int) -> File {

@@ -313,6 +313,36 @@ test "a cut-short copy of an instruction file changes no slip, whatever its name
   expect verdicts(ledger.reconcile()) == verdicts(reconciled(files))
 }
 
+// Every field here that a cut could blank or shift would change a slip. The accents are in fields
+// that aren't read.
+test "nor does one that's trimmed, wherever it's cut" {
+  terms = clause(1, march(4), 900) + clause(1, march(5), 800) + clause(1, "", 2_000)
+  rebate = put(put(p("04", "12", march(10), 100_000), 181, "000000000005000"), 196, "~~")
+  original = instructions(1, [
+    p("01", "12", march(10), 100_000),
+    q("ANA"),
+    put(segment("R", "01"), 18, terms),
+    put(rebate, 63, "~"),
+    p("02", "12", march(10), 100_000),
+  ]).replace("~", "Ç")
+
+  answers = returns(2, [t("02", "12", march(10), 100_000), u("02", march(2), 0)])
+  var ledger = Ledger(example_tables())
+  ledger.add_file("original", if each(true, false) { trimmed(original) } else { original })
+  ledger.add_file("answers", answers)
+  expected = verdicts(ledger.reconcile())
+
+  // The transfer may have ended the last line after the cut.
+  whole = trimmed(original)
+  ending = each("", "\r\n")
+  name = each("a", "z")
+  for size in 0..whole.size {
+    var with_copy = ledger
+    with_copy.add_file(name, concat([whole.bytes[..size], ending]))
+    expect verdicts(with_copy.reconcile()) == expected
+  }
+}
+
 // A file of instructions under a shared header, which may itself be cut short.
 type Asks = List<Ask> where it.size <= 3
 data Version { asks: Asks, cut: Cut? }
@@ -336,6 +366,32 @@ test "nor does it among edited files with the same header" (versions: Versions, 
       }
     }
   }
+}
+
+test "a trimmed copy takes the turn of its original, though that's cut short too" {
+  whole = trimmed(instructions(3, [segment_for(:rebate), segment_for(:to_12th)]))
+
+  // The original ends within its second P, within its batch's trailer, or with its own trailer.
+  original = whole[..whole.size - each(137, 35, 2)]
+  var ledger = Ledger(example_tables())
+  ledger.add_file("b", instructions(3, [segment_for(:no_rebate)]))
+  ledger.add_file("c", original)
+  expected = changes_in_order(ledger)
+  for size in 0..original.size {
+    var with_copy = ledger
+    with_copy.add_file("a", original[..size])
+    expect changes_in_order(with_copy) == expected
+  }
+}
+
+test "a copy that's cut before its original's only trailing blank is read, and the slip marked" {
+  whole = trimmed(instructions(3, [segment_for(:rebate), segment_for(:to_12th)]))
+  original: Text = whole[..whole.size - 70]  // It's cut among a P's blanks, so it isn't trimmed.
+  shorter: Text = original.cut_last('\n').0
+  alone = reconciled(opening_files() + [original]).slips[0]
+  with_copy = reconciled(opening_files() + [original, shorter]).slips[0]
+  expect alone.unanswered().size == 0 and alone.doubts() == [:records_set_aside]
+  expect with_copy.unanswered().size == 1 and with_copy.doubts() == [:records_set_aside]
 }
 
 fn changes_in_order(take ledger: Ledger) -> List<Change> {

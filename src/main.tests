@@ -1123,3 +1123,44 @@ test "a lone T and a long U are damaged in a trimmed file, and a short U in any 
     }
   })
 }
+
+test "a trimmed file with no trailers is read to its last record" with scenarios {
+  with_small_tables(() => {
+    open_slips(2)
+    asked = write_cnab("a.rem", "2026-03-02", 1, [registration(1), registration(2)])
+    paying = write_cnab("c.ret", "2026-03-19", 2, two_payments())
+    ending = each("", "\r\n")
+    write_file("a.rem", trimmed(joined(asked[..8])).trim_end() + ending)
+    write_file("c.ret", trimmed(joined(paying[..6])).trim_end() + ending)
+    expect run_command("-t t --csv a.rem b.ret c.ret") == CommandResult {
+      exit_code: 1,
+      stdout: sheet_of([paid_on_time, paid_late]),
+      stderr: """
+        reconcile: a.rem:8: the file ends without its trailer, so records may be missing
+        reconcile: c.ret:6: the file ends without its trailer, so records may be missing
+
+        """,
+    }
+  })
+}
+
+test "a trimmed file that's cut before a fine doesn't register the slip without it" with scenarios {
+  with_small_tables(() => {
+    open_slips(1)
+    asked = write_cnab("a.rem", "2026-03-02", 1, [registration(1)])
+    write_file("a.rem", trimmed(joined(asked[..4])) + asked[4][..17] + each("", "\r\n"))
+    result = run_command("-t t a.rem b.ret")
+    expect result.stdout.starts_with("001/1234/56789/1: unknown terms\n")
+    expect result.stdout.contains("a.rem:3: a record has 17 characters, and not 240")
+  })
+}
+
+test "a T that's cut within its slip's number marks no other slip" with scenarios {
+  with_small_tables(() => {
+    open_slips(1)
+    paying = write_cnab("c.ret", "2026-03-19", 2, [answer("06", 12, usual_due, 100_000)])
+    write_file("c.ret", trimmed(joined(paying[..2])) + paying[2][..38])
+    expect run_command("-t t --csv a.rem b.ret c.ret").stdout
+      == sheet_of(["open,1000.00,2026-03-10,,,,,,,"])
+  })
+}

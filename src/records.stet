@@ -11,8 +11,9 @@ pub const record_size = 240
 
 pub type Column = Int where 1 <= it <= record_size
 
-// There's one byte for each column. A damaged record may be of any length.
-pub data Record { line: Int, columns: List<u8> }
+// There's one byte for each column. A damaged record may be of any length. `padding` is how many
+// blanks at its end weren't in the file.
+pub data Record { line: Int, columns: List<u8>, padding: Size = 0 }
 
 // The layout is in Latin-1, but an editor may have saved it as UTF-8, with wider accented letters.
 pub fn Record.new(line: Int, bytes: [u8]) -> Record {
@@ -27,12 +28,22 @@ pub fn Record.new(line: Int, bytes: [u8]) -> Record {
 // but accented letters in Latin-1 hardly ever make valid UTF-8.
 pub fn Record.padded(line: Int, bytes: [u8]) -> Record {
   var columns = copy bytes
-  if not bytes.is_ascii() and bytes.utf8() is some(text) and text.char_count() <= record_size {
+  uncut = bytes.trim_partial_char()  // A file may be cut short within a letter.
+  if not uncut.is_ascii() and uncut.utf8() is some(text) and text.char_count() <= record_size {
     columns = to_latin1(text)
+    columns.extend(bytes[uncut.size..])
   }
 
+  padding = max(record_size - columns.size, 0)
   columns.grow_to(record_size, ' ')
-  Record { line, columns }
+  Record { line, columns, padding }
+}
+
+pub fn Record.size_in_file(self) -> Int { @columns.size - @padding }
+
+pub fn Record.unpad(edit self) {
+  @columns.truncate(@size_in_file())
+  @padding = 0
 }
 
 fn to_latin1(text: Str) -> List<u8> { text.char_list().map(c => u8.of(Int(c)) else '?') }
