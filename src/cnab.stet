@@ -57,16 +57,22 @@ pub fn split_records(bytes: [u8]) -> List<Record> {
   is_trimmed = body.split('\n').all(line => is_blank(line) or without_ending(line).last() != ' ')
   var records = List<Record>(), number = 0
   for line in body.split('\n') {
+    invariant every index in 0..number {
+      is_blank(body.parts('\n')[index]) or any record in records { record.line == index + 1 }
+    }
+
     number += 1
     if is_blank(line) { continue }
     content = without_ending(line)
     records.push(if is_trimmed { Record.padded(number, content) } else { Record(number, content) })
   }
 
+  spec before = records
   if edit records.last() is some(last) and last.size_in_file() < size_to_trust(last) {
     last.unpad()
   }
 
+  prove every i, record in before { records[i].line == record.line }
   records
 }
 

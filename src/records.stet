@@ -27,6 +27,15 @@ pub fn Record.new(line: Int, bytes: [u8]) -> Record {
 // Gives a record of a trimmed file its blanks back. Its length can't tell which encoding it's in,
 // but accented letters in Latin-1 hardly ever make valid UTF-8.
 pub fn Record.padded(line: Int, bytes: [u8]) -> Record {
+  claim result.line == line and result.columns.size >= 240
+
+  // Without accents, a record gets back just the blanks that it lost, and a long one stays long.
+  claim if bytes.is_ascii() {
+    result.columns.size == max(bytes.size, 240)
+      and result.columns[..bytes.size] == bytes
+      and every i in bytes.size..240 { result.columns[i] == ' ' }
+  }
+
   var columns = copy bytes
   uncut = bytes.trim_partial_char()  // A file may be cut short within a letter.
   if not uncut.is_ascii() and uncut.utf8() is some(text) and text.char_count() <= record_size {
