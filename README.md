@@ -18,6 +18,11 @@ like this:
 
     Owed on 2026-03-18: 1000.00 + fine 20.00 + interest 2.67 = 1022.67. Paid: 1000.00.
 
+Trimmed files are read as they come. A file is trimmed if none of its records ends in a blank, as
+when a transfer program has stripped them, and its records are read as if they had their blanks, up
+to 240 characters. That isn't a problem in the files, and a trimmed file is a copy of its original.
+A short record in any other file is damaged, and so is a long one in any file.
+
 A slip may be paid in instalments. Each bears its share of its own day's fine and interest, until
 the payments cover the principal less that day's discount, which fixes the debt. The slip is judged
 on that day, or else on its last day of payment. A payment that a reversal undoes, such as a bounced
@@ -74,6 +79,10 @@ example/tables are a sample, so replace them with the bank's own.
 
 - **The layout is FEBRABAN's CNAB 240 for collections.** A bank's own variant may move fields.
   Neither the manual nor a real file was at hand, so check the columns against the bank's.
+- **A trimmed file's lengths show no damage.** If a record in the middle of one has lost more than
+  blanks, its last fields are read as empty, with no mark unless one is needed. The file's last
+  record may have been cut short, so it's still damaged if it ends before the end of a slip's number,
+  an R's fine or the trailer's count. UTF-8 records are taken to have had 240 characters, not bytes.
 - **The bank is taken to work in order,** since a return doesn't name the request that it answers.
   If it confirms two rebates or discounts in the opposite order, on different days and without
   repeating their amounts, the wrong one is applied, with no mark.
@@ -108,6 +117,9 @@ The claims follow a file from its records to each slip's status. Each item says 
   are those written in the claims, which nobody has checked against a bank's manual. Turning a line
   into columns, the payer's name, the reasons and the header's time and sequence number are only
   tested.
+- **Padding a trimmed record with no accents adds only blanks,** up to 240 characters, and leaves a
+  longer one as it is. Telling that a file is trimmed, accented records, leaving a cut last record
+  damaged, and that a good file gives the same report either way, are only tested.
 - **A payment counts once, and a real second one is kept.** An answer counts exactly as many times
   as the one file that has it most often, and a repeat marks the slip for review. Answers are the
   same if their day, code, amount paid, repeated terms and reasons are, and files are told apart by
@@ -118,7 +130,7 @@ The claims follow a file from its records to each slip's status. Each item says 
   date, time and sequence number, an instruction counts exactly as many times as the one that has it
   most often. Instructions are the same if their slip, code and requested terms are, and for
   registrations the payer too. Which file's is counted, and that a cut-short copy changes no slip's
-  status or amounts, are only tested. NOTES.md gives one exception to that.
+  status or amounts, are only tested. NOTES.md gives the exceptions to that.
 - **An answer settles at most one request,** and a lapse settles none. The request had been sent by
   then, has a code that it can answer, and didn't ask for another amount, due date, rebate or fixed
   discount than a confirmation repeats. A discount by percentage or by the day, a fine and interest
@@ -172,7 +184,8 @@ The claims follow a file from its records to each slip's status. Each item says 
   matter, and all that the two reports print, including the totals by lateness. Both reports are
   compared with a model, on generated payments that are short, doubled, damaged or sent again.
 - The marks for a guessed match and a second registration.
-- Every way of losing lines from a small instruction file, and from a small return.
+- Every way of losing lines from a small instruction file, and from a small return. A trimmed
+  copy of a small instruction file is cut at every byte.
 - Generated histories are compared with a model of a bank that confirms, rejects and loses requests.
   Others are compared with themselves less their lapses, which mustn't change what's owed or
   unanswered.
@@ -180,7 +193,8 @@ The claims follow a file from its records to each slip's status. Each item says 
   Each is also given one more payment, of its balance.
 - test/large.py checks 333,325 slips, the most that fit in one instruction file with their fines,
   against amounts worked out in Python, and then their balances after half have bounced. The program
-  takes about 5 s and 850 MB for those 3 million lines.
+  takes about 5 s and 850 MB for those 3 million lines. test/trimmed.py compares the reports on an
+  instruction file of that size with its blanks and without.
 - Time grows with the square of one slip's requests, so 20,000 for a single slip take about 10 s.
   It also grows with the slip's payments times its changes, so 20,000 payments add another 10 s.
   So it does with its payments times its reversals, and 20,000 of each take about 8 s.
