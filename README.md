@@ -97,86 +97,108 @@ example/tables are a sample, so replace them with the bank's own.
 
 ## What's proved
 
-The claims follow a file from its records to each slip's status. Each item says where they stop.
+Each item says where its proof stops. One gap is shared by them all: the proofs begin with a line's
+columns, and end before anything is printed. Turning a line into columns, reading the tables and
+writing the reports are only tested.
 
-- **Nothing in a file goes missing.** Every line that isn't blank is a header or a trailer, is part
-  of a request or an answer that reaches its slip's history or is dated after the as-of day, or is
-  covered by a problem. A problem
-  with an instruction or an answer gives its first line. One problem covers all that follows the
-  trailer, and one covers a copy or a file with a bad header. A known slip is marked for review if
-  it's named by a P or a T that's a problem's own line, follows the trailer or is in a file with a
-  bad header. Those unread lines are never applied, and a copy marks no slip. That reading stops at
-  the trailer, the checks of the trailers' counts, and which fault a problem names, are only tested.
-- **A lone segment is never applied.** An answer is read only from a T and a U with the same batch
-  and code, and consecutive sequence numbers, and a registration only from a P and a Q that are
-  joined in the same way. Once joined, a well-formed instruction or answer with a known code is
-  always read, and no damage makes the readers panic. That good neighbors do get joined, and
-  noticing that an R may have been lost, are only tested.
+### Reading the files
+
+- **No line goes missing.** Every line that isn't blank is a header or a trailer, is covered by a
+  problem, or is part of an instruction or an answer. Each of those reaches its slip's history,
+  unless it's dated after the as-of day. A problem with an instruction or an answer gives its first
+  line. One problem covers a whole copy, a whole file with a bad header, or all that follows a
+  trailer, and none of those lines is applied. Accepting a good header, stopping at the trailer,
+  checking the trailers' counts and naming the right fault are only tested.
+- **A P or a T that isn't used marks its slip for review,** if the slip is in the report. That goes
+  for one on a problem's own line, after the trailer or in a file with a bad header. A copy marks no
+  slip.
+- **A segment that's missing its partner is never applied.** An answer needs a T and a U, and a
+  registration needs a P and a Q, with the same batch and code and consecutive sequence numbers. Any
+  other instruction may be a P alone. Once its segments are joined, a well-formed instruction or
+  answer is always read, if its code is in the tables and its terms are supported (see NOTES.md). No
+  damage makes the readers panic. Joining good neighbors, and noticing that an R may have been lost,
+  are only tested.
 - **Values come from their columns.** That covers a file's date and kind, the slip, the code, the
-  day, the amount paid, the terms that are asked for and those that the bank repeats. The columns
-  are those written in the claims, which nobody has checked against a bank's manual. Turning a line
-  into columns, the payer's name, the reasons and the header's time and sequence number are only
-  tested.
-- **Padding a trimmed record with no accents adds only blanks,** up to 240 characters, and leaves a
-  longer one as it is. Telling that a file is trimmed, accented records, leaving a cut last record
-  damaged, and that a good file gives the same report either way, are only tested.
-- **A payment counts once, and a real second one is kept.** An answer counts exactly as many times
-  as the one file that has it most often, and a repeat marks the slip for review. Answers are the
-  same if their day, code, amount paid, repeated terms and reasons are, and files are told apart by
-  name. If two payments of the same day and amount both count, from different files, the slip is
-  marked too. No two segments that are used from a file have the same batch and sequence number.
-  Recognizing a copy of a file by its records is only tested.
-- **A cut-short or edited file doubles no instruction.** Among files whose headers have the same
-  date, time and sequence number, an instruction counts exactly as many times as the one that has it
-  most often. Instructions are the same if their slip, code and requested terms are, and for
-  registrations the payer too. Which file's is counted, and that a cut-short copy changes no slip's
-  status or amounts, are only tested. NOTES.md gives the exceptions to that.
-- **An answer settles at most one request,** and a lapse settles none. The request had been sent by
-  then, has a code that it can answer, and didn't ask for another amount, due date, rebate or fixed
-  discount than a confirmation repeats. A discount by percentage or by the day, a fine and interest
-  aren't compared. A request is left unanswered only if no unused answer meets those conditions, and
-  then it's in the slip's list of unanswered instructions. A confirmation or a rejection that's left
-  over marks the slip for review. Tables are refused if a payment, a reversal or a notice could
-  answer an instruction. The choice among several requests is only tested.
-- **Only confirmed changes count.** On any day, the amount, the charges, the due date, the discounts
-  and the rebate are each what was asked by the last request to set them that had been confirmed by
-  then. Within a day, that's the last one sent. There are no terms until a registration is
-  confirmed. A slip is cancelled exactly when a confirmed cancellation, or an unasked write-off
-  that isn't a lapse, has no later registration, and from the first such. A write-off is a lapse
-  exactly when the tables say so of one of its reasons.
-- **A payment that's been undone never counts,** and one reversal undoes at most one payment, of its
-  own amount and from no later day. In order of day, each undoes the latest that's left from an
-  earlier day, or else from its own. A slip is marked exactly when one fits no payment that's left,
-  or payments of different days. The order of the payments within a day is only tested.
+  day, the amount paid, the terms that are asked for and those that the bank repeats. Nobody has
+  checked the columns against a bank's manual. The payer's name, the reasons and the header's time
+  and sequence number are only tested.
+- **A trimmed record with no accents gets back only blanks,** up to 240 characters, and a longer one
+  is left as it is. The rest is only tested: telling that a file is trimmed, records with accents,
+  and leaving a cut last record damaged. So it isn't proved that a good file gives the same report
+  trimmed or not, and [REVIEWS.md](REVIEWS.md) has one that doesn't.
+- **A payment that's sent again unchanged counts once, and a second one in the same file is kept.**
+  Any answer counts exactly as many times as the one file that has it most often, and a repeat marks
+  the slip for review. Answers are the same if their day, code, amount paid, repeated terms and
+  reasons are, and files are told apart by name. The slip is also marked if two payments of the same
+  day and amount are kept from different files. No two segments that are used from a file have the
+  same batch and sequence number. Recognizing a copy of a whole file is only tested.
+- **An instruction that's repeated under the same header isn't doubled,** as in a cut-short or edited
+  file. Among files whose headers have the same date, time and sequence number, it counts exactly as
+  many times as the one that has it most often. Instructions are the same if their slip, code and
+  requested terms are, and for registrations the payer too. Which file's is counted, and that a
+  cut-short copy changes no slip's status or amounts, are only tested. NOTES.md has the exceptions.
+
+### The terms in force
+
+- **An answer settles at most one request,** and a lapse settles none. An answer settles only a
+  request that it fits: one that was sent by the answer's day, with a code that it can answer. A
+  confirmation doesn't fit if it repeats another amount, due date, rebate or fixed discount than was
+  asked for. Other discounts, the fine and interest aren't compared. Tables are refused if a payment,
+  a reversal or a notice could answer an instruction. The choice among several requests that fit is
+  only tested.
+- **A request with no answer is listed as unanswered,** and that happens only if no unused answer
+  fits it. A confirmation or a rejection that's left over marks the slip for review.
+- **Only confirmed changes count.** There are no terms until a registration is confirmed. After that,
+  the amount, the charges, the due date, the discounts and the rebate each come from the last
+  confirmed request that set them. Of those confirmed on one day, that's the last one sent.
+- **A cancellation stands until the slip is registered again.** It's either a confirmed request to
+  cancel, or an unasked write-off that isn't a lapse. If several stand, the first gives the day. A
+  write-off is a lapse exactly when the tables say so of one of its reasons.
+
+### Payments and status
+
+- **A payment that's been undone never counts as paid.** One reversal undoes at most one payment, of
+  its own amount. In order of day, each undoes the latest that's left from an earlier day, or else
+  from its own. A slip is marked exactly when a reversal fits no payment that's left, or fits
+  payments of different days. The order of the payments within a day is only tested.
 - **Amounts are exact.** The discount, and each share of the fine and the interest, are exact to the
   nearest cent, and can't overflow. Adding up the shares is checked for overflow on every call. Each
   earlier day's payments bear their share under their own day's terms, and the principal that's left
   bears its share of this day's charges. What's owed is never negative, and never above the slip's
   amount for someone whose every payment is on time. Business days are Monday to Friday, less the
   listed holidays.
-- **The status follows from those.** A slip is judged on the first day of payment when the payments
-  so far cover the principal less the discount, or else on the last. A day with no terms, or after a
-  cancellation, is passed over, and if all are, the first is taken. A slip is underpaid, paid or
-  overpaid exactly when its payments add up to less than was owed on that day, the same or more, and
-  the difference is exact. One that's neither paid nor cancelled is lapsed exactly when it has a
-  lapse with no registration confirmed on a later day. Telling apart the other three statuses of an
-  unpaid slip with no confirmed registration is only tested.
-- **Nothing dated after the as-of day is in a slip's history,** from which its status and amounts
-  are worked out, and nothing dated earlier is left out. A slip is reported exactly when it has
-  something by then. Passing the option's date on is only tested.
+- **A slip is underpaid, paid or overpaid** exactly when its payments add up to less than, the same
+  as or more than was owed on the day judged, and the difference is exact. That's the first day of
+  payment when the payments so far cover the principal less the discount, or else the last. A day is
+  passed over if there were no terms, or if a cancellation from an earlier day stood. If every day
+  of payment is passed over, the first decides between "paid after cancellation" and "paid on unknown
+  terms".
+- **A slip with no payment that counts** is cancelled exactly when a cancellation stands. Otherwise
+  it's lapsed if it has a lapse with no registration confirmed on a later day, or else open if it has
+  terms. Telling apart "awaiting registration", "registration rejected" and "unknown terms" is only
+  tested.
+- **A payment under other terms marks its slip,** exactly when its T gives another due date or amount
+  than was in force on its day. That includes a payment that a reversal has undone.
+- **Unknown holidays mark a slip.** A day's holidays are unknown if the tables list none in its year,
+  or in the year of an earlier deadline then in force (the due date or a discount's last day). An
+  underpaid or overpaid slip is marked if that's so of a day of payment up to the one judged, unless
+  that day is passed over. A slip with a balance above zero and no fixed debt is marked if it's so of
+  one of those days or of the as-of day. No other slip is marked. A year with one holiday listed is
+  taken to have them all.
+
+### The as-of day
+
+- **A slip's history has nothing dated after the as-of day,** and loses nothing else to it. Its status
+  and amounts are worked out from that history, and it's reported exactly when the history has
+  something. Files are read in full first, so a later answer can still cause an earlier one with the
+  same sequence number to be set aside. Passing the option's date on is only tested.
 - **A balance is the fixed debt, or else what's owed on the as-of day, less the payments.** It's
-  never negative, it's empty exactly when there are no terms, and it's 0.00 if a cancellation
-  stands. It's late exactly when it's above zero and a business day has gone by from the due date
-  on. If that day's payments grow by exactly a balance above zero, the slip is paid. That one more
-  payment in a return makes them grow so is only tested, and NOTES.md has an exception
-  under Reversals.
-- **A payment under other terms is marked,** exactly when it counts and its T gives another due date
-  or amount than was in force on its day.
-- **Unknown holidays are marked.** A day's holidays are unknown if the tables list none in its year,
-  or in that of an earlier due date or discount's last day that was then in force. An underpaid or
-  overpaid slip is marked if that's so of a day of payment up to the one judged, unless it's passed
-  over. A slip whose balance is above zero and not fixed is marked if it's so of one of those days
-  or of the as-of day. No other is marked. A year with one holiday listed is taken to have them all.
+  never negative. It's empty exactly when there are no terms, and otherwise 0.00 if a cancellation
+  stands. It's late exactly when it's above zero and a business day has gone by, counting the due date
+  but not the as-of day.
+- **Paying a balance leaves the slip paid,** if the balance is above zero and that day's payments grow
+  by exactly as much. That one more payment in a return makes them grow so is only tested, and
+  NOTES.md has an exception under Reversals.
 
 ## What's only tested
 
