@@ -1,11 +1,7 @@
 # Notes
 
 ## Open questions
-Each of these was decided here, and the owner should confirm it. The missing numbers are settled.
-
-- **20. Is the last record of a trimmed file padded, if the file may have been cut there?** Not where blanks could stand for something else: a P or a T that ends before column 57 (the slip's number), an R before column 89 (its discounts and fine), or a file's trailer before column 29 (its count). Those are damaged, as before. The ticket would pad them, but then a cut-short copy could cancel slip 1 for slip 12, or register a slip without its fine, against rules 3 and 10. The price is that a sound R with no fine is set aside too, if its file ends there with no trailers.
-- **21. Is a trimmed record that's valid UTF-8 counted in characters or in bytes?** In characters. A file in UTF-8 whose records were filled to 240 *bytes* is read by bytes while it has its blanks. Once it's trimmed nothing shows that, so the fields after an accented letter are misread. Does any customer or the bank write such files?
-- **22. Which cut-short copies of a trimmed file can't be told from a sound one?** Two kinds, and both are read as the ticket says, though they stretch rule 10. One is cut after its trailer's count. It has every record, so it's taken as whole, and like any whole copy it goes by its own name among files with the same header. The other is cut before the only records that end in a blank. Its original isn't trimmed, and is set aside whole, as when it's itself cut among a record's blanks. So that's taken as a copy that's cut before the damage.
+There are none. Questions 1 to 22 are settled.
 
 ## Rules that must always hold
 1. A change that I asked for takes effect only when a return confirms it, and never before that day.
@@ -17,11 +13,11 @@ Each of these was decided here, and the owner should confirm it. The missing num
 7. The order in which I name the files makes no difference.
 8. A lapse never lowers what a payer owes, and never hides an unanswered instruction.
 9. Lines that weren't read are never applied.
-10. Adding a cut-short copy of an instruction file changes no slip's status, amounts or number of unanswered instructions. The one exception is under Files.
+10. Adding a cut-short copy of an instruction file changes no slip's status, amounts or number of unanswered instructions. The exceptions are under Files.
 11. Paying exactly a balance above zero, on its day, leaves the slip paid. The one exception is under Reversals.
 12. A payment that's been undone never counts, and one reversal undoes at most one payment.
 13. Nothing dated after the as-of day changes a slip's status or amounts. The one exception is under The as-of day.
-14. A good file gives the same report and exit code with its trailing blanks or without them.
+14. A good file gives the same report and exit code with its trailing blanks or without them. The one exception is under Files.
 
 ## Other rules
 ### Amounts
@@ -70,7 +66,9 @@ Each of these was decided here, and the owner should confirm it. The missing num
 ### Files
 - A registration with an empty *nosso número* is set aside, so the bank may not choose a slip's number.
 - A record has exactly 240 characters, in Latin-1 or UTF-8. Blank lines are skipped.
-- A file is trimmed if none of its records ends in a blank, which is a space. Line endings and blank lines don't count. Its short records are read as if filled with blanks to 240 characters, with no problem or mark, except as in question 20. In any other file a short record is damaged, and a long one always is.
+- A file is trimmed if none of its records ends in a blank, which is a space. Line endings and blank lines don't count. Its short records are read as if filled with blanks to 240 characters, with no problem or mark. In any other file a short record is damaged, and a long one always is.
+- A trimmed file's last record may have been cut, so it's damaged where blanks could stand for something else: a P or a T that ends before column 57 (the slip's number), an R before column 89 (its discounts and fine), or a file's trailer before column 29 (its count). That includes a sound R with no fine, if its file ends there.
+- A trimmed record in UTF-8 is counted in characters. A file in UTF-8 whose records were filled to 240 *bytes* is read by bytes while it has its blanks, but once it's trimmed the fields after an accented letter are misread. That's the exception to rule 14.
 - A T needs its U, and a registration's P needs its Q. Other instructions may be a P alone. Segments S and Y are ignored.
 - A registration or a discount with no R is set aside if the next record is damaged or missing, since that may have been its R.
 - Damage, or a code that isn't in the tables, sets aside only that instruction or answer. A wrong count of records, a batch or a file with no trailer, and a batch's header or any trailer of the wrong length are reported, and the file's good records still count. A bad file header sets aside the whole file, and nothing after the trailer is read. Lines that are set aside or unread bring no slip into being.
@@ -79,5 +77,6 @@ Each of these was decided here, and the owner should confirm it. The missing num
 - A payment in a second file is the same one if its day, code, amount, repeated terms and reasons all are. If only the code, the terms or the reasons differ, it counts as a second payment, and the slip is marked for review.
 - Among files whose headers have the same date, time and sequence number, an instruction counts as many times as any one of them has it, and the first file by name is preferred. The history shows the others as repeats that aren't counted, with no mark.
 - A cut-short copy takes its original's turn among those files, so a file that comes before the original by name is preferred to both.
-- If an instruction is damaged in the original, and a copy is cut just before the damage, the copy's P counts if it can stand alone. That's the exception to rule 10, and question 22 says how it applies to trimmed files. The slip is marked for review with or without the copy.
+- If an instruction is damaged in the original, and a copy is cut just before the damage, the copy's P counts if it can stand alone. That's an exception to rule 10. The slip is marked for review with or without the copy.
+- Two kinds of cut-short copy can't be told from a sound trimmed file, and are the other exceptions to rule 10. One that's cut after its trailer's count is taken as whole, so it goes by its own name among files with the same header. One that's cut before the only records that end in a blank is read as a copy that's cut before the damage, though its original isn't trimmed and is set aside whole.
 - Files go in the order of their headers' dates, sequence numbers and times, and then of their names.
