@@ -1164,3 +1164,39 @@ test "a T that's cut within its slip's number marks no other slip" with scenario
       == sheet_of(["open,1000.00,2026-03-10,,,,,,,"])
   })
 }
+
+const with_balance = ",balance,days_late"
+
+test "a write-off between a payment and its reversal cancels nothing, unless it was asked for"
+    with scenarios {
+  with_small_tables(() => {
+    open_slips(7)
+    receive("03-09", 2, [answer("09", 4, "2026-03-09", reasons: "09")])
+    send("03-10", 2, [instruction("02", 5)])
+    paying = List.filled_by(7, i => answer("06", i + 1, usual_due, 100_000))
+    receive("03-10", 3, paying + [1, 7].map(n => answer("09", n, usual_due, reasons: "09")))
+    receive("03-11", 4, [
+      answer("09", 5, "2026-03-11"),
+      answer("09", 6, "2026-03-11", reasons: "09"),
+    ])
+    bouncing = List.filled_by(6, i => answer("44", i + 1, "2026-03-12", 100_000))
+    receive("03-12", 5, bouncing + [answer("09", 2, "2026-03-12", reasons: "09")])
+    receive("03-13", 6, [answer("09", 3, "2026-03-13", reasons: "09")])
+    receive("03-18", 7, [answer("06", 6, "2026-03-18", 102_267)])
+    files = "a.rem b.ret 0309.ret 0310.rem 0310.ret 0311.ret 0312.ret 0313.ret 0318.ret"
+    expect run_command("-t t --csv --as-of 2026-06-10 {files}") == CommandResult {
+      stdout: sheet_of(
+        [
+          "open,1000.00,2026-03-10,,,,,,,write_off_in_doubt,1050.67,92",
+          "open,1000.00,2026-03-10,,,,,,,write_off_in_doubt,1050.67,92",
+          "cancelled,1000.00,2026-03-10,,,,,,,,0.00,",
+          "cancelled,1000.00,2026-03-10,,,,,,,,0.00,",
+          "cancelled,1000.00,2026-03-10,,,,,,,,0.00,",
+          "paid,1000.00,2026-03-10,2026-03-18,1022.67,1022.67,,,,write_off_in_doubt,0.00,",
+          "paid,1000.00,2026-03-10,2026-03-10,1000.00,1000.00,,,,,0.00,",
+        ],
+        with_balance,
+      ),
+    }
+  })
+}
