@@ -16,8 +16,17 @@ table Sum | cents: Int {
   all_due | 1_000
 }
 
-// The bank confirms each change on the day that it's asked for.
-type Deed = pay(Sum) | pay_too(Sum) | bounce(Sum) | register | rebate(Sum) | extend | cancel
+// The bank confirms each change on the day that it's asked for. Nobody asks for a `write_off`.
+type Deed =
+  | pay(Sum)
+  | pay_too(Sum)
+  | bounce(Sum)
+  | register
+  | rebate(Sum)
+  | extend
+  | cancel
+  | write_off
+
 type MarchDay = Int where 3 <= it <= 19
 data Entry { day: MarchDay, deed: Deed }
 type Entries = List<Entry> where it.size <= 12
@@ -43,6 +52,7 @@ fn history_of(entries: [Entry]) -> History {
       :rebate(sum) => (:grant_rebate(sum.cents), "12", 0)
       :extend => (:change_due_date(march(16)), "14", 0)
       :cancel => (:cancel, "09", 0)
+      :write_off => (none, "09", 0)
     }
 
     if change is some(wanted) { requests.push(asked(day, wanted)) }
@@ -62,9 +72,10 @@ fn so_far(entries: Entries, is_opened: Bool, last: MarchDay) -> List<Entry> {
   opening + entries.filter(entry => entry.day <= last)
 }
 
-// The day and the amount of each payment that isn't undone, and whether a reversal is in doubt.
-fn surviving(entries: [Entry]) -> (List<(Int, Int)>, Bool) {
-  var payments = List<(Int, Int)>(), has_doubt = false
+// The day and the amount of each payment that isn't undone, the days from each that is to its
+// reversal, and whether a reversal is in doubt.
+fn surviving(entries: [Entry]) -> (List<(Int, Int)>, Set<Int>, Bool) {
+  var payments = List<(Int, Int)>(), bouncing = Set<Int>(), has_doubt = false
   in_order = entries.sorted_by(entry => entry.day)
   for entry in in_order {
     if entry.deed is :pay(sum) | :pay_too(sum) { payments.push((entry.day, sum.cents)) }
@@ -76,9 +87,10 @@ fn surviving(entries: [Entry]) -> (List<(Int, Int)>, Bool) {
     if Set.of(days).size != 1 { has_doubt = true }
     day = days.filter(each => each < entry.day).max() else days.first() else continue
     _ = payments.remove(payments.find((day, sum.cents)) else panic("it was just found"))
+    for between in day..=entry.day { bouncing.add(between) }
   }
 
-  (payments, has_doubt)
+  (payments, bouncing, has_doubt)
 }
 
 // `borne` is the charges that the payments so far have borne, and `judged` is a day and its debt.
@@ -131,7 +143,7 @@ fn Model.change(edit self, deed: Deed, day: Int) {
     :rebate(sum) => @principal = 1_000 - sum.cents
     :extend => @due = 16
     :cancel => @cancelled = @cancelled else day
-    :pay(_) | :pay_too(_) | :bounce(_) => {}
+    :pay(_) | :pay_too(_) | :bounce(_) | :write_off => {}
   }
 }
 
@@ -146,16 +158,13 @@ fn Model.pay(edit self, cents: Int, day: Int) {
   @has_paid = true
 }
 
-test "the day judged, the debt and the balance are the model's" (
-  entries: Entries,
-  is_opened: Bool,
-  last: MarchDay,
-) {
-  happened = so_far(entries, is_opened, last)
-  (payments, has_doubt) = surviving(happened)
+fn expect_the_model(happened: [Entry], last: MarchDay) {
+  (payments, bouncing, has_doubt) = surviving(happened)
+  write_offs = happened.filter(entry => entry.deed is :write_off).map(entry => Int(entry.day))
   var model = Model {}, owed_today = 0
   for day in 3..=last {
     for entry in happened.filter(entry => entry.day == day) { model.change(entry.deed, day) }
+    if write_offs.has(day) and not bouncing.has(day) { model.change(:cancel, day) }
     owed_today = model.owed(day)
     today = payments.filter(each => each.0 == day)
     if not today.is_empty() { model.pay(today.sum(each => each.1), day) }
@@ -176,6 +185,30 @@ test "the day judged, the debt and the balance are the model's" (
   expect slip.balance?.amount == if model.is_registered { i128(left) } else { none }
   is_late = model.is_registered and left > 0 and model.is_late(last)
   expect slip.balance?.days_late == if is_late { last - model.due } else { none }
+}
+
+test "the day judged, the debt and the balance are the model's" (
+  entries: Entries,
+  is_opened: Bool,
+  last: MarchDay,
+) {
+  expect_the_model(so_far(entries, is_opened, last), last)
+}
+
+// Drawn entries seldom have a payment, its reversal and a write-off, so this adds them.
+test "so they are with a write-off before, during or after a bounce" (
+  entries: Entries,
+  paid: MarchDay,
+  bounced: MarchDay,
+  written_off: MarchDay,
+) {
+  added: List<Entry> = [
+    Entry { day: paid, deed: :pay(:all_due) },
+    Entry { day: bounced, deed: :bounce(:all_due) },
+    Entry { day: written_off, deed: :write_off },
+  ]
+
+  expect_the_model(so_far(entries, true, 19) + added, 19)
 }
 
 // Adds a payment of the slip's balance, in the file of the as-of day.

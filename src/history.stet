@@ -153,6 +153,13 @@ spec fn History.confirmed_on(self, r: Int) -> Day? {
   if answer.outcome.effect is :confirmation | :write_off { answer.day } else { none }
 }
 
+// Says that `day` is from a payment's day to that of the reversal that undid it.
+spec fn History.is_during_bounce(self, day: Day) -> Bool {
+  any p in 0..@answers.size {
+    @undone_by[p] is some(r) and @answers[p].day <= day <= @answers[r].day
+  }
+}
+
 spec fn History.is_unasked_cancellation(self, a: Int) -> Bool {
   @answers[a].outcome.effect is :write_off
     and not @answers[a].is_lapse
@@ -291,6 +298,11 @@ pub fn History.standing_on(self, day: Day) -> Standing {
   claim if result.cancelled is some(since) { @is_cancelled(since, day) }
   claim every since: Day {
     if @is_cancelled(since, day) { result.cancelled is some(first) and first <= since }
+  }
+
+  // While the bank was counting on a payment that bounced, only a request can have ended the debt.
+  claim if result.cancelled is some(since) and @is_during_bounce(since) {
+    any r in 0..@requests.size { @requests[r].change is :cancel and @confirmed_on(r) == since }
   }
 
   standing_on(@steps(), day)
