@@ -18,6 +18,7 @@ There are none. Questions 1 to 22 are settled.
 12. A payment that's been undone never counts, and one reversal undoes at most one payment.
 13. Nothing dated after the as-of day changes a slip's status or amounts. The one exception is under The as-of day.
 14. A good file gives the same report and exit code with its trailing blanks or without them. The one exception is under Files.
+15. An unasked write-off between a payment and its reversal never wipes out a debt in silence.
 
 ## Other rules
 ### Amounts
@@ -29,7 +30,7 @@ There are none. Questions 1 to 22 are settled.
 - A discount with no date lasts until the due date, wherever that moves. Of several, the payer gets the best that still stands.
 - A discount is fixed, a percentage or an amount for each calendar day before the due date (codes 1 to 3). An instruction with any other kind, in another currency, or due "at sight" is set aside.
 - A new discount or rebate replaces the old. A new registration replaces all the terms and undoes a cancellation. A change that's confirmed on an earlier day than the registration has no effect.
-- Nothing is owed from the day after a cancellation, even if the bank made it unasked.
+- Nothing is owed from the day after a cancellation, even if the bank made it unasked, except as under Reversals.
 - What was paid is the U's amount paid, before the bank's fees. The bank's own figures for the charges aren't used.
 
 ### Instalments
@@ -44,7 +45,8 @@ There are none. Questions 1 to 22 are settled.
 - In order of day, each reversal undoes one counted payment that isn't yet undone and has its U's amount paid: the latest from an earlier day, or else from its own. Within a day, the latest is the last in the order of the files and their lines.
 - If a balance is paid on the day of a reversal that has the same amount and fits nothing else, the reversal undoes that payment, so the slip isn't paid. That's the exception to rule 11.
 - Status and amounts are then as if that payment had never been made, though `similar_payments` and `terms_differ` still see it.
-- A slip is marked `reversal_in_doubt`, after its other marks, if a reversal fits no payment, or payments of different days. A payment from a later day doesn't fit, and nor does one that's already undone.
+- A write-off that answers no request and isn't a lapse cancels nothing if it's dated from a payment's day to the day of the reversal that undoes that payment, both included. The slip is marked `write_off_in_doubt`, whatever its status, after all other marks. As of a day before the reversal, the write-off stands, with no mark.
+- A slip is marked `reversal_in_doubt`, after its other marks but `write_off_in_doubt`, if a reversal fits no payment, or payments of different days. A payment from a later day doesn't fit, and nor does one that's already undone.
 
 ### The as-of day
 - `--as-of` reports the position at the end of a day, past or future. Instructions and answers dated later are left out, as are slips that have nothing else. Every problem in the files is still listed.

@@ -26,7 +26,8 @@ A short record in any other file is damaged, and so is a long one in any file.
 A slip may be paid in instalments. Each bears its share of its own day's fine and interest, until
 the payments cover the principal less that day's discount, which fixes the debt. The slip is judged
 on that day, or else on its last day of payment. A payment that a reversal undoes, such as a bounced
-cheque, doesn't count.
+cheque, doesn't count. If the bank wrote the slip off unasked, from the day of that payment to the day
+of its reversal, that cancels nothing, and the slip is marked `write_off_in_doubt`.
 
 With `--csv` there's one row for each slip, and problems in the files go to standard error. Its
 `amount` and `due` are the latest confirmed, while `paid_on` is the day judged, and `owed` is as of
@@ -52,7 +53,7 @@ above zero:
 | open | Registered, and not paid, lapsed or cancelled |
 | lapsed | Written off for its age, with no registration confirmed on a later day, and neither paid nor cancelled. The debt stands, so a payment is judged by the terms as usual |
 | paid, underpaid, overpaid | Its payments, compared with what was owed on the day judged |
-| cancelled, paid after cancellation | Written off, on request or by the bank, and not for a lapse |
+| cancelled, paid after cancellation | Written off, on request or by the bank, and not for a lapse or a payment that bounced |
 | awaiting registration, registration rejected | No return has confirmed its registration |
 | unknown terms | The files mention it, but have no request to register it |
 | paid on unknown terms | Paid with no confirmed registration, so what was owed isn't known |
@@ -154,6 +155,9 @@ writing the reports are only tested.
 - **A cancellation stands until the slip is registered again.** It's either a confirmed request to
   cancel, or an unasked write-off that isn't a lapse. If several stand, the first gives the day. A
   write-off is a lapse exactly when the tables say so of one of its reasons.
+- **A bounced payment's write-off leaves the debt.** From a payment's day to the day of the reversal
+  that undoes it, only a confirmed request cancels a slip. An unasked write-off on one of those days
+  marks the slip, unless it's a lapse.
 
 ### Payments and status
 
@@ -211,8 +215,8 @@ writing the reports are only tested.
 - Generated histories are compared with a model of a bank that confirms, rejects and loses requests.
   Others are compared with themselves less their lapses, which mustn't change what's owed or
   unanswered.
-- Generated instalments, reversals and changes are compared with a model that goes a day at a time.
-  Each is also given one more payment, of its balance.
+- Generated instalments, reversals, write-offs and changes are compared with a model that goes a day
+  at a time. Each is also given one more payment, of its balance.
 - test/large.py checks 333,325 slips, the most that fit in one instruction file with their fines,
   against amounts worked out in Python, and then their balances after half have bounced. The program
   takes about 5 s and 850 MB for those 3 million lines. test/trimmed.py compares the reports on an

@@ -172,6 +172,7 @@ fn expect_the_model(happened: [Entry], last: MarchDay) {
 
   slip = slip_as_of(history_of(happened), last)
   expect slip.doubts().has(:reversal_in_doubt) == has_doubt
+  expect slip.doubts().has(:write_off_in_doubt) == write_offs.any(day => bouncing.has(day))
   expect slip.settlement?.paid == if model.has_paid { i128(model.paid) } else { none }
   if model.judged is some((day, debt)) {
     expect slip.settlement?.day == march(day) and slip.settlement?.owed() == i128(debt)

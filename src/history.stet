@@ -103,6 +103,39 @@ pub fn History.payments(self) -> List<Answer> {
   payments
 }
 
+// From a payment's day to that of the reversal that undid it. Some banks write off what's been
+// paid, so a write-off on one of those days may have been for the payment.
+data Bounce { paid: Day, undone: Day }
+
+fn Bounce.spans(self, day: Day) -> Bool { @paid <= day <= @undone }
+
+fn History.bounces(self) -> List<Bounce> {
+  claim every day: Day {
+    result.any(bounce => bounce.spans(day)) == @is_during_bounce(day)
+  }
+
+  var bounces = List<Bounce>()
+  for p, payment in @answers {
+    if @undone_by[p] is some(r) {
+      bounces.push(Bounce { paid: payment.day, undone: @answers[r].day })
+    }
+  }
+
+  bounces
+}
+
+// A write-off that answers no request and isn't a lapse.
+fn History.is_unasked_write_off(self, a: Size) -> Bool {
+  @answers[a].outcome.effect is :write_off and not @answers[a].is_lapse and @request_for(a) is none
+}
+
+pub fn History.has_write_off_in_doubt(self) -> Bool {
+  bounces = @bounces()
+  any a, answer in @answers {
+    @is_unasked_write_off(a) and bounces.any(bounce => bounce.spans(answer.day))
+  }
+}
+
 pub fn History.has_reversal_in_doubt(self) -> Bool {
   any a in 0..@answers.size {
     @answers[a].outcome.effect is :reversal and is_in_doubt(@answers, @undone_by, a)
@@ -154,7 +187,7 @@ spec fn History.confirmed_on(self, r: Int) -> Day? {
 }
 
 // Says that `day` is from a payment's day to that of the reversal that undid it.
-spec fn History.is_during_bounce(self, day: Day) -> Bool {
+pub spec fn History.is_during_bounce(self, day: Day) -> Bool {
   any p in 0..@answers.size {
     @undone_by[p] is some(r) and @answers[p].day <= day <= @answers[r].day
   }
@@ -163,6 +196,7 @@ spec fn History.is_during_bounce(self, day: Day) -> Bool {
 spec fn History.is_unasked_cancellation(self, a: Int) -> Bool {
   @answers[a].outcome.effect is :write_off
     and not @answers[a].is_lapse
+    and not @is_during_bounce(@answers[a].day)
     and every found in @matches { found != a }
 }
 
@@ -207,8 +241,9 @@ pub fn History.steps(self) -> List<Step> {
     }
   }
 
+  bounces = @bounces()
   for a, answer in @answers {
-    if answer.outcome.effect is :write_off and not answer.is_lapse and @request_for(a) is none {
+    if @is_unasked_write_off(a) and not bounces.any(bounce => bounce.spans(answer.day)) {
       steps.push(Step { day: answer.day, rank: @requests.size, change: :cancel })
     }
   }

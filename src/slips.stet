@@ -26,16 +26,17 @@ pub type Status =
   | unknown_terms
 
 // A reason why the status may be wrong.
-pub table Doubt     | message: Str {
-  records_set_aside | "some of its records were set aside"
-  unmatched_answer  | "an answer fits no instruction"
-  guessed_match     | "an answer fits more than one instruction"
-  repeated_answer   | "an answer came in more than one file"
-  similar_payments  | "payments of the same day and amount were counted from different files"
-  registered_again  | "it was registered more than once"
-  holidays_unknown  | "the tables have no holidays for the year of its payment or of an earlier deadline"
-  terms_differ      | "a payment repeats other terms than those in force"
-  reversal_in_doubt | "a reversal fits no payment, or payments of different days"
+pub table Doubt      | message: Str {
+  records_set_aside  | "some of its records were set aside"
+  unmatched_answer   | "an answer fits no instruction"
+  guessed_match      | "an answer fits more than one instruction"
+  repeated_answer    | "an answer came in more than one file"
+  similar_payments   | "payments of the same day and amount were counted from different files"
+  registered_again   | "it was registered more than once"
+  holidays_unknown   | "the tables have no holidays for the year of its payment or of an earlier deadline"
+  terms_differ       | "a payment repeats other terms than those in force"
+  reversal_in_doubt  | "a reversal fits no payment, or payments of different days"
+  write_off_in_doubt | "a write-off may or may not have ended the debt"
 }
 
 // `standing` is the latest. `problems` has those of the slip's records that were set aside or
@@ -231,6 +232,13 @@ pub fn Slip.doubts(self) -> List<Doubt> {
       and is_in_doubt(@history.answers, @history.undone_by, a)
   }
 
+  claim result.has(:write_off_in_doubt) == any a, answer in @history.answers {
+    answer.outcome.effect is :write_off
+      and not answer.is_lapse
+      and @history.is_during_bounce(answer.day)
+      and every found in @history.matches { found != a }
+  }
+
   Doubt.all.filter(doubt => @has_doubt(doubt))
 }
 
@@ -247,5 +255,6 @@ fn Slip.has_doubt(self, doubt: Doubt) -> Bool {
       @balance_lacks_holidays or (@lacks_holidays and @status() is :underpaid | :overpaid)
     :terms_differ => history.has_payment_under_other_terms()
     :reversal_in_doubt => history.has_reversal_in_doubt()
+    :write_off_in_doubt => history.has_write_off_in_doubt()
   }
 }

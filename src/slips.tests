@@ -144,12 +144,21 @@ test "a payment is undone once, and then fits no other reversal" {
   expect left_by([payment(4, 5), reversal(5, 5), reversal(6, 5), payment(7, 5)]) == ([7], true)
 }
 
-test "a payment that's been undone still gives its marks, and a reversal's comes last" {
+test "a payment that's been undone still gives its marks, and a reversal's comes after them" {
   first = Answer { ..payment(5, 1), echo: Echo { amount: 7 } }
   second = Answer { ..payment(5, 1), place: place(6) }
   found = registered([], [first, second, reversal(7, 1), reversal(8, 1), reversal(9, 1)])
   expect found.status() == :open
   expect found.doubts() == [:similar_payments, :terms_differ, :reversal_in_doubt]
+}
+
+test "a write-off's mark comes after a reversal's, and a lapse during a bounce has none" {
+  bounce = [payment(5, 1), reversal(7, 1), reversal(8, 1)]
+  expect registered([], bounce + [answered(6, "09")]).doubts()
+    == [:reversal_in_doubt, :write_off_in_doubt]
+
+  lapsed = registered([], bounce + [Answer { ..answered(6, "09"), is_lapse: true }])
+  expect lapsed.status() == :lapsed and lapsed.doubts() == [:reversal_in_doubt]
 }
 
 test "the payer is the one whose registration was confirmed" {
