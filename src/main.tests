@@ -1200,3 +1200,93 @@ test "a write-off between a payment and its reversal cancels nothing, unless it 
     }
   })
 }
+
+test "a reasons table with no meanings is refused if it has another heading" with scenarios {
+  with_small_tables(() => {
+    open_slips(1)
+    heading = each("Meaning", "meanings", "")
+    write_file("t/reasons.csv", "group,code,description,{heading}\nsettlement,13,Prazo,lapse\n")
+    expect run_command("-t t --csv a.rem b.ret") == CommandResult {
+      exit_code: 2,
+      stderr: "reconcile: reasons.csv: it has the heading \"{heading}\", but no \"meaning\"\n",
+    }
+  })
+}
+
+test "a write-off with a reason that the tables lack is marked, unless it's a lapse"
+    with scenarios {
+  with_small_tables(() => {
+    write_file(
+      "t/reasons.csv",
+      """
+        group,code,description,meaning,notes
+        settlement,09,Comandada pelo banco,,
+        Settlement,13,Decurso de prazo,lapse,
+        settlement,14,Prazo vencido,lapse,from the manual
+        """,
+    )
+    open_slips(7)
+    receive("03-10", 2, [answer("06", 7, usual_due, 100_000, reasons: "77")])
+    send("05-08", 2, [instruction("02", 6)])
+    reasons = ["13", "0977", "7714", "", "09", "77"]
+    receive(
+      "05-11",
+      3,
+      List.filled_by(6, i => answer("09", i + 1, "2026-05-11", reasons: reasons[i])),
+    )
+    files = "a.rem b.ret 0310.ret 0508.rem 0511.ret"
+    expect run_command("-t t --csv --as-of 2026-06-10 {files}") == CommandResult {
+      stdout: sheet_of(
+        [
+          "cancelled,1000.00,2026-03-10,,,,,,,write_off_in_doubt,0.00,",
+          "cancelled,1000.00,2026-03-10,,,,,,,write_off_in_doubt,0.00,",
+          "lapsed,1000.00,2026-03-10,,,,,,,,1050.67,92",
+          "cancelled,1000.00,2026-03-10,,,,,,,,0.00,",
+          "cancelled,1000.00,2026-03-10,,,,,,,,0.00,",
+          "cancelled,1000.00,2026-03-10,,,,,,,write_off_in_doubt,0.00,",
+          "paid,1000.00,2026-03-10,2026-03-10,1000.00,1000.00,,,,,0.00,",
+        ],
+        with_balance,
+      ),
+    }
+  })
+}
+
+test "the report on write-offs that are in doubt" with scenarios {
+  with_small_tables(() => {
+    open_slips(2)
+    receive("03-10", 2, [
+      answer("06", 1, usual_due, 100_000),
+      answer("09", 1, usual_due, reasons: "09"),
+    ])
+    receive("03-12", 3, [answer("44", 1, "2026-03-12", 100_000)])
+    receive("05-11", 4, [answer("09", 2, "2026-05-11", reasons: "14")])
+    expect run_command("-t t a.rem b.ret 0310.ret 0312.ret 0511.ret") == CommandResult {
+      stdout: """
+        001/1234/56789/1 PAYER 1: open
+          2026-03-02 sent a.rem:3 01 Entrada (1000.00 due 2026-03-10; {usual_charges}), confirmed by b.ret:3
+          2026-03-03 bank b.ret:3 02 Entrada confirmada
+          2026-03-10 bank 0310.ret:3 06 Liquidacao (paid 1000.00), reversed by 0312.ret:3
+          2026-03-10 bank 0310.ret:5 09 Baixa (09 Comandada pelo banco)
+          2026-03-12 bank 0312.ret:3 44 Cheque devolvido (reversed 1000.00)
+          Terms in force: 1000.00 due 2026-03-10; {usual_charges}.
+          Review: a write-off may or may not have ended the debt.
+
+        001/1234/56789/2 PAYER 2: cancelled
+          2026-03-02 sent a.rem:6 01 Entrada (1000.00 due 2026-03-10; {usual_charges}), confirmed by b.ret:5
+          2026-03-03 bank b.ret:5 02 Entrada confirmada
+          2026-05-11 bank 0511.ret:3 09 Baixa (14 unknown reason)
+          Review: a write-off may or may not have ended the debt.
+
+        Slips: 2
+          open: 1
+          cancelled: 1
+        Underpaid in all: 0.00
+        Unanswered instructions: 0
+        Slips to review: 2
+        Problems in the files: 0
+
+        """,
+    }
+  })
+}
