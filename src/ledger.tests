@@ -1,5 +1,7 @@
 import ./dates { day }
-import ./example_tables { example_tables }
+import ./example_tables {
+  example_tables, holidays_csv, instructions_csv, outcomes_csv, reasons_csv,
+}
 import ./requests { Change }
 import ./samples { clause, file_lines, joined, p, put, q, segment, t, trimmed, u }
 import ./settlement { Settlement }
@@ -128,6 +130,30 @@ test "a file that isn't CNAB doesn't stop the others" {
   found = reconciled(["hello"] + opening_files())
   expect found.slips.size == 2
   expect found.problems == [Problem { file: "file0", line: 1, fault: :no_header }]
+}
+
+// Every way of losing one of a table's lines, or of losing, changing or adding one character.
+fn mistyped(table: Str) -> List<Text> {
+  var versions = table.lines().map(line => table.replace("{line}\n", ""))
+  for at, byte in table.bytes {
+    if byte >= 0x80 { continue }
+    for typed in ["", "X", " {Char(byte)}"] { versions.push(table[..at] + typed + table[at + 1..]) }
+  }
+
+  versions
+}
+
+test "no mistake in typing the tables makes a lapse wipe out a debt in silence" {
+  lapse = returns(20, [put(t("09", "1", march(10), 100_000), 214, "13"), u("09", march(20), 0)])
+  versions = mistyped(outcomes_csv).map(outcomes => (outcomes, Text(reasons_csv)))
+    + mistyped(reasons_csv).map(reasons => (Text(outcomes_csv), reasons))
+  for (outcomes, reasons) in versions {
+    var ledger =
+      Ledger(Tables.parse(instructions_csv, outcomes, reasons, holidays_csv) catch _ { continue })
+    for index, text in opening_files() + [lapse] { ledger.add_file("file{index}", text) }
+    slip = ledger.reconcile(day(march(20))).slips[0]
+    expect slip.balance?.amount == 101_000 or slip.doubts() != []
+  }
 }
 
 // Next is a model of a bank that answers each request on the next day, or loses it.
