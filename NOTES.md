@@ -18,7 +18,7 @@ There are none. Questions 1 to 22 are settled.
 12. A payment that's been undone never counts, and one reversal undoes at most one payment.
 13. Nothing dated after the as-of day changes a slip's status or amounts. The one exception is under The as-of day.
 14. A good file gives the same report and exit code with its trailing blanks or without them. The one exception is under Files.
-15. An unasked write-off between a payment and its reversal never wipes out a debt in silence.
+15. A write-off with an unknown reason, or an unasked one between a payment and its reversal, never wipes out a debt in silence.
 
 ## Other rules
 ### Amounts
@@ -62,6 +62,7 @@ There are none. Questions 1 to 22 are settled.
 - A rejection passes over a request that a later confirmation needs, if it fits another.
 - Changes that are confirmed on the same day apply in the order in which they were asked for.
 - A slip is also marked for review if a P or a T that names it was set aside or left unread (but not in a skipped copy), or if it was registered twice.
+- A write-off that isn't a lapse, and gives a reason that the tables lack for its group, marks its slip `write_off_in_doubt`, asked for or not, and otherwise acts as any other. One that gives no reason has no mark.
 - An underpaid or overpaid slip is marked `holidays_unknown` if the tables have no holidays for the year of a day of payment up to the one judged, or of a due date or a discount's last day that was in force on such a day and earlier than it. For a balance above zero whose debt isn't fixed, those days and the as-of day are checked, whatever the status. A day that's passed over isn't checked.
 - Whatever its status, a slip is marked `terms_differ` if a counted payment's T gives another due date or amount than was in force on that payment's day. The amount is the slip's own, before any rebate. An empty field, or a day with no terms, gives no mark.
 

@@ -71,7 +71,7 @@ example/tables are a sample, so replace them with the bank's own.
 |-|-|
 | instructions.csv | `code`, `description`, and an `action`: register, change_due_date, grant_discount, cancel_discount, grant_rebate, cancel_rebate, cancel, or other for one that changes no terms |
 | outcomes.csv | `code`, `description`, an `effect` (confirmation, rejection, write_off, payment, reversal or notice), the instruction codes that it `answers`, with spaces between them, and its `reason_group` |
-| reasons.csv | `group`, `code`, `description`, and optionally a `meaning`, which is empty or `lapse`. A write-off with a lapse among its reasons answers no request and cancels nothing. Without the column, nothing lapses |
+| reasons.csv | `group`, `code`, `description`, and optionally a `meaning`, which is empty or `lapse`. A write-off with a lapse among its reasons answers no request and cancels nothing. Without the column, nothing lapses, and the table is refused if it has any heading but the first three, even an empty one. A write-off with a reason that isn't listed for its group marks its slip `write_off_in_doubt`, unless it's a lapse |
 | holidays.csv | `date`, as 2026-04-21 |
 
 [NOTES.md](NOTES.md) has the finer rules, and the questions that are open.
@@ -158,6 +158,9 @@ writing the reports are only tested.
 - **A bounced payment's write-off leaves the debt.** From a payment's day to the day of the reversal
   that undoes it, only a confirmed request cancels a slip. An unasked write-off on one of those days
   marks the slip, unless it's a lapse.
+- **A write-off with an unknown reason marks its slip,** unless another of its reasons makes it a
+  lapse. Nothing but these two kinds of write-off gives the mark `write_off_in_doubt`. Refusing a
+  table whose `meaning` is misspelled is only tested.
 
 ### Payments and status
 
@@ -209,6 +212,9 @@ writing the reports are only tested.
 - Reading the tables, passing each named file to the ledger, that the order of the files doesn't
   matter, and all that the two reports print, including the totals by lateness. Both reports are
   compared with a model, on generated payments that are short, doubled, damaged or sent again.
+- A lapse under the example's outcomes and reasons, with any one line lost, or any one unaccented
+  character lost, replaced or put after a blank. The tables are refused, the debt stands or the slip
+  is marked.
 - The marks for a guessed match and a second registration.
 - Every way of losing lines from a small instruction file, and from a small return. A trimmed
   copy of a small instruction file is cut at every byte.

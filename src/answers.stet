@@ -29,7 +29,10 @@ pub data Answer {
   echo: Echo = Echo {},
   reasons: List<Text> = [],
   is_lapse: Bool = false,
+  has_unknown_reason: Bool = false,
 }
+
+pub fn Answer.could_cancel(self) -> Bool { @outcome.effect is :write_off and not @is_lapse }
 
 // What an answer says about its slip, wherever it's said.
 pub data Event { day: Day, code: Text, paid: Cents, echo: Echo, reasons: List<Text> }
@@ -104,6 +107,12 @@ pub fn Answer.parse(run: Run, source: Frozen<Source>, tables: Tables) -> Answer 
       })
   }
 
+  claim if succeeds {
+    result.has_unknown_reason == any code in result.reasons {
+      tables.reasons.get((result.outcome.reason_group, code)) is none
+    }
+  }
+
   // A good pair is never set aside, and no other is used.
   claim succeeds == is_good_pair(run, tables)
 
@@ -133,6 +142,7 @@ pub fn Answer.parse(run: Run, source: Frozen<Source>, tables: Tables) -> Answer 
     paid: if outcome.effect is :payment | :reversal { u.cents(78, "amount paid") } else { 0 },
     echo,
     is_lapse: tables.is_lapse(outcome, reasons),
+    has_unknown_reason: tables.lacks_a_reason(outcome, reasons),
     reasons,
   }
 }

@@ -124,15 +124,16 @@ fn History.bounces(self) -> List<Bounce> {
   bounces
 }
 
-// A write-off that answers no request and isn't a lapse.
 fn History.is_unasked_write_off(self, a: Size) -> Bool {
-  @answers[a].outcome.effect is :write_off and not @answers[a].is_lapse and @request_for(a) is none
+  @answers[a].could_cancel() and @request_for(a) is none
 }
 
+// A reason that the tables lack may have been a lapse.
 pub fn History.has_write_off_in_doubt(self) -> Bool {
   bounces = @bounces()
   any a, answer in @answers {
-    @is_unasked_write_off(a) and bounces.any(bounce => bounce.spans(answer.day))
+    (answer.could_cancel() and answer.has_unknown_reason)
+      or (@is_unasked_write_off(a) and bounces.any(bounce => bounce.spans(answer.day)))
   }
 }
 

@@ -235,8 +235,8 @@ pub fn Slip.doubts(self) -> List<Doubt> {
   claim result.has(:write_off_in_doubt) == any a, answer in @history.answers {
     answer.outcome.effect is :write_off
       and not answer.is_lapse
-      and @history.is_during_bounce(answer.day)
-      and every found in @history.matches { found != a }
+      and (answer.has_unknown_reason
+        or (@history.is_during_bounce(answer.day) and not @history.matches.has(a)))
   }
 
   Doubt.all.filter(doubt => @has_doubt(doubt))

@@ -99,10 +99,20 @@ pub fn Tables.is_lapse(self, outcome: Outcome, reasons: [Text]) -> Bool {
     and reasons.any(code => @reasons.get((outcome.reason_group, code))?.meaning is some(:lapse))
 }
 
+pub fn Tables.lacks_a_reason(self, outcome: Outcome, reasons: [Text]) -> Bool {
+  reasons.any(code => not @reasons.has((outcome.reason_group, code)))
+}
+
 // A spreadsheet that's set up for Brazil separates its cells with semicolons.
+fn separator_of(text: Str) -> csv.Separator {
+  if text.cut('\n').0.has(';') { ';' } else { ',' }
+}
+
 fn rows<T: csv.Csv + Owned>(file: Str, text: Str, allow_missing: [Str] = []) -> List<T> {
-  separator: csv.Separator = if text.cut('\n').0.has(';') { ';' } else { ',' }
-  csv.decode<T>(text, separator, csv.RecordOptions { allow_missing, trim_cells: true }) catch e {
+  csv.decode<T>(text, separator_of(text), csv.RecordOptions {
+    allow_missing,
+    trim_cells: true,
+  }) catch e {
     fail InvalidTable { file, message: "{e}" }
   }
 }
@@ -188,5 +198,19 @@ fn parse_reasons(text: Str) -> Map<(Text, Text), Reason> {
     reasons[key] = Reason { description: row.description, meaning: row.meaning }
   }
 
+  check_for_misspelled_meaning(file, text)
   reasons
+}
+
+// The column may be left out, but then nothing lapses, so no other heading may stand in its place.
+fn check_for_misspelled_meaning(file: Str, text: Str) {
+  reader = csv.named_reader(text, separator_of(text)) catch e {
+    fail InvalidTable { file, message: "{e}" }
+  }
+
+  headings = reader.names.map(name => Text(name.trim_chars(ascii_set(" \t"))))
+  if headings.has("meaning") { return }
+  if headings.first_where(name => name is not "group" | "code" | "description") is some(other) {
+    fail InvalidTable { file, message: "it has the heading \"{other}\", but no \"meaning\"" }
+  }
 }

@@ -32,6 +32,14 @@ test "only a write-off lapses, by a reason of its own group, and only if the tab
   expect not Tables { ..tables, reasons }.is_lapse(written_off, ["13"])
 }
 
+test "a reasons table may have other columns only beside its meanings" {
+  expect parse_reasons("\u{feff}code; group ;description\t\n13;a;x\n").size == 1
+  expect parse_reasons("notes,group,code,description, meaning\n,a,13,x,lapse\n").size == 1
+  expect parse_reasons(
+    each("notes,group,code,description\n", "group;code;description;\na;13;x;\n")
+  ) fails InvalidTable { file: "reasons.csv", .. }
+}
+
 test "a table may be separated by semicolons" {
   instructions = parse_instructions("code;action;description\r\n01;register;Entrada, nova\r\n")
   expect instructions.get("01")?.description == "Entrada, nova"
