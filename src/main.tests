@@ -1,7 +1,7 @@
 // These tests run the real main on a simulated machine that has the files of example/.
 import random
 import server/scenarios { CommandResult, read_file, run_command, start_command, write_file }
-import ./samples { clause, file_lines, joined, p, put, q, segment, t, trimmed, u }
+import ./samples { clause, file_lines, in_latin1, joined, p, put, q, segment, t, trimmed, u }
 
 const example = embed "../example/"
 const example_report: Str = embed "../example/report.txt"
@@ -1288,5 +1288,61 @@ test "the report on write-offs that are in doubt" with scenarios {
 
         """,
     }
+  })
+}
+
+// Rewrites a file, with `name` in each Q and each T.
+fn name_the_payer(file: Str, name: Str, is_trimmed: Bool, is_latin1: Bool) {
+  lines = (read_file(file) else panic("it was written")).lines().map(line => {
+    match line[13] {
+      'Q' => put(line, 34, name + " ".repeat(40 - name.char_count()) + "RUA UM 1")
+      'T' => put(line, 149, name)
+      else => Text(line)
+    }
+  })
+
+  text = if is_trimmed { trimmed(joined(lines)) } else { joined(lines) }
+  write_file(file, if is_latin1 { in_latin1(text) } else { concat([text]) })
+}
+
+test "a payer's name is printed as it's written, and doesn't hide a lapse" with scenarios {
+  name = each("BAR DO ZÉ´S", "JOSÉ\u{a0}LIMA", "JOÃO D'ÁVILA CONCEIÇÃO")
+  (is_trimmed, is_latin1) = (each(true, false), each(true, false))
+  with_small_tables(() => {
+    open_slips(1)
+    receive("05-11", 2, [answer("09", 1, "2026-05-11", reasons: "13")])
+    for file in ["a.rem", "0511.ret"] { name_the_payer(file, name, is_trimmed, is_latin1) }
+    result = run_command("-t t --csv --as-of 2026-06-10 a.rem b.ret 0511.ret")
+    sheet = sheet_of(["lapsed,1000.00,2026-03-10,,,,,,,,1050.67,92"], with_balance)
+
+    // A row with a no-break space has its cells in quotes.
+    expect result.stdout.replace("\"", "") == sheet.replace("PAYER 1", name)
+    expect result.exit_code == 0
+  })
+}
+
+test "nor does it keep a trimmed copy from being recognized" with scenarios {
+  with_small_tables(() => {
+    open_slips(1)
+    for file in ["c.ret", "d.ret"] {
+      _ = write_cnab(file, usual_due, 2, [answer("06", 1, usual_due, 50_000, reasons: "04")])
+      name_the_payer(file, "BAR DO ZÉ´S", is_trimmed: file == "d.ret", is_latin1: true)
+    }
+
+    expect run_command("-t t --csv a.rem b.ret c.ret d.ret") == CommandResult {
+      exit_code: 1,
+      stdout: sheet_of(["underpaid,1000.00,2026-03-10,2026-03-10,1000.00,500.00,500.00,,,"]),
+      stderr: "reconcile: d.ret:1: the file is a copy of c.ret\n",
+    }
+  })
+}
+
+test "a table in Latin-1 may happen to be valid UTF-8" with scenarios {
+  with_example(() => {
+    write_file(
+      "tables/reasons.csv",
+      in_latin1("group,code,description\nrejection,48,CEP É\u{a0}RUIM\n"),
+    )
+    expect run_command("-t tables 0302.rem 0303.ret").stdout.contains("(48 CEP É\u{a0}RUIM)")
   })
 }

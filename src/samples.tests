@@ -2,7 +2,7 @@
 
 // Returns `line` with `text` written over it from a column, counted from 1.
 pub fn put(line: Str, column: Size, text: Str) -> Text {
-  line[..column - 1] + text + line[column - 1 + text.size..]
+  line[..column - 1] + text + line[column - 1 + text.char_count()..]
 }
 
 // From 2026-03-10 to 10032026.
@@ -25,6 +25,8 @@ pub fn joined(lines: [Text]) -> Text { lines.join("\r\n") + "\r\n" }
 
 // The file as a transfer program leaves it, with no blanks at the ends of its lines.
 pub fn trimmed(file: Str) -> Text { joined(file.lines().map(line => Text(line.trim_end()))) }
+
+pub fn in_latin1(text: Str) -> List<u8> { text.char_list().map(c => u8(Int(c))) }
 
 // A P or a T for a slip of account 56789 at branch 1234.
 pub fn first_segment(letter: Str, code: Str, number: Str) -> Text {
