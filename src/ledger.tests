@@ -3,7 +3,7 @@ import ./example_tables {
   example_tables, holidays_csv, instructions_csv, outcomes_csv, reasons_csv,
 }
 import ./requests { Change }
-import ./samples { clause, file_lines, joined, p, put, q, segment, t, trimmed, u }
+import ./samples { clause, file_lines, in_latin1, joined, p, put, q, segment, t, trimmed, u }
 import ./settlement { Settlement }
 import ./slips { Status }
 import ./standing { Standing }
@@ -268,7 +268,7 @@ fn saved(file: Str, how: Saving) -> List<u8> {
   if how.ends_last_line { text.add(how.line_end.text) }
   if how.has_ctrl_z { text.add("\u{1a}") }
   match how.encoding {
-    :latin1 => text.char_list().map(c => u8(Int(c)))
+    :latin1 => in_latin1(text)
     :utf8 => concat([text])
     :utf8_with_mark => concat(["\u{feff}", text])
   }
