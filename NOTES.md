@@ -17,7 +17,7 @@ There are none. Questions 1 to 22 are settled.
 11. Paying exactly a balance above zero, on its day, leaves the slip paid. The one exception is under Reversals.
 12. A payment that's been undone never counts, and one reversal undoes at most one payment.
 13. Nothing dated after the as-of day changes a slip's status or amounts. The one exception is under The as-of day.
-14. A good file gives the same report and exit code with its trailing blanks or without them. The one exception is under Files.
+14. A good file gives the same report and exit code with its trailing blanks or without them. The exceptions are under Files.
 15. A write-off with an unknown reason, or an unasked one between a payment and its reversal, never wipes out a debt in silence.
 
 ## Other rules
@@ -71,7 +71,8 @@ There are none. Questions 1 to 22 are settled.
 - A record has exactly 240 characters, in Latin-1 or UTF-8. Blank lines are skipped.
 - A file is trimmed if none of its records ends in a blank, which is a space. Line endings and blank lines don't count. Its short records are read as if filled with blanks to 240 characters, with no problem or mark. In any other file a short record is damaged, and a long one always is.
 - A trimmed file's last record may have been cut, so it's damaged where blanks could stand for something else: a P or a T that ends before column 57 (the slip's number), an R before column 89 (its discounts and fine), or a file's trailer before column 29 (its count). That includes a sound R with no fine, if its file ends there.
-- A trimmed record in UTF-8 is counted in characters. A file in UTF-8 whose records were filled to 240 *bytes* is read by bytes while it has its blanks, but once it's trimmed the fields after an accented letter are misread. That's the exception to rule 14.
+- A trimmed record in UTF-8 is counted in characters. A file in UTF-8 whose records were filled to 240 *bytes* is read by bytes while it has its blanks, but once it's trimmed the fields after an accented letter are misread. That's an exception to rule 14.
+- A record or a table whose bytes fit both encodings is read by the rule in README.md's Limits. The names that it takes for the wrong one are the other exception to rule 14.
 - A T needs its U, and a registration's P needs its Q. Other instructions may be a P alone. Segments S and Y are ignored.
 - A registration or a discount with no R is set aside if the next record is damaged or missing, since that may have been its R.
 - Damage, or a code that isn't in the tables, sets aside only that instruction or answer. A wrong count of records, a batch or a file with no trailer, and a batch's header or any trailer of the wrong length are reported, and the file's good records still count. A bad file header sets aside the whole file, and nothing after the trailer is read. Lines that are set aside or unread bring no slip into being.

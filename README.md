@@ -84,6 +84,14 @@ example/tables are a sample, so replace them with the bank's own.
   blanks, its last fields are read as empty, with no mark unless one is needed. The file's last
   record may have been cut short, so it's still damaged if it ends before the end of a slip's number,
   an R's fine or the trailer's count. UTF-8 records are taken to have had 240 characters, not bytes.
+- **Some bytes fit both encodings.** A record or a table that's valid UTF-8 is read so, unless each
+  of its wide characters is also one of the capitals Ç, É, Ê, Í, Ó, Ô, Õ, Ú or Ü before a sign in
+  Latin-1, as in `ZÉ´S`. That reads all Portuguese accents in UTF-8. But it's wrong for a Latin-1
+  record that has a sign, such as `´` or a no-break space, after every accent, if one of those accents
+  is another letter. `IRMÃ` before a no-break space is read as `IRMà`. It's also wrong for a UTF-8
+  record whose only wide characters are rare ones such as `ɴ` or `ʼ`. If such a record is trimmed,
+  its later fields are misread, so a lapse can pass for a cancellation, or a copy for a new file. A
+  character that Latin-1 lacks, such as `’`, is printed as `?`.
 - **The bank is taken to work in order,** since a return doesn't name the request that it answers.
   If it confirms two rebates or discounts in the opposite order, on different days and without
   repeating their amounts, the wrong one is applied, with no mark.
@@ -126,7 +134,7 @@ writing the reports are only tested.
 - **A trimmed record with no accents gets back only blanks,** up to 240 characters, and a longer one
   is left as it is. The rest is only tested: telling that a file is trimmed, records with accents,
   and leaving a cut last record damaged. So it isn't proved that a good file gives the same report
-  trimmed or not, and [REVIEWS.md](REVIEWS.md) has one that doesn't.
+  trimmed or not, and Limits has the files that don't.
 - **A payment that's sent again unchanged counts once, and a second one in the same file is kept.**
   Any answer counts exactly as many times as the one file that has it most often, and a repeat marks
   the slip for review. Answers are the same if their day, code, amount paid, repeated terms and
@@ -215,6 +223,7 @@ writing the reports are only tested.
 - A lapse under the example's outcomes and reasons, with any one line lost, or any one unaccented
   character lost, replaced or put after a blank. The tables are refused, the debt stands or the slip
   is marked.
+- Choosing an encoding, on names with every run of three Portuguese letters or signs, trimmed or not.
 - The marks for a guessed match and a second registration.
 - Every way of losing lines from a small instruction file, and from a small return. A trimmed
   copy of a small instruction file is cut at every byte.

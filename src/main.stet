@@ -6,6 +6,7 @@ import io
 import system
 import time
 import ./calendar { Day }
+import ./encoding { as_utf8 }
 import ./ledger { Ledger, Reconciliation }
 import ./report
 import ./sheet
@@ -32,7 +33,7 @@ const exit_output_lost: u8 = 3
 // A spreadsheet may save a table in Latin-1.
 fn read_table(path: Path) -> Text {
   bytes = io.read(path)
-  if bytes.utf8() is some(text) { text } else { Text.from_latin1(bytes) }
+  if as_utf8(bytes) is some(text) { text } else { Text.from_latin1(bytes) }
 }
 
 fn read_tables(folder: Path) -> Tables {
