@@ -121,6 +121,51 @@ test "a choice between two payers, or two instructions that change no terms, is 
   expect outline([asked(2, :other), stop_protest(2)], [with_code_10(answered(3, "26"))]) == "0? -"
 }
 
+// A bank's own tables may have a confirmation of a request to cancel, beside the write-off.
+fn cancel_confirmed(on: Int) -> Answer {
+  answer = answered(on, "19")
+  Answer { ..answer, outcome: Frozen.of(Outcome { ..answer.outcome, answers: ["02"] }) }
+}
+
+// Every list of up to four answers, each from the day of the one before it or from the next.
+fn all_replies() -> List<List<Answer>> {
+  kinds = [answered(3, "26"), answered(3, "09"), answered(3, "12"), cancel_confirmed(3)]
+  var all = kinds.map(first => List.filled(1, first)), longest = all
+  for _ in 0..3 {
+    var longer = List<List<Answer>>()
+    for earlier in longest {
+      last = earlier[earlier.size - 1].day
+      for kind in kinds {
+        for day in last..=last + 1 { longer.push(earlier + [Answer { ..kind, day }]) }
+      }
+    }
+
+    all.extend(longer)
+    longest = longer
+  }
+
+  all
+}
+
+test "a write-off never changes which request an earlier day's answer is about" {
+  requests = List.filled_by(each(2, 3), _ => asked(2, each(:cancel, :grant_rebate(5))))
+  for answers in all_replies() {
+    matches = match_answers(requests, answers)
+    for w, write_off in answers {
+      if write_off.outcome.effect is not :write_off { continue }
+      without = match_answers(requests, answers[..w] + answers[w + 1..])
+      for a, answer in answers {
+        if answer.day < write_off.day { expect matches.find(a) == without.find(a) }
+      }
+    }
+  }
+}
+
+test "nor does it take the place of one from a rejection's own day" {
+  answers = [answered(3, "26"), answered(3, "09"), answered(4, "09")]
+  expect outline([asked(2, :cancel), extension(2, 20)], answers) == "1 0"
+}
+
 // The rest is a model of a bank that works in order, but may list a day's answers by code.
 
 table Wish       | confirmation: Str {
