@@ -59,7 +59,7 @@ There are none. Questions 1 to 22 are settled.
 - A slip is its bank, branch, account and number. A request is dated by its file's header, and an answer by its U's date of the event.
 - A confirmation has to repeat the requested due date, amount, rebate or fixed discount, unless it leaves that field empty. That goes for a registration's too, but a rebate or a discount that it didn't ask for is ignored. One that fits no request changes nothing, and the slip is marked for review.
 - An answer that fits several requests goes to the oldest. The slip is marked for review if a bank that works in order could have meant another, with a different result.
-- A rejection passes over a request that a later confirmation needs, if it fits another.
+- A rejection passes over a request that a later confirmation needs, if it fits another. It does so for a write-off only if that's from its own day. A write-off from any day still confirms a request to cancel that's left open.
 - Changes that are confirmed on the same day apply in the order in which they were asked for.
 - A slip is also marked for review if a P or a T that names it was set aside or left unread (but not in a skipped copy), or if it was registered twice.
 - A write-off that isn't a lapse, and gives a reason that the tables lack for its group, marks its slip `write_off_in_doubt`, asked for or not, and otherwise acts as any other. One that gives no reason has no mark.

@@ -95,6 +95,10 @@ example/tables are a sample, so replace them with the bank's own.
 - **The bank is taken to work in order,** since a return doesn't name the request that it answers.
   If it confirms two rebates or discounts in the opposite order, on different days and without
   repeating their amounts, the wrong one is applied, with no mark.
+- **A write-off confirms a request to cancel that's left open,** however much later it comes, unless
+  it's a lapse. The bank may not have meant it so: it may have lost or rejected the request, and then
+  written the slip off unasked. The request is no longer listed as unanswered, and a `guessed_match`
+  mark that was there because the request was open goes too.
 - **A payment has no id.** If the bank sends one again with another day or amount, it counts twice,
   with no mark. A real second payment that's in another file, and the same in every detail, counts
   once, and the slip is marked.
@@ -225,6 +229,8 @@ writing the reports are only tested.
   is marked.
 - Choosing an encoding, on names with every run of three Portuguese letters or signs, trimmed or not.
 - The marks for a guessed match and a second registration.
+- That a write-off never changes which request an earlier day's answer is about, on every list of up
+  to four answers to two or three requests.
 - Every way of losing lines from a small instruction file, and from a small return. A trimmed
   copy of a small instruction file is cut at every byte.
 - Generated histories are compared with a model of a bank that confirms, rejects and loses requests.

@@ -4,6 +4,7 @@ import ./answers { Answer, Echo }
 import ./calendar { Day }
 import ./money { Cents }
 import ./requests { Change, Request }
+import ./tables { Effect }
 import ./terms { Discount }
 
 // A confirmation that repeats other terms than were asked for confirms something else. A rejection
@@ -107,11 +108,24 @@ pub fn match_answers(requests: [Request], answers: [Answer]) -> List<Size?> {
     }
   }
 
-  reserved = reserve_for_confirmations(requests, answers)
+  // A write-off may be the bank's own doing, so only a rejection of its own day makes way for it.
+  var for_confirmations = List<Size?>.filled(requests.size, none)
+  reserve(edit for_confirmations, requests, answers, 0, effect => effect is :confirmation)
   var matches = List<Size?>.filled(requests.size, none)
+  var reserved = copy for_confirmations, end_of_day: Size = 0
   for a, answer in answers {
     invariant every found in matches {
       if found is some(earlier) { earlier < a }
+    }
+
+    // At a day's first rejection, the rest of that day's answers reserve anew, write-offs too.
+    if answer.outcome.effect is :rejection and a >= end_of_day {
+      end_of_day = answers.partition_point(each => each.day <= answer.day)
+      reserved = for_confirmations.map(found => {
+        if found is some(by) and by >= end_of_day { by } else { none }
+      })
+
+      reserve(edit reserved, requests, answers[..end_of_day], a, effect => effect.confirms)
     }
 
     if choose(requests, matches, reserved, answer, a) is some(r) { matches[r] = a }
@@ -120,14 +134,20 @@ pub fn match_answers(requests: [Request], answers: [Answer]) -> List<Size?> {
   matches
 }
 
-// Has each confirmation, from the last, reserve the newest request that it fits. That leaves the
-// older ones, which an earlier rejection is likelier to be about.
-fn reserve_for_confirmations(requests: [Request], answers: [Answer]) -> List<Size?> {
-  claim result.size == requests.size
+// Has each answer that `counts`, from the last back to `first`, reserve the newest free request
+// that it fits. That leaves the older ones, which an earlier rejection is likelier to be about.
+fn reserve(
+  edit reserved: [Size?],
+  requests: [Request],
+  answers: [Answer],
+  first: Size,
+  counts: fn(Effect) -> Bool,
+) {
+  require reserved.size == requests.size
 
-  var reserved = List<Size?>.filled(requests.size, none)
-  for a, answer in reverse answers {
-    if not answer.outcome.effect.confirms { continue }
+  for a in reverse first..answers.size {
+    answer = answers[a]
+    if not counts(answer.outcome.effect) { continue }
     for r, request in reverse requests {
       if reserved[r] is none and fits(request, answer) {
         reserved[r] = a
@@ -135,8 +155,6 @@ fn reserve_for_confirmations(requests: [Request], answers: [Answer]) -> List<Siz
       }
     }
   }
-
-  reserved
 }
 
 // The bank works in order, so an answer takes the oldest open request that it fits. But if it can,
