@@ -1380,3 +1380,42 @@ test "a rejection passes over a request to cancel only for a write-off of its ow
     }
   })
 }
+
+test "a bad letter is reported at its own line, and loses nothing before it" with scenarios {
+  with_small_tables(() => {
+    open_slips(4)
+    var asked = List.filled_by(4, i => registration(i + 1))
+    var paying = [1, 2].map(number => answer("06", number, usual_due, 100_000))
+    asked[3][0] = put(asked[3][0], 14, "?")
+    paying[1][0] = put(paying[1][0], 14, "?")
+    _ = write_cnab("a.rem", "2026-03-02", 1, asked)
+    receive("03-10", 2, paying)
+    unpaid = "open,1000.00,2026-03-10,,,,,,,"
+    expect run_command("-t t --csv a.rem b.ret 0310.ret") == CommandResult {
+      exit_code: 1,
+      stdout: sheet_of([paid_on_time, unpaid, unpaid])
+        + joined(["1,1234,56789,4,,unknown_terms,,,,,,,,,unmatched_answer"]),
+      stderr: """
+        reconcile: 0310.ret:5: the segment's letter isn't valid
+        reconcile: 0310.ret:6: segment U is missing its partner
+        reconcile: a.rem:12: the segment's letter isn't valid
+        reconcile: a.rem:13: segment Q is missing its partner
+
+        """,
+    }
+  })
+}
+
+test "nor does a T that has become a U" with scenarios {
+  with_small_tables(() => {
+    open_slips(2)
+    var paying = two_payments()
+    paying[1][0] = put(paying[1][0], 14, "U")
+    receive("03-19", 2, paying)
+    expect run_command("-t t --csv a.rem b.ret 0319.ret") == CommandResult {
+      exit_code: 1,
+      stdout: sheet_of([paid_on_time, "open,1000.00,2026-03-10,,,,,,,"]),
+      stderr: "reconcile: 0319.ret:5: segment U is missing its partner\n",
+    }
+  })
+}
