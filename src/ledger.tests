@@ -89,6 +89,50 @@ test "a slip is marked for review if its T is too damaged to be a segment" {
   expect found.slips[1].status() == :underpaid and found.slips[1].doubts() == []
 }
 
+// The slips that `opening_files` opens, after a file with `byte` in a column of the line at `at`.
+fn after_damage(lines: [Text], at: Size, column: Size, byte: u8) -> Reconciliation {
+  var bytes = in_latin1(joined(lines)), ledger = Ledger(example_tables())
+  bytes[242 * at + column - 1] = byte
+  for index, text in opening_files() { ledger.add_file("file{index}", text) }
+  ledger.add_file("damaged", bytes)
+  ledger.reconcile()
+}
+
+test "whatever a record's letter becomes, each complete answer before it counts" {
+  paying: List<Text> = [t("06", "1", march(10), 100_000), u("06", march(10), 5)]
+  lines = file_lines(2, march(11), paying + paying + [segment("Y", "06")] + paying)
+  for (at, complete) in [(4, 1), (5, 1), (6, 2), (7, 2), (8, 2)] {
+    for byte in 0..=255 {
+      slip = after_damage(lines, at, 14, u8(byte)).slips[0]
+      expect slip.history.payments().count(payment => payment.place.line <= at) == complete
+    }
+  }
+}
+
+test "a letter that no segment has is like an unreadable sequence number, but names no slip" {
+  registering: List<Text> = [p("01", "3", march(10), 5), q("ANA")]
+  asked = registering
+    + [segment("R", "01")]
+    + registering
+    + registering
+    + [p("02", "1", march(10), 5), p("02", "2", march(10), 5)]
+  lines = each(file_lines(1, march(3), asked), payments())
+  at = each(2..lines.size - 2)
+  expected = after_damage(lines, at, 13, '?')
+  for byte in 0..=255 {
+    if u8(byte) is 'P'..='U' | 'Y' | '\n' { continue }
+    found = after_damage(lines, at, 14, u8(byte))
+    expect verdicts(found) == verdicts(expected)
+    expect found.problems == expected.problems.map(problem => {
+      if problem.line == at + 1 {
+        Problem { ..problem, fault: :bad_field("segment's letter"), slip: none }
+      } else {
+        problem
+      }
+    })
+  }
+}
+
 test "a payment counts once, though its file is given twice or sent again" {
   first = joined(payments())
   copied = reconciled(opening_files() + [first, first])

@@ -16,6 +16,7 @@ pub type Segment {
 }
   claim layout.number(@record, 4, 7) == @batch and layout.number(@record, 9, 13) == @sequence
   claim layout.letter(@record) == @letter
+  claim @letter is 'P' | 'Q' | 'R' | 'S' | 'T' | 'U' | 'Y'
   claim if layout.field(@record, 16, 17).is_ascii() { layout.has_text(@record, 16, 17, @code) }
 
 // Hands the record back, since it may still name a slip.
@@ -50,6 +51,10 @@ pub type Run { pub readonly segments: List<Segment>, pub is_whole: Bool = false 
     @segments[i].batch == @segments[i - 1].batch
       and @segments[i].sequence == @segments[i - 1].sequence + 1
       and @segments[i].code == @segments[i - 1].code
+  }
+  // No other letter can spoil a complete answer.
+  claim every i in 2..@segments.size {
+    if @segments[0].letter == 'T' and @segments[1].letter == 'U' { @segments[i].letter == 'Y' }
   }
 
 pub fn Run.new(take first: Segment) -> Run { Run { segments: [first] } }
