@@ -1,7 +1,10 @@
 # Notes
 
 ## Open questions
-There are none. Questions 1 to 22 are settled.
+Each of these was decided here, and the owner should confirm it. The missing numbers are settled.
+
+- **23. Is a letter damaged if it has become another segment's, as when a T becomes a U?** For rule 16, yes. So a T and its U now count even if a Q, an R, an S or another U follows them, and that record is reported. Rule 16 speaks only of answers, so an instruction is still set aside, and its slip marked, if a segment with its code follows it out of place, as when the next P has become a Q.
+- **24. Is an empty heading in reasons.csv "another heading"?** Yes, since the column under it may hold the lapses. So a table with no `meaning` is refused if its header ends in a separator, as a spreadsheet may write it.
 
 ## Rules that must always hold
 1. A change that I asked for takes effect only when a return confirms it, and never before that day.
@@ -19,6 +22,7 @@ There are none. Questions 1 to 22 are settled.
 13. Nothing dated after the as-of day changes a slip's status or amounts. The one exception is under The as-of day.
 14. A good file gives the same report and exit code with its trailing blanks or without them. The exceptions are under Files.
 15. A write-off with an unknown reason, or an unasked one between a payment and its reversal, never wipes out a debt in silence.
+16. Damage to a record's letter never loses a complete answer before it.
 
 ## Other rules
 ### Amounts
@@ -73,7 +77,9 @@ There are none. Questions 1 to 22 are settled.
 - A trimmed file's last record may have been cut, so it's damaged where blanks could stand for something else: a P or a T that ends before column 57 (the slip's number), an R before column 89 (its discounts and fine), or a file's trailer before column 29 (its count). That includes a sound R with no fine, if its file ends there.
 - A trimmed record in UTF-8 is counted in characters. A file in UTF-8 whose records were filled to 240 *bytes* is read by bytes while it has its blanks, but once it's trimmed the fields after an accented letter are misread. That's an exception to rule 14.
 - A record or a table whose bytes fit both encodings is read by the rule in README.md's Limits. The names that it takes for the wrong one are the other exception to rule 14.
-- A T needs its U, and a registration's P needs its Q. Other instructions may be a P alone. Segments S and Y are ignored.
+- A T needs its U, and a registration's P needs its Q. Other instructions may be a P alone. Segments S and Y are ignored at the end of an instruction, and so is a Y after a U.
+- A segment whose letter isn't P, Q, R, S, T, U or Y is damaged, and is reported at its own line. It names no slip, and affects its neighbors only as a record with an unreadable sequence number does.
+- Any other segment than a Y after a T and its U is no part of that answer, which still counts. If it doesn't begin an answer, it's reported at its own line.
 - A registration or a discount with no R is set aside if the next record is damaged or missing, since that may have been its R.
 - Damage, or a code that isn't in the tables, sets aside only that instruction or answer. A wrong count of records, a batch or a file with no trailer, and a batch's header or any trailer of the wrong length are reported, and the file's good records still count. A bad file header sets aside the whole file, and nothing after the trailer is read. Lines that are set aside or unread bring no slip into being.
 - A file with the same records as another is a copy, whatever its encoding and line endings, and once a trimmed file has its blanks back. It's skipped and reported, as is an instruction or an answer with any segment that repeats a sequence number of its batch.

@@ -131,6 +131,9 @@ writing the reports are only tested.
   answer is always read, if its code is in the tables and its terms are supported (see NOTES.md). No
   damage makes the readers panic. Joining good neighbors, and noticing that an R may have been lost,
   are only tested.
+- **A wrong letter can't spoil the answer before it.** Only P, Q, R, S, T, U and Y are read as
+  segments, and nothing but a Y is joined to a T and its U. That the answer then counts is tested,
+  with every byte in place of the letter.
 - **Values come from their columns.** That covers a file's date and kind, the slip, the code, the
   day, the amount paid, the terms that are asked for and those that the bank repeats. Nobody has
   checked the columns against a bank's manual. The payer's name, the reasons and the header's time

@@ -72,7 +72,6 @@ spec fn is_good_pair(run: Run, tables: Tables) -> Bool {
   outcome = tables.outcomes.get(t.code) else return false
   t.letter == 'T'
     and u.letter == 'U'
-    and (every i in 2..run.segments.size { run.segments[i].letter == 'Y' })
     and (every segment in run.segments { layout.is_full_length(segment.record) })
     and layout.is_slip(t.record)
     and layout.is_day(u.record, 138)
@@ -153,8 +152,5 @@ fn check_segments(run: Run) {
   if first is 'U' | 'Y' { fail Fault.missing_partner(first) }
   if first != 'T' { fail Fault.unexpected_segment(first) }
   if run.segments.get(1)?.letter != 'U' { fail Fault.missing_partner('T') }
-  for index, segment in run.segments {
-    segment.record.check_length()
-    if index >= 2 and segment.letter != 'Y' { fail Fault.unexpected_segment(segment.letter) }
-  }
+  for segment in run.segments { segment.record.check_length() }
 }

@@ -27,9 +27,9 @@ test "a segment without its partner is refused" {
   expect answer([payment_u(), payment_t()]) fails Fault.missing_partner('U')
 }
 
-test "only a Y may follow a pair" {
-  expect answer([payment_t(), payment_u(), segment("Y", "06")]).paid == 99_000
-  expect answer([payment_t(), payment_u(), payment_u()]) fails Fault.unexpected_segment('U')
+test "a pair is read whatever follows it" {
+  expect answer([payment_t(), payment_u(), segment(each("Y", "S", "?"), "06")]).paid == 99_000
+  expect answer([payment_t(), payment_u(), payment_u()]).paid == 99_000
 }
 
 test "a pair is refused if either half is damaged" {

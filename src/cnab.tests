@@ -77,6 +77,12 @@ test "a segment of another batch, or with another code, doesn't continue a run" 
   expect outline(File.parse("a", joined(lines))).starts_with("T? U")
 }
 
+test "only a Y continues a pair" {
+  segments = ["T", "U", "Y", "T", "U", "U", "T", "U", "S"].map(letter => segment(letter, "06"))
+  expect outline(File.parse("a", joined(file_lines(2, "2026-03-10", segments))))
+    == "TUY TU? U TU? S"
+}
+
 test "a line that isn't a record ends the run before it" {
   var lines = two_pairs()
   lines[3] = "garbage"

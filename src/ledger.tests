@@ -104,7 +104,7 @@ test "whatever a record's letter becomes, each complete answer before it counts"
   for (at, complete) in [(4, 1), (5, 1), (6, 2), (7, 2), (8, 2)] {
     for byte in 0..=255 {
       slip = after_damage(lines, at, 14, u8(byte)).slips[0]
-      expect slip.history.payments().count(payment => payment.place.line <= at) == complete
+      expect slip.history.payments().count(payment => payment.place.line < at) == complete
     }
   }
 }

@@ -82,5 +82,6 @@ test "a fine is fixed or a percentage" {
   expect request(start + [put(segment("R", "01"), 66, clause(3, "", 900))]) fails Fault.bad_field(
     "fine's code"
   )
-  expect request(start + [segment("X", "01")]) fails Fault.unexpected_segment('X')
+  expect request(start + [segment("X", "01")]) fails Fault.may_have_lost_segment
+  expect request(start + [segment("U", "01")]) fails Fault.unexpected_segment('U')
 }

@@ -32,6 +32,10 @@ pub fn Segment.parse(take record: Record) -> Segment {
     fail Unreadable { record, fault }
   }
 
+  if letter is not 'P' | 'Q' | 'R' | 'S' | 'T' | 'U' | 'Y' {
+    fail Unreadable { record, fault: :bad_field("segment's letter") }
+  }
+
   Segment { record, batch, sequence, letter, code }
 }
 
@@ -63,7 +67,10 @@ pub fn Run.first(self) -> read Segment { @segments[0] }
 
 pub fn Run.last(self) -> read Segment { @segments[@segments.size - 1] }
 
+// Only a Y belongs after a T and its U. Anything else may be the next T with a wrong letter.
 pub fn Run.is_continued_by(self, next: Segment) -> Bool {
+  is_pair = @first().letter == 'T' and @segments.get(1)?.letter == 'U'
+  if is_pair and next.letter != 'Y' { return false }
   not next.is_first() and next.comes_right_after(@last()) and next.code == @last().code
 }
 
