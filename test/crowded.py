@@ -39,14 +39,21 @@ for rebates, answered, codes, days in product(REBATES, ANSWERED, CODES, DAYS):
         [pair(next(outcomes), "7", START, 100, DAYS[days](n)) for n in range(ANSWERED[answered])],
     )
 
-# Each day has two payments of 1.00, and one of them bounces. The slip never falls due.
-print("instalments and reversals", flush=True)
+check(
+    "requests to cancel, with a rejection and a write-off on each day",
+    [[p("02", "7", START, 100)]] * REQUESTS,
+    [pair(["26", "09"][n % 2], "7", START, 100, START + timedelta(n // 2)) for n in range(REQUESTS)],
+)
+
+# Each day has two payments of 1.00, and one of them bounces, so its write-off cancels nothing. The
+# slip never falls due.
+print("instalments, write-offs and reversals", flush=True)
 due, amount = date(2099, 1, 1), 1_000_000
 write("a.rem", 1, START, 1, [[p("01", "7", due, amount), q("ANA")]])
 paying = [
     pair(code, "7", due, amount, START + timedelta(n), 100)
     for n in range(REQUESTS)
-    for code in ["06", "06", "44"]
+    for code in ["06", "06", "09", "44"]
 ]
 write("a.ret", 2, START, 1, [pair("02", "7", due, amount, START)] + paying)
 command = [os.environ["PROGRAM"], "--tables", TABLES, "--as-of", "2098-01-01", "a.rem", "a.ret"]
