@@ -48,7 +48,7 @@ Each of these was decided here, and the owner should confirm it. The missing num
 - An outcome whose effect is `reversal` answers no instruction.
 - In order of day, each reversal undoes one counted payment that isn't yet undone and has its U's amount paid: the latest from an earlier day, or else from its own. Within a day, the latest is the last in the order of the files and their lines.
 - If a balance is paid on the day of a reversal that has the same amount and fits nothing else, the reversal undoes that payment, so the slip isn't paid. That's the exception to rule 11.
-- Status and amounts are then as if that payment had never been made, though `similar_payments` and `terms_differ` still see it.
+- Status and amounts are then as if that payment had never been made, but for a write-off as below, though `similar_payments` and `terms_differ` still see it.
 - A write-off that answers no request and isn't a lapse cancels nothing if it's dated from a payment's day to the day of the reversal that undoes that payment, both included. The slip is marked `write_off_in_doubt`, whatever its status, after all other marks. As of a day before the reversal, the write-off stands, with no mark.
 - A slip is marked `reversal_in_doubt`, after its other marks but `write_off_in_doubt`, if a reversal fits no payment, or payments of different days. A payment from a later day doesn't fit, and nor does one that's already undone.
 

@@ -84,14 +84,14 @@ example/tables are a sample, so replace them with the bank's own.
   blanks, its last fields are read as empty, with no mark unless one is needed. The file's last
   record may have been cut short, so it's still damaged if it ends before the end of a slip's number,
   an R's fine or the trailer's count. UTF-8 records are taken to have had 240 characters, not bytes.
-- **Some bytes fit both encodings.** A record or a table that's valid UTF-8 is read so, unless each
-  of its wide characters is also one of the capitals Ç, É, Ê, Í, Ó, Ô, Õ, Ú or Ü before a sign in
-  Latin-1, as in `ZÉ´S`. That reads all Portuguese accents in UTF-8. But it's wrong for a Latin-1
-  record that has a sign, such as `´` or a no-break space, after every accent, if one of those accents
-  is another letter. `IRMÃ` before a no-break space is read as `IRMà`. It's also wrong for a UTF-8
-  record whose only wide characters are rare ones such as `ɴ` or `ʼ`. If such a record is trimmed,
-  its later fields are misread, so a lapse can pass for a cancellation, or a copy for a new file. A
-  character that Latin-1 lacks, such as `’`, is printed as `?`.
+- **Some bytes fit both encodings.** Such a record or table is read as Latin-1 if its only accented
+  letters would then be Ç, É, Ê, Í, Ó, Ô, Õ, Ú or Ü, as in `ZÉ´S`, and otherwise as UTF-8. That
+  reads every Portuguese accent in UTF-8, but it's wrong in two cases. One is Latin-1 with another
+  accented letter, where every accent in the record is followed by a sign such as `´` or a no-break
+  space: `IRMÃ` and a no-break space are read as `IRMà`. The other is UTF-8 with nothing beyond ASCII
+  but rare characters such as `ɴ` or `ʼ`. If such a record is trimmed, its later fields are misread,
+  so a lapse can pass for a cancellation, or a copy for a new file. In any record, a character that
+  Latin-1 lacks, such as `’`, may be printed as `?`.
 - **The bank is taken to work in order,** since a return doesn't name the request that it answers.
   If it confirms two rebates or discounts in the opposite order, on different days and without
   repeating their amounts, the wrong one is applied, with no mark.
@@ -131,9 +131,9 @@ writing the reports are only tested.
   answer is always read, if its code is in the tables and its terms are supported (see NOTES.md). No
   damage makes the readers panic. Joining good neighbors, and noticing that an R may have been lost,
   are only tested.
-- **A wrong letter can't spoil the answer before it.** Only P, Q, R, S, T, U and Y are read as
-  segments, and nothing but a Y is joined to a T and its U. That the answer then counts is tested,
-  with every byte in place of the letter.
+- **Nothing but a Y is joined to a T and its U,** and only P, Q, R, S, T, U and Y are read as
+  segments. That an answer still counts after damage to a later letter is only tested, with every
+  byte in the letter's place.
 - **Values come from their columns.** That covers a file's date and kind, the slip, the code, the
   day, the amount paid, the terms that are asked for and those that the bank repeats. Nobody has
   checked the columns against a bank's manual. The payer's name, the reasons and the header's time
@@ -168,14 +168,14 @@ writing the reports are only tested.
   the amount, the charges, the due date, the discounts and the rebate each come from the last
   confirmed request that set them. Of those confirmed on one day, that's the last one sent.
 - **A cancellation stands until the slip is registered again.** It's either a confirmed request to
-  cancel, or an unasked write-off that isn't a lapse. If several stand, the first gives the day. A
-  write-off is a lapse exactly when the tables say so of one of its reasons.
+  cancel, or an unasked write-off that isn't a lapse or a bounced payment's. If several stand, the
+  first gives the day. A write-off is a lapse exactly when the tables say so of one of its reasons.
 - **A bounced payment's write-off leaves the debt.** From a payment's day to the day of the reversal
   that undoes it, only a confirmed request cancels a slip. An unasked write-off on one of those days
   marks the slip, unless it's a lapse.
 - **A write-off with an unknown reason marks its slip,** unless another of its reasons makes it a
-  lapse. Nothing but these two kinds of write-off gives the mark `write_off_in_doubt`. Refusing a
-  table whose `meaning` is misspelled is only tested.
+  lapse. Nothing but these two kinds of write-off gives the mark `write_off_in_doubt`. Reading the
+  reasons from the T, and refusing a table whose `meaning` is misspelled, are only tested.
 
 ### Payments and status
 
