@@ -20,7 +20,7 @@ test "a pair is read" {
   expect found.reasons == ["04", "A1", "03"]
 }
 
-test "a segment without its partner is refused" {
+test "an answer's segment without its partner is refused" {
   expect answer([payment_t()]) fails Fault.missing_partner('T')
   expect answer([payment_t(), payment_t(), payment_u()]) fails Fault.missing_partner('T')
   expect answer([payment_t(), u("09", "2026-03-11", 0)]) fails Fault.missing_partner('T')

@@ -197,7 +197,7 @@ test "the day judged, the debt and the balance are the model's" (
 }
 
 // Drawn entries seldom have a payment, its reversal and a write-off, so this adds them.
-test "so they are with a write-off before, during or after a bounce" (
+test "a slip agrees with the model after a write-off before, during or after a bounce" (
   entries: Entries,
   paid: MarchDay,
   bounced: MarchDay,

@@ -26,7 +26,7 @@ test "a file is read whatever its lines end with" {
   expect faults(file) == []
 }
 
-test "so is a trimmed file, whose blank lines may have blanks" {
+test "a trimmed file is read whatever its lines end with, and its blank lines may have blanks" {
   lines = trimmed(joined(two_pairs())).lines()
   text = each("", "\u{feff}") + lines.join(each("\n", "\r\n", "\r\n  \r\n"))
   file = File.parse("a.ret", text + each("", "\r\n", "\u{1a}", "\r\n\u{1a}", "\n "))
@@ -49,7 +49,7 @@ test "a file with one trimmed record isn't a copy of the good one" {
   expect digest(joined(lines)) != digest(joined(two_pairs()))
 }
 
-test "a long record is damaged in a trimmed file too" {
+test "a long record is damaged even in a trimmed file" {
   var lines = two_pairs()
   at = each(1, 6, 7)
   lines[at].add("x")

@@ -94,7 +94,7 @@ fn in_file(name: Str, request: Request) -> Request {
   Request { ..request, place: Place { ..request.place, source: Frozen.of(source) } }
 }
 
-test "so does an instruction under one header, and the first file by name is preferred" {
+test "an instruction under one header counts as often as any one file has it, the first by name" {
   first = in_file("a", asked(3, :grant_rebate(70)))
   second = in_file("b", Request { ..first, payer: "ANA" })
   history = History([second, second, first], [])

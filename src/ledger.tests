@@ -385,7 +385,7 @@ test "a cut-short copy of an instruction file changes no slip, whatever its name
 
 // Every field here that a cut could blank or shift would change a slip. The accents are in fields
 // that aren't read.
-test "nor does one that's trimmed, wherever it's cut" {
+test "a trimmed copy of an instruction file changes no slip, wherever it's cut" {
   terms = clause(1, march(4), 900) + clause(1, march(5), 800) + clause(1, "", 2_000)
   rebate = put(put(p("04", "12", march(10), 100_000), 181, "000000000005000"), 196, "~~")
   original = instructions(1, [
@@ -418,7 +418,10 @@ type Asks = List<Ask> where it.size <= 3
 data Version { asks: Asks, cut: Cut? }
 type Versions = List<Version> where 2 <= it.size <= 4
 
-test "nor does it among edited files with the same header" (versions: Versions, kept: KeptBytes) {
+test "a cut-short copy reorders no requests among edited files with the same header" (
+  versions: Versions,
+  kept: KeptBytes,
+) {
   texts = versions.map(version => {
     whole = instructions(3, version.asks.map(segment_for))
     if version.cut is some(cut) { Text(cut_short(whole, cut)) } else { whole }

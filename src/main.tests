@@ -55,7 +55,7 @@ test "a payer's name can't run as a formula" with scenarios {
   })
 }
 
-test "it exits with 0 if every record could be used" with scenarios {
+test "the tool exits with 0 if every record could be used" with scenarios {
   with_example(() => {
     result = run_command("-t tables 0302.rem 0303.ret")
     expect result.exit_code == 0 and result.stdout.ends_with("Problems in the files: 0\n")
@@ -214,7 +214,8 @@ test "the report has every underpayment, unanswered instruction and lone segment
   })
 }
 
-test "so does the CSV" (stories: Stories) with scenarios {
+test "the CSV has every underpayment, unanswered instruction and lone segment" (stories: Stories)
+    with scenarios {
   with_example(() => {
     result = run_command("-t tables --csv {write_stories(stories).join(" ")}")
     rows = result.stdout.lines()
@@ -1321,7 +1322,7 @@ test "a payer's name is printed as it's written, and doesn't hide a lapse" with 
   })
 }
 
-test "nor does it keep a trimmed copy from being recognized" with scenarios {
+test "a payer's name doesn't keep a trimmed copy from being recognized" with scenarios {
   with_small_tables(() => {
     open_slips(1)
     for file in ["c.ret", "d.ret"] {
@@ -1406,7 +1407,7 @@ test "a bad letter is reported at its own line, and loses nothing before it" wit
   })
 }
 
-test "nor does a T that has become a U" with scenarios {
+test "a T that has become a U doesn't lose the payment before it" with scenarios {
   with_small_tables(() => {
     open_slips(2)
     var paying = two_payments()

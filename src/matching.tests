@@ -58,7 +58,7 @@ test "a confirmation has to repeat the terms that were asked for" {
   expect outline([registration], [answered(3, "02", Echo { due: march(11) })]) == "-"
 }
 
-test "so has a registration's, for its rebate and its discount" {
+test "a registration's confirmation has to repeat its rebate and its discount" {
   discounts: List<Discount> = [Discount { price: :fixed(10) }, Discount { price: :fixed(5) }]
   registration = asked(2, :register(Terms { amount: 500, due: march(10), rebate: 50, discounts }))
   expect outline([registration], [answered(3, "02", Echo { rebate: 50, discount: each(10, 5) })])
@@ -73,7 +73,7 @@ test "so has a registration's, for its rebate and its discount" {
   expect outline([plain], [answered(3, "02", Echo { rebate: 30, discount: 7 })]) == "0"
 }
 
-test "a rejection needn't repeat them" {
+test "a rejection needn't repeat the terms that were asked for" {
   expect outline([extension(2, 20)], [answered(3, "26", Echo { due: march(10) })]) == "0"
 }
 
@@ -161,7 +161,7 @@ test "a write-off never changes which request an earlier day's answer is about" 
   }
 }
 
-test "nor does it take the place of one from a rejection's own day" {
+test "a later write-off doesn't take the place of one from a rejection's own day" {
   answers = [answered(3, "26"), answered(3, "09"), answered(4, "09")]
   expect outline([asked(2, :cancel), extension(2, 20)], answers) == "1 0"
 }

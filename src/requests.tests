@@ -32,7 +32,7 @@ test "a registration has every term from its P and its R" {
   })
 }
 
-test "any other instruction is a P alone, and takes only the field that it's about" {
+test "any instruction but a registration is a P alone, and takes only its own field" {
   expect request([plain("06")]).change == :change_due_date(day("2026-03-10"))
   expect request([put(plain("04"), 181, "000000000000250")]).change == :grant_rebate(250)
   expect request([put(plain("07"), 142, clause(1, "", 900))]).change
@@ -43,7 +43,7 @@ test "any other instruction is a P alone, and takes only the field that it's abo
   expect request([plain("09")]).change == :other
 }
 
-test "a segment without its partner is refused" {
+test "an instruction's segment without its partner is refused" {
   expect request([plain("01")]) fails Fault.missing_partner('P')
   expect request([plain("01"), segment("R", "01")]) fails Fault.missing_partner('P')
   expect request([q("ANA")]) fails Fault.missing_partner('Q')

@@ -178,7 +178,7 @@ test "an underpayment is in doubt if that year's holidays aren't known" {
   expect Slip(slip_id(), exact.history, [], new_years_eve).doubts() == []
 }
 
-test "that goes for each day of payment up to the one judged, unless it's passed over" {
+test "holidays are needed for each day of payment up to the one judged, unless it's passed over" {
   next_year = Answer { ..payment(11, 5), day: day("2028-01-03") }
   expect registered([], [payment(11, 99_999), next_year]).doubts() == [:holidays_unknown]
   expect registered([], [payment(11, 100_000), next_year]).doubts() == []
