@@ -47,10 +47,7 @@ test "the example as CSV" with scenarios {
 
 test "a payer's name can't run as a formula" with scenarios {
   with_example(() => {
-    write_file("a.rem", joined(file_lines(1, "2026-03-02", [
-      p("01", "7", "2026-03-10", 5),
-      q("=A1"),
-    ])))
+    write_cnab("a.rem", "2026-03-02", 1, [[p("01", "7", "2026-03-10", 5), q("=A1")]])
     expect run_command("-t tables --csv a.rem").stdout.contains("'=A1")
   })
 }
@@ -87,8 +84,7 @@ test "a table may be in Latin-1" with scenarios {
 
 test "a payer's name can't drive the terminal" with scenarios {
   with_example(() => {
-    segments = [p("01", "7", "2026-03-10", 5), q("A\u{1b}[2J\rB")]
-    write_file("a.rem", joined(file_lines(1, "2026-03-02", segments)))
+    write_cnab("a.rem", "2026-03-02", 1, [[p("01", "7", "2026-03-10", 5), q("A\u{1b}[2J\rB")]])
     expect run_command("-t tables a.rem").stdout.starts_with(
       "001/1234/56789/7 A\u{fffd}[2J\u{fffd}B: awaiting registration, 1 instruction unanswered\n"
     )
@@ -160,9 +156,9 @@ fn write_stories(stories: Stories) -> List<Text> {
     if story.is_resent and segments.size >= 2 { resent += segments[..2] }
   }
 
-  write_file("a.rem", joined(file_lines(1, "2026-03-02", asked)))
-  write_file("b.ret", joined(file_lines(2, "2026-03-11", answered)))
-  write_file("c.ret", joined(file_lines(2, "2026-03-11", resent)))
+  write_cnab("a.rem", "2026-03-02", 1, [asked])
+  write_cnab("b.ret", "2026-03-11", 1, [answered])
+  write_cnab("c.ret", "2026-03-11", 1, [resent])
   ["a.rem", "b.ret", "c.ret"]
 }
 
@@ -241,7 +237,7 @@ test "the order of the files doesn't choose between copies, or between repeats" 
 ) with scenarios {
   with_example(() => {
     var names = write_stories(stories) + ["copy.ret"]
-    write_file("copy.ret", read_file("b.ret") else panic("it was written"))
+    write_file("copy.ret", text_of("b.ret"))
     first = run_command("-t tables {names.join(" ")}")
     var rng = random.new(seed)
     rng.shuffle(edit names)
@@ -323,18 +319,21 @@ fn answer(
   [put(t(code, "{number}", due, amount), 214, reasons), u(code, day, paid)]
 }
 
-// Returns the file's lines. Its name says which kind it is.
-fn write_cnab(name: Str, date: Str, sequence: Int, runs: [List<Text>]) -> List<Text> {
-  lines = file_lines(if name.ends_with(".rem") { 1 } else { 2 }, date, runs.join([]), sequence)
-  write_file(name, joined(lines))
-  lines
+// The file's name says which kind it is.
+fn write_cnab(name: Str, date: Str, sequence: Int, runs: [List<Text>]) {
+  kind = if name.ends_with(".rem") { 1 } else { 2 }
+  write_file(name, joined(file_lines(kind, date, runs.join([]), sequence)))
 }
+
+fn text_of(name: Str) -> Text { read_file(name) else panic("it was written") }
+
+fn lines_of(name: Str) -> List<Text> { text_of(name).lines().map(line => Text(line)) }
 
 // Registers the slips from 1 to `last` in a.rem, and confirms them in b.ret.
 fn open_slips(last: Size) {
-  _ = write_cnab("a.rem", "2026-03-02", 1, List.filled_by(last, i => registration(i + 1)))
+  write_cnab("a.rem", "2026-03-02", 1, List.filled_by(last, i => registration(i + 1)))
   confirmations = List.filled_by(last, i => answer("02", i + 1, "2026-03-03"))
-  _ = write_cnab("b.ret", "2026-03-03", 1, confirmations)
+  write_cnab("b.ret", "2026-03-03", 1, confirmations)
 }
 
 // Each row is given from its status on, and the slips are numbered from 1.
@@ -354,7 +353,7 @@ fn sheet_of(rows: [Str], more_columns: Str = "") -> Text {
 test "a lapse isn't a cancellation" with scenarios {
   with_small_tables(() => {
     open_slips(6)
-    _ = write_cnab("c.ret", "2026-05-11", 2, [
+    write_cnab("c.ret", "2026-05-11", 2, [
       answer("09", 1, "2026-05-11", reasons: "13"),
       answer("09", 2, "2026-05-11", reasons: "0913"),
       answer("09", 3, "2026-05-11", reasons: "13"),
@@ -362,13 +361,13 @@ test "a lapse isn't a cancellation" with scenarios {
       answer("09", 5, "2026-05-11", reasons: "13"),
       answer("09", 6, "2026-05-11", reasons: "13"),
     ])
-    _ = write_cnab("d.ret", "2026-05-12", 3, [
+    write_cnab("d.ret", "2026-05-12", 3, [
       answer("17", 1, "2026-05-12", 104_100),
       answer("17", 2, "2026-05-12", 100_000),
       answer("17", 4, "2026-05-12", 104_100),
     ])
-    _ = write_cnab("e.rem", "2026-05-13", 2, [instruction("02", 5), registration(6, "2026-06-10")])
-    _ = write_cnab("f.ret", "2026-05-14", 4, [
+    write_cnab("e.rem", "2026-05-13", 2, [instruction("02", 5), registration(6, "2026-06-10")])
+    write_cnab("f.ret", "2026-05-14", 4, [
       answer("09", 5, "2026-05-14"),
       answer("02", 6, "2026-05-14", due: "2026-06-10"),
     ])
@@ -398,8 +397,8 @@ test "a reason's meaning is a lapse or nothing" with scenarios {
 test "the report on a lapse, and on a payment under other terms" with scenarios {
   with_small_tables(() => {
     open_slips(3)
-    _ = write_cnab("c.rem", "2026-03-05", 2, [instruction("02", 1)])
-    _ = write_cnab("d.ret", "2026-05-11", 2, [
+    write_cnab("c.rem", "2026-03-05", 2, [instruction("02", 1)])
+    write_cnab("d.ret", "2026-05-11", 2, [
       answer("06", 3, "2026-03-20", 100_000, due: "2026-03-20"),
       answer("09", 1, "2026-05-11", reasons: "13"),
     ])
@@ -444,16 +443,13 @@ test "a payment's T is compared with the terms of its day" with scenarios {
     write_file("t/reasons.csv", "group,code,description\nsettlement,13,Decurso de prazo\n")
     open_slips(6)
     later = "2026-03-20"
-    _ = write_cnab("c.rem", "2026-03-04", 2, [
-      instruction("06", 4, later),
-      instruction("06", 5, later),
-    ])
-    _ = write_cnab("d.ret", "2026-03-06", 2, [
+    write_cnab("c.rem", "2026-03-04", 2, [instruction("06", 4, later), instruction("06", 5, later)])
+    write_cnab("d.ret", "2026-03-06", 2, [
       answer("06", 4, "2026-03-05", 100_000),
       answer("14", 4, "2026-03-06", due: later),
       answer("14", 5, "2026-03-06", due: later),
     ])
-    _ = write_cnab("e.ret", "2026-05-11", 3, [
+    write_cnab("e.ret", "2026-05-11", 3, [
       answer("06", 1, "2026-03-10", 90_000, amount: 90_000),
       answer("06", 2, "2026-03-10", 100_000, amount: 120_000),
       answer("06", 3, "2026-03-10", 100_000, due: "0000-00-00", amount: 0),
@@ -478,13 +474,13 @@ test "a slip is marked if it's named in lines that weren't read" with scenarios 
     open_slips(4)
     paying = [1, 9].map(number => answer("06", number, "2026-03-09", 100_000))
     second = file_lines(2, "2026-03-09", paying.join([]), 2)
-    write_file("b.ret", ((read_file("b.ret") else panic("it was written")).bytes) + joined(second))
+    write_file("b.ret", text_of("b.ret") + joined(second))
 
     var damaged = file_lines(2, "2026-03-10", answer("06", 2, "2026-03-10", 100_000), 3)
     damaged[0].truncate(163)
     write_file("c.ret", joined(damaged))
     for name in ["d.ret", "e.ret"] {
-      _ = write_cnab(name, "2026-03-11", 4, [answer("06", 3, "2026-03-10", 100_000)])
+      write_cnab(name, "2026-03-11", 4, [answer("06", 3, "2026-03-10", 100_000)])
     }
 
     expect run_command("-t t --csv a.rem b.ret c.ret d.ret e.ret") == CommandResult {
@@ -512,11 +508,12 @@ fn rebate(number: Int, cents: Int) -> List<Text> {
 test "a cut-short copy doesn't take the confirmation of a later rebate" with scenarios {
   with_small_tables(() => {
     open_slips(2)
-    whole = write_cnab("c.rem", "2026-03-04", 2, [rebate(1, 5_000), rebate(2, 5_000)])
+    write_cnab("c.rem", "2026-03-04", 2, [rebate(1, 5_000), rebate(2, 5_000)])
+    whole = lines_of("c.rem")
     write_file("c2.rem", joined(whole[..3]))
-    _ = write_cnab("d.ret", "2026-03-05", 2, [answer("12", 1, "2026-03-05")])
-    _ = write_cnab("e.rem", "2026-03-06", 3, [rebate(1, 10_000)])
-    _ = write_cnab("f.ret", "2026-03-10", 3, [
+    write_cnab("d.ret", "2026-03-05", 2, [answer("12", 1, "2026-03-05")])
+    write_cnab("e.rem", "2026-03-06", 3, [rebate(1, 10_000)])
+    write_cnab("f.ret", "2026-03-10", 3, [
       answer("12", 1, "2026-03-09"),
       answer("06", 1, "2026-03-10", 90_000),
     ])
@@ -540,10 +537,10 @@ test "a cut-short copy doesn't take the confirmation of a later rebate" with sce
 
 test "an edited file repeats its original, but one with another header doesn't" with scenarios {
   with_small_tables(() => {
-    _ = write_cnab("a.rem", "2026-03-02", 1, [registration(1), registration(2), registration(3)])
-    _ = write_cnab("a2.rem", "2026-03-02", 1, [registration(4), registration(2), registration(1)])
-    _ = write_cnab("a3.rem", "2026-03-02", 2, [registration(3)])
-    _ = write_cnab("b.ret", "2026-03-03", 1, [
+    write_cnab("a.rem", "2026-03-02", 1, [registration(1), registration(2), registration(3)])
+    write_cnab("a2.rem", "2026-03-02", 1, [registration(4), registration(2), registration(1)])
+    write_cnab("a3.rem", "2026-03-02", 2, [registration(3)])
+    write_cnab("b.ret", "2026-03-03", 1, [
       answer("02", 1, "2026-03-03"),
       answer("02", 3, "2026-03-03"),
     ])
@@ -562,10 +559,11 @@ test "a cut-short copy doesn't move its original ahead of another file with that
     with scenarios {
   with_small_tables(() => {
     open_slips(1)
-    _ = write_cnab("d.rem", "2026-03-04", 2, [rebate(1, 5_000)])
-    whole = write_cnab("e.rem", "2026-03-04", 2, [rebate(1, 10_000)])
+    write_cnab("d.rem", "2026-03-04", 2, [rebate(1, 5_000)])
+    write_cnab("e.rem", "2026-03-04", 2, [rebate(1, 10_000)])
+    whole = lines_of("e.rem")
     write_file("c.rem", joined(whole[..3]))
-    _ = write_cnab("f.ret", "2026-03-10", 2, [
+    write_cnab("f.ret", "2026-03-10", 2, [
       answer("12", 1, "2026-03-05"),
       answer("12", 1, "2026-03-05"),
       answer("06", 1, "2026-03-10", 90_000),
@@ -579,7 +577,7 @@ test "a slip is marked if a deadline that has gone by is in a year with no holid
     with scenarios {
   with_small_tables(() => {
     dues = ["2025-12-31", "2026-01-20", "2026-01-05", "2025-12-31", "2027-01-11"]
-    _ = write_cnab("a.rem", "2025-12-01", 1, [
+    write_cnab("a.rem", "2025-12-01", 1, [
       registration(1, dues[0]),
       registration(2, dues[1], discount: clause(1, "2025-12-31", 5_000)),
       registration(3, dues[2]),
@@ -587,8 +585,8 @@ test "a slip is marked if a deadline that has gone by is in a year with no holid
       registration(5, dues[4]),
     ])
     confirmations = List.filled_by(5, i => answer("02", i + 1, "2025-12-02", due: dues[i]))
-    _ = write_cnab("b.ret", "2025-12-02", 1, confirmations)
-    _ = write_cnab("c.ret", "2026-01-06", 2, [
+    write_cnab("b.ret", "2025-12-02", 1, confirmations)
+    write_cnab("c.ret", "2026-01-06", 2, [
       answer("06", 1, "2026-01-02", 100_000, dues[0]),
       answer("06", 2, "2026-01-02", 95_000, dues[1]),
       answer("06", 3, "2026-01-06", 100_000, dues[2]),
@@ -611,45 +609,47 @@ test "a slip is marked if a deadline that has gone by is in a year with no holid
   })
 }
 
-// Each writes the file of one day of 2026, such as 03-02, and names it for that day.
-fn send(day: Str, sequence: Int, runs: [List<Text>]) {
-  _ = write_cnab("{day.replace("-", "")}.rem", "2026-{day}", sequence, runs)
-}
-
-fn receive(day: Str, sequence: Int, runs: [List<Text>]) {
-  _ = write_cnab("{day.replace("-", "")}.ret", "2026-{day}", sequence, runs)
-}
-
 test "a slip is judged on the day that fixes its debt, or else on its last day of payment"
     with scenarios {
   with_small_tables(() => {
     early = clause(2, "2026-03-05", 1_000)
-    send("03-02", 1, List.filled_by(8, i => {
+    write_cnab("0302.rem", "2026-03-02", 1, List.filled_by(8, i => {
       if i + 1 is 2 | 5 { registration(i + 1, discount: early) } else { registration(i + 1) }
     }))
 
-    receive("03-03", 2, List.filled_by(7, i => answer("02", i + 1, "2026-03-03")))
-    receive("03-04", 3, [
+    write_cnab(
+      "0303.ret",
+      "2026-03-03",
+      2,
+      List.filled_by(7, i => answer("02", i + 1, "2026-03-03")),
+    )
+    write_cnab("0304.ret", "2026-03-04", 3, [
       answer("06", 2, "2026-03-04", 1),
       answer("06", 3, "2026-03-04", 50_000),
       answer("06", 5, "2026-03-04", 40_000),
       answer("06", 6, "2026-03-04", 50_000),
       answer("17", 8, "2026-03-04", 25_000, due: "0000-00-00"),
     ])
-    send("03-05", 4, [rebate(3, 10_000), instruction("02", 6)])
-    receive("03-05", 5, [answer("06", 5, "2026-03-05", 50_000), answer("02", 8, "2026-03-05")])
-    receive("03-06", 6, [answer("12", 3, "2026-03-06"), answer("09", 6, "2026-03-06")])
-    receive("03-10", 7, [
+    write_cnab("0305.rem", "2026-03-05", 4, [rebate(3, 10_000), instruction("02", 6)])
+    write_cnab("0305.ret", "2026-03-05", 5, [
+      answer("06", 5, "2026-03-05", 50_000),
+      answer("02", 8, "2026-03-05"),
+    ])
+    write_cnab("0306.ret", "2026-03-06", 6, [
+      answer("12", 3, "2026-03-06"),
+      answer("09", 6, "2026-03-06"),
+    ])
+    write_cnab("0310.ret", "2026-03-10", 7, [
       answer("06", 1, "2026-03-10", 50_000),
       answer("06", 3, "2026-03-10", 40_000),
       answer("06", 7, "2026-03-10", 100_000),
     ])
-    receive("03-18", 8, [
+    write_cnab("0318.ret", "2026-03-18", 8, [
       answer("06", 4, "2026-03-18", 100_000),
       answer("17", 6, "2026-03-18", 50_000),
       answer("06", 8, "2026-03-18", 25_000),
     ])
-    receive("06-10", 9, [
+    write_cnab("0610.ret", "2026-06-10", 9, [
       answer("06", 1, "2026-06-10", 50_000),
       answer("06", 2, "2026-06-10", 89_999),
       answer("06", 4, "2026-06-10", 2_267),
@@ -675,27 +675,27 @@ test "the report on instalments" with scenarios {
   with_small_tables(() => {
     sunday = "2026-03-15"
     extended = "2026-03-31"
-    send("03-02", 1, [
+    write_cnab("0302.rem", "2026-03-02", 1, [
       registration(1, fine: clause(1, "", 1_000), interest: clause(1, "", 33)),
       registration(2, sunday),
       registration(3),
     ])
-    receive("03-03", 2, [
+    write_cnab("0303.ret", "2026-03-03", 2, [
       answer("02", 1, "2026-03-03"),
       answer("02", 2, "2026-03-03", due: sunday),
       answer("02", 3, "2026-03-03"),
     ])
-    receive("03-13", 3, List.filled(2, answer("06", 1, "2026-03-13", 25_000)))
-    receive("03-16", 4, [
+    write_cnab("0313.ret", "2026-03-13", 3, List.filled(2, answer("06", 1, "2026-03-13", 25_000)))
+    write_cnab("0316.ret", "2026-03-16", 4, [
       answer("06", 2, "2026-03-16", 50_000, sunday),
       answer("06", 3, "2026-03-16", 40_000),
     ])
-    send("03-17", 5, [instruction("06", 3, extended)])
-    receive("03-18", 6, [
+    write_cnab("0317.rem", "2026-03-17", 5, [instruction("06", 3, extended)])
+    write_cnab("0318.ret", "2026-03-18", 6, [
       answer("06", 2, "2026-03-18", 51_050, sunday),
       answer("14", 3, "2026-03-18", due: extended),
     ])
-    receive("03-31", 7, [
+    write_cnab("0331.ret", "2026-03-31", 7, [
       answer("06", 1, extended, 50_000),
       answer("06", 3, extended, 60_000, extended),
     ])
@@ -741,10 +741,20 @@ test "the report on instalments" with scenarios {
 
 test "the report on reversals" with scenarios {
   with_small_tables(() => {
-    send("03-02", 1, List.filled_by(5, i => registration(i + 1)))
-    receive("03-03", 2, List.filled_by(5, i => answer("02", i + 1, "2026-03-03")))
-    receive("03-10", 3, [1, 2, 3, 4, 5, 5].map(number => answer("06", number, usual_due, 100_000)))
-    receive("03-13", 4, [
+    write_cnab("0302.rem", "2026-03-02", 1, List.filled_by(5, i => registration(i + 1)))
+    write_cnab(
+      "0303.ret",
+      "2026-03-03",
+      2,
+      List.filled_by(5, i => answer("02", i + 1, "2026-03-03")),
+    )
+    write_cnab(
+      "0310.ret",
+      "2026-03-10",
+      3,
+      [1, 2, 3, 4, 5, 5].map(number => answer("06", number, usual_due, 100_000)),
+    )
+    write_cnab("0313.ret", "2026-03-13", 4, [
       answer("44", 1, "2026-03-13", 100_000),
       answer("44", 2, "2026-03-13", 100_000),
       answer("44", 3, "2026-03-13", 90_000),
@@ -752,8 +762,8 @@ test "the report on reversals" with scenarios {
       answer("44", 4, "2026-03-13", 100_000),
       answer("44", 5, "2026-03-13", 100_000),
     ])
-    receive("03-18", 5, [answer("06", 2, "2026-03-18", 100_000)])
-    receive("03-19", 9, [answer("44", 5, "2026-03-13", 100_000)])
+    write_cnab("0318.ret", "2026-03-18", 5, [answer("06", 2, "2026-03-18", 100_000)])
+    write_cnab("0319.ret", "2026-03-19", 9, [answer("44", 5, "2026-03-13", 100_000)])
     files = "0302.rem 0303.ret 0310.ret 0313.ret 0318.ret 0319.ret"
     expect run_command("-t t {files}") == CommandResult {
       stdout: """
@@ -816,7 +826,7 @@ test "the report on reversals" with scenarios {
 test "a reversal can't answer an instruction" with scenarios {
   with_small_tables(() => {
     open_slips(1)
-    outcomes = read_file("t/outcomes.csv") else panic("it was written")
+    outcomes = text_of("t/outcomes.csv")
     write_file("t/outcomes.csv", outcomes.replace("44,reversal,", "44,reversal,02"))
     expect run_command("-t t --csv a.rem b.ret") == CommandResult {
       exit_code: 2,
@@ -838,28 +848,28 @@ test "the CSV as of a day has balances, and nothing from later but the problems"
   with_small_tables(() => {
     sunday = "2026-03-15"
     extended = "2026-03-31"
-    send("03-02", 1, [1, 2, 3, 4, 5, 7, 8].map(number => {
+    write_cnab("0302.rem", "2026-03-02", 1, [1, 2, 3, 4, 5, 7, 8].map(number => {
       registration(number, if number == 3 { sunday } else { usual_due })
     }))
 
-    receive("03-03", 2, [1, 2, 3, 4, 7, 8].map(number => {
+    write_cnab("0303.ret", "2026-03-03", 2, [1, 2, 3, 4, 7, 8].map(number => {
       answer("02", number, "2026-03-03", due: if number == 3 { sunday } else { usual_due })
     }))
 
-    receive("03-10", 3, [
+    write_cnab("0310.ret", "2026-03-10", 3, [
       answer("06", 1, "2026-03-10", 100_000),
       answer("06", 4, "2026-03-10", 40_000),
       answer("06", 7, "2026-03-10", 40_000),
     ])
-    send("03-13", 4, [instruction("02", 4), rebate(7, 70_000)])
-    send("03-16", 5, [instruction("06", 2, extended)])
-    receive("03-16", 6, [
+    write_cnab("0313.rem", "2026-03-13", 4, [instruction("02", 4), rebate(7, 70_000)])
+    write_cnab("0316.rem", "2026-03-16", 5, [instruction("06", 2, extended)])
+    write_cnab("0316.ret", "2026-03-16", 6, [
       answer("09", 4, "2026-03-16"),
       answer("12", 7, "2026-03-16"),
       answer("06", 8, "2026-03-16", 40_000),
     ])
-    send("03-17", 7, [registration(6, extended)])
-    receive("03-18", 8, [
+    write_cnab("0317.rem", "2026-03-17", 7, [registration(6, extended)])
+    write_cnab("0318.ret", "2026-03-18", 8, [
       answer("44", 1, "2026-03-18", 100_000),
       answer("14", 2, "2026-03-18", due: extended),
       answer("06", 3, "2026-03-18", 100_000, sunday),
@@ -876,7 +886,7 @@ test "the CSV as of a day has balances, and nothing from later but the problems"
         "underpaid,1000.00,2026-03-10,2026-03-10,1000.00,400.00,600.00,,,,0.00,",
         "awaiting_registration,,,,,,,,register at 0302.rem:15,,,",
       ],
-      ",balance,days_late",
+      with_balance,
     )
     expect run_command("-t t --csv --as-of 2026-03-16 {files}") == CommandResult {
       exit_code: 1,
@@ -895,13 +905,16 @@ test "a balance that isn't fixed is marked if the as-of day's holidays aren't kn
     with scenarios {
   with_small_tables(() => {
     open_slips(4)
-    receive("03-10", 3, [answer("06", 3, usual_due, 50_000), answer("06", 4, usual_due, 100_000)])
-    receive("03-18", 4, [
+    write_cnab("0310.ret", "2026-03-10", 3, [
+      answer("06", 3, usual_due, 50_000),
+      answer("06", 4, usual_due, 100_000),
+    ])
+    write_cnab("0318.ret", "2026-03-18", 4, [
       answer("06", 2, "2026-03-18", 100_000),
       answer("44", 4, "2026-03-18", 90_000),
     ])
-    receive("05-11", 5, [answer("09", 1, "2026-05-11", reasons: "13")])
-    _ = write_cnab("0104.ret", "2027-01-04", 6, [answer("06", 3, "2027-01-04", 50_000)])
+    write_cnab("0511.ret", "2026-05-11", 5, [answer("09", 1, "2026-05-11", reasons: "13")])
+    write_cnab("0104.ret", "2027-01-04", 6, [answer("06", 3, "2027-01-04", 50_000)])
     files = "a.rem b.ret 0310.ret 0318.ret 0511.ret 0104.ret"
     expect run_command("-t t --csv --as-of 2027-01-05 {files}") == CommandResult {
       stdout: sheet_of(
@@ -911,7 +924,7 @@ test "a balance that isn't fixed is marked if the as-of day's holidays aren't kn
           "underpaid,1000.00,2026-03-10,2027-01-04,1060.00,1000.00,60.00,,,holidays_unknown,60.00,301",
           "paid,1000.00,2026-03-10,2026-03-10,1000.00,1000.00,,,,reversal_in_doubt,0.00,",
         ],
-        ",balance,days_late",
+        with_balance,
       ),
     }
   })
@@ -920,13 +933,21 @@ test "a balance that isn't fixed is marked if the as-of day's holidays aren't kn
 test "the report as of a day has each balance, and totals by lateness" with scenarios {
   with_small_tables(() => {
     dues = [usual_due, "2026-06-10", "2026-06-09", "2026-05-11", "2026-03-12", usual_due]
-    send("03-02", 1, List.filled_by(6, i => {
+    write_cnab("0302.rem", "2026-03-02", 1, List.filled_by(6, i => {
       registration(i + 1, dues[i], discount: if i == 1 { clause(2, "", 500) } else { "" })
     }))
 
-    receive("03-03", 2, List.filled_by(6, i => answer("02", i + 1, "2026-03-03", due: dues[i])))
-    receive("03-10", 3, [answer("06", 1, usual_due, 50_000), answer("06", 6, usual_due, 100_000)])
-    receive("05-12", 4, [answer("06", 4, "2026-05-12", 100_000, dues[3])])
+    write_cnab(
+      "0303.ret",
+      "2026-03-03",
+      2,
+      List.filled_by(6, i => answer("02", i + 1, "2026-03-03", due: dues[i])),
+    )
+    write_cnab("0310.ret", "2026-03-10", 3, [
+      answer("06", 1, usual_due, 50_000),
+      answer("06", 6, usual_due, 100_000),
+    ])
+    write_cnab("0512.ret", "2026-05-12", 4, [answer("06", 4, "2026-05-12", 100_000, dues[3])])
     files = "0302.rem 0303.ret 0310.ret 0512.ret"
     expect run_command("-t t --as-of 2026-06-10 {files}") == CommandResult {
       stdout: """
@@ -992,7 +1013,7 @@ test "the totals and the columns are there even if no slip is" with scenarios {
   with_small_tables(() => {
     open_slips(1)
     expect run_command("-t t --csv --as-of 2026-03-01 a.rem b.ret").stdout
-      == sheet_of([], ",balance,days_late")
+      == sheet_of([], with_balance)
     expect run_command("-t t --as-of 2026-03-01 a.rem b.ret").stdout.starts_with("""
       Slips: 0
       Underpaid in all: 0.00
@@ -1015,9 +1036,7 @@ test "a balance comes before the marks" with scenarios {
   })
 }
 
-fn trim_file(name: Str) {
-  write_file(name, trimmed(read_file(name) else panic("it was written")))
-}
+fn trim_file(name: Str) { write_file(name, trimmed(text_of(name))) }
 
 // Slip 1 is paid on time, and slip 2 late, without its charges.
 fn two_payments() -> List<List<Text>> {
@@ -1031,7 +1050,7 @@ const payment_set_aside = "open,1000.00,2026-03-10,,,,,,,records_set_aside"
 test "the reports are the same whichever files are trimmed" with scenarios {
   with_small_tables(() => {
     open_slips(2)
-    _ = write_cnab("c.ret", "2026-03-19", 2, two_payments())
+    write_cnab("c.ret", "2026-03-19", 2, two_payments())
     report = run_command("-t t a.rem b.ret c.ret")
     for name in ["a.rem", "b.ret", "c.ret"] {
       if each(true, false) { trim_file(name) }
@@ -1052,9 +1071,9 @@ test "a trimmed file's accented names keep their columns" with scenarios {
       asked[index][1] = q("")[..33] + name + " ".repeat(40 - name.char_count()) + "RUA UM 1"
     }
 
-    _ = write_cnab("a.rem", "2026-03-02", 1, asked)
+    write_cnab("a.rem", "2026-03-02", 1, asked)
     trim_file("a.rem")
-    _ = write_cnab("c.ret", "2026-03-19", 2, two_payments())
+    write_cnab("c.ret", "2026-03-19", 2, two_payments())
     sheet = sheet_of([paid_on_time, paid_late])
     expect run_command("-t t --csv a.rem b.ret c.ret")
       == CommandResult { stdout: sheet.replace("PAYER 1", names[0]).replace("PAYER 2", names[1]) }
@@ -1071,14 +1090,12 @@ test "a trimmed record's last fields are empty" with scenarios {
     ])
 
     open_slips(2)
-    _ = write_cnab("a.rem", "2026-03-02", 1, asked.map(run => copy run[..]))
-    _ = write_cnab("c.ret", "2026-03-19", 2, [
+    write_cnab("a.rem", "2026-03-02", 1, asked.map(run => copy run[..]))
+    write_cnab("c.ret", "2026-03-19", 2, [
       answer("06", 1, "2026-03-05", 95_000),
       answer("06", 2, "2026-03-18", 100_000),
     ])
-    for name in ["a.rem", "b.ret", "c.ret"] {
-      write_file(name, trimmed(read_file(name) else panic("it was written")).trim_end())
-    }
+    for name in ["a.rem", "b.ret", "c.ret"] { write_file(name, trimmed(text_of(name)).trim_end()) }
 
     expect run_command("-t t --csv a.rem b.ret c.ret") == CommandResult {
       stdout: sheet_of([
@@ -1092,7 +1109,7 @@ test "a trimmed record's last fields are empty" with scenarios {
 test "of a file and its trimmed copy, the later by name is skipped" with scenarios {
   with_small_tables(() => {
     open_slips(2)
-    for name in ["c.ret", "d.ret"] { _ = write_cnab(name, "2026-03-19", 2, two_payments()) }
+    for name in ["c.ret", "d.ret"] { write_cnab(name, "2026-03-19", 2, two_payments()) }
     trim_file(each("c.ret", "d.ret"))
     expect run_command("-t t --csv a.rem b.ret c.ret d.ret") == CommandResult {
       exit_code: 1,
@@ -1115,7 +1132,7 @@ test "a lone T and a long U are damaged in a trimmed file, and a short U in any 
     ]
 
     (damaged, is_trimmed, message) = each(cases)
-    _ = write_cnab("c.ret", "2026-03-19", 2, [damaged, two_payments()[1]])
+    write_cnab("c.ret", "2026-03-19", 2, [damaged, two_payments()[1]])
     if is_trimmed { trim_file("c.ret") }
     expect run_command("-t t --csv a.rem b.ret c.ret") == CommandResult {
       exit_code: 1,
@@ -1128,8 +1145,10 @@ test "a lone T and a long U are damaged in a trimmed file, and a short U in any 
 test "a trimmed file with no trailers is read to its last record" with scenarios {
   with_small_tables(() => {
     open_slips(2)
-    asked = write_cnab("a.rem", "2026-03-02", 1, [registration(1), registration(2)])
-    paying = write_cnab("c.ret", "2026-03-19", 2, two_payments())
+    write_cnab("a.rem", "2026-03-02", 1, [registration(1), registration(2)])
+    asked = lines_of("a.rem")
+    write_cnab("c.ret", "2026-03-19", 2, two_payments())
+    paying = lines_of("c.ret")
     ending = each("", "\r\n")
     write_file("a.rem", trimmed(joined(asked[..8])).trim_end() + ending)
     write_file("c.ret", trimmed(joined(paying[..6])).trim_end() + ending)
@@ -1148,7 +1167,8 @@ test "a trimmed file with no trailers is read to its last record" with scenarios
 test "a trimmed file that's cut before a fine doesn't register the slip without it" with scenarios {
   with_small_tables(() => {
     open_slips(1)
-    asked = write_cnab("a.rem", "2026-03-02", 1, [registration(1)])
+    write_cnab("a.rem", "2026-03-02", 1, [registration(1)])
+    asked = lines_of("a.rem")
     write_file("a.rem", trimmed(joined(asked[..4])) + asked[4][..17] + each("", "\r\n"))
     result = run_command("-t t a.rem b.ret")
     expect result.stdout.starts_with("001/1234/56789/1: unknown terms\n")
@@ -1159,7 +1179,8 @@ test "a trimmed file that's cut before a fine doesn't register the slip without 
 test "a T that's cut within its slip's number marks no other slip" with scenarios {
   with_small_tables(() => {
     open_slips(1)
-    paying = write_cnab("c.ret", "2026-03-19", 2, [answer("06", 12, usual_due, 100_000)])
+    write_cnab("c.ret", "2026-03-19", 2, [answer("06", 12, usual_due, 100_000)])
+    paying = lines_of("c.ret")
     write_file("c.ret", trimmed(joined(paying[..2])) + paying[2][..38])
     expect run_command("-t t --csv a.rem b.ret c.ret").stdout
       == sheet_of(["open,1000.00,2026-03-10,,,,,,,"])
@@ -1172,18 +1193,28 @@ test "a write-off between a payment and its reversal cancels nothing, unless it 
     with scenarios {
   with_small_tables(() => {
     open_slips(7)
-    receive("03-09", 2, [answer("09", 4, "2026-03-09", reasons: "09")])
-    send("03-10", 2, [instruction("02", 5)])
+    write_cnab("0309.ret", "2026-03-09", 2, [answer("09", 4, "2026-03-09", reasons: "09")])
+    write_cnab("0310.rem", "2026-03-10", 2, [instruction("02", 5)])
     paying = List.filled_by(7, i => answer("06", i + 1, usual_due, 100_000))
-    receive("03-10", 3, paying + [1, 7].map(n => answer("09", n, usual_due, reasons: "09")))
-    receive("03-11", 4, [
+    write_cnab(
+      "0310.ret",
+      "2026-03-10",
+      3,
+      paying + [1, 7].map(n => answer("09", n, usual_due, reasons: "09")),
+    )
+    write_cnab("0311.ret", "2026-03-11", 4, [
       answer("09", 5, "2026-03-11"),
       answer("09", 6, "2026-03-11", reasons: "09"),
     ])
     bouncing = List.filled_by(6, i => answer("44", i + 1, "2026-03-12", 100_000))
-    receive("03-12", 5, bouncing + [answer("09", 2, "2026-03-12", reasons: "09")])
-    receive("03-13", 6, [answer("09", 3, "2026-03-13", reasons: "09")])
-    receive("03-18", 7, [answer("06", 6, "2026-03-18", 102_267)])
+    write_cnab(
+      "0312.ret",
+      "2026-03-12",
+      5,
+      bouncing + [answer("09", 2, "2026-03-12", reasons: "09")],
+    )
+    write_cnab("0313.ret", "2026-03-13", 6, [answer("09", 3, "2026-03-13", reasons: "09")])
+    write_cnab("0318.ret", "2026-03-18", 7, [answer("06", 6, "2026-03-18", 102_267)])
     files = "a.rem b.ret 0309.ret 0310.rem 0310.ret 0311.ret 0312.ret 0313.ret 0318.ret"
     expect run_command("-t t --csv --as-of 2026-06-10 {files}") == CommandResult {
       stdout: sheet_of(
@@ -1227,11 +1258,12 @@ test "a write-off with a reason that the tables lack is marked, unless it's a la
         """,
     )
     open_slips(7)
-    receive("03-10", 2, [answer("06", 7, usual_due, 100_000, reasons: "77")])
-    send("05-08", 2, [instruction("02", 6)])
+    write_cnab("0310.ret", "2026-03-10", 2, [answer("06", 7, usual_due, 100_000, reasons: "77")])
+    write_cnab("0508.rem", "2026-05-08", 2, [instruction("02", 6)])
     reasons = ["13", "0977", "7714", "", "09", "77"]
-    receive(
-      "05-11",
+    write_cnab(
+      "0511.ret",
+      "2026-05-11",
       3,
       List.filled_by(6, i => answer("09", i + 1, "2026-05-11", reasons: reasons[i])),
     )
@@ -1256,12 +1288,12 @@ test "a write-off with a reason that the tables lack is marked, unless it's a la
 test "the report on write-offs that are in doubt" with scenarios {
   with_small_tables(() => {
     open_slips(2)
-    receive("03-10", 2, [
+    write_cnab("0310.ret", "2026-03-10", 2, [
       answer("06", 1, usual_due, 100_000),
       answer("09", 1, usual_due, reasons: "09"),
     ])
-    receive("03-12", 3, [answer("44", 1, "2026-03-12", 100_000)])
-    receive("05-11", 4, [answer("09", 2, "2026-05-11", reasons: "14")])
+    write_cnab("0312.ret", "2026-03-12", 3, [answer("44", 1, "2026-03-12", 100_000)])
+    write_cnab("0511.ret", "2026-05-11", 4, [answer("09", 2, "2026-05-11", reasons: "14")])
     expect run_command("-t t a.rem b.ret 0310.ret 0312.ret 0511.ret") == CommandResult {
       stdout: """
         001/1234/56789/1 PAYER 1: open
@@ -1294,11 +1326,11 @@ test "the report on write-offs that are in doubt" with scenarios {
 
 // Rewrites a file, with `name` in each Q and each T.
 fn name_the_payer(file: Str, name: Str, is_trimmed: Bool, is_latin1: Bool) {
-  lines = (read_file(file) else panic("it was written")).lines().map(line => {
+  lines = lines_of(file).map(line => {
     match line[13] {
       'Q' => put(line, 34, name + " ".repeat(40 - name.char_count()) + "RUA UM 1")
       'T' => put(line, 149, name)
-      else => Text(line)
+      else => line
     }
   })
 
@@ -1311,7 +1343,7 @@ test "a payer's name is printed as it's written, and doesn't hide a lapse" with 
   (is_trimmed, is_latin1) = (each(true, false), each(true, false))
   with_small_tables(() => {
     open_slips(1)
-    receive("05-11", 2, [answer("09", 1, "2026-05-11", reasons: "13")])
+    write_cnab("0511.ret", "2026-05-11", 2, [answer("09", 1, "2026-05-11", reasons: "13")])
     for file in ["a.rem", "0511.ret"] { name_the_payer(file, name, is_trimmed, is_latin1) }
     result = run_command("-t t --csv --as-of 2026-06-10 a.rem b.ret 0511.ret")
     sheet = sheet_of(["lapsed,1000.00,2026-03-10,,,,,,,,1050.67,92"], with_balance)
@@ -1326,7 +1358,7 @@ test "a payer's name doesn't keep a trimmed copy from being recognized" with sce
   with_small_tables(() => {
     open_slips(1)
     for file in ["c.ret", "d.ret"] {
-      _ = write_cnab(file, usual_due, 2, [answer("06", 1, usual_due, 50_000, reasons: "04")])
+      write_cnab(file, usual_due, 2, [answer("06", 1, usual_due, 50_000, reasons: "04")])
       name_the_payer(file, "BAR DO ZÉ´S", is_trimmed: file == "d.ret", is_latin1: true)
     }
 
@@ -1353,7 +1385,7 @@ test "a rejection passes over a request to cancel only for a write-off of its ow
   with_small_tables(() => {
     open_slips(4)
     later = "2026-03-20"
-    send("03-04", 2, [
+    write_cnab("0304.rem", "2026-03-04", 2, [
       instruction("02", 1),
       rebate(1, 10_000),
       instruction("02", 2),
@@ -1364,11 +1396,19 @@ test "a rejection passes over a request to cancel only for a write-off of its ow
       instruction("02", 4),
     ])
     rejections = List.filled_by(4, i => answer("26", i + 1, "2026-03-05"))
-    receive("03-05", 2, rejections + [answer("09", 3, "2026-03-05")])
-    send("03-06", 3, [rebate(1, 20_000)])
-    receive("03-06", 3, [answer("09", 4, "2026-03-06")])
-    receive("03-10", 4, [answer("12", 1, "2026-03-09"), answer("06", 1, usual_due, 80_000)])
-    receive("05-11", 5, [1, 2].map(number => answer("09", number, "2026-05-11", reasons: "09")))
+    write_cnab("0305.ret", "2026-03-05", 2, rejections + [answer("09", 3, "2026-03-05")])
+    write_cnab("0306.rem", "2026-03-06", 3, [rebate(1, 20_000)])
+    write_cnab("0306.ret", "2026-03-06", 3, [answer("09", 4, "2026-03-06")])
+    write_cnab("0310.ret", "2026-03-10", 4, [
+      answer("12", 1, "2026-03-09"),
+      answer("06", 1, usual_due, 80_000),
+    ])
+    write_cnab(
+      "0511.ret",
+      "2026-05-11",
+      5,
+      [1, 2].map(number => answer("09", number, "2026-05-11", reasons: "09")),
+    )
     files = "a.rem b.ret 0304.rem 0305.ret 0306.rem 0306.ret 0310.ret 0511.ret"
     expect run_command("-t t --csv {files}") == CommandResult {
       stdout: sheet_of([
@@ -1389,8 +1429,8 @@ test "a bad letter is reported at its own line, and loses nothing before it" wit
     var paying = [1, 2].map(number => answer("06", number, usual_due, 100_000))
     asked[3][0] = put(asked[3][0], 14, "?")
     paying[1][0] = put(paying[1][0], 14, "?")
-    _ = write_cnab("a.rem", "2026-03-02", 1, asked)
-    receive("03-10", 2, paying)
+    write_cnab("a.rem", "2026-03-02", 1, asked)
+    write_cnab("0310.ret", "2026-03-10", 2, paying)
     unpaid = "open,1000.00,2026-03-10,,,,,,,"
     expect run_command("-t t --csv a.rem b.ret 0310.ret") == CommandResult {
       exit_code: 1,
@@ -1412,7 +1452,7 @@ test "a T that has become a U doesn't lose the payment before it" with scenarios
     open_slips(2)
     var paying = two_payments()
     paying[1][0] = put(paying[1][0], 14, "U")
-    receive("03-19", 2, paying)
+    write_cnab("0319.ret", "2026-03-19", 2, paying)
     expect run_command("-t t --csv a.rem b.ret 0319.ret") == CommandResult {
       exit_code: 1,
       stdout: sheet_of([paid_on_time, "open,1000.00,2026-03-10,,,,,,,"]),
