@@ -1,14 +1,24 @@
-// These tests run the real main on a simulated machine that has the files of example/.
+// These tests run the real main on a simulated machine. Here are the example, the command line and
+// the exit codes, and end_to_end/ has a file for each other subject.
 import random
-import server/scenarios { CommandResult, read_file, run_command, start_command, write_file }
+import server/scenarios { CommandResult, run_command, start_command, write_file }
+import ./end_to_end/fixtures {
+  answer, instruction, lines_of, open_slips, paid_late, paid_on_time, rebate, registration,
+  sheet_of, text_of, trim_file, two_payments, usual_charges, usual_due, with_balance,
+  with_small_tables, write_cnab,
+}
 import ./samples { clause, file_lines, in_latin1, joined, p, put, q, segment, t, trimmed, u }
 
 const example = embed "../example/"
 const example_report: Str = embed "../example/report.txt"
 const example_files = "0302.rem 0303.ret 0305.rem 0306.ret 0319.ret"
 
-fn with_example(scene: fn()) {
-  scenarios.run(main, autostart: false, () => {
+// The machine has no files, and main starts only when `scene` runs a command.
+pub fn with_machine(scene: fn()) { scenarios.run(main, autostart: false, scene) }
+
+// The machine has the files of example/.
+pub fn with_example(scene: fn()) {
+  with_machine(() => {
     for (name, bytes) in example { write_file(name, bytes) }
     scene()
   })
@@ -126,8 +136,6 @@ test "the report words each kind of payment, and each problem" with scenarios {
   })
 }
 
-// Next is a model of both reports, for slips of 10.00 whose payments are damaged or sent again.
-
 type Half = t | u
 type Paid = Int where 0 <= it <= 1_200
 type Fate = unpaid | paid(Paid) | paid_twice(Paid) | lost(Half)
@@ -243,111 +251,6 @@ test "the order of the files doesn't choose between copies, or between repeats" 
     rng.shuffle(edit names)
     expect run_command("-t tables {names.join(" ")}") == first
   })
-}
-
-// The rest is the collections team's cases. Unless one says otherwise, a slip is of 1000.00, due on
-// 2026-03-10, with a fine of 2% and interest of 1% a month.
-
-const usual_due = "2026-03-10"
-const usual_fine = clause(2, "", 200)
-const usual_interest = clause(2, "", 100)
-const usual_charges = "fine 2.00%; interest 1.00% a month"
-
-fn with_small_tables(scene: fn()) {
-  scenarios.run(main, autostart: false, () => {
-    write_file(
-      "t/instructions.csv",
-      """
-        code,action,description
-        01,register,Entrada
-        02,cancel,Pedido de baixa
-        04,grant_rebate,Abatimento
-        06,change_due_date,Novo vencimento
-        """,
-    )
-    write_file(
-      "t/outcomes.csv",
-      """
-        code,effect,answers,reason_group,description
-        02,confirmation,01,,Entrada confirmada
-        06,payment,,settlement,Liquidacao
-        09,write_off,02,settlement,Baixa
-        12,confirmation,04,,Abatimento confirmado
-        14,confirmation,06,,Vencimento confirmado
-        17,payment,,settlement,Liquidacao apos baixa
-        26,rejection,02 04 06,,Instrucao rejeitada
-        44,reversal,,,Cheque devolvido
-        """,
-    )
-    write_file(
-      "t/reasons.csv",
-      """
-        group,code,description,meaning
-        settlement,09,Comandada pelo banco,
-        settlement,13,Decurso de prazo,lapse
-        """,
-    )
-    write_file("t/holidays.csv", "date\n2026-01-01\n2026-04-21\n")
-    scene()
-  })
-}
-
-fn registration(
-  number: Int,
-  due: Str = usual_due,
-  discount: Str = "",
-  fine: Str = usual_fine,
-  interest: Str = usual_interest,
-) -> List<Text> {
-  first = put(p("01", "{number}", due, 100_000), 118, interest + discount)
-  [first, q("PAYER {number}"), put(segment("R", "01"), 66, fine)]
-}
-
-fn instruction(code: Str, number: Int, due: Str = usual_due) -> List<Text> {
-  [p(code, "{number}", due, 100_000)]
-}
-
-fn answer(
-  code: Str,
-  number: Int,
-  day: Str,
-  paid: Int = 0,
-  due: Str = usual_due,
-  amount: Int = 100_000,
-  reasons: Str = "",
-) -> List<Text> {
-  [put(t(code, "{number}", due, amount), 214, reasons), u(code, day, paid)]
-}
-
-// The file's name says which kind it is.
-fn write_cnab(name: Str, date: Str, sequence: Int, runs: [List<Text>]) {
-  kind = if name.ends_with(".rem") { 1 } else { 2 }
-  write_file(name, joined(file_lines(kind, date, runs.join([]), sequence)))
-}
-
-fn text_of(name: Str) -> Text { read_file(name) else panic("it was written") }
-
-fn lines_of(name: Str) -> List<Text> { text_of(name).lines().map(line => Text(line)) }
-
-// Registers the slips from 1 to `last` in a.rem, and confirms them in b.ret.
-fn open_slips(last: Size) {
-  write_cnab("a.rem", "2026-03-02", 1, List.filled_by(last, i => registration(i + 1)))
-  confirmations = List.filled_by(last, i => answer("02", i + 1, "2026-03-03"))
-  write_cnab("b.ret", "2026-03-03", 1, confirmations)
-}
-
-// Each row is given from its status on, and the slips are numbered from 1.
-fn sheet_of(rows: [Str], more_columns: Str = "") -> Text {
-  var lines: List<Text> = [
-    "\u{feff}bank,branch,account,slip,payer,status,amount,due,paid_on,owed,paid,underpaid,overpaid,"
-      + "unanswered,review{more_columns}",
-  ]
-
-  for index, row in rows {
-    lines.push("1,1234,56789,{index + 1},PAYER {index + 1},{row}")
-  }
-
-  joined(lines)
 }
 
 test "a lapse isn't a cancellation" with scenarios {
@@ -499,10 +402,6 @@ test "a slip is marked if it's named in lines that weren't read" with scenarios 
         """,
     }
   })
-}
-
-fn rebate(number: Int, cents: Int) -> List<Text> {
-  [put(p("04", "{number}", usual_due, 100_000), 181, cents.zero_pad(15))]
 }
 
 test "a cut-short copy doesn't take the confirmation of a later rebate" with scenarios {
@@ -1036,15 +935,6 @@ test "a balance comes before the marks" with scenarios {
   })
 }
 
-fn trim_file(name: Str) { write_file(name, trimmed(text_of(name))) }
-
-// Slip 1 is paid on time, and slip 2 late, without its charges.
-fn two_payments() -> List<List<Text>> {
-  [answer("06", 1, usual_due, 100_000), answer("06", 2, "2026-03-18", 100_000)]
-}
-
-const paid_on_time = "paid,1000.00,2026-03-10,2026-03-10,1000.00,1000.00,,,,"
-const paid_late = "underpaid,1000.00,2026-03-10,2026-03-18,1022.67,1000.00,22.67,,,"
 const payment_set_aside = "open,1000.00,2026-03-10,,,,,,,records_set_aside"
 
 test "the reports are the same whichever files are trimmed" with scenarios {
@@ -1186,8 +1076,6 @@ test "a T that's cut within its slip's number marks no other slip" with scenario
       == sheet_of(["open,1000.00,2026-03-10,,,,,,,"])
   })
 }
-
-const with_balance = ",balance,days_late"
 
 test "a write-off between a payment and its reversal cancels nothing, unless it was asked for"
     with scenarios {
