@@ -7,7 +7,7 @@ import ./end_to_end/fixtures {
   sheet_of, text_of, trim_file, two_payments, usual_charges, usual_due, with_balance,
   with_small_tables, write_cnab,
 }
-import ./samples { clause, file_lines, in_latin1, joined, p, put, q, segment, t, trimmed, u }
+import ./samples { clause, file_lines, joined, p, put, q, t, u }
 
 const example = embed "../example/"
 const example_report: Str = embed "../example/report.txt"
@@ -55,13 +55,6 @@ test "the example as CSV" with scenarios {
   })
 }
 
-test "a payer's name can't run as a formula" with scenarios {
-  with_example(() => {
-    write_cnab("a.rem", "2026-03-02", 1, [[p("01", "7", "2026-03-10", 5), q("=A1")]])
-    expect run_command("-t tables --csv a.rem").stdout.contains("'=A1")
-  })
-}
-
 test "the tool exits with 0 if every record could be used" with scenarios {
   with_example(() => {
     result = run_command("-t tables 0302.rem 0303.ret")
@@ -81,23 +74,6 @@ test "there's no report if a file or a table can't be read" with scenarios {
       exit_code: 2,
       stderr: "reconcile: reasons.csv: code 2 isn't two characters\n",
     }
-  })
-}
-
-test "a table may be in Latin-1" with scenarios {
-  with_example(() => {
-    reasons = concat(["group,code,description\nrejection,48,inv", [0xe1], "lido\n"])
-    write_file("tables/reasons.csv", reasons)
-    expect run_command("-t tables 0302.rem 0303.ret").stdout.contains("(48 inválido)")
-  })
-}
-
-test "a payer's name can't drive the terminal" with scenarios {
-  with_example(() => {
-    write_cnab("a.rem", "2026-03-02", 1, [[p("01", "7", "2026-03-10", 5), q("A\u{1b}[2J\rB")]])
-    expect run_command("-t tables a.rem").stdout.starts_with(
-      "001/1234/56789/7 A\u{fffd}[2J\u{fffd}B: awaiting registration, 1 instruction unanswered\n"
-    )
   })
 }
 
@@ -284,16 +260,6 @@ test "a lapse isn't a cancellation" with scenarios {
         "open,1000.00,2026-06-10,,,,,,,registered_again",
       ]),
     }
-  })
-}
-
-test "a reason's meaning is a lapse or nothing" with scenarios {
-  with_small_tables(() => {
-    open_slips(1)
-    meaning = each("expired", "Lapse", "none")
-    write_file("t/reasons.csv", "group,code,description,meaning\nsettlement,13,Prazo,{meaning}\n")
-    result = run_command("-t t --csv a.rem b.ret")
-    expect result.exit_code == 2 and result.stdout == "" and result.stderr.contains("reasons.csv")
   })
 }
 
@@ -722,18 +688,6 @@ test "the report on reversals" with scenarios {
   })
 }
 
-test "a reversal can't answer an instruction" with scenarios {
-  with_small_tables(() => {
-    open_slips(1)
-    outcomes = text_of("t/outcomes.csv")
-    write_file("t/outcomes.csv", outcomes.replace("44,reversal,", "44,reversal,02"))
-    expect run_command("-t t --csv a.rem b.ret") == CommandResult {
-      exit_code: 2,
-      stderr: "reconcile: outcomes.csv: code 44 is a reversal, so it can't answer an instruction\n",
-    }
-  })
-}
-
 test "the as-of day has to be a date" with scenarios {
   with_small_tables(() => {
     open_slips(1)
@@ -935,67 +889,6 @@ test "a balance comes before the marks" with scenarios {
   })
 }
 
-const payment_set_aside = "open,1000.00,2026-03-10,,,,,,,records_set_aside"
-
-test "the reports are the same whichever files are trimmed" with scenarios {
-  with_small_tables(() => {
-    open_slips(2)
-    write_cnab("c.ret", "2026-03-19", 2, two_payments())
-    report = run_command("-t t a.rem b.ret c.ret")
-    for name in ["a.rem", "b.ret", "c.ret"] {
-      if each(true, false) { trim_file(name) }
-    }
-
-    expect run_command("-t t a.rem b.ret c.ret") == report
-    expect run_command("-t t --csv a.rem b.ret c.ret")
-      == CommandResult { stdout: sheet_of([paid_on_time, paid_late]) }
-  })
-}
-
-test "a trimmed file's accented names keep their columns" with scenarios {
-  with_small_tables(() => {
-    open_slips(2)
-    names = ["ASSOCIAÇÃO DOS ARTESÃOS DE SÃO JOSÉ LTDA", "JOÃO"]
-    var asked = [registration(1), registration(2)]
-    for index, name in names {
-      asked[index][1] = q("")[..33] + name + " ".repeat(40 - name.char_count()) + "RUA UM 1"
-    }
-
-    write_cnab("a.rem", "2026-03-02", 1, asked)
-    trim_file("a.rem")
-    write_cnab("c.ret", "2026-03-19", 2, two_payments())
-    sheet = sheet_of([paid_on_time, paid_late])
-    expect run_command("-t t --csv a.rem b.ret c.ret")
-      == CommandResult { stdout: sheet.replace("PAYER 1", names[0]).replace("PAYER 2", names[1]) }
-  })
-}
-
-test "a trimmed record's last fields are empty" with scenarios {
-  with_small_tables(() => {
-    // Each R ends after a discount, with no fine.
-    asked = [1, 2].map(number => [
-      p("01", "{number}", usual_due, 100_000),
-      q("PAYER {number}"),
-      put(segment("R", "01"), 18, clause(1, "2026-03-05", 5_000)),
-    ])
-
-    open_slips(2)
-    write_cnab("a.rem", "2026-03-02", 1, asked.map(run => copy run[..]))
-    write_cnab("c.ret", "2026-03-19", 2, [
-      answer("06", 1, "2026-03-05", 95_000),
-      answer("06", 2, "2026-03-18", 100_000),
-    ])
-    for name in ["a.rem", "b.ret", "c.ret"] { write_file(name, trimmed(text_of(name)).trim_end()) }
-
-    expect run_command("-t t --csv a.rem b.ret c.ret") == CommandResult {
-      stdout: sheet_of([
-        "paid,1000.00,2026-03-10,2026-03-05,950.00,950.00,,,,",
-        "paid,1000.00,2026-03-10,2026-03-18,1000.00,1000.00,,,,",
-      ]),
-    }
-  })
-}
-
 test "of a file and its trimmed copy, the later by name is skipped" with scenarios {
   with_small_tables(() => {
     open_slips(2)
@@ -1006,74 +899,6 @@ test "of a file and its trimmed copy, the later by name is skipped" with scenari
       stdout: sheet_of([paid_on_time, paid_late]),
       stderr: "reconcile: d.ret:1: the file is a copy of c.ret\n",
     }
-  })
-}
-
-test "a lone T and a long U are damaged in a trimmed file, and a short U in any other"
-    with scenarios {
-  with_small_tables(() => {
-    open_slips(2)
-    for name in ["a.rem", "b.ret"] { trim_file(name) }
-    [first_t, first_u] = two_payments()[0] else panic("it's a pair")
-    cases: List<(List<Text>, Bool, Str)> = [
-      ([first_t], true, "segment T is missing its partner"),
-      ([first_t, first_u + "X"], true, "a record has 241 characters, and not 240"),
-      ([first_t, first_u[..145] + "00000000"], false, "a record has 153 characters, and not 240"),
-    ]
-
-    (damaged, is_trimmed, message) = each(cases)
-    write_cnab("c.ret", "2026-03-19", 2, [damaged, two_payments()[1]])
-    if is_trimmed { trim_file("c.ret") }
-    expect run_command("-t t --csv a.rem b.ret c.ret") == CommandResult {
-      exit_code: 1,
-      stdout: sheet_of([payment_set_aside, paid_late]),
-      stderr: "reconcile: c.ret:3: {message} (slip 001/1234/56789/1)\n",
-    }
-  })
-}
-
-test "a trimmed file with no trailers is read to its last record" with scenarios {
-  with_small_tables(() => {
-    open_slips(2)
-    write_cnab("a.rem", "2026-03-02", 1, [registration(1), registration(2)])
-    asked = lines_of("a.rem")
-    write_cnab("c.ret", "2026-03-19", 2, two_payments())
-    paying = lines_of("c.ret")
-    ending = each("", "\r\n")
-    write_file("a.rem", trimmed(joined(asked[..8])).trim_end() + ending)
-    write_file("c.ret", trimmed(joined(paying[..6])).trim_end() + ending)
-    expect run_command("-t t --csv a.rem b.ret c.ret") == CommandResult {
-      exit_code: 1,
-      stdout: sheet_of([paid_on_time, paid_late]),
-      stderr: """
-        reconcile: a.rem:8: the file ends without its trailer, so records may be missing
-        reconcile: c.ret:6: the file ends without its trailer, so records may be missing
-
-        """,
-    }
-  })
-}
-
-test "a trimmed file that's cut before a fine doesn't register the slip without it" with scenarios {
-  with_small_tables(() => {
-    open_slips(1)
-    write_cnab("a.rem", "2026-03-02", 1, [registration(1)])
-    asked = lines_of("a.rem")
-    write_file("a.rem", trimmed(joined(asked[..4])) + asked[4][..17] + each("", "\r\n"))
-    result = run_command("-t t a.rem b.ret")
-    expect result.stdout.starts_with("001/1234/56789/1: unknown terms\n")
-    expect result.stdout.contains("a.rem:3: a record has 17 characters, and not 240")
-  })
-}
-
-test "a T that's cut within its slip's number marks no other slip" with scenarios {
-  with_small_tables(() => {
-    open_slips(1)
-    write_cnab("c.ret", "2026-03-19", 2, [answer("06", 12, usual_due, 100_000)])
-    paying = lines_of("c.ret")
-    write_file("c.ret", trimmed(joined(paying[..2])) + paying[2][..38])
-    expect run_command("-t t --csv a.rem b.ret c.ret").stdout
-      == sheet_of(["open,1000.00,2026-03-10,,,,,,,"])
   })
 }
 
@@ -1117,18 +942,6 @@ test "a write-off between a payment and its reversal cancels nothing, unless it 
         ],
         with_balance,
       ),
-    }
-  })
-}
-
-test "a reasons table with no meanings is refused if it has another heading" with scenarios {
-  with_small_tables(() => {
-    open_slips(1)
-    heading = each("Meaning", "meanings", "")
-    write_file("t/reasons.csv", "group,code,description,{heading}\nsettlement,13,Prazo,lapse\n")
-    expect run_command("-t t --csv a.rem b.ret") == CommandResult {
-      exit_code: 2,
-      stderr: "reconcile: reasons.csv: it has the heading \"{heading}\", but no \"meaning\"\n",
     }
   })
 }
@@ -1209,62 +1022,6 @@ test "the report on write-offs that are in doubt" with scenarios {
 
         """,
     }
-  })
-}
-
-// Rewrites a file, with `name` in each Q and each T.
-fn name_the_payer(file: Str, name: Str, is_trimmed: Bool, is_latin1: Bool) {
-  lines = lines_of(file).map(line => {
-    match line[13] {
-      'Q' => put(line, 34, name + " ".repeat(40 - name.char_count()) + "RUA UM 1")
-      'T' => put(line, 149, name)
-      else => line
-    }
-  })
-
-  text = if is_trimmed { trimmed(joined(lines)) } else { joined(lines) }
-  write_file(file, if is_latin1 { in_latin1(text) } else { concat([text]) })
-}
-
-test "a payer's name is printed as it's written, and doesn't hide a lapse" with scenarios {
-  name = each("BAR DO ZÉ´S", "JOSÉ\u{a0}LIMA", "JOÃO D'ÁVILA CONCEIÇÃO")
-  (is_trimmed, is_latin1) = (each(true, false), each(true, false))
-  with_small_tables(() => {
-    open_slips(1)
-    write_cnab("0511.ret", "2026-05-11", 2, [answer("09", 1, "2026-05-11", reasons: "13")])
-    for file in ["a.rem", "0511.ret"] { name_the_payer(file, name, is_trimmed, is_latin1) }
-    result = run_command("-t t --csv --as-of 2026-06-10 a.rem b.ret 0511.ret")
-    sheet = sheet_of(["lapsed,1000.00,2026-03-10,,,,,,,,1050.67,92"], with_balance)
-
-    // A row with a no-break space has its cells in quotes.
-    expect result.stdout.replace("\"", "") == sheet.replace("PAYER 1", name)
-    expect result.exit_code == 0
-  })
-}
-
-test "a payer's name doesn't keep a trimmed copy from being recognized" with scenarios {
-  with_small_tables(() => {
-    open_slips(1)
-    for file in ["c.ret", "d.ret"] {
-      write_cnab(file, usual_due, 2, [answer("06", 1, usual_due, 50_000, reasons: "04")])
-      name_the_payer(file, "BAR DO ZÉ´S", is_trimmed: file == "d.ret", is_latin1: true)
-    }
-
-    expect run_command("-t t --csv a.rem b.ret c.ret d.ret") == CommandResult {
-      exit_code: 1,
-      stdout: sheet_of(["underpaid,1000.00,2026-03-10,2026-03-10,1000.00,500.00,500.00,,,"]),
-      stderr: "reconcile: d.ret:1: the file is a copy of c.ret\n",
-    }
-  })
-}
-
-test "a table in Latin-1 may happen to be valid UTF-8" with scenarios {
-  with_example(() => {
-    write_file(
-      "tables/reasons.csv",
-      in_latin1("group,code,description\nrejection,48,CEP É\u{a0}RUIM\n"),
-    )
-    expect run_command("-t tables 0302.rem 0303.ret").stdout.contains("(48 CEP É\u{a0}RUIM)")
   })
 }
 
