@@ -1,13 +1,11 @@
 // These tests run the real main on a simulated machine. Here are the example, the command line and
 // the exit codes, and end_to_end/ has a file for each other subject.
-import random
 import server/scenarios { CommandResult, run_command, start_command, write_file }
 import ./end_to_end/fixtures {
-  answer, instruction, lines_of, open_slips, paid_late, paid_on_time, rebate, registration,
-  sheet_of, text_of, trim_file, two_payments, usual_charges, usual_due, with_balance,
-  with_small_tables, write_cnab,
+  answer, instruction, open_slips, rebate, registration, sheet_of, usual_charges, usual_due,
+  with_balance, with_small_tables, write_cnab,
 }
-import ./samples { clause, file_lines, joined, p, put, q, t, u }
+import ./samples { clause, joined, t }
 
 const example = embed "../example/"
 const example_report: Str = embed "../example/report.txt"
@@ -82,150 +80,6 @@ test "a reader that goes away ends the tool with 141" with scenarios {
     process = start_command("-t tables 0302.rem")
     process.close_output()
     expect process.wait_for_exit(1m) == 141
-  })
-}
-
-test "the report words each kind of payment, and each problem" with scenarios {
-  var segments = List<Text>()
-  for number in ["101", "104", "106"] {
-    segments += [t("06", number, "2026-03-10", 0), u("06", "2026-03-09", 100_050)]
-  }
-
-  segments += [t("45", "101", "2026-03-10", 0), u("45", "2026-03-09", 0), q("ANA")]
-  with_example(() => {
-    write_file("a.ret", joined(file_lines(2, "2026-03-10", segments)[..12]))
-    printed =
-      run_command("-t tables 0302.rem 0303.ret 0305.rem 0306.ret a.ret a.ret report.txt").stdout
-    expect printed.contains("101 ANA LIMA: overpaid by 0.50\n")
-    expect printed.contains("104 CARLA MENDES: paid after cancellation\n")
-    expect printed.contains("nothing, since the slip had been cancelled. Paid: 1000.50.\n")
-    expect printed.contains("106 RUI COSTA: paid on unknown terms\n")
-    expect printed.contains("unknown, since no registration had been confirmed. Paid: 1000.50.\n")
-    expect printed.contains("""
-      Problems in the files
-        a.ret:1: the file is a copy of a.ret
-        a.ret:9: code 45 isn't in the tables (slip 001/1234/56789/101)
-        a.ret:11: segment Q doesn't belong here
-        a.ret:12: the file ends without its trailer, so records may be missing
-        report.txt:1: the file doesn't begin with a CNAB 240 header
-      """)
-  })
-}
-
-type Half = t | u
-type Paid = Int where 0 <= it <= 1_200
-type Fate = unpaid | paid(Paid) | paid_twice(Paid) | lost(Half)
-data Story { fate: Fate, is_resent: Bool, has_unanswered: Bool }
-type Stories = List<Story> where 1 <= it.size <= 5
-
-// Writes the files, and returns their names.
-fn write_stories(stories: Stories) -> List<Text> {
-  due = "2026-03-10"
-  var asked = List<Text>(), answered = List<Text>(), resent = List<Text>()
-  for index, story in stories {
-    number = "{index + 1}"
-    asked += [p("01", number, due, 1_000), q("ANA")]
-    if story.has_unanswered { asked.push(p("02", number, due, 1_000)) }
-    answered += [t("02", number, due, 1_000), u("02", "2026-03-03", 0)]
-    paying = t("06", number, due, 1_000)
-    segments: List<Text> = match story.fate {
-      :unpaid => []
-      :paid(cents) => [paying, u("06", due, cents)]
-      :paid_twice(cents) => [paying, u("06", due, cents), paying, u("06", due, cents)]
-      :lost(:t) => [u("06", due, 1_000)]
-      :lost(:u) => [paying]
-    }
-
-    answered += segments
-    if story.is_resent and segments.size >= 2 { resent += segments[..2] }
-  }
-
-  write_cnab("a.rem", "2026-03-02", 1, [asked])
-  write_cnab("b.ret", "2026-03-11", 1, [answered])
-  write_cnab("c.ret", "2026-03-11", 1, [resent])
-  ["a.rem", "b.ret", "c.ret"]
-}
-
-fn reais(cents: Int) -> Text { "{cents / 100}.{(cents % 100).zero_pad(2)}" }
-
-fn paid_in_all(story: Story) -> Int? {
-  match story.fate {
-    :paid(cents) => cents
-    :paid_twice(cents) => 2 * cents
-    :unpaid | :lost(_) => none
-  }
-}
-
-fn shortfall(story: Story) -> Int { max(1_000 - (paid_in_all(story) else 1_000), 0) }
-
-fn is_doubtful(story: Story) -> Bool {
-  story.fate is :lost(:u) or (story.is_resent and paid_in_all(story) is not none)
-}
-
-fn verdict(story: Story) -> Text {
-  paid = paid_in_all(story) else return "open"
-  if paid < 1_000 { return "underpaid by {reais(1_000 - paid)}" }
-  if paid > 1_000 { "overpaid by {reais(paid - 1_000)}" } else { "paid" }
-}
-
-test "the report has every underpayment, unanswered instruction and lone segment" (stories: Stories)
-    with scenarios {
-  with_example(() => {
-    result = run_command("-t tables {write_stories(stories).join(" ")}")
-    paragraphs = result.stdout.split_text("\n\n").list()
-    for index, story in stories {
-      unanswered = if story.has_unanswered { ", 1 instruction unanswered" } else { "" }
-      headline = "001/1234/56789/{index + 1} ANA: {verdict(story)}{unanswered}\n"
-      expect paragraphs[index].starts_with(headline)
-      expect paragraphs[index].contains("Pedido de baixa, unanswered") == story.has_unanswered
-      expect paragraphs[index].contains("Review: ") == is_doubtful(story)
-    }
-
-    lone = stories.count(story => story.fate is :lost(_))
-    expect result.stdout.count("is missing its partner") == lone
-    expect result.exit_code == if lone == 0 { 0 } else { 1 }
-    expect result.stdout.ends_with("""
-      Underpaid in all: {reais(stories.sum(shortfall))}
-      Unanswered instructions: {stories.count(story => story.has_unanswered)}
-      Slips to review: {stories.count(is_doubtful)}
-      Problems in the files: {lone}
-
-      """)
-  })
-}
-
-test "the CSV has every underpayment, unanswered instruction and lone segment" (stories: Stories)
-    with scenarios {
-  with_example(() => {
-    result = run_command("-t tables --csv {write_stories(stories).join(" ")}")
-    rows = result.stdout.lines()
-    expect rows.size == stories.size + 1
-    for index, story in stories {
-      [.., paid, underpaid, overpaid, unanswered, review] =
-        rows[index + 1].split(',').list() else panic("too few cells")
-      excess = (paid_in_all(story) else 0) - 1_000
-      expect paid == (paid_in_all(story).map(reais) else "")
-      expect underpaid == if shortfall(story) > 0 { reais(shortfall(story)) } else { "" }
-      expect overpaid == if excess > 0 { reais(excess) } else { "" }
-      expect unanswered.starts_with("cancel at a.rem:") == story.has_unanswered
-      expect (review != "") == is_doubtful(story)
-    }
-
-    expect result.stderr.lines().size == stories.count(story => story.fate is :lost(_))
-  })
-}
-
-test "the order of the files doesn't choose between copies, or between repeats" (
-  stories: Stories,
-  seed: Int,
-) with scenarios {
-  with_example(() => {
-    var names = write_stories(stories) + ["copy.ret"]
-    write_file("copy.ret", text_of("b.ret"))
-    first = run_command("-t tables {names.join(" ")}")
-    var rng = random.new(seed)
-    rng.shuffle(edit names)
-    expect run_command("-t tables {names.join(" ")}") == first
   })
 }
 
@@ -335,106 +189,6 @@ test "a payment's T is compared with the terms of its day" with scenarios {
         "cancelled,1000.00,2026-03-10,,,,,,,",
       ]),
     }
-  })
-}
-
-test "a slip is marked if it's named in lines that weren't read" with scenarios {
-  with_small_tables(() => {
-    open_slips(4)
-    paying = [1, 9].map(number => answer("06", number, "2026-03-09", 100_000))
-    second = file_lines(2, "2026-03-09", paying.join([]), 2)
-    write_file("b.ret", text_of("b.ret") + joined(second))
-
-    var damaged = file_lines(2, "2026-03-10", answer("06", 2, "2026-03-10", 100_000), 3)
-    damaged[0].truncate(163)
-    write_file("c.ret", joined(damaged))
-    for name in ["d.ret", "e.ret"] {
-      write_cnab(name, "2026-03-11", 4, [answer("06", 3, "2026-03-10", 100_000)])
-    }
-
-    expect run_command("-t t --csv a.rem b.ret c.ret d.ret e.ret") == CommandResult {
-      exit_code: 1,
-      stdout: sheet_of([
-        "open,1000.00,2026-03-10,,,,,,,records_set_aside",
-        "open,1000.00,2026-03-10,,,,,,,records_set_aside",
-        "paid,1000.00,2026-03-10,2026-03-10,1000.00,1000.00,,,,",
-        "open,1000.00,2026-03-10,,,,,,,",
-      ]),
-      stderr: """
-        reconcile: b.ret:13: the file goes on after its trailer, and the rest wasn't read
-        reconcile: c.ret:1: a record has 163 characters, and not 240
-        reconcile: e.ret:1: the file is a copy of d.ret
-
-        """,
-    }
-  })
-}
-
-test "a cut-short copy doesn't take the confirmation of a later rebate" with scenarios {
-  with_small_tables(() => {
-    open_slips(2)
-    write_cnab("c.rem", "2026-03-04", 2, [rebate(1, 5_000), rebate(2, 5_000)])
-    whole = lines_of("c.rem")
-    write_file("c2.rem", joined(whole[..3]))
-    write_cnab("d.ret", "2026-03-05", 2, [answer("12", 1, "2026-03-05")])
-    write_cnab("e.rem", "2026-03-06", 3, [rebate(1, 10_000)])
-    write_cnab("f.ret", "2026-03-10", 3, [
-      answer("12", 1, "2026-03-09"),
-      answer("06", 1, "2026-03-10", 90_000),
-    ])
-    files = "a.rem b.ret c.rem c2.rem d.ret e.rem f.ret"
-    expect run_command("-t t --csv {files}") == CommandResult {
-      exit_code: 1,
-      stdout: sheet_of([
-        "paid,1000.00,2026-03-10,2026-03-10,900.00,900.00,,,,",
-        "open,1000.00,2026-03-10,,,,,,grant_rebate at c.rem:4,",
-      ]),
-      stderr: "reconcile: c2.rem:3: the file ends without its trailer, so records may be missing\n",
-    }
-
-    expect run_command("-t t {files}").stdout.contains("""
-        2026-03-04 sent c.rem:3 04 Abatimento (rebate 50.00), confirmed by d.ret:3
-        2026-03-04 sent c2.rem:3 04 Abatimento (rebate 50.00), a repeat that isn't counted
-        2026-03-05 bank d.ret:3 12 Abatimento confirmado
-      """)
-  })
-}
-
-test "an edited file repeats its original, but one with another header doesn't" with scenarios {
-  with_small_tables(() => {
-    write_cnab("a.rem", "2026-03-02", 1, [registration(1), registration(2), registration(3)])
-    write_cnab("a2.rem", "2026-03-02", 1, [registration(4), registration(2), registration(1)])
-    write_cnab("a3.rem", "2026-03-02", 2, [registration(3)])
-    write_cnab("b.ret", "2026-03-03", 1, [
-      answer("02", 1, "2026-03-03"),
-      answer("02", 3, "2026-03-03"),
-    ])
-    expect run_command("-t t --csv a.rem a2.rem a3.rem b.ret") == CommandResult {
-      stdout: sheet_of([
-        "open,1000.00,2026-03-10,,,,,,,",
-        "awaiting_registration,,,,,,,,register at a.rem:6,",
-        "open,1000.00,2026-03-10,,,,,,register at a3.rem:3,",
-        "awaiting_registration,,,,,,,,register at a2.rem:3,",
-      ]),
-    }
-  })
-}
-
-test "a cut-short copy doesn't move its original ahead of another file with that header"
-    with scenarios {
-  with_small_tables(() => {
-    open_slips(1)
-    write_cnab("d.rem", "2026-03-04", 2, [rebate(1, 5_000)])
-    write_cnab("e.rem", "2026-03-04", 2, [rebate(1, 10_000)])
-    whole = lines_of("e.rem")
-    write_file("c.rem", joined(whole[..3]))
-    write_cnab("f.ret", "2026-03-10", 2, [
-      answer("12", 1, "2026-03-05"),
-      answer("12", 1, "2026-03-05"),
-      answer("06", 1, "2026-03-10", 90_000),
-    ])
-    expect run_command("-t t --csv a.rem b.ret d.rem e.rem f.ret {each("", "c.rem")}".trim()).stdout
-      == sheet_of(["paid,1000.00,2026-03-10,2026-03-10,900.00,900.00,,,,"])
   })
 }
 
@@ -889,19 +643,6 @@ test "a balance comes before the marks" with scenarios {
   })
 }
 
-test "of a file and its trimmed copy, the later by name is skipped" with scenarios {
-  with_small_tables(() => {
-    open_slips(2)
-    for name in ["c.ret", "d.ret"] { write_cnab(name, "2026-03-19", 2, two_payments()) }
-    trim_file(each("c.ret", "d.ret"))
-    expect run_command("-t t --csv a.rem b.ret c.ret d.ret") == CommandResult {
-      exit_code: 1,
-      stdout: sheet_of([paid_on_time, paid_late]),
-      stderr: "reconcile: d.ret:1: the file is a copy of c.ret\n",
-    }
-  })
-}
-
 test "a write-off between a payment and its reversal cancels nothing, unless it was asked for"
     with scenarios {
   with_small_tables(() => {
@@ -1063,45 +804,6 @@ test "a rejection passes over a request to cancel only for a write-off of its ow
         "cancelled,1000.00,2026-03-10,,,,,,,",
         "cancelled,1000.00,2026-03-10,,,,,,,",
       ]),
-    }
-  })
-}
-
-test "a bad letter is reported at its own line, and loses nothing before it" with scenarios {
-  with_small_tables(() => {
-    open_slips(4)
-    var asked = List.filled_by(4, i => registration(i + 1))
-    var paying = [1, 2].map(number => answer("06", number, usual_due, 100_000))
-    asked[3][0] = put(asked[3][0], 14, "?")
-    paying[1][0] = put(paying[1][0], 14, "?")
-    write_cnab("a.rem", "2026-03-02", 1, asked)
-    write_cnab("0310.ret", "2026-03-10", 2, paying)
-    unpaid = "open,1000.00,2026-03-10,,,,,,,"
-    expect run_command("-t t --csv a.rem b.ret 0310.ret") == CommandResult {
-      exit_code: 1,
-      stdout: sheet_of([paid_on_time, unpaid, unpaid])
-        + joined(["1,1234,56789,4,,unknown_terms,,,,,,,,,unmatched_answer"]),
-      stderr: """
-        reconcile: 0310.ret:5: the segment's letter isn't valid
-        reconcile: 0310.ret:6: segment U is missing its partner
-        reconcile: a.rem:12: the segment's letter isn't valid
-        reconcile: a.rem:13: segment Q is missing its partner
-
-        """,
-    }
-  })
-}
-
-test "a T that has become a U doesn't lose the payment before it" with scenarios {
-  with_small_tables(() => {
-    open_slips(2)
-    var paying = two_payments()
-    paying[1][0] = put(paying[1][0], 14, "U")
-    write_cnab("0319.ret", "2026-03-19", 2, paying)
-    expect run_command("-t t --csv a.rem b.ret 0319.ret") == CommandResult {
-      exit_code: 1,
-      stdout: sheet_of([paid_on_time, "open,1000.00,2026-03-10,,,,,,,"]),
-      stderr: "reconcile: 0319.ret:5: segment U is missing its partner\n",
     }
   })
 }
