@@ -1,7 +1,8 @@
 // Compares a slip with a plain model that lives through March 2026 a day at a time. That month has
 // no holidays, and began on a Sunday.
 import ./answers { Answer }
-import ./events { answered, asked, march, place, slip_id }
+import ./dates { march }
+import ./events { answered, asked, place, slip_id }
 import ./example_tables { example_tables }
 import ./history { History }
 import ./requests { Change, Request }

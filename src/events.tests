@@ -1,13 +1,10 @@
 // Makes requests and answers for one slip, with no files. Days are those of March 2026.
 import ./answers { Answer, Echo }
-import ./calendar { Day }
 import ./cnab { Place, Source }
-import ./dates { day }
+import ./dates { march }
 import ./example_tables { example_tables }
 import ./requests { Change, Request }
 import ./slip_id { SlipId }
-
-pub fn march(day_of_month: Int) -> Day { day("2026-03-{day_of_month.zero_pad(2)}") }
 
 pub fn slip_id() -> SlipId {
   SlipId { bank: 1, branch: 1234, account: 56789, number: "7" }

@@ -1,5 +1,6 @@
 import ./cnab { Place, Source }
-import ./events { answered, asked, march, place }
+import ./dates { march }
+import ./events { answered, asked, place }
 import ./terms { Discount, Terms }
 
 fn original() -> Terms { Terms { amount: 100_000, due: march(10) } }

@@ -1,42 +1,53 @@
-import ./dates { day }
+import ./dates { day, march, march_date }
 import ./example_tables {
   example_tables, holidays_csv, instructions_csv, outcomes_csv, reasons_csv,
 }
 import ./requests { Change }
-import ./samples { clause, file_lines, in_latin1, joined, p, put, q, segment, t, trimmed, u }
+import ./samples {
+  clause, file_lines, in_latin1, in_utf8, joined, p, put, q, segment, t, trimmed, u,
+}
 import ./settlement { Settlement }
 import ./slips { Status }
 import ./standing { Standing }
 
-fn reconciled(files: [Text], as_of: Day? = none) -> Reconciliation {
-  var ledger = Ledger(example_tables())
-  for index, text in files { ledger.add_file("file{index}", text) }
-  ledger.reconcile(as_of)
+// Each file's name is `prefix` and its position.
+fn add_files(edit ledger: Ledger, files: [List<u8>], prefix: Str = "file") {
+  for index, bytes in files { ledger.add_file("{prefix}{index}", bytes) }
 }
 
-fn march(day: Int) -> Text { "2026-03-{day.zero_pad(2)}" }
+fn ledger_of(files: [Text], take tables: Tables = example_tables()) -> Ledger {
+  var ledger = Ledger(tables)
+  add_files(edit ledger, files.map(in_utf8))
+  ledger
+}
 
-fn instructions(day: Int, segments: [Text]) -> Text { joined(file_lines(1, march(day), segments)) }
+fn reconciled(files: [Text], as_of: Day? = none) -> Reconciliation {
+  ledger_of(files).reconcile(as_of)
+}
 
-fn returns(day: Int, segments: [Text]) -> Text { joined(file_lines(2, march(day), segments)) }
+fn instructions(day: Int, segments: [Text]) -> Text {
+  joined(file_lines(1, march_date(day), segments))
+}
+
+fn returns(day: Int, segments: [Text]) -> Text { joined(file_lines(2, march_date(day), segments)) }
 
 // Slips 1 and 2, of 1000.00 each, with interest of 1.00 a day after the 10th.
 fn opening_files() -> List<Text> {
   var asked = List<Text>(), confirmed = List<Text>()
   for number in ["1", "2"] {
-    asked += [put(p("01", number, march(10), 100_000), 118, clause(1, "", 100)), q("ANA")]
-    confirmed += [t("02", number, march(10), 100_000), u("02", march(2), 0)]
+    asked += [put(p("01", number, march_date(10), 100_000), 118, clause(1, "", 100)), q("ANA")]
+    confirmed += [t("02", number, march_date(10), 100_000), u("02", march_date(2), 0)]
   }
 
   [instructions(1, asked), returns(2, confirmed)]
 }
 
 fn payments() -> List<Text> {
-  file_lines(2, march(11), [
-    t("06", "1", march(10), 100_000),
-    u("06", march(10), 100_000),
-    t("06", "2", march(10), 100_000),
-    u("06", march(10), 70_000),
+  file_lines(2, march_date(11), [
+    t("06", "1", march_date(10), 100_000),
+    u("06", march_date(10), 100_000),
+    t("06", "2", march_date(10), 100_000),
+    u("06", march_date(10), 70_000),
   ])
 }
 
@@ -58,11 +69,11 @@ test "whichever lines of an instruction file are lost, a slip gets all its own t
   var segments = List<Text>()
   for number in 1..=2 {
     fine = put(segment("R", "01"), 66, clause(1, "", number))
-    segments += [p("01", "{number}", march(10), 100_000), q("PAYER {number}"), fine]
+    segments += [p("01", "{number}", march_date(10), 100_000), q("PAYER {number}"), fine]
   }
 
   var lines = List<Text>(), kept = List<Bool>()
-  for index, line in file_lines(1, march(1), segments) {
+  for index, line in file_lines(1, march_date(1), segments) {
     kept.push(index == 0 or each(true, false))
     if kept[index] { lines.push(line) }
   }
@@ -91,16 +102,15 @@ test "a slip is marked for review if its T is too damaged to be a segment" {
 
 // The slips that `opening_files` opens, after a file with `byte` in a column of the line at `at`.
 fn after_damage(lines: [Text], at: Size, column: Size, byte: u8) -> Reconciliation {
-  var bytes = in_latin1(joined(lines)), ledger = Ledger(example_tables())
+  var bytes = in_latin1(joined(lines)), ledger = ledger_of(opening_files())
   bytes[242 * at + column - 1] = byte
-  for index, text in opening_files() { ledger.add_file("file{index}", text) }
   ledger.add_file("damaged", bytes)
   ledger.reconcile()
 }
 
 test "whatever a record's letter becomes, each complete answer before it counts" {
-  paying: List<Text> = [t("06", "1", march(10), 100_000), u("06", march(10), 5)]
-  lines = file_lines(2, march(11), paying + paying + [segment("Y", "06")] + paying)
+  paying: List<Text> = [t("06", "1", march_date(10), 100_000), u("06", march_date(10), 5)]
+  lines = file_lines(2, march_date(11), paying + paying + [segment("Y", "06")] + paying)
   for (at, complete) in [(4, 1), (5, 1), (6, 2), (7, 2), (8, 2)] {
     for byte in 0..=255 {
       slip = after_damage(lines, at, 14, u8(byte)).slips[0]
@@ -110,13 +120,13 @@ test "whatever a record's letter becomes, each complete answer before it counts"
 }
 
 test "a letter that no segment has is like an unreadable sequence number, but names no slip" {
-  registering: List<Text> = [p("01", "3", march(10), 5), q("ANA")]
+  registering: List<Text> = [p("01", "3", march_date(10), 5), q("ANA")]
   asked = registering
     + [segment("R", "01")]
     + registering
     + registering
-    + [p("02", "1", march(10), 5), p("02", "2", march(10), 5)]
-  lines = each(file_lines(1, march(3), asked), payments())
+    + [p("02", "1", march_date(10), 5), p("02", "2", march_date(10), 5)]
+  lines = each(file_lines(1, march_date(3), asked), payments())
   at = each(2..lines.size - 2)
   expected = after_damage(lines, at, 13, '?')
   for byte in 0..=255 {
@@ -188,14 +198,13 @@ fn mistyped(table: Str) -> List<Text> {
 }
 
 test "no mistake in typing the tables makes a lapse wipe out a debt in silence" {
-  lapse = returns(20, [put(t("09", "1", march(10), 100_000), 214, "13"), u("09", march(20), 0)])
+  lapse =
+    returns(20, [put(t("09", "1", march_date(10), 100_000), 214, "13"), u("09", march_date(20), 0)])
   versions = mistyped(outcomes_csv).map(outcomes => (outcomes, Text(reasons_csv)))
     + mistyped(reasons_csv).map(reasons => (Text(outcomes_csv), reasons))
   for (outcomes, reasons) in versions {
-    var ledger =
-      Ledger(Tables.parse(instructions_csv, outcomes, reasons, holidays_csv) catch _ { continue })
-    for index, text in opening_files() + [lapse] { ledger.add_file("file{index}", text) }
-    slip = ledger.reconcile(day(march(20))).slips[0]
+    mistaken = Tables.parse(instructions_csv, outcomes, reasons, holidays_csv) catch _ { continue }
+    slip = ledger_of(opening_files() + [lapse], mistaken).reconcile(march(20)).slips[0]
     expect slip.balance?.amount == 101_000 or slip.doubts() != []
   }
 }
@@ -218,7 +227,7 @@ type Moves = List<Move> where it.size <= 8
 type PayDay = Int where 3 <= it <= 20
 
 fn segment_for(ask: Ask) -> Text {
-  line = p(ask.code, "1", march(if ask.code == "06" { ask.value } else { 10 }), 100_000)
+  line = p(ask.code, "1", march_date(if ask.code == "06" { ask.value } else { 10 }), 100_000)
   match ask {
     :discount | :bigger => put(line, 142, clause(1, "", ask.value))
     :rebate => put(line, 181, ask.value.zero_pad(15))
@@ -238,7 +247,7 @@ fn play(moves: Moves, pay_day: PayDay) -> (List<Text>, Int, Int) {
     code = if move.fate is :confirmed { move.ask.confirmation } else { "26" }
     echoed_due = if code == "14" { move.ask.value } else { 10 }
     replies.get_or_insert(today + 1, [])
-      .append([t(code, "1", march(echoed_due), 100_000), u(code, march(today + 1), 0)])
+      .append([t(code, "1", march_date(echoed_due), 100_000), u(code, march_date(today + 1), 0)])
 
     if move.fate is :rejected or today + 1 > pay_day { continue }
     match move.ask {
@@ -251,7 +260,10 @@ fn play(moves: Moves, pay_day: PayDay) -> (List<Text>, Int, Int) {
   var files = opening_files()
   for day, segments in sent { files.push(instructions(day, segments)) }
   for day, segments in replies { files.push(returns(day, segments)) }
-  files.push(returns(25, [t("06", "1", march(due), 100_000), u("06", march(pay_day), 99_000)]))
+  files.push(returns(25, [
+    t("06", "1", march_date(due), 100_000),
+    u("06", march_date(pay_day), 99_000),
+  ]))
   (files, 100_000 - rebate + if pay_day <= due { -discount } else { 100 * (pay_day - due) }, due)
 }
 
@@ -264,7 +276,7 @@ test "what's owed is what the bank knows, unless the slip is marked for review" 
   slip = found.slips[0]
   expect found.problems == []
   expect slip.unanswered().size == moves.count(move => move.fate is :lost)
-  has_wrong_due = slip.history.standing_on(day(march(pay_day))).terms?.due != day(march(due))
+  has_wrong_due = slip.history.standing_on(march(pay_day)).terms?.due != march(due)
   expect (slip.doubts() == [:guessed_match, :terms_differ]) == has_wrong_due
   expect has_wrong_due or slip.doubts() == [:guessed_match] or slip.doubts() == []
   if moves.all(move => move.fate is :confirmed) { expect slip.doubts() == [] }
@@ -313,9 +325,19 @@ fn saved(file: Str, how: Saving) -> List<u8> {
   if how.has_ctrl_z { text.add("\u{1a}") }
   match how.encoding {
     :latin1 => in_latin1(text)
-    :utf8 => concat([text])
+    :utf8 => in_utf8(text)
     :utf8_with_mark => concat(["\u{feff}", text])
   }
+}
+
+// The files take the ways of saving in turn.
+fn ledger_of_saved(files: [Text], savings: [Saving]) -> Ledger {
+  var ledger = Ledger(example_tables())
+  add_files(
+    edit ledger,
+    List.filled_by(files.size, i => saved(files[i], savings[i % savings.size])),
+  )
+  ledger
 }
 
 test "a second copy of every file changes no slip, however each was saved" (
@@ -325,10 +347,9 @@ test "a second copy of every file changes no slip, however each was saved" (
   second: Saving,
 ) {
   files = play(moves, pay_day).0
-  var once = Ledger(example_tables())
-  for index, text in files { once.add_file("file{index}", saved(text, first)) }
+  once = ledger_of_saved(files, [first])
   var twice = once
-  for index, text in files { twice.add_file("copy{index}", saved(text, second)) }
+  add_files(edit twice, files.map(text => saved(text, second)), "copy")
   found = twice.reconcile()
   expect found.slips == once.reconcile().slips
   expect found.problems.size == files.size
@@ -342,14 +363,10 @@ test "good files give the same result, whichever of them are trimmed" (
   pay_day: PayDay,
   savings: Savings,
 ) {
-  var as_saved = Ledger(example_tables()), untrimmed = Ledger(example_tables())
-  for index, text in play(moves, pay_day).0 {
-    how = savings[index % savings.size]
-    as_saved.add_file("file{index}", saved(text, how))
-    untrimmed.add_file("file{index}", saved(text, Saving { ..how, is_trimmed: false }))
-  }
-
-  expect as_saved.reconcile() == untrimmed.reconcile()
+  files = play(moves, pay_day).0
+  untrimmed = savings.map(how => Saving { ..how, is_trimmed: false })
+  expect ledger_of_saved(files, savings).reconcile()
+    == ledger_of_saved(files, untrimmed).reconcile()
 }
 
 // What the reports say of a slip, but for the places of its records and its marks.
@@ -374,29 +391,25 @@ test "a cut-short copy of an instruction file changes no slip, whatever its name
 ) {
   files = play(moves, pay_day).0
   copies = files.filter(file => file[142] == '1').map(file => Text(cut_short(file, cut)))
-  var ledger = Ledger(example_tables())
-  for index, text in files { ledger.add_file("file{index}", text) }
-  for index, text in copies {
-    ledger.add_file("{if comes_first { "a" } else { "z" }}{index}", text)
-  }
-
+  var ledger = ledger_of(files)
+  add_files(edit ledger, copies.map(in_utf8), if comes_first { "a" } else { "z" })
   expect verdicts(ledger.reconcile()) == verdicts(reconciled(files))
 }
 
 // Every field here that a cut could blank or shift would change a slip. The accents are in fields
 // that aren't read.
 test "a trimmed copy of an instruction file changes no slip, wherever it's cut" {
-  terms = clause(1, march(4), 900) + clause(1, march(5), 800) + clause(1, "", 2_000)
-  rebate = put(put(p("04", "12", march(10), 100_000), 181, "000000000005000"), 196, "~~")
+  terms = clause(1, march_date(4), 900) + clause(1, march_date(5), 800) + clause(1, "", 2_000)
+  rebate = put(put(p("04", "12", march_date(10), 100_000), 181, "000000000005000"), 196, "~~")
   original = instructions(1, [
-    p("01", "12", march(10), 100_000),
+    p("01", "12", march_date(10), 100_000),
     q("ANA"),
     put(segment("R", "01"), 18, terms),
     put(rebate, 63, "~"),
-    p("02", "12", march(10), 100_000),
+    p("02", "12", march_date(10), 100_000),
   ]).replace("~", "Ç")
 
-  answers = returns(2, [t("02", "12", march(10), 100_000), u("02", march(2), 0)])
+  answers = returns(2, [t("02", "12", march_date(10), 100_000), u("02", march_date(2), 0)])
   var ledger = Ledger(example_tables())
   ledger.add_file("original", if each(true, false) { trimmed(original) } else { original })
   ledger.add_file("answers", answers)
@@ -427,12 +440,11 @@ test "a cut-short copy reorders no requests among edited files with the same hea
     if version.cut is some(cut) { Text(cut_short(whole, cut)) } else { whole }
   })
 
-  var ledger = Ledger(example_tables())
-  for index, text in texts { ledger.add_file("{index}", text) }
+  ledger = ledger_of(texts)
   expected = changes_in_order(ledger)
   for original in texts {
     for lost in 1..=4 {
-      for name in ["!", "0a", "z"] {
+      for name in ["a", "file0a", "z"] {
         var with_copy = ledger
         with_copy.add_file(name, cut_short(original, Cut { lost, kept }))
         expect changes_in_order(with_copy) == expected
@@ -472,7 +484,8 @@ fn changes_in_order(take ledger: Ledger) -> List<Change> {
 }
 
 test "a file that differs in any column isn't a copy" {
-  var lines = file_lines(2, march(11), [t("11", "1", march(10), 5), u("11", march(10), 0)])
+  var lines =
+    file_lines(2, march_date(11), [t("11", "1", march_date(10), 5), u("11", march_date(10), 0)])
   original = joined(lines)
   at = each(0..6)
   lines[at] = put(lines[at], each(1..=240), "x")
@@ -504,19 +517,22 @@ fn is_lapse(entry: Entry) -> Bool { entry.deed is :lapse | :lapse_and_other }
 // Each entry is a file of its own. A slip is registered as due on the 10th, and extended to the
 // 12th.
 fn slip_after(diary: [Entry], is_opened: Bool, as_of: Day? = none) -> Slip {
-  var files: List<Text> = [returns(1, [t("11", "1", march(10), 0), u("11", march(1), 0)])]
+  var files: List<Text> = [returns(1, [t("11", "1", march_date(10), 0), u("11", march_date(1), 0)])]
   if is_opened { files += opening_files() }
   for index, entry in diary {
     code = entry.deed.code
-    due = march(if entry.deed is :extend | :extended { 12 } else { 10 })
+    due = march_date(if entry.deed is :extend | :extended { 12 } else { 10 })
     segments: List<Text> = if entry.deed.is_answer {
-      [put(t(code, "1", due, 100_000), 214, entry.deed.reasons), u(code, march(entry.day), 100_100)]
+      [
+        put(t(code, "1", due, 100_000), 214, entry.deed.reasons),
+        u(code, march_date(entry.day), 100_100),
+      ]
     } else {
       [put(p(code, "1", due, 100_000), 118, clause(1, "", 100)), put(q("ANA"), 16, code)]
     }
 
     kind = if entry.deed.is_answer { 2 } else { 1 }
-    files.push(joined(file_lines(kind, march(entry.day), segments, index + 2)))
+    files.push(joined(file_lines(kind, march_date(entry.day), segments, index + 2)))
   }
 
   reconciled(files, as_of).slips[0]
@@ -534,7 +550,7 @@ test "a lapse changes nothing but the status of a slip that's neither paid nor c
 
   registrations = without.history.steps().filter(step => step.change is :register(_))
   has_lapsed = diary.any(entry => {
-    is_lapse(entry) and registrations.all(step => step.day <= day(march(entry.day)))
+    is_lapse(entry) and registrations.all(step => step.day <= march(entry.day))
   })
 
   if has_lapsed and without.settlement is none and without.status() is not :cancelled {
@@ -552,7 +568,7 @@ test "nothing dated after the as-of day changes a slip" (
   // The later entries come last, so that the others' files have the same names in both.
   until_then = diary.filter(entry => entry.day <= last)
   later = diary.filter(entry => entry.day > last)
-  as_of = day(march(last))
+  as_of = march(last)
   slip = slip_after(until_then + later, is_opened, as_of)
   expect slip == slip_after(until_then, is_opened, as_of)
   expect slip.history == slip_after(until_then, is_opened).history
@@ -560,19 +576,19 @@ test "nothing dated after the as-of day changes a slip" (
 
 test "an answer is dated by its event, and a slip with nothing by then is left out" {
   files = opening_files() + [joined(payments())]
-  expect reconciled(files, day(march(10))).slips[0].status() == :paid
-  expect reconciled(files, day(march(9))).slips[0].status() == :open
-  expect reconciled(files, day(march(1))).slips[0].status() == :awaiting_registration
+  expect reconciled(files, march(10)).slips[0].status() == :paid
+  expect reconciled(files, march(9)).slips[0].status() == :open
+  expect reconciled(files, march(1)).slips[0].status() == :awaiting_registration
   expect reconciled(files, day("2026-02-28")).slips == []
 }
 
 test "a later problem is still listed, and marks its slip if that's in the report" {
-  files = opening_files() + [returns(20, [t("06", "1", march(10), 100_000)])]
-  as_of = each(march(5), "2026-02-28")
+  files = opening_files() + [returns(20, [t("06", "1", march_date(10), 100_000)])]
+  as_of = each(march_date(5), "2026-02-28")
   found = reconciled(files, day(as_of))
   expect found.problems.size == 1 and found.problems == reconciled(files).problems
   expect found.slips.first()?.doubts().has(:records_set_aside)
-    == if as_of == march(5) { true } else { none }
+    == if as_of == march_date(5) { true } else { none }
 }
 
 // Last, a file that names slips 1, 2 and 9 is damaged anywhere. No other file names slip 9.
@@ -589,13 +605,13 @@ test "a known slip is marked exactly when a P or a T that names it isn't used" (
   var segments = List<Text>()
   for number in numbers {
     segments += if is_return {
-      [t("06", number, march(10), 100_000), u("06", march(10), 5)]
+      [t("06", number, march_date(10), 100_000), u("06", march_date(10), 5)]
     } else {
-      [p("02", number, march(10), 100_000), segment("Q", "02")]
+      [p("02", number, march_date(10), 100_000), segment("Q", "02")]
     }
   }
 
-  whole = file_lines(if is_return { 2 } else { 1 }, march(11), segments)
+  whole = file_lines(if is_return { 2 } else { 1 }, march_date(11), segments)
   var lines = List<Text>()
   for at, line in whole {
     if harms.has((at, :after_garbage)) { lines.push("garbage") }

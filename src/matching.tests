@@ -1,5 +1,6 @@
 import ./answers { Echo }
-import ./events { answered, asked, march }
+import ./dates { march }
+import ./events { answered, asked }
 import ./tables { Instruction, Outcome }
 import ./terms { Terms }
 

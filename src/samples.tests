@@ -28,6 +28,8 @@ pub fn trimmed(file: Str) -> Text { joined(file.lines().map(line => Text(line.tr
 
 pub fn in_latin1(text: Str) -> List<u8> { text.char_list().map(c => u8(Int(c))) }
 
+pub fn in_utf8(text: Text) -> List<u8> { copy text.bytes }
+
 // A P or a T for a slip of account 56789 at branch 1234.
 pub fn first_segment(letter: Str, code: Str, number: Str) -> Text {
   put(segment(letter, code), 18, "012340000000056789  {number}")

@@ -1,7 +1,7 @@
 import ./answers { Answer, Echo }
 import ./cnab { Place, Source }
-import ./dates { day }
-import ./events { answered, asked, march, place, slip_id }
+import ./dates { day, march }
+import ./events { answered, asked, place, slip_id }
 import ./example_tables { example_tables }
 import ./money { Cents, Total }
 import ./terms { Charge, Discount }

@@ -1,4 +1,5 @@
-import ./events { answered, asked, march, place }
+import ./dates { march }
+import ./events { answered, asked, place }
 import ./example_tables { example_tables }
 
 test "each request has its fate, and each answer its reasons" {
