@@ -1,3 +1,4 @@
+// The helpers here also serve the files named ledger_*.tests, which each have one subject.
 import ./dates { day, march, march_date }
 import ./example_tables {
   example_tables, holidays_csv, instructions_csv, outcomes_csv, reasons_csv,
@@ -11,28 +12,30 @@ import ./slips { Status }
 import ./standing { Standing }
 
 // Each file's name is `prefix` and its position.
-fn add_files(edit ledger: Ledger, files: [List<u8>], prefix: Str = "file") {
+pub fn add_files(edit ledger: Ledger, files: [List<u8>], prefix: Str = "file") {
   for index, bytes in files { ledger.add_file("{prefix}{index}", bytes) }
 }
 
-fn ledger_of(files: [Text], take tables: Tables = example_tables()) -> Ledger {
+pub fn ledger_of(files: [Text], take tables: Tables = example_tables()) -> Ledger {
   var ledger = Ledger(tables)
   add_files(edit ledger, files.map(in_utf8))
   ledger
 }
 
-fn reconciled(files: [Text], as_of: Day? = none) -> Reconciliation {
+pub fn reconciled(files: [Text], as_of: Day? = none) -> Reconciliation {
   ledger_of(files).reconcile(as_of)
 }
 
-fn instructions(day: Int, segments: [Text]) -> Text {
+pub fn instructions(day: Int, segments: [Text]) -> Text {
   joined(file_lines(1, march_date(day), segments))
 }
 
-fn returns(day: Int, segments: [Text]) -> Text { joined(file_lines(2, march_date(day), segments)) }
+pub fn returns(day: Int, segments: [Text]) -> Text {
+  joined(file_lines(2, march_date(day), segments))
+}
 
 // Slips 1 and 2, of 1000.00 each, with interest of 1.00 a day after the 10th.
-fn opening_files() -> List<Text> {
+pub fn opening_files() -> List<Text> {
   var asked = List<Text>(), confirmed = List<Text>()
   for number in ["1", "2"] {
     asked += [put(p("01", number, march_date(10), 100_000), 118, clause(1, "", 100)), q("ANA")]
@@ -42,7 +45,7 @@ fn opening_files() -> List<Text> {
   [instructions(1, asked), returns(2, confirmed)]
 }
 
-fn payments() -> List<Text> {
+pub fn payments() -> List<Text> {
   file_lines(2, march_date(11), [
     t("06", "1", march_date(10), 100_000),
     u("06", march_date(10), 100_000),
@@ -51,96 +54,11 @@ fn payments() -> List<Text> {
   ])
 }
 
-test "whichever lines of a return are lost, a slip gets its own payment or none" {
-  var lines = List<Text>(), kept = List<Bool>()
-  for index, line in payments() {
-    kept.push(index == 0 or each(true, false))
-    if kept[index] { lines.push(line) }
-  }
-
-  found = reconciled(opening_files() + [joined(lines)])
-  expect found.slips[0].status() == if kept[2] and kept[3] { :paid } else { :open }
-  expect found.slips[1].status() == if kept[4] and kept[5] { :underpaid } else { :open }
-  expect found.slips[0].doubts().has(:records_set_aside) == (kept[2] and not kept[3])
-  expect found.problems.is_empty() == kept.all(is_kept => is_kept)
-}
-
-test "whichever lines of an instruction file are lost, a slip gets all its own terms or none" {
-  var segments = List<Text>()
-  for number in 1..=2 {
-    fine = put(segment("R", "01"), 66, clause(1, "", number))
-    segments += [p("01", "{number}", march_date(10), 100_000), q("PAYER {number}"), fine]
-  }
-
-  var lines = List<Text>(), kept = List<Bool>()
-  for index, line in file_lines(1, march_date(1), segments) {
-    kept.push(index == 0 or each(true, false))
-    if kept[index] { lines.push(line) }
-  }
-
-  found = reconciled([joined(lines), opening_files()[1]])
-  expect found.problems.is_empty() == kept.all(is_kept => is_kept)
-  for index, slip in found.slips {
-    own = kept[2 + 3 * index..5 + 3 * index]
-    if own.all(is_kept => is_kept) {
-      expect slip.standing.terms?.fine?.price == :fixed(index + 1)
-      expect slip.payer() == "PAYER {index + 1}"
-    } else {
-      expect slip.status() == :unknown_terms
-      expect slip.doubts().has(:records_set_aside) == own[0]
-    }
-  }
-}
-
-test "a slip is marked for review if its T is too damaged to be a segment" {
-  var lines = payments()
-  lines[2] = put(lines[2], each(4, 8, 13), "x")  // The batch, the type and the sequence number.
-  found = reconciled(opening_files() + [joined(lines)])
-  expect found.slips[0].status() == :open and found.slips[0].doubts() == [:records_set_aside]
-  expect found.slips[1].status() == :underpaid and found.slips[1].doubts() == []
-}
-
-// The slips that `opening_files` opens, after a file with `byte` in a column of the line at `at`.
-fn after_damage(lines: [Text], at: Size, column: Size, byte: u8) -> Reconciliation {
-  var bytes = in_latin1(joined(lines)), ledger = ledger_of(opening_files())
-  bytes[242 * at + column - 1] = byte
-  ledger.add_file("damaged", bytes)
-  ledger.reconcile()
-}
-
-test "whatever a record's letter becomes, each complete answer before it counts" {
-  paying: List<Text> = [t("06", "1", march_date(10), 100_000), u("06", march_date(10), 5)]
-  lines = file_lines(2, march_date(11), paying + paying + [segment("Y", "06")] + paying)
-  for (at, complete) in [(4, 1), (5, 1), (6, 2), (7, 2), (8, 2)] {
-    for byte in 0..=255 {
-      slip = after_damage(lines, at, 14, u8(byte)).slips[0]
-      expect slip.history.payments().count(payment => payment.place.line < at) == complete
-    }
-  }
-}
-
-test "a letter that no segment has is like an unreadable sequence number, but names no slip" {
-  registering: List<Text> = [p("01", "3", march_date(10), 5), q("ANA")]
-  asked = registering
-    + [segment("R", "01")]
-    + registering
-    + registering
-    + [p("02", "1", march_date(10), 5), p("02", "2", march_date(10), 5)]
-  lines = each(file_lines(1, march_date(3), asked), payments())
-  at = each(2..lines.size - 2)
-  expected = after_damage(lines, at, 13, '?')
-  for byte in 0..=255 {
-    if u8(byte) is 'P'..='U' | 'Y' | '\n' { continue }
-    found = after_damage(lines, at, 14, u8(byte))
-    expect verdicts(found) == verdicts(expected)
-    expect found.problems == expected.problems.map(problem => {
-      if problem.line == at + 1 {
-        Problem { ..problem, fault: :bad_field("segment's letter"), slip: none }
-      } else {
-        problem
-      }
-    })
-  }
+// What the reports say of a slip, but for the places of its records and its marks.
+pub fn verdicts(found: Reconciliation) -> List<(SlipId, Status, Standing, Settlement?, Int)> {
+  found.slips.map(slip => {
+    (slip.id, slip.status(), slip.standing, slip.settlement, slip.unanswered().size)
+  })
 }
 
 test "a payment counts once, though its file is given twice or sent again" {
@@ -160,30 +78,12 @@ test "an instruction file is still a copy once its lines end differently" {
   expect found.problems == [Problem { file: "file2", line: 1, fault: :copy_of("file0") }]
 }
 
-test "a pair is set aside if either half repeats a sequence number" {
-  var lines = payments()
-  first = each(0, 1, 2)
-  lines[4] = put(lines[2], 9, first.zero_pad(5))
-  lines[5] = put(lines[3], 9, (first + 1).zero_pad(5))
-  found = reconciled(opening_files() + [joined(lines)])
-  slip = found.slips[0]
-  expect slip.settlement?.paid == 100_000 and slip.doubts() == [:records_set_aside]
-  expect found.problems
-    == [Problem { file: "file2", line: 5, fault: :repeated_sequence_number, slip: slip.id }]
-}
-
 test "another account's slip with the same number is another slip" {
   var lines = payments()
   lines[2] = put(lines[2], each(3, 22, 35), "7")
   found = reconciled(opening_files() + [joined(lines)])
   expect found.slips.count(slip => slip.status() is :open) == 1
   expect found.slips.count(slip => slip.status() is :paid_on_unknown_terms) == 1
-}
-
-test "a file that isn't CNAB doesn't stop the others" {
-  found = reconciled(["hello"] + opening_files())
-  expect found.slips.size == 2
-  expect found.problems == [Problem { file: "file0", line: 1, fault: :no_header }]
 }
 
 // Every way of losing one of a table's lines, or of losing, changing or adding one character.
@@ -208,8 +108,6 @@ test "no mistake in typing the tables makes a lapse wipe out a debt in silence" 
     expect slip.balance?.amount == 101_000 or slip.doubts() != []
   }
 }
-
-// Next is a model of a bank that answers each request on the next day, or loses it.
 
 table Ask   | code: Str | confirmation: Str | value: Int {
   to_12th   | "06"      | "14"              | 12
@@ -369,13 +267,6 @@ test "good files give the same result, whichever of them are trimmed" (
     == ledger_of_saved(files, untrimmed).reconcile()
 }
 
-// What the reports say of a slip, but for the places of its records and its marks.
-fn verdicts(found: Reconciliation) -> List<(SlipId, Status, Standing, Settlement?, Int)> {
-  found.slips.map(slip => {
-    (slip.id, slip.status(), slip.standing, slip.settlement, slip.unanswered().size)
-  })
-}
-
 // A file loses its last lines, but for some bytes of the first of them.
 type LostLines = Int where 1 <= it <= 12
 type KeptBytes = Int where 0 <= it <= 239
@@ -492,8 +383,6 @@ test "a file that differs in any column isn't a copy" {
   expect not reconciled([original, joined(lines)]).problems.any(each => each.fault is :copy_of(_))
 }
 
-// Next, anything may be asked or answered about slip 1, on any day, whether it makes sense or not.
-
 table Deed        | code: Str | is_answer: Bool | reasons: Str {
   register        | "01"      | false           | ""
   cancel          | "02"      | false           | ""
@@ -589,49 +478,4 @@ test "a later problem is still listed, and marks its slip if that's in the repor
   expect found.problems.size == 1 and found.problems == reconciled(files).problems
   expect found.slips.first()?.doubts().has(:records_set_aside)
     == if as_of == march_date(5) { true } else { none }
-}
-
-// Last, a file that names slips 1, 2 and 9 is damaged anywhere. No other file names slip 9.
-
-type Harm = lost | cut_short | after_a_trailer | after_garbage
-type LineIndex = Int where 0 <= it <= 9
-type Harms = List<(LineIndex, Harm)> where it.size <= 3
-
-test "a known slip is marked exactly when a P or a T that names it isn't used" (
-  harms: Harms,
-  is_return: Bool,
-) {
-  numbers = ["1", "9", "2"]
-  var segments = List<Text>()
-  for number in numbers {
-    segments += if is_return {
-      [t("06", number, march_date(10), 100_000), u("06", march_date(10), 5)]
-    } else {
-      [p("02", number, march_date(10), 100_000), segment("Q", "02")]
-    }
-  }
-
-  whole = file_lines(if is_return { 2 } else { 1 }, march_date(11), segments)
-  var lines = List<Text>()
-  for at, line in whole {
-    if harms.has((at, :after_garbage)) { lines.push("garbage") }
-    if harms.has((at, :after_a_trailer)) { lines.push(whole[9]) }
-    if harms.has((at, :lost)) { continue }
-    lines.push(if harms.has((at, :cut_short)) { line[..100] } else { line })
-  }
-
-  found = reconciled(opening_files() + [joined(lines)])
-  for index, number in numbers {
-    at = 2 + 2 * index
-    is_unread = lines[0] != whole[0] or any i in 0..=at { harms.has((i, :after_a_trailer)) }
-    slip = found.slips.first_where(each => each.id.number == number)
-    is_used = slip is some(known) and (known.settlement is not none or known.unanswered().size > 0)
-    expect not (is_unread and is_used)
-    if number == "9" {
-      expect (slip is not none) == is_used
-    } else {
-      is_named = not harms.has((at, :lost))
-      expect slip?.doubts().has(:records_set_aside) == (is_named and not is_used)
-    }
-  }
 }
