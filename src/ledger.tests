@@ -3,6 +3,7 @@ import ./dates { day, march, march_date }
 import ./example_tables {
   example_tables, holidays_csv, instructions_csv, outcomes_csv, reasons_csv,
 }
+import ./ledger_bank { Ask, Moves, PayDay, play, segment_for }
 import ./requests { Change }
 import ./samples {
   clause, file_lines, in_latin1, in_utf8, joined, p, put, q, segment, t, trimmed, u,
@@ -107,95 +108,6 @@ test "no mistake in typing the tables makes a lapse wipe out a debt in silence" 
     slip = ledger_of(opening_files() + [lapse], mistaken).reconcile(march(20)).slips[0]
     expect slip.balance?.amount == 101_000 or slip.doubts() != []
   }
-}
-
-table Ask   | code: Str | confirmation: Str | value: Int {
-  to_12th   | "06"      | "14"              | 12
-  to_17th   | "06"      | "14"              | 17
-  discount  | "07"      | "07"              | 300
-  bigger    | "07"      | "07"              | 900
-  undo      | "08"      | "08"              | 0
-  rebate    | "04"      | "12"              | 5_000
-  no_rebate | "05"      | "13"              | 0
-}
-
-type Fate = confirmed | rejected | lost
-data Move { ask: Ask, fate: Fate, waits_a_day: Bool }
-type Moves = List<Move> where it.size <= 8
-type PayDay = Int where 3 <= it <= 20
-
-fn segment_for(ask: Ask) -> Text {
-  line = p(ask.code, "1", march_date(if ask.code == "06" { ask.value } else { 10 }), 100_000)
-  match ask {
-    :discount | :bigger => put(line, 142, clause(1, "", ask.value))
-    :rebate => put(line, 181, ask.value.zero_pad(15))
-    else => line
-  }
-}
-
-// Returns the files, and what the bank knows to be owed and when it was due. Every due date here is
-// a business day.
-fn play(moves: Moves, pay_day: PayDay) -> (List<Text>, Int, Int) {
-  var sent = Map<Int, List<Text>>(), replies = Map<Int, List<Text>>()
-  var today = 3, due = 10, discount = 0, rebate = 0
-  for move in moves {
-    if move.waits_a_day { today += 1 }
-    sent.get_or_insert(today, []).push(segment_for(move.ask))
-    if move.fate is :lost { continue }
-    code = if move.fate is :confirmed { move.ask.confirmation } else { "26" }
-    echoed_due = if code == "14" { move.ask.value } else { 10 }
-    replies.get_or_insert(today + 1, [])
-      .append([t(code, "1", march_date(echoed_due), 100_000), u(code, march_date(today + 1), 0)])
-
-    if move.fate is :rejected or today + 1 > pay_day { continue }
-    match move.ask {
-      :to_12th | :to_17th => due = move.ask.value
-      :discount | :bigger | :undo => discount = move.ask.value
-      :rebate | :no_rebate => rebate = move.ask.value
-    }
-  }
-
-  var files = opening_files()
-  for day, segments in sent { files.push(instructions(day, segments)) }
-  for day, segments in replies { files.push(returns(day, segments)) }
-  files.push(returns(25, [
-    t("06", "1", march_date(due), 100_000),
-    u("06", march_date(pay_day), 99_000),
-  ]))
-  (files, 100_000 - rebate + if pay_day <= due { -discount } else { 100 * (pay_day - due) }, due)
-}
-
-test "what's owed is what the bank knows, unless the slip is marked for review" (
-  moves: Moves,
-  pay_day: PayDay,
-) {
-  (files, owed, due) = play(moves, pay_day)
-  found = reconciled(files)
-  slip = found.slips[0]
-  expect found.problems == []
-  expect slip.unanswered().size == moves.count(move => move.fate is :lost)
-  has_wrong_due = slip.history.standing_on(march(pay_day)).terms?.due != march(due)
-  expect (slip.doubts() == [:guessed_match, :terms_differ]) == has_wrong_due
-  expect has_wrong_due or slip.doubts() == [:guessed_match] or slip.doubts() == []
-  if moves.all(move => move.fate is :confirmed) { expect slip.doubts() == [] }
-  if slip.doubts() == [] { expect slip.settlement?.owed() == i128(owed) }
-}
-
-test "a wrong guess at the due date shows in the payment's T" {
-  moves: Moves = [
-    Move { ask: :to_17th, fate: :lost, waits_a_day: false },
-    Move { ask: :to_12th, fate: :confirmed, waits_a_day: false },
-    Move { ask: :to_17th, fate: :confirmed, waits_a_day: false },
-  ]
-
-  expect reconciled(play(moves, 4).0).slips[0].doubts() == [:guessed_match, :terms_differ]
-}
-
-test "the order of the files makes no difference" (moves: Moves, pay_day: PayDay) {
-  files = play(moves, pay_day).0
-  var backwards = Ledger(example_tables())
-  for index, text in reverse files { backwards.add_file("file{index}", text) }
-  expect backwards.reconcile() == reconciled(files)
 }
 
 // The ways in which a transfer or an editor may save the same records.
@@ -381,86 +293,6 @@ test "a file that differs in any column isn't a copy" {
   at = each(0..6)
   lines[at] = put(lines[at], each(1..=240), "x")
   expect not reconciled([original, joined(lines)]).problems.any(each => each.fault is :copy_of(_))
-}
-
-table Deed        | code: Str | is_answer: Bool | reasons: Str {
-  register        | "01"      | false           | ""
-  cancel          | "02"      | false           | ""
-  extend          | "06"      | false           | ""
-  registered      | "02"      | true            | ""
-  extended        | "14"      | true            | ""
-  refused         | "26"      | true            | "13"
-  written_off     | "09"      | true            | "09"
-  lapse           | "09"      | true            | "13"
-  lapse_and_other | "09"      | true            | "1013"
-  payment         | "17"      | true            | "13"
-  reversal        | "44"      | true            | ""
-}
-
-type DiaryDay = Int where 9 <= it <= 13
-data Entry { deed: Deed, day: DiaryDay }
-type Diary = List<Entry> where it.size <= 10
-
-fn is_lapse(entry: Entry) -> Bool { entry.deed is :lapse | :lapse_and_other }
-
-// Each entry is a file of its own. A slip is registered as due on the 10th, and extended to the
-// 12th.
-fn slip_after(diary: [Entry], is_opened: Bool, as_of: Day? = none) -> Slip {
-  var files: List<Text> = [returns(1, [t("11", "1", march_date(10), 0), u("11", march_date(1), 0)])]
-  if is_opened { files += opening_files() }
-  for index, entry in diary {
-    code = entry.deed.code
-    due = march_date(if entry.deed is :extend | :extended { 12 } else { 10 })
-    segments: List<Text> = if entry.deed.is_answer {
-      [
-        put(t(code, "1", due, 100_000), 214, entry.deed.reasons),
-        u(code, march_date(entry.day), 100_100),
-      ]
-    } else {
-      [put(p(code, "1", due, 100_000), 118, clause(1, "", 100)), put(q("ANA"), 16, code)]
-    }
-
-    kind = if entry.deed.is_answer { 2 } else { 1 }
-    files.push(joined(file_lines(kind, march_date(entry.day), segments, index + 2)))
-  }
-
-  reconciled(files, as_of).slips[0]
-}
-
-test "a lapse changes nothing but the status of a slip that's neither paid nor cancelled" (
-  diary: Diary,
-  is_opened: Bool,
-) {
-  slip = slip_after(diary, is_opened)
-  without = slip_after(diary.filter(entry => not is_lapse(entry)), is_opened)
-  expect slip.settlement == without.settlement and slip.standing == without.standing
-  expect slip.unanswered().map(request => (request.sent(), request.change))
-    == without.unanswered().map(request => (request.sent(), request.change))
-
-  registrations = without.history.steps().filter(step => step.change is :register(_))
-  has_lapsed = diary.any(entry => {
-    is_lapse(entry) and registrations.all(step => step.day <= march(entry.day))
-  })
-
-  if has_lapsed and without.settlement is none and without.status() is not :cancelled {
-    expect slip.status() == :lapsed
-  } else {
-    expect slip.status() == without.status()
-  }
-}
-
-test "nothing dated after the as-of day changes a slip" (
-  diary: Diary,
-  is_opened: Bool,
-  last: DiaryDay,
-) {
-  // The later entries come last, so that the others' files have the same names in both.
-  until_then = diary.filter(entry => entry.day <= last)
-  later = diary.filter(entry => entry.day > last)
-  as_of = march(last)
-  slip = slip_after(until_then + later, is_opened, as_of)
-  expect slip == slip_after(until_then, is_opened, as_of)
-  expect slip.history == slip_after(until_then, is_opened).history
 }
 
 test "an answer is dated by its event, and a slip with nothing by then is left out" {
