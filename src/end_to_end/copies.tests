@@ -3,7 +3,7 @@ import server/scenarios { CommandResult, run_command, write_file }
 import ../samples { joined }
 import ./fixtures {
   answer, lines_of, open_slips, paid_late, paid_on_time, rebate, registration, sheet_of, trim_file,
-  two_payments, with_small_tables, write_cnab,
+  two_payments, usual_due, with_balance, with_small_tables, write_cnab,
 }
 
 test "of a file and its trimmed copy, the later by name is skipped" with scenarios {
@@ -15,6 +15,37 @@ test "of a file and its trimmed copy, the later by name is skipped" with scenari
       exit_code: 1,
       stdout: sheet_of([paid_on_time, paid_late]),
       stderr: "reconcile: d.ret:1: the file is a copy of c.ret\n",
+    }
+  })
+}
+
+test "a payment in a second file counts only if a detail differs, and is marked either way"
+    with scenarios {
+  with_small_tables(() => {
+    open_slips(4)
+    halves = [1, 2, 3, 3, 4].map(number => answer("06", number, usual_due, 50_000))
+    write_cnab("c.ret", usual_due, 2, halves + [answer("09", 4, usual_due, reasons: "09")])
+    write_cnab("d.ret", "2026-03-12", 3, [
+      halves[0],
+      answer("06", 2, usual_due, 50_000, reasons: "09"),
+      halves[4],
+      answer("44", 4, "2026-03-12", 50_000),
+      answer("44", 4, "2026-03-12", 700),
+    ])
+    first_three = sheet_of(
+      [
+        "underpaid,1000.00,2026-03-10,2026-03-10,1000.00,500.00,500.00,,,repeated_answer,525.33,92",
+        "paid,1000.00,2026-03-10,2026-03-10,1000.00,1000.00,,,,similar_payments,0.00,",
+        "paid,1000.00,2026-03-10,2026-03-10,1000.00,1000.00,,,,,0.00,",
+      ],
+      with_balance,
+    )
+
+    // A row with a semicolon has its cells in quotes.
+    fourth = "1,1234,56789,4,PAYER 4,open,1000.00,2026-03-10,,,,,,,"
+      + "repeated_answer; reversal_in_doubt; write_off_in_doubt,1050.67,92"
+    expect run_command("-t t --csv --as-of 2026-06-10 a.rem b.ret c.ret d.ret") == CommandResult {
+      stdout: first_three + joined(["\"" + fourth.replace(",", "\",\"") + "\""]),
     }
   })
 }

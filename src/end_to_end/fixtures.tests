@@ -18,7 +18,10 @@ pub fn with_small_tables(scene: fn()) {
         01,register,Entrada
         02,cancel,Pedido de baixa
         04,grant_rebate,Abatimento
+        05,cancel_rebate,Cancelar abatimento
         06,change_due_date,Novo vencimento
+        07,grant_discount,Desconto
+        08,cancel_discount,Cancelar desconto
         """,
     )
     write_file(
@@ -26,12 +29,17 @@ pub fn with_small_tables(scene: fn()) {
       """
         code,effect,answers,reason_group,description
         02,confirmation,01,,Entrada confirmada
+        03,rejection,01,,Entrada rejeitada
         06,payment,,settlement,Liquidacao
+        07,confirmation,07,,Desconto confirmado
+        08,confirmation,08,,Desconto cancelado
         09,write_off,02,settlement,Baixa
         12,confirmation,04,,Abatimento confirmado
+        13,confirmation,05,,Abatimento cancelado
         14,confirmation,06,,Vencimento confirmado
         17,payment,,settlement,Liquidacao apos baixa
         26,rejection,02 04 06,,Instrucao rejeitada
+        28,notice,,,Tarifa
         44,reversal,,,Cheque devolvido
         """,
     )

@@ -1,9 +1,9 @@
 // Payers' names, which may have accents or be meant to do harm.
 import server/scenarios { CommandResult, run_command, write_file }
 import ../main { with_example }
-import ../samples { in_latin1, joined, p, put, q, trimmed }
+import ../samples { in_latin1, joined, p, put, q, segment, trimmed }
 import ./fixtures {
-  answer, lines_of, open_slips, paid_late, paid_on_time, registration, sheet_of, trim_file,
+  answer, lines_of, open_slips, paid_late, paid_on_time, registration, sheet_of, text_of, trim_file,
   two_payments, usual_due, with_balance, with_small_tables, write_cnab,
 }
 
@@ -68,6 +68,36 @@ test "a trimmed file's accented names keep their columns" with scenarios {
     sheet = sheet_of([paid_on_time, paid_late])
     expect run_command("-t t --csv a.rem b.ret c.ret")
       == CommandResult { stdout: sheet.replace("PAYER 1", names[0]).replace("PAYER 2", names[1]) }
+  })
+}
+
+test "records filled to 240 bytes are read, beside an S, a Y and a registration with no R"
+    with scenarios {
+  with_small_tables(() => {
+    write_file("t/reasons.csv", "group;code;description;meaning\nsettlement;13;Prazo;lapse\n")
+    open_slips(3)
+    write_cnab("a.rem", "2026-03-02", 1, [
+      registration(1) + [segment("S", "01"), segment("Y", "01")],
+      copy registration(2)[..2],
+      registration(3),
+    ])
+    var lapse = answer("09", 3, "2026-05-11", reasons: "13")
+    lapse[0] = put(lapse[0], 149, "PAYER 3")
+    write_cnab("c.ret", "2026-05-11", 2, [
+      answer("06", 1, "2026-03-18", 100_000) + [segment("Y", "06")],
+      answer("06", 2, "2026-03-18", 100_000),
+      lapse,
+    ])
+
+    // In UTF-8, both names take seven bytes.
+    for file in ["a.rem", "c.ret"] { write_file(file, text_of(file).replace("PAYER 3", "JOÃO  ")) }
+    sheet = sheet_of([
+      "underpaid,1000.00,2026-03-10,2026-03-18,1022.67,1000.00,22.67,,,",
+      "underpaid,1000.00,2026-03-10,2026-03-18,1002.67,1000.00,2.67,,,",
+      "lapsed,1000.00,2026-03-10,,,,,,,",
+    ])
+    expect run_command("-t t --csv a.rem b.ret c.ret")
+      == CommandResult { stdout: sheet.replace("PAYER 3", "JOÃO") }
   })
 }
 

@@ -1,9 +1,68 @@
 // What was owed on a day of payment, with instalments and reversals.
 import server/scenarios { CommandResult, run_command, write_file }
-import ../samples { clause }
+import ../samples { clause, p, put }
 import ./fixtures {
   answer, instruction, open_slips, rebate, registration, sheet_of, usual_charges, usual_due,
   with_small_tables, write_cnab,
+}
+
+test "each kind of discount, charge and change decides what's owed" with scenarios {
+  with_small_tables(() => {
+    holiday = "2026-04-21"
+    later = "2026-03-20"
+    var asked = [
+      registration(1, discount: clause(1, "2026-03-04", 3_000)),
+      registration(2, discount: clause(2, "2026-03-07", 500)),
+      registration(3),
+      registration(4, discount: clause(1, "", 4_000)),
+      registration(5),
+      registration(6, fine: clause(1, "2026-03-16", 900), interest: clause(1, "2026-03-12", 33)),
+      registration(7, holiday),
+      registration(8, holiday),
+    ]
+
+    asked[0][2] = put(asked[0][2], 18, clause(2, "2026-03-06", 200) + clause(3, "", 450))
+    asked[4][0] = put(asked[4][0], 181, "000000000010000")  // This is a rebate.
+    write_cnab("a.rem", "2026-03-02", 1, asked)
+    write_cnab("b.ret", "2026-03-03", 1, List.filled_by(8, i => {
+      answer("02", i + 1, "2026-03-03", due: if i < 6 { usual_due } else { holiday })
+    }))
+
+    write_cnab("c.rem", "2026-03-04", 2, [
+      [put(p("07", "3", usual_due, 100_000), 142, clause(1, "", 4_000))],
+      instruction("06", 3, later),
+      instruction("08", 4),
+      instruction("05", 5),
+    ])
+    write_cnab("d.ret", "2026-03-05", 2, [
+      answer("07", 3, "2026-03-05"),
+      answer("14", 3, "2026-03-05", due: later),
+      answer("08", 4, "2026-03-05"),
+      answer("13", 5, "2026-03-05"),
+    ])
+    write_cnab("e.ret", "2026-04-23", 3, [
+      answer("06", 1, "2026-03-05", 97_750),
+      answer("06", 2, "2026-03-09", 95_000),
+      answer("06", 3, later, 96_000, later),
+      answer("06", 4, "2026-03-09", 96_000),
+      answer("06", 5, "2026-03-10", 90_000),
+      answer("06", 6, "2026-03-13", 100_000),
+      answer("06", 7, "2026-04-22", 100_000, holiday),
+      answer("06", 8, "2026-04-23", 100_000, holiday),
+    ])
+    expect run_command("-t t --csv a.rem b.ret c.rem d.ret e.ret") == CommandResult {
+      stdout: sheet_of([
+        "paid,1000.00,2026-03-10,2026-03-05,977.50,977.50,,,,",
+        "paid,1000.00,2026-03-10,2026-03-09,950.00,950.00,,,,",
+        "paid,1000.00,2026-03-20,2026-03-20,960.00,960.00,,,,",
+        "underpaid,1000.00,2026-03-10,2026-03-09,1000.00,960.00,40.00,,,",
+        "underpaid,1000.00,2026-03-10,2026-03-10,1000.00,900.00,100.00,,,",
+        "underpaid,1000.00,2026-03-10,2026-03-13,1000.66,1000.00,0.66,,,",
+        "paid,1000.00,2026-04-21,2026-04-22,1000.00,1000.00,,,,",
+        "underpaid,1000.00,2026-04-21,2026-04-23,1020.67,1000.00,20.67,,,",
+      ]),
+    }
+  })
 }
 
 test "a payment's T is compared with the terms of its day" with scenarios {

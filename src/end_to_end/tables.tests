@@ -44,6 +44,17 @@ test "a reasons table with no meanings is refused if it has another heading" wit
   })
 }
 
+test "a separator at the end of the reasons' header makes an empty heading" with scenarios {
+  with_small_tables(() => {
+    open_slips(1)
+    write_file("t/reasons.csv", "group;code;description;\nsettlement;13;Decurso de prazo;\n")
+    expect run_command("-t t --csv a.rem b.ret") == CommandResult {
+      exit_code: 2,
+      stderr: "reconcile: reasons.csv: it has the heading \"\", but no \"meaning\"\n",
+    }
+  })
+}
+
 test "a reversal can't answer an instruction" with scenarios {
   with_small_tables(() => {
     open_slips(1)
