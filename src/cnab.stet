@@ -80,10 +80,10 @@ pub fn split_records(bytes: [u8]) -> List<Record> {
 // before this column, padding could make it another good record, so it's left damaged. A cut in
 // any other field that matters leaves blanks that the field refuses.
 fn size_to_trust(last: Record) -> Int {
-  match (record_type(last), last.columns.get(13)) {
-    (some('3'), some('P' | 'T')) => 57  // It could name another slip.
-    (some('3'), some('R')) => 89        // It could lose a discount or its fine.
-    (some('9'), _) => 29                // The file would pass for whole.
+  match (last.kind(), last.columns.get(13)) {
+    (some(:segment), some('P' | 'T')) => 57  // It could name another slip.
+    (some(:segment), some('R')) => 89        // It could lose a discount or its fine.
+    (some(:file_trailer), _) => 29           // The file would pass for whole.
     else => 0
   }
 }
@@ -100,15 +100,13 @@ pub fn digest(bytes: [u8]) -> [u8; 32] {
   hash.digest()
 }
 
-fn record_type(record: Record) -> u8? { record.columns.get(7) }
-
 fn reach_of(last: Record, records_before: Size) -> Int {
-  if record_type(last) == '9' and last.columns.size == record_size { return whole }
+  if last.kind() == :file_trailer and last.columns.size == record_size { return whole }
   records_before * record_size + last.size_in_file()
 }
 
 fn parse_header(name: Str, header: Record, reach: Int) -> File {
-  if record_type(header) != '0' { fail Fault.no_header }
+  if header.kind() != :file_header { fail Fault.no_header }
   header.check_length()
   direction: Direction = match header.field(143, 143)[0] {
     '1' => :instructions
@@ -259,7 +257,7 @@ fn Reader.read(edit self, take record: Record) {
 
   @records_in_file += 1
   @records_in_batch += 1
-  if record_type(record) == '3' {
+  if record.kind() == :segment {
     @read_segment(Segment.parse(record)) catch e { @report_damage(e.record, e.fault) }
   } else {
     @read_frame(record) catch fault { @report_damage(record, fault) }
@@ -267,14 +265,14 @@ fn Reader.read(edit self, take record: Record) {
 }
 
 fn Reader.read_frame(edit self, record: Record) {
-  match record_type(record) {
-    some('1') => {
+  match record.kind() {
+    some(:batch_header) => {
       @leave_batch(record)
       @is_in_batch = true
       @records_in_batch = 1
     }
-    some('5') => @read_batch_trailer(record)
-    some('9') => {
+    some(:batch_trailer) => @read_batch_trailer(record)
+    some(:file_trailer) => {
       @leave_batch(record)
       @has_ended = true
       check_count(record.number(24, 29, "trailer's count"), @records_in_file)

@@ -59,6 +59,20 @@ pub fn Record.unpad(edit self) {
 
 fn to_latin1(text: Str) -> List<u8> { text.char_list().map(c => u8.of(Int(c)) else '?') }
 
+pub type Kind = file_header | batch_header | segment | batch_trailer | file_trailer
+
+// None if the record is too short to have a kind, or has one that the layout lacks.
+pub fn Record.kind(self) -> Kind? {
+  match try @columns.get(7) {
+    '0' => :file_header
+    '1' => :batch_header
+    '3' => :segment
+    '5' => :batch_trailer
+    '9' => :file_trailer
+    else => none
+  }
+}
+
 pub fn Record.check_length(self) {
   if @columns.size != record_size { fail Fault.wrong_length(@columns.size) }
 }
