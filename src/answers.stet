@@ -1,6 +1,5 @@
 // The bank's word on one slip: a segment T, and the U that has its date and its amounts.
 import ./calendar { Day }
-import ./cnab { Place, Source }
 import ./layout
 import ./money { Cents }
 import ./problems { Fault }
@@ -8,6 +7,7 @@ import ./records { Record }
 import ./repeats { Repeatable }
 import ./runs { Run }
 import ./slip_id { SlipId }
+import ./sources { Place, Source }
 import ./tables { Outcome, Tables }
 
 // The terms as the bank repeats them. Each is none if the bank left it empty.

@@ -1,3 +1,4 @@
+import ./cnab
 import ./dates { day }
 import ./example_tables { example_tables }
 import ./samples { file_lines, joined, put, segment, t, u }

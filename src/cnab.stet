@@ -1,27 +1,12 @@
 // The frame of a CNAB 240 file: its header, its batches and their counts.
 import sha256
-import ./calendar { Day }
 import ./layout
 import ./problems { Fault, Problem }
 import ./records { Record, record_size }
 import ./runs { Run, Segment }
+import ./sources { Reach, Source }
 
 pub type Direction = instructions | returns
-
-// The reach of a file that ends with its trailer, which is beyond that of any that's cut short.
-pub const whole = Int.max_value()
-
-// Sources sort in the order in which they were made. If a file is cut short, `reach` is the
-// character at which it ends, at 240 to a record.
-pub data Source { created: Day, sequence: Int, time: Int, name: Text, reach: Int = whole }
-
-pub Source is Ordered
-
-pub fn Source.header(self) -> (Day, Int, Int) { (@created, @sequence, @time) }
-
-pub data Place { source: Frozen<Source>, line: Int }
-
-pub fn Place.order(self) -> (Source, Int) { (@source, @line) }
 
 // `repeats` has the runs that are left out because they repeat a sequence number, and `unread`
 // has the records after the trailer.
@@ -100,12 +85,12 @@ pub fn digest(bytes: [u8]) -> [u8; 32] {
   hash.digest()
 }
 
-fn reach_of(last: Record, records_before: Size) -> Int {
-  if last.kind() == :file_trailer and last.columns.size == record_size { return whole }
-  records_before * record_size + last.size_in_file()
+fn reach_of(last: Record, records_before: Size) -> Reach {
+  if last.kind() == :file_trailer and last.columns.size == record_size { return :whole }
+  :cut_short(records_before * record_size + last.size_in_file())
 }
 
-fn parse_header(name: Str, header: Record, reach: Int) -> File {
+fn parse_header(name: Str, header: Record, reach: Reach) -> File {
   if header.kind() != :file_header { fail Fault.no_header }
   header.check_length()
   direction: Direction = match header.field(143, 143)[0] {

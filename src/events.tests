@@ -1,10 +1,10 @@
 // Makes requests and answers for one slip, with no files. Days are those of March 2026.
 import ./answers { Answer, Echo }
-import ./cnab { Place, Source }
 import ./dates { march }
 import ./example_tables { example_tables }
 import ./requests { Change, Request }
 import ./slip_id { SlipId }
+import ./sources { Place, Source }
 
 pub fn slip_id() -> SlipId {
   SlipId { bank: 1, branch: 1234, account: 56789, number: "7" }

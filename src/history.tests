@@ -1,6 +1,6 @@
-import ./cnab { Place, Source }
 import ./dates { march }
 import ./events { answered, asked, place }
+import ./sources { Place, Source }
 import ./terms { Discount, Terms }
 
 fn original() -> Terms { Terms { amount: 100_000, due: march(10) } }

@@ -1,11 +1,11 @@
 // Puts a slip's requests in the order in which they were sent.
-import ./cnab { Place, Source, whole }
 import ./requests { Request }
+import ./sources { Place, Source }
 
 // Files go by the date, the sequence number and the time in their headers. Whole files with the
 // same header go by name.
 spec fn is_no_later(a: Place, b: Place) -> Bool {
-  if a.source == b.source or (a.source.reach == whole and b.source.reach == whole) {
+  if a.source == b.source or (a.source.reach is :whole and b.source.reach is :whole) {
     (a.source.created, a.source.sequence, a.source.time, a.source.name, a.line)
       <= (b.source.created, b.source.sequence, b.source.time, b.source.name, b.line)
   } else {
@@ -26,7 +26,7 @@ pub fn sort_requests(edit requests: List<Request>) {
   claim is_permutation(requests, old requests) and are_in_order(requests)
 
   requests.sort_by(request => request.place.order())
-  if requests.all(request => request.place.source.reach == whole) { return }
+  if requests.all(request => request.place.source.reach is :whole) { return }
   originals = find_originals(requests)
   requests.sort_by(request => {
     source = request.place.source
@@ -37,17 +37,18 @@ pub fn sort_requests(edit requests: List<Request>) {
 // For each cut-short file, names the one that reaches furthest of those that begin with its
 // requests.
 fn find_originals(sorted: [Request]) -> Map<Source, Text> {
-  claim every source, _ in result { source.reach != whole }
+  claim every source, _ in result { source.reach is :cut_short(_) }
 
   files = sorted
     .chunks_by(request => request.place.source)
     .map(own => (own[0].place.source, own.map(request => request.gist())))
   var originals = Map<Source, Text>()
   for (source, asks) in files {
-    if source.reach == whole { continue }
+    if source.reach is :whole { continue }
     var original = source
     for (other, its_asks) in files {
-      if other.reach > original.reach and its_asks.starts_with(asks) { original = other }
+      reaches_further = other.reach.order() > original.reach.order()
+      if reaches_further and its_asks.starts_with(asks) { original = other }
     }
 
     originals[source] = original.name

@@ -2,7 +2,6 @@
 part request_layout
 
 import ./calendar { Day }
-import ./cnab { Place, Source }
 import ./layout
 import ./money { Cents }
 import ./problems { Fault }
@@ -10,6 +9,7 @@ import ./records { Record }
 import ./repeats { Repeatable }
 import ./runs { Run }
 import ./slip_id { SlipId }
+import ./sources { Place, Source }
 import ./tables { Action, Instruction, Tables }
 import ./terms { Charge, Discount, Price, Terms }
 

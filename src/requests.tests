@@ -1,3 +1,4 @@
+import ./cnab
 import ./dates { day }
 import ./example_tables { example_tables }
 import ./samples { clause, file_lines, joined, p, put, q, segment }

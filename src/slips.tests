@@ -1,9 +1,9 @@
 import ./answers { Answer, Echo }
-import ./cnab { Place, Source }
 import ./dates { day, march }
 import ./events { answered, asked, place, slip_id }
 import ./example_tables { example_tables }
 import ./money { Cents, Total }
+import ./sources { Place, Source }
 import ./terms { Charge, Discount }
 
 // 1000.00, due on the 10th, with interest of 1.00 a day.

@@ -1,10 +1,10 @@
 // Words a slip's history, with a line for each request and each answer.
 import ./answers { Answer }
 import ./calendar { Day }
-import ./cnab { Place }
 import ./history { History }
 import ./money
 import ./requests { Change, Request }
+import ./sources { Place }
 import ./tables { Tables }
 import ./terms { Charge, Discount, Price, Terms }
 
