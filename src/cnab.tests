@@ -1,3 +1,4 @@
+import ./copies { digest }
 import ./dates { day }
 import ./samples { file_lines, joined, put, segment, trimmed }
 

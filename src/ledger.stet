@@ -3,8 +3,10 @@ import ./answers { Answer }
 import ./balance { balance_on }
 import ./calendar { Day }
 import ./cnab
+import ./copies
 import ./history { History }
 import ./instalments { instalments_of }
+import ./lines { split_records }
 import ./problems { Fault, Problem }
 import ./records { Record }
 import ./repeats { doubles_none, keeps_each }
@@ -89,11 +91,11 @@ spec fn Ledger.marks_slips_of(self, name: Str, records: [Record]) -> Bool {
 
 // Whatever can't be used becomes a problem, and the rest of the file still counts.
 pub fn Ledger.add_file(edit self, name: Str, bytes: [u8]) {
-  spec is_new = not (old @names_by_digest).has(cnab.digest(bytes))
+  spec is_new = not (old @names_by_digest).has(copies.digest(bytes))
   claim @keeps_all_of(old self)
   claim every digest: [u8; 32] {
     @names_by_digest.has(digest)
-      == ((old @names_by_digest).has(digest) or digest == cnab.digest(bytes))
+      == ((old @names_by_digest).has(digest) or digest == copies.digest(bytes))
   }
 
   // Each run and each problem is entered once. A copy, or a file with no header, is one problem.
@@ -115,17 +117,17 @@ pub fn Ledger.add_file(edit self, name: Str, bytes: [u8]) {
   } else if cnab.File.parse(name, bytes) returns parsed {
     @marks_slips_of(name, parsed.unread)
   } else {
-    @marks_slips_of(name, cnab.split_records(bytes))
+    @marks_slips_of(name, split_records(bytes))
   }
 
-  digest = cnab.digest(bytes)
+  digest = copies.digest(bytes)
   if @names_by_digest.get(digest) is some(original) {
     return @report(Problem { file: name, line: 1, fault: :copy_of(original) })
   }
 
   @names_by_digest[digest] = name
   file = cnab.File.parse(name, bytes) catch fault {
-    @leave_unread(name, cnab.split_records(bytes), fault)
+    @leave_unread(name, split_records(bytes), fault)
     return @report(Problem { file: name, line: 1, fault })
   }
 
