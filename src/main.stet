@@ -6,7 +6,7 @@ import io
 import system
 import time
 import ./calendar { Day }
-import ./encoding { as_utf8 }
+import ./encoding { encoding_of }
 import ./ledger { Ledger, Reconciliation }
 import ./report
 import ./sheet
@@ -33,7 +33,7 @@ const exit_output_lost: u8 = 3
 // A spreadsheet may save a table in Latin-1.
 fn read_table(path: Path) -> Text {
   bytes = io.read(path)
-  if as_utf8(bytes) is some(text) { text } else { Text.from_latin1(bytes) }
+  encoding_of(bytes).decode(bytes)
 }
 
 fn read_tables(folder: Path) -> Tables {

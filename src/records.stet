@@ -2,31 +2,25 @@
 // and last columns, counted from 1.
 import time
 import ./calendar { Day }
-import ./encoding { as_utf8 }
+import ./encoding { Encoding, to_columns }
 import ./layout
 import ./money { Cents }
 import ./problems { Fault }
 import ./slip_id { SlipId }
 
 pub const record_size = 240
-
 pub type Column = Int where 1 <= it <= record_size
 
 // There's one byte for each column. A damaged record may be of any length. `padding` is how many
-// blanks at its end weren't in the file, and `is_decoded` says that it was turned from UTF-8 into
-// Latin-1.
-pub data Record { line: Int, columns: List<u8>, padding: Size = 0, is_decoded: Bool = false }
+// blanks at its end weren't in the file.
+pub data Record { line: Int, columns: List<u8>, encoding: Encoding, padding: Size = 0 }
 
-// The layout is in Latin-1, but an editor may have saved it as UTF-8, with wider accented letters.
 pub fn Record.new(line: Int, bytes: [u8]) -> Record {
-  if bytes.size > record_size and bytes.utf8() is some(text) and text.char_count() == record_size {
-    return Record { line, columns: to_latin1(text), is_decoded: true }
-  }
-
-  Record { line, columns: bytes }
+  (columns, encoding) = to_columns(bytes, record_size, is_trimmed: false)
+  Record { line, columns, encoding }
 }
 
-// Gives a record of a trimmed file its blanks back. Its length can't tell which encoding it's in.
+// Gives a record of a trimmed file its blanks back.
 pub fn Record.padded(line: Int, bytes: [u8]) -> Record {
   claim result.line == line and result.columns.size >= 240
 
@@ -37,17 +31,11 @@ pub fn Record.padded(line: Int, bytes: [u8]) -> Record {
       and every i in bytes.size..240 { result.columns[i] == ' ' }
   }
 
-  var columns = copy bytes, is_decoded = false
-  uncut = bytes.trim_partial_char()  // A file may be cut short within a letter.
-  if not uncut.is_ascii() and as_utf8(uncut) is some(text) and text.char_count() <= record_size {
-    columns = to_latin1(text)
-    columns.extend(bytes[uncut.size..])
-    is_decoded = true
-  }
-
+  (found, encoding) = to_columns(bytes, record_size, is_trimmed: true)
+  var columns = found
   padding = max(record_size - columns.size, 0)
   columns.grow_to(record_size, ' ')
-  Record { line, columns, padding, is_decoded }
+  Record { line, columns, encoding, padding }
 }
 
 pub fn Record.size_in_file(self) -> Int { @columns.size - @padding }
@@ -56,8 +44,6 @@ pub fn Record.unpad(edit self) {
   @columns.truncate(@size_in_file())
   @padding = 0
 }
-
-fn to_latin1(text: Str) -> List<u8> { text.char_list().map(c => u8.of(Int(c)) else '?') }
 
 pub type Kind = file_header | batch_header | segment | batch_trailer | file_trailer
 
@@ -81,11 +67,8 @@ pub fn Record.field(self, first: Column, last: Size) -> [u8] {
   @columns.slice(first - 1, last) else fail Fault.wrong_length(@columns.size)
 }
 
-// The columns are in Latin-1, unless a record in UTF-8 was filled to 240 bytes.
 pub fn Record.text(self, first: Column, last: Size) -> Text {
-  bytes = @field(first, last).trim()
-  may_be_utf8 = bytes.is_ascii() or (not @is_decoded and as_utf8(@columns) is not none)
-  if may_be_utf8 and bytes.utf8() is some(text) { text } else { Text.from_latin1(bytes) }
+  @encoding.decode(@field(first, last).trim())
 }
 
 pub fn Record.number(self, first: Column, last: Size, name: Str) -> Int {
