@@ -22,7 +22,7 @@ pub data File {
 
 fn reach_of(last: Record, records_before: Size) -> Reach {
   if last.kind() == :file_trailer and last.columns.size == record_size { return :whole }
-  :cut_short(records_before * record_size + last.size_in_file())
+  :cut_short(records_before * record_size + last.size_in_file)
 }
 
 fn parse_header(name: Str, header: Record, reach: Reach) -> File {

@@ -30,13 +30,15 @@ pub fn split_records(bytes: [u8]) -> List<Record> {
 
     number += 1
     if is_blank(line) { continue }
-    content = without_ending(line)
-    records.push(if is_trimmed { Record.padded(number, content) } else { Record(number, content) })
+
+    // A record that another follows wasn't cut short.
+    if is_trimmed and edit records.last() is some(previous) { previous.pad() }
+    records.push(Record(number, without_ending(line), is_trimmed))
   }
 
   spec before = records
-  if edit records.last() is some(last) and last.size_in_file() < size_to_trust(last) {
-    last.unpad()
+  if is_trimmed and edit records.last() is some(last) and last.size_in_file >= size_to_trust(last) {
+    last.pad()
   }
 
   prove every i, record in before { records[i].line == record.line }

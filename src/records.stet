@@ -11,38 +11,28 @@ import ./slip_id { SlipId }
 pub const record_size = 240
 pub type Column = Int where 1 <= it <= record_size
 
-// There's one byte for each column. A damaged record may be of any length. `padding` is how many
-// blanks at its end weren't in the file.
-pub data Record { line: Int, columns: List<u8>, encoding: Encoding, padding: Size = 0 }
+// There's one byte for each column. A damaged record may be of any length. `size_in_file` is how
+// many columns it had before any padding.
+pub data Record { line: Int, columns: List<u8>, encoding: Encoding, size_in_file: Size }
 
-pub fn Record.new(line: Int, bytes: [u8]) -> Record {
-  (columns, encoding) = to_columns(bytes, record_size, is_trimmed: false)
-  Record { line, columns, encoding }
+pub fn Record.new(line: Int, bytes: [u8], is_trimmed: Bool = false) -> Record {
+  claim result.line == line
+  claim if bytes.is_ascii() { result.columns == bytes }
+
+  (columns, encoding) = to_columns(bytes, record_size, is_trimmed)
+  Record { line, size_in_file: columns.size, columns, encoding }
 }
 
 // Gives a record of a trimmed file its blanks back.
-pub fn Record.padded(line: Int, bytes: [u8]) -> Record {
-  claim result.line == line and result.columns.size >= 240
+pub fn Record.pad(edit self) {
+  claim @line == old @line
 
-  // Without accents, a record gets back just the blanks that it lost, and a long one stays long.
-  claim if bytes.is_ascii() {
-    result.columns.size == max(bytes.size, 240)
-      and result.columns[..bytes.size] == bytes
-      and every i in bytes.size..240 { result.columns[i] == ' ' }
-  }
+  // It gets back just the blanks that it lost, and a long one stays long.
+  claim @columns.size == max(old @columns.size, 240)
+    and @columns[..old @columns.size] == old @columns
+    and every i in old @columns.size..240 { @columns[i] == ' ' }
 
-  (found, encoding) = to_columns(bytes, record_size, is_trimmed: true)
-  var columns = found
-  padding = max(record_size - columns.size, 0)
-  columns.grow_to(record_size, ' ')
-  Record { line, columns, encoding, padding }
-}
-
-pub fn Record.size_in_file(self) -> Int { @columns.size - @padding }
-
-pub fn Record.unpad(edit self) {
-  @columns.truncate(@size_in_file())
-  @padding = 0
+  @columns.grow_to(record_size, ' ')
 }
 
 pub type Kind = file_header | batch_header | segment | batch_trailer | file_trailer

@@ -1,6 +1,14 @@
 import ./dates { day }
 import ./samples { in_latin1 }
 
+fn padded(bytes: [u8]) -> Record {
+  var record = Record(1, bytes, is_trimmed: true)
+  record.pad()
+  record
+}
+
+fn blanks_after(text: Str) -> List<u8> { List.filled(max(240 - text.char_count(), 0), ' ') }
+
 test "a number is digits and nothing else" {
   expect Record(1, "x0042").number(2, 5, "n") == 42
   expect Record(1, each("x 042", "x-042", "x+042", "x    ", "x4_20"))
@@ -30,11 +38,9 @@ test "a trimmed record is padded to what it was, in Latin-1 and in UTF-8" {
   name = each("ANA", "JOÃO", "IRMÃ", "CONCEIÇÃO")
   text = "x".repeat(each(0..=237)) + name + each("", " 42")
   latin1 = in_latin1(text)
-  expect Record.padded(1, latin1).columns == Record(1, latin1 + blanks_after(text)).columns
-  expect Record.padded(1, text).columns == Record(1, concat([text, blanks_after(text)])).columns
+  expect padded(latin1).columns == Record(1, latin1 + blanks_after(text)).columns
+  expect padded(text).columns == Record(1, concat([text, blanks_after(text)])).columns
 }
-
-fn blanks_after(text: Str) -> List<u8> { List.filled(max(240 - text.char_count(), 0), ' ') }
 
 // The signs are the characters whose byte in Latin-1 can continue a character in UTF-8.
 const letters = "AS ÁÀÂÃÇÉÊÍÓÔÕÚÜáàâãçéêíóôõúü"
@@ -43,7 +49,7 @@ const signs = "\u{a0}´ºª°§"
 // Expects a record with `name` to be read as it was written, with its blanks and without.
 fn expect_as_written(name: Str, bytes: [u8]) {
   start = concat([bytes, " ".repeat(40 - name.char_count()), "42"])
-  for record in [Record.padded(1, start), Record(1, concat([start, " ".repeat(198)]))] {
+  for record in [padded(start), Record(1, concat([start, " ".repeat(198)]))] {
     expect (record.text(1, 40), record.text(41, 42), record.columns.size) == (name, "42", 240)
   }
 }
@@ -72,7 +78,7 @@ test "any three Portuguese letters or signs in a name are read as written, trimm
 test "a character that Latin-1 lacks takes one column in UTF-8, trimmed or not" {
   name = each("D’AVILA", "JOÃO DʼÁVILA", "JOA\u{303}O", "ŁUKASZ", "NGUYỄN", "ИВАН", "李")
   expected = Record(1, concat([name, blanks_after(name)])).columns
-  expect expected.size == 240 and Record.padded(1, name).columns == expected
+  expect expected.size == 240 and padded(name).columns == expected
 }
 
 test "a name is still read from a record in UTF-8 that was filled to 240 bytes" {
