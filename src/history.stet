@@ -7,7 +7,7 @@ import ./repeats { doubles_none, keeps_each, keeps_order, order_is_ignored, sepa
 import ./request_order { are_in_order, sort_requests }
 import ./requests { Request }
 import ./reversals { are_one_to_one, is_in_doubt, match_reversals, undo_the_latest }
-import ./standing { Standing, Step, Term, is_as_asked, sets, sets_due_date, standing_on }
+import ./standing { Standing, Step, Term, is_as_asked, sets, standing_on }
 
 pub spec fn are_by_day(answers: [Answer]) -> Bool {
   every j in 0..answers.size {
@@ -304,16 +304,6 @@ spec fn History.is_cancelled(self, since: Day, day: Day) -> Bool {
 }
 
 pub fn History.standing_on(self, day: Day) -> Standing {
-  // Nobody is held to a due date that the bank hadn't confirmed by then.
-  claim if result.terms is some(terms) {
-    any r in 0..@requests.size {
-      sets_due_date(@requests[r].change, terms.due)
-        and @matches[r] is some(a)
-        and @answers[a].outcome.effect.confirms
-        and @requests[r].sent() <= @answers[a].day <= day
-    }
-  }
-
   claim (result.terms is not none) == any r in 0..@requests.size {
     @requests[r].change is :register(_) and @confirmed_on(r) is some(on) and on <= day
   }

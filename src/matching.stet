@@ -10,14 +10,6 @@ import ./terms { Discount }
 // A confirmation that repeats other terms than were asked for confirms something else. A rejection
 // may repeat either the old terms or the new, so it's not held to them.
 pub fn fits(request: Request, answer: Answer) -> Bool {
-  claim if result { request.sent() <= answer.day }
-  claim if result { not answer.is_lapse }
-  claim if result { answer.outcome.answers.has(request.instruction.code) }
-  claim if result and answer.outcome.effect.confirms and answer.echo.due is some(echoed) {
-    if request.change is :change_due_date(due) { due == echoed }
-  }
-
-  // Nothing else keeps an answer from fitting.
   claim result
     == (request.place.source.created <= answer.day
       and not answer.is_lapse

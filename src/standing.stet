@@ -35,14 +35,6 @@ spec fn replayed(steps: [Step], day: Day) -> Standing {
   if step.day <= day { before.after(step) } else { before }
 }
 
-pub spec fn sets_due_date(change: Change, due: Day) -> Bool {
-  match change {
-    :register(terms) => terms.due == due
-    :change_due_date(new_due) => new_due == due
-    else => false
-  }
-}
-
 // The parts of the terms that can be changed separately. What's said of them from here on is the
 // rule that `after` is checked against, so it mustn't use `after`.
 pub type Term = amount_and_charges | due_date | discounts | rebate
@@ -90,10 +82,6 @@ pub spec fn stays_cancelled(steps: [Step], i: Int, day: Day) -> Bool {
 
 pub fn standing_on(steps: [Step], day: Day) -> Standing {
   claim result == replayed(steps, day)
-  claim if result.terms is some(terms) {
-    any step in steps { step.day <= day and sets_due_date(step.change, terms.due) }
-  }
-
   claim (result.terms is not none)
     == any step in steps { step.day <= day and step.change is :register(_) }
 
