@@ -32,8 +32,6 @@ pub data Answer {
   has_unknown_reason: Bool = false,
 }
 
-pub fn Answer.could_cancel(self) -> Bool { @outcome.effect is :write_off and not @is_lapse }
-
 // What an answer says about its slip, wherever it's said.
 pub data Event { day: Day, code: Text, paid: Cents, echo: Echo, reasons: List<Text> }
 

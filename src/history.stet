@@ -8,6 +8,7 @@ import ./request_order { are_in_order, sort_requests }
 import ./requests { Request }
 import ./reversals { are_one_to_one, is_in_doubt, match_reversals, undo_the_latest }
 import ./standing { Standing, Step, Term, is_as_asked, sets, standing_on }
+import ./write_offs { unasked_cancellations }
 
 pub spec fn are_by_day(answers: [Answer]) -> Bool {
   every j in 0..answers.size {
@@ -103,40 +104,6 @@ pub fn History.payments(self) -> List<Answer> {
   payments
 }
 
-// From a payment's day to that of the reversal that undid it. Some banks write off what's been
-// paid, so a write-off on one of those days may have been for the payment.
-data Bounce { paid: Day, undone: Day }
-
-fn Bounce.spans(self, day: Day) -> Bool { @paid <= day <= @undone }
-
-fn History.bounces(self) -> List<Bounce> {
-  claim every day: Day {
-    result.any(bounce => bounce.spans(day)) == @is_during_bounce(day)
-  }
-
-  var bounces = List<Bounce>()
-  for p, payment in @answers {
-    if @undone_by[p] is some(r) {
-      bounces.push(Bounce { paid: payment.day, undone: @answers[r].day })
-    }
-  }
-
-  bounces
-}
-
-fn History.is_unasked_write_off(self, a: Size) -> Bool {
-  @answers[a].could_cancel() and @request_for(a) is none
-}
-
-// A reason that the tables lack may have been a lapse.
-pub fn History.has_write_off_in_doubt(self) -> Bool {
-  bounces = @bounces()
-  any a, answer in @answers {
-    (answer.could_cancel() and answer.has_unknown_reason)
-      or (@is_unasked_write_off(a) and bounces.any(bounce => bounce.spans(answer.day)))
-  }
-}
-
 pub fn History.has_reversal_in_doubt(self) -> Bool {
   any a in 0..@answers.size {
     @answers[a].outcome.effect is :reversal and is_in_doubt(@answers, @undone_by, a)
@@ -194,7 +161,7 @@ pub spec fn History.is_during_bounce(self, day: Day) -> Bool {
   }
 }
 
-spec fn History.is_unasked_cancellation(self, a: Int) -> Bool {
+pub spec fn History.is_unasked_cancellation(self, a: Int) -> Bool {
   @answers[a].outcome.effect is :write_off
     and not @answers[a].is_lapse
     and not @is_during_bounce(@answers[a].day)
@@ -242,11 +209,8 @@ pub fn History.steps(self) -> List<Step> {
     }
   }
 
-  bounces = @bounces()
-  for a, answer in @answers {
-    if @is_unasked_write_off(a) and not bounces.any(bounce => bounce.spans(answer.day)) {
-      steps.push(Step { day: answer.day, rank: @requests.size, change: :cancel })
-    }
+  for day in unasked_cancellations(self) {
+    steps.push(Step { day, rank: @requests.size, change: :cancel })
   }
 
   steps.sort_by(step => (step.day, step.rank))

@@ -11,6 +11,7 @@ import ./settlement { Settlement, settle }
 import ./slip_id { SlipId }
 import ./standing { Standing }
 import ./terms { Terms }
+import ./write_offs { has_write_off_in_doubt }
 
 pub type Status =
   | open
@@ -255,6 +256,6 @@ fn Slip.has_doubt(self, doubt: Doubt) -> Bool {
       @balance_lacks_holidays or (@lacks_holidays and @status() is :underpaid | :overpaid)
     :terms_differ => history.has_payment_under_other_terms()
     :reversal_in_doubt => history.has_reversal_in_doubt()
-    :write_off_in_doubt => history.has_write_off_in_doubt()
+    :write_off_in_doubt => has_write_off_in_doubt(history)
   }
 }
