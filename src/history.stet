@@ -1,12 +1,11 @@
 // Everything that was asked and answered about one slip, and which changes took effect.
 import ./answers { Answer }
 import ./calendar { Day }
-import ./matching { agrees, find_guesses, fits, match_answers }
-import ./money { Cents }
+import ./matching { find_guesses, fits, match_answers }
 import ./repeats { doubles_none, keeps_each, keeps_order, order_is_ignored, separate }
 import ./request_order { are_in_order, sort_requests }
 import ./requests { Request }
-import ./reversals { are_one_to_one, is_in_doubt, match_reversals, undo_the_latest }
+import ./reversals { are_one_to_one, match_reversals, undo_the_latest }
 import ./standing { Standing, Step, Term, is_as_asked, sets, standing_on }
 import ./write_offs { unasked_cancellations }
 
@@ -84,10 +83,6 @@ pub fn History.is_unmatched(self, a: Size) -> Bool {
   @answers[a].outcome.effect is :confirmation | :rejection and @request_for(a) is none
 }
 
-pub fn History.has_unmatched_answer(self) -> Bool {
-  any a in 0..@answers.size { @is_unmatched(a) }
-}
-
 // The payments that haven't been undone.
 pub fn History.payments(self) -> List<Answer> {
   claim result
@@ -102,47 +97,6 @@ pub fn History.payments(self) -> List<Answer> {
   }
 
   payments
-}
-
-pub fn History.has_reversal_in_doubt(self) -> Bool {
-  any a in 0..@answers.size {
-    @answers[a].outcome.effect is :reversal and is_in_doubt(@answers, @undone_by, a)
-  }
-}
-
-// Two payments, undone or not, of which one may be the other sent again with other details.
-pub fn History.has_similar_payments(self) -> Bool {
-  claim result == any a in @answers {
-    any b in @answers {
-      a.outcome.effect is :payment
-        and b.outcome.effect is :payment
-        and (a.day, a.paid) == (b.day, b.paid)
-        and a.place.source.name != b.place.source.name
-    }
-  }
-
-  var files = Map<(Day, Cents), Text>()
-  for at, answer in @answers {
-    invariant every done in @answers[..at] {
-      if done.outcome.effect is :payment {
-        files.get((done.day, done.paid)) == done.place.source.name
-      }
-    }
-
-    invariant every key, name in files {
-      any done in @answers[..at] {
-        done.outcome.effect is :payment
-          and (done.day, done.paid) == key
-          and done.place.source.name == name
-      }
-    }
-
-    if answer.outcome.effect is not :payment { continue }
-    file = answer.place.source.name
-    if files.get_or_insert((answer.day, answer.paid), file) != file { return true }
-  }
-
-  false
 }
 
 // For each request, whether the choice of its answer was a guess.
@@ -228,16 +182,6 @@ pub fn History.has_lapsed(self) -> Bool {
   latest = @answers.filter_map(answer => if answer.is_lapse { answer.day } else { none }).max()
     else return false
   not @steps().any(step => step.change is :register(_) and step.day > latest)
-}
-
-// Whether a payment repeats another due date or amount than was in force on its own day.
-pub fn History.has_payment_under_other_terms(self) -> Bool {
-  steps = @steps()
-  @answers.any(answer => {
-    answer.outcome.effect is :payment
-      and standing_on(steps, answer.day).terms is some(terms)
-      and not (agrees(answer.echo.due, terms.due) and agrees(answer.echo.amount, terms.amount))
-  })
 }
 
 // Says that no request to set `term` was confirmed after `since` and by `day`, nor on `since`

@@ -1,15 +1,19 @@
 // The conclusion about one slip: its status, and why a person should look at it.
+part doubts
+
 import time
 import ./balance { Balance, balance_on }
 import ./calendar { Calendar, Day }
 import ./history { History }
 import ./instalments { Instalment, instalments_of }
+import ./matching { agrees }
+import ./money { Cents }
 import ./problems { Problem }
 import ./requests { Request }
 import ./reversals { is_in_doubt }
 import ./settlement { Settlement, settle }
 import ./slip_id { SlipId }
-import ./standing { Standing }
+import ./standing { Standing, standing_on }
 import ./terms { Terms }
 import ./write_offs { has_write_off_in_doubt }
 
@@ -25,20 +29,6 @@ pub type Status =
   | awaiting_registration
   | registration_rejected
   | unknown_terms
-
-// A reason why the status may be wrong.
-pub table Doubt      | message: Str {
-  records_set_aside  | "some of its records were set aside"
-  unmatched_answer   | "an answer fits no instruction"
-  guessed_match      | "an answer fits more than one instruction"
-  repeated_answer    | "an answer came in more than one file"
-  similar_payments   | "payments of the same day and amount were counted from different files"
-  registered_again   | "it was registered more than once"
-  holidays_unknown   | "the tables have no holidays for the year of its payment or of an earlier deadline"
-  terms_differ       | "a payment repeats other terms than those in force"
-  reversal_in_doubt  | "a reversal fits no payment, or payments of different days"
-  write_off_in_doubt | "a write-off may or may not have ended the debt"
-}
 
 // `standing` is the latest. `problems` has those of the slip's records that were set aside or
 // unread. `lacks_holidays` is about its days of payment. There's a `balance` only as of a day.
@@ -194,68 +184,4 @@ pub fn Slip.payer(self) -> Text? {
   }
 
   try @history.requests.last_where(is_registration)?.payer
-}
-
-pub fn Slip.doubts(self) -> List<Doubt> {
-  // A record that was left out, or a verdict that changed nothing, always calls for a review.
-  claim result.has(:records_set_aside) == (@problems.size > 0)
-  claim result.has(:repeated_answer) == (@history.repeats.size > 0)
-  claim result.has(:unmatched_answer) == any a in 0..@history.answers.size {
-    @history.answers[a].outcome.effect is :confirmation | :rejection
-      and every found in @history.matches { found != a }
-  }
-
-  claim result.has(:holidays_unknown)
-    == (@balance_lacks_holidays or (@lacks_holidays and @status() is :underpaid | :overpaid))
-
-  // Whatever else the bank changes when it sends a payment again, it isn't doubled in silence.
-  claim every a in @history.answers {
-    every b in @history.answers {
-      if a.outcome.effect is :payment
-          and b.outcome.effect is :payment
-          and (a.day, a.paid) == (b.day, b.paid)
-          and a.place.source.name != b.place.source.name {
-        result.size > 0
-      }
-    }
-  }
-
-  // Nobody is judged in silence by other terms than the bank says that they paid under.
-  claim result.has(:terms_differ) == any answer in @history.answers {
-    answer.outcome.effect is :payment
-      and @history.standing_on(answer.day).terms is some(terms)
-      and ((answer.echo.due is some(due) and due != terms.due)
-        or (answer.echo.amount is some(amount) and amount != terms.amount))
-  }
-
-  claim result.has(:reversal_in_doubt) == any a in 0..@history.answers.size {
-    @history.answers[a].outcome.effect is :reversal
-      and is_in_doubt(@history.answers, @history.undone_by, a)
-  }
-
-  claim result.has(:write_off_in_doubt) == any a, answer in @history.answers {
-    answer.outcome.effect is :write_off
-      and not answer.is_lapse
-      and (answer.has_unknown_reason
-        or (@history.is_during_bounce(answer.day) and not @history.matches.has(a)))
-  }
-
-  Doubt.all.filter(doubt => @has_doubt(doubt))
-}
-
-fn Slip.has_doubt(self, doubt: Doubt) -> Bool {
-  history = @history
-  match doubt {
-    :records_set_aside => not @problems.is_empty()
-    :unmatched_answer => history.has_unmatched_answer()
-    :guessed_match => history.guesses().has(true)
-    :repeated_answer => not history.repeats.is_empty()
-    :similar_payments => history.has_similar_payments()
-    :registered_again => history.steps().count(step => step.change is :register(_)) > 1
-    :holidays_unknown =>
-      @balance_lacks_holidays or (@lacks_holidays and @status() is :underpaid | :overpaid)
-    :terms_differ => history.has_payment_under_other_terms()
-    :reversal_in_doubt => history.has_reversal_in_doubt()
-    :write_off_in_doubt => has_write_off_in_doubt(history)
-  }
 }
