@@ -1,4 +1,6 @@
-// Everything that was asked and answered about one slip, and which changes took effect.
+// Everything that was asked and answered about one slip, and which answer goes with what.
+part history_rules, history_steps
+
 import ./answers { Answer }
 import ./calendar { Day }
 import ./matching { find_guesses, fits, match_answers }
@@ -101,143 +103,3 @@ pub fn History.payments(self) -> List<Answer> {
 
 // For each request, whether the choice of its answer was a guess.
 pub fn History.guesses(self) -> List<Bool> { find_guesses(@requests, @answers, @matches) }
-
-// The day on which a return confirmed request `r`, if one did.
-spec fn History.confirmed_on(self, r: Int) -> Day? {
-  answer = @answers[try @matches[r]]
-  if answer.outcome.effect is :confirmation | :write_off { answer.day } else { none }
-}
-
-// Says that `day` is from a payment's day to that of the reversal that undid it.
-pub spec fn History.is_during_bounce(self, day: Day) -> Bool {
-  any p in 0..@answers.size {
-    @undone_by[p] is some(r) and @answers[p].day <= day <= @answers[r].day
-  }
-}
-
-pub spec fn History.is_unasked_cancellation(self, a: Int) -> Bool {
-  @answers[a].outcome.effect is :write_off
-    and not @answers[a].is_lapse
-    and not @is_during_bounce(@answers[a].day)
-    and every found in @matches { found != a }
-}
-
-// Says that the bank made this change. One that was asked for has its request's position as its
-// rank, and a cancellation that wasn't comes after them all.
-spec fn History.backs(self, step: Step) -> Bool {
-  if step.rank < @requests.size {
-    @confirmed_on(step.rank) == step.day and @requests[step.rank].change == step.change
-  } else {
-    step.rank == @requests.size
-      and step.change is :cancel
-      and any a in 0..@answers.size { @is_unasked_cancellation(a) and @answers[a].day == step.day }
-  }
-}
-
-// The changes that took effect. Those of one day are in the order in which they were asked for,
-// since a bank may sort its return by code.
-pub fn History.steps(self) -> List<Step> {
-  claim every step in result { @backs(step) }
-  claim every r in 0..@requests.size {
-    if @confirmed_on(r) is some(day) {
-      result.has(Step { day, rank: r, change: @requests[r].change })
-    }
-  }
-
-  claim every a in 0..@answers.size {
-    if @is_unasked_cancellation(a) {
-      result.has(Step { day: @answers[a].day, rank: @requests.size, change: :cancel })
-    }
-  }
-
-  claim every j in 0..result.size {
-    every i in 0..j {
-      (result[i].day, result[i].rank) <= (result[j].day, result[j].rank)
-    }
-  }
-
-  var steps = List<Step>()
-  for r, request in @requests {
-    if @answer_to(r) is some(answer) and answer.outcome.effect.confirms {
-      steps.push(Step { day: answer.day, rank: r, change: request.change })
-    }
-  }
-
-  for day in unasked_cancellations(self) {
-    steps.push(Step { day, rank: @requests.size, change: :cancel })
-  }
-
-  steps.sort_by(step => (step.day, step.rank))
-  steps
-}
-
-// Whether the slip has a lapse, with no registration confirmed on a later day.
-pub fn History.has_lapsed(self) -> Bool {
-  claim result == any answer in @answers {
-    answer.is_lapse and every r in 0..@requests.size {
-      if @requests[r].change is :register(_) and @confirmed_on(r) is some(on) { on <= answer.day }
-    }
-  }
-
-  latest = @answers.filter_map(answer => if answer.is_lapse { answer.day } else { none }).max()
-    else return false
-  not @steps().any(step => step.change is :register(_) and step.day > latest)
-}
-
-// Says that no request to set `term` was confirmed after `since` and by `day`, nor on `since`
-// itself unless it was asked for no later than `rank`.
-spec fn History.is_unchanged(self, term: Term, since: Day, rank: Int, day: Day) -> Bool {
-  every r in 0..@requests.size {
-    if sets(@requests[r].change, term) and @confirmed_on(r) is some(on) and on <= day {
-      on < since or (on == since and r <= rank)
-    }
-  }
-}
-
-// Says that the bank cancelled the slip on `since`, and hadn't registered it again by `day`.
-spec fn History.is_cancelled(self, since: Day, day: Day) -> Bool {
-  on_request = any r in 0..@requests.size {
-    @requests[r].change is :cancel
-      and @confirmed_on(r) == since
-      and @is_unchanged(:amount_and_charges, since, r, day)
-  }
-
-  unasked = any a in 0..@answers.size {
-    @is_unasked_cancellation(a)
-      and @answers[a].day == since
-      and @is_unchanged(:amount_and_charges, since, @requests.size, day)
-  }
-
-  since <= day and (on_request or unasked)
-}
-
-pub fn History.standing_on(self, day: Day) -> Standing {
-  claim (result.terms is not none) == any r in 0..@requests.size {
-    @requests[r].change is :register(_) and @confirmed_on(r) is some(on) and on <= day
-  }
-
-  // Each term is as a request asked, which is the last of its kind to be confirmed by then.
-  claim if result.terms is some(terms) {
-    every term: Term {
-      any r in 0..@requests.size {
-        is_as_asked(terms, term, @requests[r].change)
-          and @confirmed_on(r) is some(since)
-          and @requests[r].place.source.created <= since <= day
-          and @is_unchanged(term, since, r, day)
-      }
-    }
-  }
-
-  // The slip is cancelled exactly when a cancellation stands, and from the first that does.
-  claim if result.cancelled is some(since) { @is_cancelled(since, day) }
-  claim every since: Day {
-    if @is_cancelled(since, day) { result.cancelled is some(first) and first <= since }
-  }
-
-  // While the bank was counting on a payment that bounced, only a request can have ended the debt.
-  claim if result.cancelled is some(since) and @is_during_bounce(since) {
-    any r in 0..@requests.size { @requests[r].change is :cancel and @confirmed_on(r) == since }
-  }
-
-  standing_on(@steps(), day)
-}
