@@ -148,6 +148,35 @@ fn all_replies() -> List<List<Answer>> {
   all
 }
 
+// The rule as NOTES.md gives it, worked out anew for each answer. From the last back, each later
+// answer that counts needs the newest request that it fits and that no other needs.
+fn plain_matches(requests: [Request], answers: [Answer]) -> List<Size?> {
+  all = List<Size>.filled_by(requests.size, r => r)
+  var matches = List<Size?>.filled(requests.size, none)
+  for a, answer in answers {
+    var needed = List<Size>()
+    for later in reverse answers[a + 1..] {
+      counts = later.outcome.effect is :confirmation
+        or (later.outcome.effect is :write_off and later.day == answer.day)
+      if answer.outcome.effect is not :rejection or not counts { continue }
+      needed.push(all.last_where(r => not needed.has(r) and fits(requests[r], later)) else continue)
+    }
+
+    open = all.filter(r => matches[r] is none and fits(requests[r], answer))
+    chosen = open.first_where(r => not needed.has(r)) else open.first() else continue
+    matches[chosen] = a
+  }
+
+  matches
+}
+
+test "each answer goes to the request that the plain rule gives it" {
+  requests = List.filled_by(each(2, 3), _ => asked(2, each(:cancel, :grant_rebate(5))))
+  for answers in all_replies() {
+    expect match_answers(requests, answers) == plain_matches(requests, answers)
+  }
+}
+
 test "a write-off never changes which request an earlier day's answer is about" {
   requests = List.filled_by(each(2, 3), _ => asked(2, each(:cancel, :grant_rebate(5))))
   for answers in all_replies() {
