@@ -100,46 +100,72 @@ pub fn match_answers(requests: [Request], answers: [Answer]) -> List<Size?> {
     }
   }
 
-  // A write-off may be the bank's own doing, so only a rejection of its own day makes way for it.
-  var for_confirmations = List<Size?>.filled(requests.size, none)
-  reserve(edit for_confirmations, requests, answers, 0, effect => effect is :confirmation)
   var matches = List<Size?>.filled(requests.size, none)
-  var reserved = copy for_confirmations, end_of_day: Size = 0
-  for a, answer in answers {
+  var reserved = List<Size?>.filled(requests.size, none)
+  reserve(edit reserved, requests, answers, Span { first: 0, end: answers.size }, is_one_day: false)
+  var first: Size = 0
+  while first < answers.size {
     invariant every found in matches {
-      if found is some(earlier) { earlier < a }
+      if found is some(earlier) { earlier < first }
     }
 
-    // At a day's first rejection, the rest of that day's answers reserve anew, write-offs too.
-    if answer.outcome.effect is :rejection and a >= end_of_day {
-      end_of_day = answers.partition_point(each => each.day <= answer.day)
-      reserved = for_confirmations.map(found => {
-        if found is some(by) and by >= end_of_day { by } else { none }
-      })
+    day = day_from(first, answers)
+    reserve(edit reserved, requests, answers, day, is_one_day: true)
+    for a in day.first..day.end {
+      invariant every found in matches {
+        if found is some(earlier) { earlier < a }
+      }
 
-      reserve(edit reserved, requests, answers[..end_of_day], a, effect => effect.confirms)
+      if choose(requests, matches, reserved, answers[a], a) is some(r) { matches[r] = a }
     }
 
-    if choose(requests, matches, reserved, answer, a) is some(r) { matches[r] = a }
+    first = day.end
   }
 
   matches
 }
 
-// Has each answer that `counts`, from the last back to `first`, reserve the newest free request
-// that it fits. That leaves the older ones, which an earlier rejection is likelier to be about.
+// A rejection passes over a request that a later confirmation needs. A write-off may be the bank's
+// own doing, so only a rejection of its own day does that for it.
+table rejection_makes_way(later: Effect, is_same_day: Bool) -> Bool {
+  :confirmation | _    => true
+  :write_off    | true => true
+  _             | _    => false
+}
+
+// The answers from position `first` until just before `end`.
+data Span { first: Size, end: Size }
+
+fn day_from(first: Size, answers: [Answer]) -> Span {
+  require first < answers.size
+  claim result.first == first and first < result.end <= answers.size
+
+  size = answers[first..].find_where(answer => answer.day != answers[first].day)
+  Span { first, end: first + (size else answers.size - first) }
+}
+
+// Works out which request each answer in `span` needs, if a rejection there makes way for it, and
+// puts its position in `reserved`. From the last back, each takes the newest request that it fits
+// and that no later one needs. That leaves the older ones, which a rejection is likelier to be
+// about.
 fn reserve(
   edit reserved: [Size?],
   requests: [Request],
   answers: [Answer],
-  first: Size,
-  counts: fn(Effect) -> Bool,
+  span: Span,
+  is_one_day: Bool,
 ) {
   require reserved.size == requests.size
 
-  for a in reverse first..answers.size {
+  rejection =
+    answers[span.first..span.end].find_where(each => each.outcome.effect is :rejection) else return
+  for edit holder in reserved {
+    if holder is some(a) and a < span.end { holder = none }
+  }
+
+  for a in reverse span.first + rejection..span.end {
     answer = answers[a]
-    if not counts(answer.outcome.effect) { continue }
+    if not rejection_makes_way(answer.outcome.effect, is_one_day) { continue }
     for r, request in reverse requests {
       if reserved[r] is none and fits(request, answer) {
         reserved[r] = a
@@ -150,7 +176,7 @@ fn reserve(
 }
 
 // The bank works in order, so an answer takes the oldest open request that it fits. But if it can,
-// a rejection passes over one that a later confirmation needs.
+// a rejection passes over one that's reserved for a later answer.
 fn choose(
   requests: [Request],
   matches: [Size?],
