@@ -24,8 +24,7 @@ pub fn Slip.doubts(self) -> List<Doubt> {
       and every found in @history.matches { found != a }
   }
 
-  claim result.has(:holidays_unknown)
-    == (@balance_lacks_holidays or (@lacks_holidays and @status() is :underpaid | :overpaid))
+  claim result.has(:holidays_unknown) == @lacks_holidays
 
   // Whatever else the bank changes when it sends a payment again, it isn't doubled in silence.
   claim every a in @history.answers {
@@ -71,8 +70,7 @@ fn Slip.has_doubt(self, doubt: Doubt) -> Bool {
     :repeated_answer => not history.repeats.is_empty()
     :similar_payments => has_similar_payments(history)
     :registered_again => is_registered_again(history)
-    :holidays_unknown =>
-      @balance_lacks_holidays or (@lacks_holidays and @status() is :underpaid | :overpaid)
+    :holidays_unknown => @lacks_holidays
     :terms_differ => has_payment_under_other_terms(history)
     :reversal_in_doubt => has_reversal_in_doubt(history)
     :write_off_in_doubt => has_write_off_in_doubt(history)

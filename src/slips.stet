@@ -5,7 +5,8 @@ import time
 import ./balance { Balance, balance_on }
 import ./calendar { Calendar, Day }
 import ./history { History }
-import ./instalments { Instalment, instalments_of }
+import ./holidays { knows_holidays, needs_unknown_holidays }
+import ./instalments { instalments_of }
 import ./matching { agrees }
 import ./money { Cents }
 import ./problems { Problem }
@@ -14,7 +15,6 @@ import ./reversals { is_in_doubt }
 import ./settlement { Settlement, settle }
 import ./slip_id { SlipId }
 import ./standing { Standing, standing_on }
-import ./terms { Terms }
 import ./write_offs { has_write_off_in_doubt }
 
 pub type Status =
@@ -31,16 +31,16 @@ pub type Status =
   | unknown_terms
 
 // `standing` is the latest. `problems` has those of the slip's records that were set aside or
-// unread. `lacks_holidays` is about its days of payment. There's a `balance` only as of a day.
+// unread. There's a `balance` only as of a day. `lacks_holidays` says that its amounts rest on a
+// year whose holidays the tables don't have.
 pub data Slip {
   id: SlipId,
   history: History,
   problems: List<Problem>,
   standing: Standing,
   settlement: Settlement?,
-  lacks_holidays: Bool,
   balance: Balance?,
-  balance_lacks_holidays: Bool,
+  lacks_holidays: Bool,
 }
 
 const end_of_time: Day = time.Date { year: 9999, month: 12, day: 31 }.day_number()
@@ -58,64 +58,34 @@ pub fn Slip.new(
   claim result.id == old id and result.history == old history and result.problems == old problems
   claim result.settlement == settle(instalments_of(result.history), calendar)
   claim result.standing == result.history.standing_on(end_of_time)
-  claim result.lacks_holidays
-    == (result.settlement is some(settled) and any each in instalments_of(result.history) {
-      each.day <= settled.day
-        and each.terms() is some(terms)
-        and not knows_holidays(terms, each.day, calendar)
-    })
-
   claim if as_of is some(day) {
     result.balance == balance_on(day, result.standing, instalments_of(result.history), calendar)
   } else {
     result.balance is none
   }
 
-  claim result.balance_lacks_holidays
-    == (result.balance is some(balance)
-      and balance.amount > 0
-      and not balance.is_fixed
-      and result.standing.terms is some(terms)
-      and (result.lacks_holidays or not knows_holidays(terms, balance.day, calendar)))
+  // Holidays matter to a shortfall or an excess, and to a balance that can still change.
+  spec lacks_them_for_payments = result.settlement is some(settled)
+    and any each in instalments_of(result.history) {
+      each.day <= settled.day
+        and each.terms() is some(terms)
+        and not knows_holidays(terms, each.day, calendar)
+    }
+
+  claim result.lacks_holidays
+    == ((lacks_them_for_payments and result.status() is :underpaid | :overpaid)
+      or (result.balance is some(balance)
+        and balance.amount > 0
+        and not balance.is_fixed
+        and result.standing.terms is some(terms)
+        and (lacks_them_for_payments or not knows_holidays(terms, balance.day, calendar))))
 
   standing = history.standing_on(end_of_time)
   instalments = instalments_of(history)
   settlement = settle(instalments, calendar)
-  lacks_holidays = settlement is some(settled) and instalments.any(each => {
-    each.day <= settled.day
-      and each.terms() is some(terms)
-      and not knows_holidays(terms, each.day, calendar)
-  })
-
   balance = if as_of is some(day) { balance_on(day, standing, instalments, calendar) } else { none }
-  balance_lacks_holidays = balance is some(owing)
-    and owing.amount > 0
-    and not owing.is_fixed
-    and standing.terms is some(terms)
-    and (lacks_holidays or not knows_holidays(terms, owing.day, calendar))
-  Slip {
-    id,
-    history,
-    problems,
-    standing,
-    settlement,
-    lacks_holidays,
-    balance,
-    balance_lacks_holidays,
-  }
-}
-
-// Whether a deadline had passed by `day` depends on the holidays from the one until the other.
-fn knows_holidays(terms: Terms, day: Day, calendar: Calendar) -> Bool {
-  claim result
-    == (calendar.covers(day)
-      and (terms.due >= day or calendar.covers(terms.due))
-      and every discount in terms.discounts {
-        if discount.until is some(until) and until < day { calendar.covers(until) }
-      })
-
-  calendar.covers(day)
-    and terms.deadlines().all(deadline => deadline >= day or calendar.covers(deadline))
+  lacks_holidays = needs_unknown_holidays(standing, instalments, settlement, balance, calendar)
+  Slip { id, history, problems, standing, settlement, balance, lacks_holidays }
 }
 
 pub fn Slip.status(self) -> Status {

@@ -4,7 +4,7 @@ import ./events { answered, asked, place, slip_id }
 import ./example_tables { example_tables }
 import ./money { Cents, Total }
 import ./sources { Place, Source }
-import ./terms { Charge, Discount }
+import ./terms { Charge, Discount, Terms }
 
 // 1000.00, due on the 10th, with interest of 1.00 a day.
 fn registration() -> Request {
