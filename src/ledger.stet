@@ -1,27 +1,19 @@
 // Gathers what all the files say about each slip.
 import ./answers { Answer }
-import ./balance { balance_on }
 import ./calendar { Day }
 import ./cnab
 import ./copies
-import ./history { History }
-import ./instalments { instalments_of }
+import ./entries {
+  Entries, build_slips, entries_until, hand_to_slips, has_a_slip_for_each, is_worked_out,
+}
 import ./lines { split_records }
 import ./problems { Fault, Problem }
 import ./records { Record }
-import ./repeats { doubles_none, keeps_each }
 import ./requests { Request }
 import ./runs { Run }
-import ./settlement { settle }
 import ./slip_id { SlipId }
 import ./slips { Slip }
 import ./tables { Tables }
-
-data Entries {
-  requests: List<Request> = [],
-  answers: List<Answer> = [],
-  problems: List<Problem> = [],
-}
 
 // `unread` has a problem for each P or T that wasn't read. Those only mark their slips, since
 // `problems` has one for all of a file's unread lines.
@@ -197,79 +189,10 @@ fn Ledger.add_run(edit self, file: cnab.File, run: Run) {
 
 fn Ledger.report(edit self, take problem: Problem) { @problems.push(problem) }
 
-// Says that each request and each answer is counted or is a repeat, and that the right number
-// count.
-spec fn is_history_of(history: History, found: Entries) -> Bool {
-  is_permutation(history.requests + history.repeated_requests, found.requests)
-    and keeps_each(history.requests, found.requests)
-    and doubles_none(history.requests, found.requests)
-    and is_permutation(history.answers + history.repeats, found.answers)
-    and keeps_each(history.answers, found.answers)
-    and doubles_none(history.answers, found.answers)
-}
-
-spec fn Entries.until(self, day: Day) -> Entries {
-  Entries {
-    requests: @requests.filter(request => request.place.source.created <= day),
-    answers: @answers.filter(answer => answer.day <= day),
-    problems: @problems,
-  }
-}
-
-// Leaves out what's dated after the as-of day, and the slips that have nothing else. That has to
-// come before the matching, in which a later confirmation can sway an earlier rejection.
-fn entries_until(take entries: Map<SlipId, Entries>, as_of: Day?) -> Map<SlipId, Entries> {
-  claim if as_of is some(day) {
-    every id: SlipId {
-      if (old entries).get(id) is some(found)
-          and found.until(day).requests.size + found.until(day).answers.size > 0 {
-        result.get(id) == found.until(day)
-      } else {
-        not result.has(id)
-      }
-    }
-  } else {
-    identical(result, old entries)
-  }
-
-  day = as_of else return entries
-  for _, edit found in entries {
-    invariant every id: SlipId {
-      if (old entries).get(id) is some(whole) {
-        entries.get(id) == if _rest.has(id) { whole } else { whole.until(day) }
-      } else {
-        not entries.has(id)
-      }
-    }
-
-    found.requests.retain(request => request.sent() <= day)
-    found.answers.retain(answer => answer.day <= day)
-  }
-
-  entries.retain((_, found) => found.requests.size + found.answers.size > 0)
-  entries
-}
-
 pub fn Ledger.reconcile(take self, as_of: Day? = none) -> Reconciliation {
   claim is_permutation(result.problems, old @problems) and result.as_of == as_of
-  claim result.slips.size == entries_until(old @entries, as_of).size
-  claim every id, found in entries_until(old @entries, as_of) {
-    any slip in result.slips { slip.id == id and is_history_of(slip.history, found) }
-  }
-
-  claim every slip in result.slips {
-    slip.settlement == settle(instalments_of(slip.history), old @tables.calendar)
-  }
-
-  claim every slip in result.slips {
-    if as_of is some(day) {
-      slip.balance
-        == balance_on(day, slip.standing, instalments_of(slip.history), old @tables.calendar)
-    } else {
-      slip.balance is none
-    }
-  }
-
+  claim has_a_slip_for_each(result.slips, entries_until(old @entries, as_of))
+  claim every slip in result.slips { is_worked_out(slip, old @tables.calendar, as_of) }
   claim every slip in result.slips {
     every problem in result.problems + old @unread {
       if problem.slip == slip.id { slip.problems.has(problem) }
@@ -279,39 +202,7 @@ pub fn Ledger.reconcile(take self, as_of: Day? = none) -> Reconciliation {
   Ledger { tables, entries, problems, unread, .. } = take self
   var sorted_problems = problems, entries_by_slip = entries_until(entries, as_of)
   sorted_problems.sort_by(problem => (problem.file[..], problem.line))
-
-  // A damaged or unread record may have a garbled id, so it doesn't bring a slip into being.
-  marks = sorted_problems + unread
-  for at, problem in marks {
-    invariant every id, found in entries_until(old @entries, as_of) {
-      entries_by_slip.get(id) is some(now)
-        and now.requests == found.requests
-        and now.answers == found.answers
-    }
-
-    invariant every earlier in marks[..at] {
-      if earlier.slip is some(id) and entries_by_slip.get(id) is some(found) {
-        found.problems.has(earlier)
-      }
-    }
-
-    if problem.slip is some(id) and edit entries_by_slip.get(id) is some(found) {
-      found.problems.push(problem)
-    }
-  }
-
-  var slips = List<Slip>()
-  for id, found in take entries_by_slip {
-    invariant every slip in slips {
-      every problem in marks {
-        if problem.slip == slip.id { slip.problems.has(problem) }
-      }
-    }
-
-    history = History(take found.requests, take found.answers)
-    slips.push(Slip(id, history, take found.problems, tables.calendar, as_of))
-  }
-
-  slips.sort_with((a, b) => a.id < b.id)
+  hand_to_slips(edit entries_by_slip, sorted_problems + unread)
+  slips = build_slips(entries_by_slip, tables.calendar, as_of)
   Reconciliation { slips, problems: sorted_problems, as_of }
 }
