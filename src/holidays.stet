@@ -15,25 +15,26 @@ pub fn needs_unknown_holidays(
   balance: Balance?,
   calendar: Calendar,
 ) -> Bool {
-  if balance is some(owing)
-      and owing.amount > 0
-      and not owing.is_fixed
-      and standing.terms is some(terms) {
-    if not knows_holidays(terms, owing.day, calendar) { return true }
-  } else if not is_short_or_over(settlement) {
-    return false
+  unfixed_on = if balance is some(owing) and owing.amount > 0 and not owing.is_fixed {
+    owing.day
+  } else {
+    none
+  }
+
+  if unfixed_on is some(day)
+      and standing.terms is some(terms)
+      and not knows_holidays(terms, day, calendar) {
+    return true
   }
 
   settled = settlement else return false
+  is_short_or_over = settled.debt is :billed(bill) and settled.paid != bill.total
+  if unfixed_on is none and not is_short_or_over { return false }
   instalments.any(each => {
     each.day <= settled.day
       and each.terms() is some(terms)
       and not knows_holidays(terms, each.day, calendar)
   })
-}
-
-fn is_short_or_over(settlement: Settlement?) -> Bool {
-  settlement is some(settled) and settled.debt is :billed(bill) and settled.paid != bill.total
 }
 
 // Whether a deadline had passed by `day` depends on the holidays from the one until the other.

@@ -101,6 +101,8 @@ pub fn match_answers(requests: [Request], answers: [Answer]) -> List<Size?> {
   }
 
   var matches = List<Size?>.filled(requests.size, none)
+
+  // Confirmations reserve their requests from the start, and write-offs only on their own day.
   var reserved = List<Size?>.filled(requests.size, none)
   reserve(edit reserved, requests, answers, Span { first: 0, end: answers.size }, is_one_day: false)
   var first: Size = 0
@@ -157,8 +159,11 @@ fn reserve(
 ) {
   require reserved.size == requests.size
 
+  // Only a rejection looks at the reservations, and only at those of later answers.
   rejection =
     answers[span.first..span.end].find_where(each => each.outcome.effect is :rejection) else return
+
+  // What answers after the span have reserved stays theirs.
   for edit holder in reserved {
     if holder is some(a) and a < span.end { holder = none }
   }
