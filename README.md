@@ -1,45 +1,54 @@
 # Payment slip return reconciler
 
-Reads the CNAB 240 instruction files (*remessas*) that businesses sent to a bank, and the return
-files (*retornos*) that answered them. It matches answers to requests, rebuilds each slip's history,
-and reports its status, any underpayment and any instruction that was never answered.
+This command tells a Brazilian bank's collections team what became of each payment slip (*boleto*),
+and what its payer really owed.
+
+Businesses send the bank instruction files (*remessas*) that register slips, extend due dates, grant
+discounts or cancel slips. Days later, the bank answers with return files (*retornos*), which
+confirm or reject those requests and report payments. Both are in the fixed-width format CNAB 240.
+The command matches the answers to the requests, and rebuilds each slip's history. It reports the
+slip's status, any underpayment and any instruction that was never answered.
 
 ## Running it
 
+Build the program, and give it a folder of [code tables](#the-tables) and the files:
+
     stet build
-    tmp/main --tables example/tables example/*.rem example/*.ret
-    tmp/main --tables example/tables --csv example/*.rem example/*.ret
-    tmp/main --tables example/tables --as-of 2026-06-10 example/*.rem example/*.ret
+    cd example
+    ../tmp/main --tables tables *.rem *.ret
+
+That prints [example/report.txt](example/report.txt). Each slip has a paragraph like this one, which
+gives the file and the line of each event:
+
+    001/1234/56789/102 JOÃO SOUZA: underpaid by 22.67, 1 instruction unanswered
+      2026-03-02 sent 0302.rem:6 01 Entrada de título (1000.00 due 2026-03-10; fine 2.00%; interest 1.00% a month), confirmed by 0303.ret:5
+      2026-03-03 bank 0303.ret:5 02 Entrada confirmada
+      2026-03-05 sent 0305.rem:4 06 Alteração de vencimento (due 2026-03-20), unanswered
+      2026-03-18 bank 0319.ret:8 06 Liquidação (paid 1000.00; 03 No guichê de caixa)
+      Owed on 2026-03-18: 1000.00 + fine 20.00 + interest 2.67 = 1022.67. Paid: 1000.00.
+
+This payer paid by the new due date, but the bank never confirmed it, so the charges are owed. The
+command exits with 1, because the example has one damaged answer, which is listed after the slips.
 
 Name the files in any order, since each one's header says what it is. Nothing is saved between runs,
-so include the files that registered the slips. [example/report.txt](example/report.txt) has the
-example's whole report. Each slip gets its history, with the file and line of each event, and ends
-like this:
+so include the files that registered the slips.
 
-    Owed on 2026-03-18: 1000.00 + fine 20.00 + interest 2.67 = 1022.67. Paid: 1000.00.
+For a spreadsheet, add `--csv`:
 
-Trimmed files are read as they come. A file is trimmed if none of its records ends in a blank, as
-when a transfer program has stripped them, and its records are read as if they had their blanks, up
-to 240 characters. That isn't a problem in the files, and a trimmed file is a copy of its original.
-A short record in any other file is damaged, and so is a long one in any file.
+    ../tmp/main --tables tables --csv *.rem *.ret
 
-A slip may be paid in instalments. Each bears its share of its own day's fine and interest, until
-the payments cover the principal less that day's discount, which fixes the debt. The slip is judged
-on that day, or else on its last day of payment. A payment that a reversal undoes, such as a bounced
-cheque, doesn't count. If the bank wrote the slip off unasked, from the day of that payment to the day
-of its reversal, that cancels nothing, and the slip is marked `write_off_in_doubt`.
+There's then one row for each slip, and problems in the files go to standard error. A row's `amount`
+and `due` are the latest confirmed, while `paid_on` is the day judged, and `owed` is as of that day.
 
-With `--csv` there's one row for each slip, and problems in the files go to standard error. Its
-`amount` and `due` are the latest confirmed, while `paid_on` is the day judged, and `owed` is as of
-that day.
+To see what's still to be paid at the end of a day, past or future, add `--as-of`:
 
-`--as-of` reports the position at the end of a day, past or future. Instructions and answers dated
-later are left out, but every problem in the files is still listed. Each slip with terms gets a
-balance, which is its fixed debt, or else what's owed on that day, less its payments. The CSV gains
-`balance` and `days_late`. The text report gains totals by lateness, and a line for each balance
-above zero:
+    ../tmp/main --tables tables --as-of 2026-06-10 *.rem *.ret
 
-    Balance on 2026-06-10: 1000.00 + fine 10.00 + interest 15.33 - paid 500.00 = 525.33, 92 days late.
+Instructions and answers dated later are left out, and so is a slip that has nothing else, but every
+problem in the files is still listed. The CSV gains `balance` and `days_late`. The text report gains
+totals by lateness, and a line for each balance above zero, such as this one for the slip above:
+
+    Balance on 2026-06-10: 1000.00 + fine 20.00 + interest 2.67 - paid 1000.00 = 22.67, 92 days late.
 
 | Exit code | Meaning |
 |-|-|
@@ -47,6 +56,10 @@ above zero:
 | 1 | The report is written, and lists problems in the files. The example has a T with no U. |
 | 2 | There's no report: the command line or a table is wrong, or a file can't be opened. |
 | 3 | The report couldn't be written in full. |
+
+## Reading the report
+
+Each slip has one status.
 
 | Status | Meaning |
 |-|-|
@@ -58,9 +71,47 @@ above zero:
 | unknown terms | The files mention it, but have no request to register it |
 | paid on unknown terms | Paid with no confirmed registration, so what was owed isn't known |
 
-A slip is marked for review, with the reason, if its own records leave its status in doubt. Lines that
-are lost, or too damaged to name their slip, can affect it without marking it, so look at the
-problems first if the exit code is 1.
+A slip is also marked for review if its own records leave its status in doubt. The text report words
+each mark on a line that begins with `Review:`, and the CSV names them under `review`, in this order.
+
+| Mark | Meaning |
+|-|-|
+| `records_set_aside` | An instruction or an answer that names the slip couldn't be used, or wasn't read. A skipped copy of a file doesn't count. |
+| `unmatched_answer` | A confirmation or a rejection fits no instruction, so it changed nothing. |
+| `guessed_match` | An answer fits several instructions, and a bank that works in order could have meant another, with a different result. |
+| `repeated_answer` | The same answer came in more than one file, and the repeat wasn't counted. |
+| `similar_payments` | Payments of the same day and amount were counted from different files, so one may be a repeat with other details. |
+| `registered_again` | More than one registration was confirmed. |
+| `holidays_unknown` | A shortfall, an excess or a balance rests on a year for which the tables list no holidays. |
+| `terms_differ` | The bank's record of a payment gives another due date or amount than was in force on its day. |
+| `reversal_in_doubt` | A reversal fits no payment, or fits payments of different days. |
+| `write_off_in_doubt` | A write-off that isn't a lapse gives a reason that the tables lack, or came unasked during a bounce. |
+
+Lines that are lost, or too damaged to name their slip, can affect it without marking it. So look at
+the problems first if the exit code is 1.
+
+## How it works out what's owed
+
+- **Records.** Each line of a file is a record, and those about a slip are segments, named by a
+  letter. An instruction is a P, which a registration has to follow with a Q, and an R may add a fine
+  or discounts. An answer is a T and its U.
+- **Instalments.** Each payment bears its share of its own day's fine and interest, until the
+  payments cover the amount less the rebate and that day's discount. That fixes the debt for good,
+  and later payments count towards it. The slip is judged on that day, or else on its last day of
+  payment.
+- **Balances.** A balance is the fixed debt, or else what's owed on the as-of day, less the payments.
+  If it's above zero, it's late once the due date has passed.
+- **Reversals.** A reversal, such as a bounced cheque, undoes the latest payment of its amount from
+  an earlier day, or else from its own. That payment then doesn't count. The days from the payment to
+  the reversal, both included, are a *bounce*.
+- **Write-offs.** A write-off cancels a slip until it's registered again, even if nobody asked for it.
+  But a lapse, which is a write-off for the slip's age, cancels nothing, and nor does an unasked
+  write-off during a bounce.
+- **Trimmed files.** A file is trimmed if none of its records ends in a blank, as when a transfer
+  program has stripped them. It's read as if it had its blanks, with no problem or mark, and it's a
+  copy of its original. A short record in any other file is damaged, and so is a long one in any file.
+
+[NOTES.md](NOTES.md) has the finer rules.
 
 ## The tables
 
@@ -71,10 +122,74 @@ example/tables are a sample, so replace them with the bank's own.
 |-|-|
 | instructions.csv | `code`, `description`, and an `action`: register, change_due_date, grant_discount, cancel_discount, grant_rebate, cancel_rebate, cancel, or other for one that changes no terms |
 | outcomes.csv | `code`, `description`, an `effect` (confirmation, rejection, write_off, payment, reversal or notice), the instruction codes that it `answers`, with spaces between them, and its `reason_group` |
-| reasons.csv | `group`, `code`, `description`, and optionally a `meaning`, which is empty or `lapse`. A write-off with a lapse among its reasons answers no request and cancels nothing. Without the column, nothing lapses, and the table is refused if it has any heading but the first three, even an empty one. A write-off with a reason that isn't listed for its group marks its slip `write_off_in_doubt`, unless it's a lapse |
+| reasons.csv | `group`, `code`, `description`, and optionally a `meaning`, which is empty or `lapse`. A write-off with a lapse among its reasons answers no request and cancels nothing. Without the column, nothing lapses, and the table is refused if it has any heading but the first three, even an empty one |
 | holidays.csv | `date`, as 2026-04-21 |
 
-[NOTES.md](NOTES.md) has the finer rules, and the questions that are open.
+## What's proved
+
+The compiler proves these statements for every input. The proofs begin with a line's columns, and end
+before anything is printed. The next section says what they leave to tests.
+
+- **No line goes missing.** Every line that isn't blank is a header or a trailer, is covered by a
+  problem, or is part of an instruction or an answer. Each of those reaches its slip's history,
+  unless it's dated after the as-of day. A P or a T that isn't used marks its slip, if that's in the
+  report, unless it's in a copy.
+- **A segment that's missing its partner is never applied,** and nor is a line that wasn't read. Once
+  its segments are joined, a well-formed instruction or answer is always read, if its code is in the
+  tables and its terms are supported. Its slip, code, dates and amounts come from their columns. No
+  damage makes the readers panic.
+- **What's sent again unchanged isn't counted again.** An answer counts as many times as the one file
+  that has it most often. So does an instruction, among files with the same header.
+- **An answer settles at most one request, and only one that it fits.** A lapse settles none. A
+  request with no answer is listed as unanswered, and that happens only if no unused answer fits it.
+- **Only confirmed changes count.** There are no terms until a registration is confirmed. After that,
+  each term comes from the last confirmed request that set it.
+- **A slip is cancelled only by a confirmed request or an unasked write-off,** and that write-off is
+  neither a lapse nor from a bounce. The cancellation stands until the slip is registered again.
+- **A payment that's been undone never counts,** and one reversal undoes at most one payment, chosen
+  as described above.
+- **Amounts are exact.** The discount, and each share of the fine and the interest, are exact to the
+  nearest cent, under the terms of their own day. What's owed is never negative, and never above the
+  slip's amount for someone whose every payment is on time. Adding up the shares is checked for
+  overflow on every call.
+- **The status follows from the history.** A slip is underpaid, paid or overpaid exactly when its
+  payments add up to less than, the same as or more than was owed on the day judged. The rules for
+  open, lapsed, cancelled, paid after cancellation and paid on unknown terms are proved too.
+- **Six marks are given exactly when their rules say.** They are `unmatched_answer`,
+  `repeated_answer`, `holidays_unknown`, `terms_differ`, `reversal_in_doubt` and `write_off_in_doubt`.
+  A slip with similar payments always has some mark.
+- **A slip's history has nothing dated after the as-of day,** and loses nothing else to it. Its
+  balance and its days late follow from that history, and a balance is never negative.
+- **Paying a balance leaves the slip paid,** if the balance is above zero and that day's payments grow
+  by exactly as much.
+
+## What's only tested
+
+- Turning a line into columns is tested, which includes choosing its encoding, telling that its file
+  is trimmed and leaving a cut last record damaged. It's proved only that padding adds nothing but
+  blanks, and that a line with no accents keeps its bytes. So it isn't proved that a good file gives
+  the same report trimmed or not.
+- Reading the tables and the options is tested, and so is all that the two reports print. It's proved
+  only that the tables can't let a payment, a reversal or a notice answer an instruction.
+- Accepting a good header, stopping at the trailer, checking the trailers' counts and naming the right
+  fault are tested. So are joining neighboring segments, noticing that an R may have been lost, and
+  keeping an answer after damage to a later letter.
+- Reading the payer's name, the reasons and the header's time and sequence number is tested.
+- Recognizing a copy of a file is tested, as is which file's instruction is counted. So is that
+  neither the order of the files nor a cut-short copy changes a slip.
+- The choice among several requests that fit an answer is tested, as are the exact rules for the other
+  four marks, and the order of the payments within a day.
+- Telling apart "awaiting registration", "registration rejected" and "unknown terms" is tested, and so
+  is that one more payment in a return adds to its day's payments.
+
+The tests compare generated histories with plain models of the bank, the matching, the balances and
+the reports. They lose lines from small files in every way, cut a trimmed one at every byte, and
+mistype the tables a character at a time. test/large.py checks 333,325 slips, the most that fit in
+one instruction file with their fines, against amounts worked out in Python. The program takes about
+5 s and 850 MB for those 3 million lines. No file from a real bank was at hand, so every sample was
+written for this project.
+
+To run the proofs and the tests, use `stet prove --thorough` and `stet test --thorough --scripts`.
 
 ## Limits
 
@@ -83,7 +198,12 @@ example/tables are a sample, so replace them with the bank's own.
 - **A trimmed file's lengths show no damage.** If a record in the middle of one has lost more than
   blanks, its last fields are read as empty, with no mark unless one is needed. The file's last
   record may have been cut short, so it's still damaged if it ends before the end of a slip's number,
-  an R's fine or the trailer's count. UTF-8 records are taken to have had 240 characters, not bytes.
+  an R's fine or the trailer's count. A trimmed file that's cut just after a blank no longer looks
+  trimmed, so it's set aside whole, with a message about line 1.
+- **UTF-8 records can be misread.** One that was filled to 240 bytes is read by bytes, but once it's
+  trimmed, the fields after an accented letter are misread. An untrimmed one that has lost as many
+  blanks as it has extra bytes is misread too. A damaged one's length is given in bytes. A copy that
+  was converted from Windows-1252 may not be recognized.
 - **Some bytes fit both encodings.** Such a record or table is read as Latin-1 if its only accented
   letters would then be Ç, É, Ê, Í, Ó, Ô, Õ, Ú or Ü, as in `ZÉ´S`, and otherwise as UTF-8. That
   reads every Portuguese accent in UTF-8, but it's wrong in two cases. One is Latin-1 with another
@@ -92,6 +212,11 @@ example/tables are a sample, so replace them with the bank's own.
   but rare characters such as `ɴ` or `ʼ`. If such a record is trimmed, its later fields are misread,
   so a lapse can pass for a cancellation, or a copy for a new file. In any record, a character that
   Latin-1 lacks, such as `’`, may be printed as `?`.
+- **A wrong letter can hide an instruction.** A P alone whose letter has become Q, R, S or Y vanishes
+  if the P before it has the same code. An S or a Y is ignored only in its place, and with its
+  instruction's or answer's code. Either may end an instruction, and a Y may follow a U.
+- **Dates and numbers are taken as they're written.** An answer may be dated after its own file.
+  `0001` and `1` are different slips. A number that's used again keeps the old payment.
 - **The bank is taken to work in order,** since a return doesn't name the request that it answers.
   If it confirms two rebates or discounts in the opposite order, on different days and without
   repeating their amounts, the wrong one is applied, with no mark.
@@ -102,151 +227,15 @@ example/tables are a sample, so replace them with the bank's own.
 - **A payment has no id.** If the bank sends one again with another day or amount, it counts twice,
   with no mark. A real second payment that's in another file, and the same in every detail, counts
   once, and the slip is marked.
-- **A reversal doesn't name its payment.** It undoes the latest payment of its amount from an
-  earlier day, or else from its own. If it fits payments of different days, that may be the wrong
-  one, and if it fits none, as when it's for a part of one, it undoes nothing. Either way the slip
-  is marked `reversal_in_doubt`. Like a payment, a reversal that's sent again with other details
-  counts twice.
-
-## What's proved
-
-Each item says where its proof stops. One gap is shared by them all: the proofs begin with a line's
-columns, and end before anything is printed. Turning a line into columns, reading the tables and
-writing the reports are only tested.
-
-### Reading the files
-
-- **No line goes missing.** Every line that isn't blank is a header or a trailer, is covered by a
-  problem, or is part of an instruction or an answer. Each of those reaches its slip's history,
-  unless it's dated after the as-of day. A problem with an instruction or an answer gives its first
-  line. One problem covers a whole copy, a whole file with a bad header, or all that follows a
-  trailer, and none of those lines is applied. Accepting a good header, stopping at the trailer,
-  checking the trailers' counts and naming the right fault are only tested.
-- **A P or a T that isn't used marks its slip for review,** if the slip is in the report. That goes
-  for one on a problem's own line, after the trailer or in a file with a bad header. A copy marks no
-  slip.
-- **A segment that's missing its partner is never applied.** An answer needs a T and a U, and a
-  registration needs a P and a Q, with the same batch and code and consecutive sequence numbers. Any
-  other instruction may be a P alone. Once its segments are joined, a well-formed instruction or
-  answer is always read, if its code is in the tables and its terms are supported (see NOTES.md). No
-  damage makes the readers panic. Joining good neighbors, and noticing that an R may have been lost,
-  are only tested.
-- **Nothing but a Y is joined to a T and its U,** and only P, Q, R, S, T, U and Y are read as
-  segments. That an answer still counts after damage to a later letter is only tested, with every
-  byte in the letter's place.
-- **Values come from their columns.** That covers a file's date and kind, the slip, the code, the
-  day, the amount paid, the terms that are asked for and those that the bank repeats. Nobody has
-  checked the columns against a bank's manual. The payer's name, the reasons and the header's time
-  and sequence number are only tested.
-- **A trimmed record with no accents gets back only blanks,** up to 240 characters, and a longer one
-  is left as it is. The rest is only tested: telling that a file is trimmed, records with accents,
-  and leaving a cut last record damaged. So it isn't proved that a good file gives the same report
-  trimmed or not, and Limits has the files that don't.
-- **A payment that's sent again unchanged counts once, and a second one in the same file is kept.**
-  Any answer counts exactly as many times as the one file that has it most often, and a repeat marks
-  the slip for review. Answers are the same if their day, code, amount paid, repeated terms and
-  reasons are, and files are told apart by name. The slip is also marked if two payments of the same
-  day and amount are kept from different files. No two segments that are used from a file have the
-  same batch and sequence number. Recognizing a copy of a whole file is only tested.
-- **An instruction that's repeated under the same header isn't doubled,** as in a cut-short or edited
-  file. Among files whose headers have the same date, time and sequence number, it counts exactly as
-  many times as the one that has it most often. Instructions are the same if their slip, code and
-  requested terms are, and for registrations the payer too. Which file's is counted, and that a
-  cut-short copy changes no slip's status or amounts, are only tested. NOTES.md has the exceptions.
-
-### The terms in force
-
-- **An answer settles at most one request,** and a lapse settles none. An answer settles only a
-  request that it fits: one that was sent by the answer's day, with a code that it can answer. A
-  confirmation doesn't fit if it repeats another amount, due date, rebate or fixed discount than was
-  asked for. Other discounts, the fine and interest aren't compared. Tables are refused if a payment,
-  a reversal or a notice could answer an instruction. The choice among several requests that fit is
-  only tested.
-- **A request with no answer is listed as unanswered,** and that happens only if no unused answer
-  fits it. A confirmation or a rejection that's left over marks the slip for review.
-- **Only confirmed changes count.** There are no terms until a registration is confirmed. After that,
-  the amount, the charges, the due date, the discounts and the rebate each come from the last
-  confirmed request that set them. Of those confirmed on one day, that's the last one sent.
-- **A cancellation stands until the slip is registered again.** It's either a confirmed request to
-  cancel, or an unasked write-off that isn't a lapse or a bounced payment's. If several stand, the
-  first gives the day. A write-off is a lapse exactly when the tables say so of one of its reasons.
-- **A bounced payment's write-off leaves the debt.** From a payment's day to the day of the reversal
-  that undoes it, only a confirmed request cancels a slip. An unasked write-off on one of those days
-  marks the slip, unless it's a lapse.
-- **A write-off with an unknown reason marks its slip,** unless another of its reasons makes it a
-  lapse. Nothing but these two kinds of write-off gives the mark `write_off_in_doubt`. Reading the
-  reasons from the T, and refusing a table whose `meaning` is misspelled, are only tested.
-
-### Payments and status
-
-- **A payment that's been undone never counts as paid.** One reversal undoes at most one payment, of
-  its own amount. In order of day, each undoes the latest that's left from an earlier day, or else
-  from its own. A slip is marked exactly when a reversal fits no payment that's left, or fits
-  payments of different days. The order of the payments within a day is only tested.
-- **Amounts are exact.** The discount, and each share of the fine and the interest, are exact to the
-  nearest cent, and can't overflow. Adding up the shares is checked for overflow on every call. Each
-  earlier day's payments bear their share under their own day's terms, and the principal that's left
-  bears its share of this day's charges. What's owed is never negative, and never above the slip's
-  amount for someone whose every payment is on time. Business days are Monday to Friday, less the
-  listed holidays.
-- **A slip is underpaid, paid or overpaid** exactly when its payments add up to less than, the same
-  as or more than was owed on the day judged, and the difference is exact. That's the first day of
-  payment when the payments so far cover the principal less the discount, or else the last. A day is
-  passed over if there were no terms, or if a cancellation from an earlier day stood. If every day
-  of payment is passed over, the first decides between "paid after cancellation" and "paid on unknown
-  terms".
-- **A slip with no payment that counts** is cancelled exactly when a cancellation stands. Otherwise
-  it's lapsed if it has a lapse with no registration confirmed on a later day, or else open if it has
-  terms. Telling apart "awaiting registration", "registration rejected" and "unknown terms" is only
-  tested.
-- **A payment under other terms marks its slip,** exactly when its T gives another due date or amount
-  than was in force on its day. That includes a payment that a reversal has undone.
-- **Unknown holidays mark a slip.** A day's holidays are unknown if the tables list none in its year,
-  or in the year of an earlier deadline then in force (the due date or a discount's last day). An
-  underpaid or overpaid slip is marked if that's so of a day of payment up to the one judged, unless
-  that day is passed over. A slip with a balance above zero and no fixed debt is marked if it's so of
-  one of those days or of the as-of day. No other slip is marked. A year with one holiday listed is
-  taken to have them all.
-
-### The as-of day
-
-- **A slip's history has nothing dated after the as-of day,** and loses nothing else to it. Its status
-  and amounts are worked out from that history, and it's reported exactly when the history has
-  something. Files are read in full first, so a later answer can still cause an earlier one with the
-  same sequence number to be set aside. Passing the option's date on is only tested.
-- **A balance is the fixed debt, or else what's owed on the as-of day, less the payments.** It's
-  never negative. It's empty exactly when there are no terms, and otherwise 0.00 if a cancellation
-  stands. It's late exactly when it's above zero and a business day has gone by, counting the due date
-  but not the as-of day.
-- **Paying a balance leaves the slip paid,** if the balance is above zero and that day's payments grow
-  by exactly as much. That one more payment in a return makes them grow so is only tested, and
-  NOTES.md has an exception under Reversals.
-
-## What's only tested
-
-- Reading the tables, passing each named file to the ledger, that the order of the files doesn't
-  matter, and all that the two reports print, including the totals by lateness. Both reports are
-  compared with a model, on generated payments that are short, doubled, damaged or sent again.
-- A lapse under the example's outcomes and reasons, with any one line lost, or any one unaccented
-  character lost, replaced or put after a blank. The tables are refused, the debt stands or the slip
-  is marked.
-- Choosing an encoding, on names with every run of three Portuguese letters or signs, trimmed or not.
-- The marks for a guessed match and a second registration.
-- That a write-off never changes which request an earlier day's answer is about, on every list of up
-  to four answers to two or three requests.
-- Every way of losing lines from a small instruction file, and from a small return. A trimmed
-  copy of a small instruction file is cut at every byte.
-- Generated histories are compared with a model of a bank that confirms, rejects and loses requests.
-  Others are compared with themselves less their lapses, which mustn't change what's owed or
-  unanswered.
-- Generated instalments, reversals, write-offs and changes are compared with a model that goes a day
-  at a time. Each is also given one more payment, of its balance.
-- test/large.py checks 333,325 slips, the most that fit in one instruction file with their fines,
-  against amounts worked out in Python, and then their balances after half have bounced. The program
-  takes about 5 s and 850 MB for those 3 million lines. test/trimmed.py compares the reports on an
-  instruction file of that size with its blanks and without.
-- Time grows with the square of one slip's requests, so 20,000 for a single slip take about 10 s.
-  It also grows with the slip's payments times its changes, so 20,000 payments add another 10 s.
-  So it does with its payments times its reversals, and 20,000 of each take about 8 s.
-  test/crowded.py tries 6,000 requests, answered in many ways, and 6,000 reversals.
-- No file from a real bank was at hand. Every sample was written for this project.
+- **A reversal doesn't name its payment.** If it fits payments of different days, it may undo the
+  wrong one, and if it fits none, as when it's for a part of one, it undoes nothing. Either way the
+  slip is marked. Like a payment, a reversal that's sent again with other details counts twice.
+- **Only confirmed instructions set the terms.** A rebate that shows only in a payment's U is ignored.
+  A payment before the registration is confirmed loses its discount. No action changes a slip's
+  amount, short of registering it again.
+- **Some amounts may surprise you.** A slip that's rebated in full still runs up fixed charges. An
+  underpaid slip can have a balance of 0.00, if a rebate or a cancellation came after its payment.
+- **A year with one holiday listed is taken to have them all.**
+- **One slip with thousands of events is slow.** Time grows with the square of its requests, so
+  20,000 take about 10 s. It also grows with its payments times its changes, and times its reversals,
+  so 20,000 of each add about 10 s and 8 s.

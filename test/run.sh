@@ -23,6 +23,11 @@ cp -R "$(dirname "$0")/../example/." .
 expect_exit 1 "$PROGRAM" --tables tables *.rem *.ret
 diff report.txt out
 
+# README.md shows this line.
+expect_exit 1 "$PROGRAM" --tables tables --as-of 2026-06-10 *.rem *.ret
+expect_text out \
+  'Balance on 2026-06-10: 1000.00 + fine 20.00 + interest 2.67 - paid 1000.00 = 22.67, 92 days late.'
+
 expect_exit 0 "$PROGRAM" --tables tables 0302.rem 0303.ret
 
 expect_exit 2 "$PROGRAM" --tables tables missing
