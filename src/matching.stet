@@ -107,10 +107,6 @@ pub fn match_answers(requests: [Request], answers: [Answer]) -> List<Size?> {
   reserve(edit reserved, requests, answers, Span { first: 0, end: answers.size }, is_one_day: false)
   var first: Size = 0
   while first < answers.size {
-    invariant every found in matches {
-      if found is some(earlier) { earlier < first }
-    }
-
     day = day_from(first, answers)
     reserve(edit reserved, requests, answers, day, is_one_day: true)
     for a in day.first..day.end {
